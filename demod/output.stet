@@ -1,0 +1,60 @@
+// Lays the bits that were received in lock into the caller's buffer, and marks the rest.
+
+// A bit that was received in lock. Zero is kept for those that weren't.
+pub type Confidence = i8 where it != 0 and it != -128
+
+// Bits that were received in unbroken lock, and the place of the first of them in the burst.
+pub data Stretch { first_bit: Size, bits: List<Confidence> }
+
+// The bits from `start` up to, but not including, `end`, which were received without lock.
+pub data Gap { start: Size, end: Size }
+
+pub spec fn Stretch.covers(self, bit: Int) -> Bool { @first_bit <= bit < @first_bit + @bits.size }
+
+pub spec fn is_marked(gaps: [Gap], bit: Int) -> Bool {
+  any gap in gaps { gap.start <= bit < gap.end }
+}
+
+// Gaps are in order, aren't empty, don't touch, and lie in the first `count` bits.
+pub spec fn are_tidy(gaps: [Gap], count: Int) -> Bool {
+  (every gap in gaps { gap.start < gap.end <= count })
+    and every i in 1..gaps.size { gaps[i - 1].end < gaps[i].start }
+}
+
+// Fills all of `soft`, leaving out whatever doesn't fit.
+pub fn write(stretches: [Stretch], edit soft: [i8]) {
+  // A bit is zero exactly when no stretch has it.
+  claim every bit in 0..soft.size {
+    (soft[bit] != 0) == any stretch in stretches { stretch.covers(bit) }
+  }
+
+  // Any other bit is the one that a stretch has for that very place.
+  claim every bit in 0..soft.size {
+    soft[bit] == 0 or any stretch in stretches {
+      stretch.covers(bit) and soft[bit] == stretch.bits[bit - stretch.first_bit]
+    }
+  }
+
+  soft.fill(0)
+  for stretch in stretches {
+    for bit in stretch.first_bit..min(stretch.first_bit + stretch.bits.size, soft.size) {
+      soft[bit] = stretch.bits[bit - stretch.first_bit]
+    }
+  }
+}
+
+// Returns the runs of zeros in `soft`.
+pub fn find_gaps(soft: [i8]) -> List<Gap> {
+  claim every bit in 0..soft.size { (soft[bit] == 0) == is_marked(result, bit) }
+  claim are_tidy(result, soft.size)
+
+  var gaps = List<Gap>(), at: Size = 0
+  while at < soft.size {
+    start = at
+    while at < soft.size and soft[at] == 0 { at += 1 }
+    if at > start { gaps.push(Gap { start, end: at }) }
+    while at < soft.size and soft[at] != 0 { at += 1 }
+  }
+
+  gaps
+}
