@@ -1,0 +1,49 @@
+// The fast Fourier transform, for sizes that are powers of two.
+
+import ./complex { Complex }
+
+pub type Fft { twiddles: List<Complex>, scratch: List<Complex> }
+
+// Returns the smallest power of two that's no less than `count`.
+pub fn size_for(count: Int) -> Size {
+  var size: Size = 2
+  while size < count { size *= 2 }
+  size
+}
+
+pub fn Fft.new(size: Size) -> Fft {
+  require size >= 2, size.is_power_of_two()
+
+  Fft {
+    twiddles: List.filled_by(size / 2, index => complex.unit(-F64(index) / F64(size))),
+    scratch: List.filled(size, complex.zero),
+  }
+}
+
+// Replaces `values` with their spectrum, in which bin k is k / size turns for each value.
+pub fn Fft.transform(edit self, edit values: List<Complex>) {
+  require values.size == @scratch.size
+
+  var stride = 1
+  while stride < values.size {
+    butterflies(values, edit @scratch, @twiddles, stride)
+    swap(edit values, edit @scratch)
+    stride *= 2
+  }
+}
+
+// One pass of Stockham's algorithm, which leaves the bins in order with no shuffle at the end.
+simd fn butterflies(from: [Complex], edit to: [Complex], twiddles: [Complex], stride: Int) {
+  half = from.size / 2
+  var start = 0
+  while start < half {
+    twiddle = twiddles[start]
+    for index in start..start + stride {
+      (low, high) = (from[index], from[index + half])
+      to[start + index] = low + high
+      to[start + index + stride] = (low - high) * twiddle
+    }
+
+    start += stride
+  }
+}
