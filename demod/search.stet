@@ -1,0 +1,98 @@
+// Finds the opening pattern. The scan proposes places, and the exact score decides.
+
+import ./complex { Complex }
+import ./filter { Filter, Sample, Strobes }
+import ./scan { Guess, Scanner }
+
+// How the pattern fits the recording at one time and frequency.
+pub data Fit {
+  time: F64,       // Of the first symbol, in symbols.
+  frequency: F64,  // In turns for each symbol.
+  phase: F64,      // At the first symbol.
+  amplitude: F64,  // Of the part of the filter's output that the pattern explains.
+  power: F64,      // Of all the filter's output.
+
+  // The normalized correlation. It's 1 for a perfect copy, whatever its strength.
+  score: F64,
+}
+
+// A point between those of the scan's grid scores no less than this share of its exact score.
+const grid_loss = 0.7
+
+// Returns the first place at which the pattern's score reaches `threshold`.
+pub fn find(
+  samples: [Sample],
+  edit filter: Filter,
+  pattern: [Complex],
+  max_frequency: F64,
+  threshold: F64,
+) -> Fit? {
+  claim if result is some(fit) { fit.score >= threshold }
+
+  // A slightly wrong symbol rate mustn't hide a pattern that ends with the recording.
+  latest = F64(samples.size) / filter.samples_per_symbol - F64(pattern.size - 1) + 0.5
+  var scanner = Scanner.new(filter, pattern, max_frequency), found: Fit? = none
+  var start = -(scanner.hop / 16)  // A peak at the first sample needs a guess before it.
+  loop {
+    invariant if found is some(fit) { fit.score >= threshold }
+
+    guesses = scanner.scan(samples, start)
+    for index, guess in guesses {
+      invariant if found is some(fit) { fit.score >= threshold }
+
+      // A pattern that repeats part of itself also fits a little early, so a better fit that
+      // overlaps this one replaces it.
+      is_settled = found is some(fit) and guess.time > fit.time + F64(pattern.size - 1)
+      if is_settled or guess.time > latest { return found }
+      if guess.score < grid_loss * threshold or not is_peak(guesses, index) { continue }
+
+      closest = refine(samples, edit filter, pattern, guess)
+      is_better = found is not some(earlier) or closest.score > earlier.score
+      if closest.score >= threshold and is_better { found = closest }
+    }
+
+    start += scanner.hop
+  }
+}
+
+fn is_peak(guesses: [Guess], index: Int) -> Bool {
+  around = guesses[max(index - 1, 0)..min(index + 2, guesses.size)]
+  around.all(guess => guess.score <= guesses[index].score)
+}
+
+// Climbs from a guess to the best fit near it, in ever smaller steps.
+fn refine(samples: [Sample], edit filter: Filter, pattern: [Complex], guess: Guess) -> Fit {
+  var best = fit_at(samples, edit filter, pattern, guess.time, guess.frequency)
+  var time_step = 0.25, frequency_step = 0.25 / F64(pattern.size)
+  for _ in 0..7 {
+    for (later, higher) in [(-1.0, 0.0), (1.0, 0.0), (0.0, -1.0), (0.0, 1.0)] {
+      time = best.time + later * time_step
+      fit = fit_at(samples, edit filter, pattern, time, best.frequency + higher * frequency_step)
+      if fit.score > best.score { best = fit }
+    }
+
+    (time_step, frequency_step) = (time_step / 2.0, frequency_step / 2.0)
+  }
+
+  best
+}
+
+fn fit_at(
+  samples: [Sample],
+  edit filter: Filter,
+  pattern: [Complex],
+  time: F64,
+  frequency: F64,
+) -> Fit {
+  var symbols = List.filled(pattern.size, complex.zero), sum = complex.zero, energy = 0.0
+  filter.read(samples, Strobes { first: time, spacing: 1.0, phase: 0.0, frequency }, edit symbols)
+  for index, symbol in symbols {
+    sum += symbol * pattern[index].conj()
+    energy += symbol.power()
+  }
+
+  amplitude = sum.power().sqrt() / F64(pattern.size)
+  power = energy / F64(pattern.size)
+  score = if power > 0.0 { amplitude / power.sqrt() } else { 0.0 }
+  Fit { time, frequency, phase: sum.angle(), amplitude, power, score }
+}
