@@ -4,9 +4,12 @@ import ./complex { Complex }
 
 // A 1 is sent as a positive amplitude and a 0 as a negative one. BPSK sends each bit on I. QPSK
 // sends the first of each pair on I, and the second on Q.
-pub table Modulation | bits_per_symbol: Int {
-  bpsk               | 1
-  qpsk               | 2
+//
+// Lock is judged as if Es/N0 were at least `least_snr`, since much below that the phase could slip
+// unseen.
+pub table Modulation | bits_per_symbol: Int | least_snr: F64 {
+  bpsk               | 1                    | 0.7
+  qpsk               | 2                    | 2.2
 }
 
 // Returns the symbols that carry `bits`. Each has a power of 1.

@@ -1,0 +1,193 @@
+// Judges symbols that have had their carrier removed: which bits they hold, how far the carrier and
+// the clock are off, and whether they're a signal at all.
+
+import math { pi, tau }
+import ./complex { Complex }
+import ./modulation { Modulation }
+import ./output { Confidence }
+
+// Averages over the latest `count` symbols. The power is that of signal and noise together.
+pub data Level { amplitude: F64, power: F64, count: F64 }
+
+// How many symbols a level is averaged over.
+const level_memory = 256.0
+
+// Returns Es/N0, as a ratio.
+pub fn Level.snr(self, modulation: Modulation) -> F64 {
+  signal = @amplitude * @amplitude
+  noise = @power - signal
+  if signal >= most_snr * noise { most_snr } else { max(signal / noise, modulation.least_snr) }
+}
+
+pub fn Level.absorb(edit self, latest: Level) {
+  @count = min(@count + latest.count, level_memory)
+  @amplitude += (latest.amplitude - @amplitude) * latest.count / @count
+  @power += (latest.power - @power) * latest.count / @count
+}
+
+// Past this, the receiver's own errors are as large as the noise.
+const most_snr = 100.0
+
+// Symbols are weighed as if Es/N0 were no more than this, so that a strong signal doesn't lose lock
+// over a small change in its strength.
+const strictest_snr = 10.0
+
+// A confidence is a bit's log-likelihood ratio, in this many steps for each nat.
+const steps_per_nat = 8.0
+
+// How far a phase is ahead of what was assumed.
+pub data Offset { ahead: F64, variance: F64 }
+
+// What's expected of symbols at one level.
+pub type Detector {
+  modulation: Modulation,
+  snr: F64,
+  amplitude: F64,
+
+  // These two take `strictest_snr` into account. The gain turns I or Q into a log-likelihood ratio.
+  noise: F64,
+  gain: F64,
+
+  // For one bit, its own signal-to-noise ratio, and the mean square error of a soft decision.
+  bit_snr: F64,
+  bit_error: F64,
+}
+
+pub fn Detector.new(modulation: Modulation, level: Level) -> Detector {
+  snr = level.snr(modulation)
+  amplitude = (level.power * snr / (1.0 + snr)).sqrt()
+  noise = amplitude * amplitude / min(snr, strictest_snr)
+  bits = F64(modulation.bits_per_symbol)
+  bit_snr = 2.0 * min(snr, strictest_snr) / bits
+
+  // This is a fit to an integral that has no closed form.
+  bit_error = (-bit_snr / 2.0).exp() / (1.0 + 0.77 * bit_snr).sqrt()
+  Detector {
+    modulation,
+    snr,
+    amplitude,
+    noise,
+    gain: 4.0 * amplitude / bits.sqrt() / noise,
+    bit_snr,
+    bit_error,
+  }
+}
+
+// Adds the confidence of each bit in `symbols` to `bits`.
+pub fn Detector.add_bits(self, symbols: [Complex], edit bits: List<Confidence>) {
+  scale = steps_per_nat * @gain * @snr / min(@snr, strictest_snr)
+  for symbol in symbols {
+    bits.push(confidence(symbol.re * scale))
+    if @modulation is :qpsk { bits.push(confidence(symbol.im * scale)) }
+  }
+}
+
+fn confidence(steps: F64) -> Confidence {
+  size = i8((steps.abs() + 0.5).to_int_clamped(1, 127))
+  if steps < 0.0 { -size } else { size }
+}
+
+// For a log-likelihood ratio x that isn't negative, tanh(x / 2) and ln((1 + e^-x) / 2).
+data Softness { mean: F64, excess: F64 }
+
+const softness_steps = 32.0
+
+const softness_table: List<Softness> = List.filled_by(512, index => {
+  ratio = (F64(index) + 0.5) / softness_steps
+  Softness { mean: (ratio / 2.0).tanh(), excess: ((1.0 + (-ratio).exp()) / 2.0).ln() }
+})
+
+fn softness(ratio: F64) -> Softness {
+  softness_table[(ratio.abs() * softness_steps).to_int_clamped(0, 511)]
+}
+
+// Returns the mean of the symbols that may have been sent, weighted by how likely each is.
+pub fn Detector.decide(self, symbol: Complex) -> Complex {
+  re = softness(symbol.re * @gain).mean.copysign(symbol.re)
+  match @modulation {
+    :bpsk => Complex { re, im: 0.0 }
+    :qpsk => Complex { re, im: softness(symbol.im * @gain).mean.copysign(symbol.im) } * 0.5.sqrt()
+  }
+}
+
+// Sets `evidence` to the log of how much likelier each symbol is to be signal than to be nothing
+// but noise of `rival_power`.
+pub fn Detector.weigh(self, symbols: [Complex], rival_power: F64, edit evidence: [F64]) {
+  require evidence.size == symbols.size
+
+  rival = max(rival_power, 1e-6 * @noise)  // Perfect silence would divide by zero.
+  base = (rival / @noise).ln() - @amplitude * @amplitude / @noise
+  slope = 1.0 / rival - 1.0 / @noise
+  for index, symbol in symbols {
+    evidence[index] = base + slope * symbol.power() + log_cosh_half(symbol.re * @gain)
+    if @modulation is :qpsk { evidence[index] += log_cosh_half(symbol.im * @gain) }
+  }
+}
+
+fn log_cosh_half(ratio: F64) -> F64 { ratio.abs() / 2.0 + softness(ratio).excess }
+
+pub fn mean_power(symbols: [Complex]) -> F64 {
+  math.sum_of(symbols, symbol => symbol.power()) / F64(symbols.size)
+}
+
+// Returns the sum of the symbols, each turned back by the decision on it.
+fn correlate(symbols: [Complex], decisions: [Complex]) -> Complex {
+  var sum = complex.zero
+  for index, symbol in symbols { sum += symbol * decisions[index].conj() }
+  sum
+}
+
+pub fn level_of(symbols: [Complex], decisions: [Complex]) -> Level {
+  count = F64(symbols.size)
+  Level { amplitude: correlate(symbols, decisions).re / count, power: mean_power(symbols), count }
+}
+
+// The share of its information that a measurement keeps when doubtful bits leak into each other.
+fn Detector.efficiency(self) -> F64 { 1.0 - (1.0 + @bit_snr) * @bit_error }
+
+// Measures the carrier, in turns.
+pub fn Detector.carrier_offset(self, symbols: [Complex], decisions: [Complex]) -> Offset {
+  efficiency = match @modulation {
+    :bpsk => 1.0 - @bit_error
+    :qpsk => @efficiency()
+  }
+
+  weight = efficiency * F64(symbols.size)
+  Offset {
+    ahead: correlate(symbols, decisions).im / (@amplitude * weight * tau),
+    variance: 1.0 / (2.0 * @snr * weight * tau * tau),
+  }
+}
+
+// Measures the clock, in symbols, by Mueller and Müller's method. Returns none if the bits change
+// too little to show it.
+pub fn Detector.clock_offset(
+  self,
+  symbols: [Complex],
+  decisions: [Complex],
+  rolloff: F64,
+) -> Offset? {
+  if symbols.size < 3 { return none }
+
+  var lean = 0.0, change = 0.0
+  for index in 1..symbols.size {
+    lean += (symbols[index - 1] * decisions[index].conj()).re
+    lean -= (symbols[index] * decisions[index - 1].conj()).re
+    if index >= 2 { change += (decisions[index] - decisions[index - 2]).power() }
+  }
+
+  // This is 1 for random bits and 0 for constant ones, once the noise's part is taken out.
+  certainty = 1.0 - @bit_error
+  activity = (change / F64(2 * (symbols.size - 2)) / certainty - @bit_error) / certainty
+  if activity < 0.3 { return none }
+
+  slope = crossing_slope(rolloff)
+  weight = 2.0 * slope * @efficiency() * activity * F64(symbols.size - 1)
+  Offset { ahead: lean / (@amplitude * weight), variance: 1.0 / (2.0 * @snr * slope * weight) }
+}
+
+// Returns how steeply a filtered pulse crosses zero at the next symbol.
+fn crossing_slope(rolloff: F64) -> F64 {
+  if rolloff.is_near(0.5, 1e-6) { return pi / 4.0 }
+  (pi * rolloff).cos() / (1.0 - 4.0 * rolloff * rolloff)
+}

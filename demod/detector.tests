@@ -1,0 +1,66 @@
+import ./filter { Filter, Strobes }
+import ./satellite { Pass, random_bits }
+
+// Reads symbols with the clock and the carrier behind the true ones by the amounts given.
+fn received(pass: Pass, bits: [u8], clock_lag: F64 = 0.0, carrier_lag: F64 = 0.0) -> List<Complex> {
+  var filter = Filter.new(pass.samples_per_symbol, pass.rolloff)
+  var symbols = List.filled(bits.size / pass.bits_per_symbol, complex.zero)
+  phase = pass.phase + pass.frequency * clock_lag - carrier_lag
+  strobes = Strobes {
+    first: pass.delay + clock_lag,
+    spacing: 1.0,
+    phase,
+    frequency: pass.frequency,
+  }
+
+  filter.read(pass.record(bits), strobes, edit symbols)
+  symbols
+}
+
+fn detector_at(modulation: Modulation, snr_db: F64) -> Detector {
+  Detector.new(modulation, Level {
+    amplitude: 1.0,
+    power: 1.0 + 10.0.pow(-snr_db / 10.0),
+    count: 1.0,
+  })
+}
+
+test "a confidence is eight times the log-likelihood ratio, and is never 0 or -128" {
+  var bits = List<Confidence>()
+  symbols = [0.5, -0.25, 0.0, -1e-9, 1e30, -1e30].map(re => Complex { re, im: 9.0 })
+  detector_at(:bpsk, 0.0).add_bits(symbols, edit bits)
+  expect bits == [16, -8, 1, -1, 127, -127]
+}
+
+test "offsets of the carrier and the clock are measured at their true size" {
+  (modulation, snr_db) =
+    each((Modulation.bpsk, 3.0), (Modulation.qpsk, 6.0), (Modulation.qpsk, 20.0))
+  pass = Pass { bits_per_symbol: modulation.bits_per_symbol, snr_db, samples_per_symbol: 2.0 }
+  bits = random_bits(4000 * modulation.bits_per_symbol, 1)
+  detector = detector_at(modulation, snr_db)
+
+  turned = received(pass, bits, carrier_lag: 0.02)
+  carrier = detector.carrier_offset(turned, turned.map(symbol => detector.decide(symbol)))
+  expect carrier.ahead.is_near(0.02, 0.001 + 3.0 * carrier.variance.sqrt())
+  expect carrier.variance.sqrt() < 0.002
+
+  late = received(pass, bits, clock_lag: 0.08)
+  decisions = late.map(symbol => detector.decide(symbol))
+  clock = detector.clock_offset(late, decisions, pass.rolloff) else panic("no measurement")
+  expect clock.ahead.is_near(0.08, 0.005 + 3.0 * clock.variance.sqrt())
+  expect clock.variance.sqrt() < 0.01
+}
+
+test "constant bits say nothing about the clock" {
+  detector = detector_at(:qpsk, 5.0)
+  symbols = received(Pass { snr_db: 5.0 }, List.filled(400, u8(1)))
+  expect detector.clock_offset(symbols, symbols.map(symbol => detector.decide(symbol)), 0.5) is none
+}
+
+test "the evidence is for a signal, and against noise of the same power" {
+  (snr_db, gain) = each((5.0, 1.0), (-60.0, 0.00115))
+  symbols = received(Pass { snr_db, gain }, random_bits(1000, 1))
+  var evidence = List.filled(symbols.size, 0.0)
+  detector_at(:qpsk, 5.0).weigh(symbols, mean_power(symbols), edit evidence)
+  expect if snr_db > 0.0 { math.sum(evidence) > 50.0 } else { math.sum(evidence) < -50.0 }
+}
