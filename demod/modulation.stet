@@ -23,3 +23,6 @@ pub fn Modulation.symbols(self, bits: [u8]) -> List<Complex> {
 fn sign_of(bit: u8) -> F64 {
   if bit == 1 { 1.0 } else { -1.0 }
 }
+
+// The smallest turn of the carrier after which the symbols look the same.
+pub fn Modulation.ambiguity(self) -> F64 { 0.5 / F64(@bits_per_symbol) }

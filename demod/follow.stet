@@ -1,0 +1,149 @@
+// Follows the signal a block of symbols at a time, until lock is lost.
+
+import ./complex { Complex }
+import ./detector { Detector, level_of, mean_power }
+import ./filter { Filter, Sample, whole }
+import ./lock { Lock }
+import ./modulation { Modulation }
+import ./output { Confidence }
+import ./track { Reading, Track }
+
+pub data Receiver { samples: [Sample], filter: Filter, modulation: Modulation }
+
+// What the clock and the carrier were measured to be, in the order that they were followed.
+pub data Readings { clock: List<Reading> = [], carrier: List<Reading> = [] }
+
+// Symbols that were followed in unbroken lock.
+pub data Run {
+  first: Int,
+  count: Size = 0,
+  bits: List<Confidence> = [],
+  readings: Readings = Readings {},
+
+  // The most evidence that the run gathered for being a signal, in nats, and the lock at that
+  // point.
+  evidence: F64 = 0.0,
+  lock: Lock,
+}
+
+const largest_block = 32
+
+// Each symbol's evidence has this taken off, so that a signal that's too weak to follow loses lock.
+const toll = 0.05
+
+// Lock is lost once the evidence has fallen this far from its peak.
+const loss_limit = 14.0
+
+// At a run's end, a symbol is kept only if there's this much evidence that the signal reached it.
+const edge_margin = 5.0
+
+// The time of the last symbol that counts as being in the recording.
+pub fn Receiver.end_time(self) -> F64 { F64(@samples.size) / @filter.samples_per_symbol }
+
+// Follows the signal from the symbol `first`, no further than the time `until`.
+pub fn Receiver.follow(edit self, start: Lock, first: Int, until: F64) -> Run {
+  var run = Run { first, lock: start }, lock = copy start
+  var symbols = List<Complex>(), weights = List<F64>()
+  var done: Size = 0, peak: Size = 0, evidence = 0.0, is_lost = false
+  while not is_lost {
+    // Blocks start small, so that the tracks are corrected often while they're still rough.
+    next = first + done
+    left = whole(lock.clock.phase_at(until).floor()) - next + 1
+    size = min(left, (lock.level.count / 4.0).to_int_clamped(4, largest_block))
+    if size <= 0 { break }
+
+    lock.move_to(F64(next) + F64(size - 1) / 2.0)
+    if not lock.is_sure(@modulation) { break }
+
+    @read(lock, next, size, edit symbols)
+    detector = Detector.new(@modulation, lock.level)
+    detector.add_bits(symbols, edit run.bits)
+    weights.grow_to(size, 0.0)
+    detector.weigh(symbols, mean_power(symbols), edit weights[..size])
+
+    for weight in weights[..size] {
+      done += 1
+      evidence += weight - toll
+      if evidence > run.evidence { (run.evidence, peak) = (evidence, done) }
+      is_lost = evidence < run.evidence - loss_limit
+      if is_lost { break }
+    }
+
+    if first + peak > next { run.lock = lock }
+    if not is_lost { @learn(edit lock, detector, symbols, edit run.readings) }
+  }
+
+  is_clean = evidence > run.evidence - edge_margin
+  run.keep(if is_clean { done } else { @find_edge(run, peak, done) }, @modulation)
+  run
+}
+
+// Replaces `symbols` with the `count` symbols from `first` on.
+pub fn Receiver.read(edit self, lock: Lock, first: Int, count: Size, edit symbols: List<Complex>) {
+  symbols.truncate(count)
+  symbols.grow_to(count, complex.zero)
+  @filter.read(@samples, lock.strobes(F64(first)), edit symbols)
+}
+
+// Corrects the lock by a block of symbols that it was centred on.
+fn Receiver.learn(
+  self,
+  edit lock: Lock,
+  judge: Detector,
+  symbols: [Complex],
+  edit readings: Readings,
+) {
+  decisions = symbols.map(symbol => judge.decide(symbol))
+  correct(edit lock.carrier, judge.carrier_offset(symbols, decisions), edit readings.carrier)
+  if judge.clock_offset(symbols, decisions, @filter.rolloff) is some(offset) {
+    correct(edit lock.clock, offset, edit readings.clock)
+  }
+
+  lock.level.absorb(level_of(symbols, decisions))
+}
+
+fn correct(edit track: Track, offset: detector.Offset, edit readings: List<Reading>) {
+  reading = Reading {
+    time: track.time,
+    phase: track.phase + offset.ahead,
+    variance: offset.variance,
+  }
+
+  _ = track.observe(reading)
+  readings.push(reading)
+}
+
+// How far to each side of the evidence's peak the true edge may be.
+const edge_reach = 128
+
+// Returns how many of a run's symbols came before the signal ended. Now that the noise after the
+// peak can be measured, the symbols near it can be told from that noise far more sharply.
+fn Receiver.find_edge(edit self, run: Run, peak: Size, done: Size) -> Size {
+  from = max(peak - edge_reach, 0)
+  var symbols = List<Complex>()
+  @read(run.lock, run.first + from, min(peak + edge_reach, done) - from, edit symbols)
+
+  var weights = List.filled(symbols.size, 0.0)
+  Detector.new(@modulation, run.lock.level)
+    .weigh(symbols, mean_power(symbols[peak - from..]), edit weights)
+  var totals: List<F64> = [0.0], total = 0.0, best = 0.0
+  for weight in weights {
+    total += weight - toll
+    totals.push(total)
+    best = max(best, total)
+  }
+
+  from + (totals.find_where(sum => sum > best - edge_margin) else panic("the best is among them"))
+}
+
+// Drops all that was gathered past the first `count` symbols.
+fn Run.keep(edit self, count: Size, modulation: Modulation) {
+  @count = count
+  @bits.truncate(count * modulation.bits_per_symbol)
+  end = @end_time()
+  @readings.clock.retain(reading => reading.time < end)
+  @readings.carrier.retain(reading => reading.time < end)
+}
+
+// The time halfway from the run's last symbol to the next one.
+pub fn Run.end_time(self) -> F64 { @lock.clock.time_of(F64(@first + @count) - 0.5) }

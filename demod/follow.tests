@@ -1,0 +1,62 @@
+import ./satellite { Pass, random_bits }
+import ./search
+
+const pattern_size = 32
+
+// Follows a burst from the end of its pattern, and expects the bits to be those that were sent.
+fn followed(pass: Pass, bits: [u8], most_errors: Int = 0) -> Run {
+  modulation: Modulation = if pass.bits_per_symbol == 1 { :bpsk } else { :qpsk }
+  samples = pass.record(bits)
+  var receiver = Receiver {
+    samples,
+    filter: Filter.new(pass.samples_per_symbol, pass.rolloff),
+    modulation,
+  }
+
+  pattern = modulation.symbols(bits[..pattern_size * pass.bits_per_symbol])
+  fit = search.find(samples, edit receiver.filter, pattern, 0.02, 0.7) else panic("not found")
+  run = receiver.follow(
+    Lock.of_pattern(fit, pattern_size, modulation),
+    pattern_size,
+    receiver.end_time(),
+  )
+
+  var errors = 0
+  for index, bit in run.bits {
+    errors += Int((bit > 0) != (bits[pattern_size * pass.bits_per_symbol + index] == 1))
+  }
+
+  expect errors <= most_errors
+  expect run.bits.size == run.count * pass.bits_per_symbol
+  run
+}
+
+test "a drifting carrier and a wrong clock are followed to the last symbol" {
+  pass = Pass {
+    bits_per_symbol: each(1, 2),
+    samples_per_symbol: 2.3,
+    clock_error: each(-1e-3, 1e-3),
+    drift: 2e-6,
+  }
+
+  run = followed(pass, random_bits(3000 * pass.bits_per_symbol, 1))
+  expect run.count == 3000 - pattern_size
+  expect run.lock.clock.rate.is_near(1.0 + pass.clock_error, 5e-5)
+}
+
+test "a weak signal is followed, with about the errors that theory gives" {
+  // At an Eb/N0 of 3 dB, 2.3% of bits are wrong, which is 91 of these.
+  pass = Pass { bits_per_symbol: 1, samples_per_symbol: 2.0, snr_db: 3.0, clock_error: 1e-4 }
+  expect followed(pass, random_bits(4000, 1), most_errors: 120).count == 4000 - pattern_size
+}
+
+test "a run ends on the very symbol where the signal does" {
+  end = each(32, 33, 300, 317)
+  pass = Pass { fades: [(end, 600)] }
+  expect followed(pass, random_bits(1200, 1)).count == end - pattern_size
+}
+
+test "a run ends before the clock can slip on constant bits" {
+  bits = random_bits(64, 1) + List.filled(6000, u8(1))
+  expect 200 < followed(Pass { clock_error: 3e-4, samples_per_symbol: 2.0 }, bits).count < 600
+}
