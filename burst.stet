@@ -1,1 +1,95 @@
 // Turns a recorded satellite burst into soft bits, for a receiver that's written in C.
+
+import math { tau }
+import ./demod/filter { Filter, Sample }
+import ./demod/follow { Receiver }
+import ./demod/output { Gap }
+import ./demod/payload
+import ./demod/search
+import ./demod/settings { Problem, Settings }
+
+// Where and how the opening pattern was found.
+pub data Opening {
+  // Its normalized correlation with the recording, from 0 to 1.
+  score: F64,
+
+  // The centre of its first symbol, in samples from the first one.
+  start: F64,
+
+  // The carrier's frequency in Hz, and its phase at `start` in radians.
+  shift: F64,
+  phase: F64,
+}
+
+pub data Report {
+  opening: Opening,
+
+  // How many bits were written, and how many more there were that didn't fit.
+  bit_count: Size,
+  bits_left_out: Size,
+
+  // The stretches of the written bits that were without lock, in order.
+  gaps: List<Gap>,
+}
+
+// Finds `pattern` in `samples`, and writes a confidence to `soft` for each bit that follows it, up
+// to the end of the recording. The pattern has a byte for each bit. A confidence is positive for a
+// 1, negative for a 0, and zero without lock.
+export fn demodulate(
+  samples: [Sample],
+  settings: Settings,
+  pattern: [u8],
+  edit soft: [i8],
+) -> Report fails Problem {
+  // No bits are written unless the pattern clears the threshold.
+  claim if succeeds { result.opening.score >= settings.threshold } else { soft == old soft }
+
+  // The count fits the buffer, nothing past it is written, and only a full buffer leaves bits out.
+  claim if succeeds { result.bit_count <= soft.size }
+  claim if succeeds { soft[result.bit_count..] == (old soft)[result.bit_count..] }
+  claim if succeeds { result.bits_left_out == 0 or result.bit_count == soft.size }
+
+  // A bit is zero exactly when it's in a gap.
+  claim if succeeds {
+    every bit in 0..result.bit_count { (soft[bit] == 0) == output.is_marked(result.gaps, bit) }
+  }
+
+  claim if succeeds { output.are_tidy(result.gaps, result.bit_count) }
+
+  settings.check(pattern)
+  if not samples.all(sample => sample.re.is_finite() and sample.im.is_finite()) { fail :bad_sample }
+
+  // This comes before the filter is made, so that its size is bounded by the recording's.
+  symbols = settings.modulation.symbols(pattern)
+  samples_per_symbol = settings.samples_per_symbol()
+  if F64(samples.size) < F64(symbols.size - 2) * samples_per_symbol { fail :no_pattern }
+
+  var receiver = Receiver {
+    samples,
+    filter: Filter.new(samples_per_symbol, settings.rolloff),
+    modulation: settings.modulation,
+  }
+
+  max_frequency = settings.max_shift / settings.symbol_rate
+  fit = search.find(samples, edit receiver.filter, symbols, max_frequency, settings.threshold)
+    else fail :no_pattern
+
+  received = payload.receive(edit receiver, fit, symbols.size)
+  bit_count = min(received.bit_count, soft.size)
+  output.write(received.stretches, edit soft[..bit_count])
+
+  Report {
+    opening: Opening {
+      score: fit.score,
+      start: fit.time * samples_per_symbol,
+      shift: fit.frequency * settings.symbol_rate,
+      phase: fit.phase * tau,
+    },
+    bit_count,
+    bits_left_out: received.bit_count - bit_count,
+    gaps: output.find_gaps(soft[..bit_count]),
+  }
+}
+
+// Says what went wrong, in a sentence for a log. The text is static, and has no zero byte after it.
+export fn describe(problem: Problem) -> Str { problem.message }

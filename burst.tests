@@ -1,0 +1,117 @@
+import ./demod/satellite { Pass, random_bits }
+
+const opening = random_bits(64, 7)
+const untouched: i8 = -128
+
+fn settings_for(pass: Pass) -> Settings {
+  Settings {
+    sample_rate: 72_000.0 * pass.samples_per_symbol,
+    symbol_rate: 72_000.0,
+    modulation: if pass.bits_per_symbol == 1 { :bpsk } else { :qpsk },
+    rolloff: pass.rolloff,
+    max_shift: 2_000.0,
+    threshold: 0.75,
+  }
+}
+
+fn receive(pass: Pass, sent: [u8], capacity: Size) -> (Report, List<i8>) {
+  var soft = List.filled(capacity, untouched)
+  report = demodulate(pass.record(opening + sent), settings_for(pass), opening, edit soft)
+  (report, soft)
+}
+
+// Counts the bits that have a confidence, but the wrong sign.
+fn errors(soft: [i8], sent: [u8]) -> Int {
+  var count = 0
+  for index, bit in sent {
+    count += Int(soft[index] != 0 and (soft[index] > 0) != (bit == 1))
+  }
+
+  count
+}
+
+test "a burst comes back bit for bit, whatever its phase and strength" {
+  pass = Pass {
+    bits_per_symbol: each(1, 2),
+    phase: each(-0.45, -0.2, 0.05, 0.3),
+    gain: each(1e-30, 1e37),
+  }
+
+  sent = random_bits(300, 1)
+  (report, soft) = receive(pass, sent, 400)
+  expect report.bit_count == 300 and report.bits_left_out == 0 and report.gaps.is_empty()
+  expect errors(soft, sent) == 0
+  expect soft[300..].all(bit => bit == untouched)
+
+  expect report.opening.start.is_near(4.0 * pass.delay, 0.25)
+  expect report.opening.shift.is_near(72_000.0 * pass.frequency, 100.0)
+  expect report.opening.phase.is_near(tau * pass.phase, 0.15)
+}
+
+test "a small buffer gets the first bits, and is told how many it missed" {
+  capacity = each(0, 1, 199, 200)
+  sent = random_bits(200, 1)
+  (report, soft) = receive(Pass { snr_db: 8.0 }, sent, capacity)
+  expect report.bit_count == capacity and report.bits_left_out == 200 - capacity
+  expect soft == receive(Pass { snr_db: 8.0 }, sent, 200).1[..capacity]
+}
+
+test "the noise after a burst is one gap" {
+  sent = random_bits(200, 1)
+  (report, soft) = receive(Pass { tail: 900.5 }, sent, 3000)
+  expect report.gaps == [Gap { start: 200, end: 2000 }] and report.bit_count == 2000
+  expect errors(soft, sent) == 0
+}
+
+test "a recording that's only the pattern has no bits" {
+  (report, _) = receive(Pass { delay: 0.0, tail: 0.0 }, [], 10)
+  expect report.bit_count == 0 and report.gaps.is_empty()
+}
+
+test "nothing is written without the pattern" {
+  samples = each(
+    List<Sample>(),
+    Pass {}.record(opening[..40]),
+    Pass {}.record(random_bits(600, 1)),
+    Pass { snr_db: -6.0 }.record(opening + random_bits(600, 1)),
+  )
+
+  var soft = [untouched; 100]
+  expect demodulate(samples, settings_for(Pass {}), opening, edit soft) fails :no_pattern
+  expect soft.all(bit => bit == untouched)
+}
+
+fn refusal(settings: Settings, pattern: [u8] = opening, samples: [Sample] = []) -> Problem? {
+  var soft = [untouched; 4]
+  _ = demodulate(samples, settings, pattern, edit soft) catch problem { return problem }
+  none
+}
+
+test "settings that make no sense are refused" {
+  good = settings_for(Pass {})
+  bad = each(-1.0, F64.nan(), F64.infinity())
+  expect refusal(Settings { ..good, sample_rate: bad }) == :bad_rates
+  expect refusal(Settings { ..good, symbol_rate: bad }) == :bad_rates
+  expect refusal(Settings { ..good, rolloff: bad }) == :bad_rolloff
+  expect refusal(Settings { ..good, max_shift: bad }) == :bad_shift
+  expect refusal(Settings { ..good, threshold: bad }) == :bad_threshold
+}
+
+test "settings are refused just past their limits" {
+  good = settings_for(Pass {})
+  expect refusal(Settings { ..good, sample_rate: 107_999.0 }) == :bad_rates
+  expect refusal(Settings { ..good, rolloff: 0.0 }) == :bad_rolloff
+  expect refusal(Settings { ..good, max_shift: 144_001.0 }) == :bad_shift
+  expect refusal(Settings { ..good, threshold: 0.0 }) == :bad_threshold
+  expect refusal(Settings { ..good, sample_rate: 108_000.0, max_shift: 54_000.0 }) == :no_pattern
+  expect refusal(Settings { ..good, symbol_rate: 1e-300, threshold: 1.0 }) == :no_pattern
+}
+
+test "a bad pattern or sample is refused" {
+  good = settings_for(Pass {})
+  expect refusal(good, opening[..6]) == :bad_pattern
+  expect refusal(good, opening[..63]) == :bad_pattern
+  expect refusal(good, "01010101") == :bad_pattern
+  expect refusal(good, opening, [Sample { re: 0.0, im: F32.nan() }]) == :bad_sample
+  expect refusal(good, opening, [Sample { re: F32.infinity(), im: 0.0 }]) == :bad_sample
+}

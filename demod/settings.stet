@@ -1,0 +1,53 @@
+// What the caller says about the link, and why a call can be refused.
+
+import ./modulation { Modulation }
+
+pub data Settings {
+  // Complex samples a second. This has to be at least `symbol_rate * (1 + rolloff)`, which is the
+  // signal's bandwidth, and needn't be a multiple of the symbol rate.
+  sample_rate: F64,
+
+  // Symbols a second.
+  symbol_rate: F64,
+
+  modulation: Modulation,
+
+  // Of the transmitter's root-raised-cosine filter. It's over 0, and at most 1.
+  rolloff: F64,
+
+  // How far to search for the carrier on each side, in Hz, from 0 to half the sample rate.
+  max_shift: F64,
+
+  // The score that the pattern has to reach. It's over 0, and at most 1, which is a perfect match.
+  threshold: F64,
+}
+
+pub table Problem | message: Str {
+  no_pattern      | "the opening pattern didn't reach the threshold"
+  bad_rolloff     | "the rolloff has to be over 0, and at most 1"
+  bad_rates       | "the rates have to be positive, with at least 1 + rolloff samples for each symbol"
+  bad_shift       | "the largest shift has to be from 0 to half the sample rate"
+  bad_threshold   | "the threshold has to be over 0, and at most 1"
+  bad_pattern     | "the pattern has to be 4 or more whole symbols, with a 0 or a 1 in each byte"
+  bad_sample      | "a sample is infinite or not a number"
+}
+
+// With fewer symbols, some time, frequency, phase and gain would fit almost any noise.
+const shortest_pattern = 4
+
+pub fn Settings.samples_per_symbol(self) -> F64 { @sample_rate / @symbol_rate }
+
+// Each test is written so that NaN fails it.
+pub fn Settings.check(self, pattern: [u8]) fails Problem {
+  if not 0.0 < @rolloff <= 1.0 { fail :bad_rolloff }
+  if not (@symbol_rate > 0.0 and @sample_rate.is_finite()) { fail :bad_rates }
+
+  // Rates that are right on the limit, such as 1350 and 1000 at 0.35, may round to just under it.
+  if not @samples_per_symbol() + 1e-12 >= 1.0 + @rolloff { fail :bad_rates }
+  if not 0.0 <= @max_shift <= @sample_rate / 2.0 { fail :bad_shift }
+  if not 0.0 < @threshold <= 1.0 { fail :bad_threshold }
+
+  bits = @modulation.bits_per_symbol
+  if pattern.size < shortest_pattern * bits or pattern.size % bits != 0 { fail :bad_pattern }
+  if pattern.any(bit => bit > 1) { fail :bad_pattern }
+}
