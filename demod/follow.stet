@@ -10,12 +10,18 @@ import ./track { Reading, Track }
 
 pub data Receiver { samples: [Sample], filter: Filter, modulation: Modulation }
 
+pub table Direction | step: Int {
+  forward           | 1
+  backward          | -1
+}
+
 // What the clock and the carrier were measured to be, in the order that they were followed.
 pub data Readings { clock: List<Reading> = [], carrier: List<Reading> = [] }
 
-// Symbols that were followed in unbroken lock.
+// Symbols that were followed in unbroken lock, starting from the symbol `first`.
 pub data Run {
   first: Int,
+  direction: Direction,
   count: Size = 0,
   bits: List<Confidence> = [],
   readings: Readings = Readings {},
@@ -41,26 +47,33 @@ const edge_margin = 5.0
 pub fn Receiver.end_time(self) -> F64 { F64(@samples.size) / @filter.samples_per_symbol }
 
 // Follows the signal from the symbol `first`, no further than the time `until`.
-pub fn Receiver.follow(edit self, start: Lock, first: Int, until: F64) -> Run {
-  var run = Run { first, lock: start }, lock = copy start
+pub fn Receiver.follow(
+  edit self,
+  start: Lock,
+  first: Int,
+  until: F64,
+  direction: Direction = :forward,
+) -> Run {
+  var run = Run { first, direction, lock: start }, lock = copy start
   var symbols = List<Complex>(), weights = List<F64>()
   var done: Size = 0, peak: Size = 0, evidence = 0.0, is_lost = false
   while not is_lost {
     // Blocks start small, so that the tracks are corrected often while they're still rough.
-    next = first + done
-    left = whole(lock.clock.phase_at(until).floor()) - next + 1
+    next = run.symbol(done)
+    left = whole((F64(direction.step) * (lock.clock.phase_at(until) - F64(next))).floor()) + 1
     size = min(left, (lock.level.count / 4.0).to_int_clamped(4, largest_block))
     if size <= 0 { break }
 
-    lock.move_to(F64(next) + F64(size - 1) / 2.0)
+    lock.move_to(F64(next) + F64(direction.step * (size - 1)) / 2.0)
     if not lock.is_sure(@modulation) { break }
 
-    @read(lock, next, size, edit symbols)
+    @read(lock, next, size, direction, edit symbols)
     detector = Detector.new(@modulation, lock.level)
     detector.add_bits(symbols, edit run.bits)
     weights.grow_to(size, 0.0)
     detector.weigh(symbols, mean_power(symbols), edit weights[..size])
 
+    earlier_peak = peak
     for weight in weights[..size] {
       done += 1
       evidence += weight - toll
@@ -69,7 +82,8 @@ pub fn Receiver.follow(edit self, start: Lock, first: Int, until: F64) -> Run {
       if is_lost { break }
     }
 
-    if first + peak > next { run.lock = lock }
+    if peak > earlier_peak { run.lock = lock }
+    if direction is :backward { symbols.reverse() }
     if not is_lost { @learn(edit lock, detector, symbols, edit run.readings) }
   }
 
@@ -78,14 +92,23 @@ pub fn Receiver.follow(edit self, start: Lock, first: Int, until: F64) -> Run {
   run
 }
 
-// Replaces `symbols` with the `count` symbols from `first` on.
-pub fn Receiver.read(edit self, lock: Lock, first: Int, count: Size, edit symbols: List<Complex>) {
+// Replaces `symbols` with the `count` symbols from `first` on, in the order of travel.
+fn Receiver.read(
+  edit self,
+  lock: Lock,
+  first: Int,
+  count: Size,
+  direction: Direction,
+  edit symbols: List<Complex>,
+) {
   symbols.truncate(count)
   symbols.grow_to(count, complex.zero)
-  @filter.read(@samples, lock.strobes(F64(first)), edit symbols)
+  earliest = if direction is :forward { first } else { first - count + 1 }
+  @filter.read(@samples, lock.strobes(F64(earliest)), edit symbols)
+  if direction is :backward { symbols.reverse() }
 }
 
-// Corrects the lock by a block of symbols that it was centred on.
+// Corrects the lock by a block of symbols that it was centred on, which are in order of time.
 fn Receiver.learn(
   self,
   edit lock: Lock,
@@ -121,7 +144,13 @@ const edge_reach = 128
 fn Receiver.find_edge(edit self, run: Run, peak: Size, done: Size) -> Size {
   from = max(peak - edge_reach, 0)
   var symbols = List<Complex>()
-  @read(run.lock, run.first + from, min(peak + edge_reach, done) - from, edit symbols)
+  @read(
+    run.lock,
+    run.symbol(from),
+    min(peak + edge_reach, done) - from,
+    run.direction,
+    edit symbols,
+  )
 
   var weights = List.filled(symbols.size, 0.0)
   Detector.new(@modulation, run.lock.level)
@@ -140,10 +169,15 @@ fn Receiver.find_edge(edit self, run: Run, peak: Size, done: Size) -> Size {
 fn Run.keep(edit self, count: Size, modulation: Modulation) {
   @count = count
   @bits.truncate(count * modulation.bits_per_symbol)
-  end = @end_time()
-  @readings.clock.retain(reading => reading.time < end)
-  @readings.carrier.retain(reading => reading.time < end)
+  (end, step) = (@end_time(), F64(@direction.step))
+  @readings.clock.retain(reading => step * reading.time < step * end)
+  @readings.carrier.retain(reading => step * reading.time < step * end)
 }
 
+// Returns the number of the symbol that's `steps` along the run.
+pub fn Run.symbol(self, steps: Int) -> Int { @first + @direction.step * steps }
+
 // The time halfway from the run's last symbol to the next one.
-pub fn Run.end_time(self) -> F64 { @lock.clock.time_of(F64(@first + @count) - 0.5) }
+pub fn Run.end_time(self) -> F64 {
+  @lock.clock.time_of(F64(@symbol(@count)) - F64(@direction.step) / 2.0)
+}

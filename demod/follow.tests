@@ -60,3 +60,25 @@ test "a run ends before the clock can slip on constant bits" {
   bits = random_bits(64, 1) + List.filled(6000, u8(1))
   expect 200 < followed(Pass { clock_error: 3e-4, samples_per_symbol: 2.0 }, bits).count < 600
 }
+
+test "a run can be followed backward, to the very symbol where the signal starts" {
+  pass = Pass { fades: [(0, 205)], clock_error: 5e-4 }
+  samples = pass.record(random_bits(2000, 1))
+  var receiver = Receiver { samples, filter: Filter.new(4.0, pass.rolloff), modulation: :qpsk }
+  time = 900.0 / (1.0 + pass.clock_error)
+  carrier = Reading {
+    time: pass.delay + time,
+    phase: pass.phase + pass.frequency * time,
+    variance: 1e-4,
+  }
+
+  start = Lock {
+    clock: lock.new_clock(Reading { ..carrier, phase: 900.0 }, 1.0),
+    carrier: lock.new_carrier(carrier, pass.frequency, 1e-4),
+    level: detector.Level { amplitude: 1.0, power: 1.03, count: 64.0 },
+  }
+
+  run = receiver.follow(start, 900, 0.0, :backward)
+  expect run.symbol(run.count - 1) == 205
+  expect run.end_time().is_near(pass.delay + 204.5 / (1.0 + pass.clock_error), 0.03)
+}
