@@ -1,3 +1,4 @@
+import random
 import ./demod/satellite { Pass, random_bits }
 
 const opening = random_bits(64, 7)
@@ -61,6 +62,83 @@ test "the noise after a burst is one gap" {
   (report, soft) = receive(Pass { tail: 900.5 }, sent, 3000)
   expect report.gaps == [Gap { start: 200, end: 2000 }] and report.bit_count == 2000
   expect errors(soft, sent) == 0
+}
+
+test "fades are zero, and the bits after them keep their places and signs" {
+  pass = Pass {
+    bits_per_symbol: each(1, 2),
+    samples_per_symbol: 2.0,
+    clock_error: each(-8e-4, 6e-4),
+    drift: each(-8e-7, 5e-7),
+    fades: [(1000, 1010), (1500, 2700)],
+  }
+
+  sent = random_bits(4000 * pass.bits_per_symbol, 1)
+  (report, soft) = receive(pass, sent, sent.size + 100)
+  expect report.bit_count == sent.size and errors(soft, sent) == 0
+  expect report.gaps == pass.fades.map(((from, to)) => {
+    Gap {
+      start: from * pass.bits_per_symbol - opening.size,
+      end: to * pass.bits_per_symbol - opening.size,
+    }
+  })
+}
+
+test "a fade may begin right after the pattern" {
+  sent = random_bits(3000, 1)
+  (report, soft) = receive(Pass { fades: [(32, 232)] }, sent, 3000)
+  expect report.gaps == [Gap { start: 0, end: 400 }] and errors(soft, sent) == 0
+}
+
+test "a signal that comes back too late to be placed stays at zero" {
+  sent = random_bits(2 * 12_300, 1)
+  (report, soft) =
+    receive(Pass { samples_per_symbol: 2.0, fades: [(132, 12_232)] }, sent, sent.size)
+  expect report.gaps == [Gap { start: 200, end: report.bit_count }]
+  expect errors(soft, sent[..200]) == 0
+}
+
+// Receives 2,000 symbols whose samples were damaged, at 4 samples for each.
+fn receive_damaged(damage: fn(edit List<Sample>)) -> (Report, Int) {
+  sent = random_bits(4000, 1)
+  var samples = Pass {}.record(opening + sent), soft = List.filled(4000, i8(0))
+  damage(edit samples)
+  report = demodulate(samples, settings_for(Pass {}), opening, edit soft)
+  (report, errors(soft, sent))
+}
+
+test "interference costs only the bits around it" {
+  (length, size) = each((1, F32(1e30)), (400, F32(30.0)), (400, F32(0.0)))
+  (report, wrong) = receive_damaged((edit samples) => {
+    var rng = random.new(1)
+    for edit sample in samples[4000..4000 + length] {
+      (re, im) = rng.normal32_pair()
+      sample = Sample { re: size * re, im: size * im }
+    }
+  })
+
+  // Sample 4,000 is at bit 1,855. The filter spreads it over 11 bits to each side, and as many
+  // again are given up beside strong interference.
+  expect wrong == 0 and report.gaps.size == 1
+  expect 1833 <= report.gaps[0].start <= 1856
+  expect 1855 <= report.gaps[0].end - length / 2 <= 1877
+}
+
+test "a step in the radio's gain is followed" {
+  gain: F32 = each(0.1, 10.0)
+  (report, wrong) = receive_damaged((edit samples) => {
+    for edit sample in samples[4000..] {
+      sample = Sample { re: gain * sample.re, im: gain * sample.im }
+    }
+  })
+
+  expect wrong == 0 and report.gaps.sum(gap => gap.end - gap.start) < 20
+}
+
+test "dropped samples don't give shifted bits" {
+  (report, wrong) = receive_damaged((edit samples) => samples.remove_range(4000, 4022))
+  expect wrong <= 2 and report.gaps.size == 1
+  expect report.gaps[0].start > 1840 and report.gaps[0].end == report.bit_count
 }
 
 test "a recording that's only the pattern has no bits" {

@@ -152,9 +152,9 @@ fn Receiver.find_edge(edit self, run: Run, peak: Size, done: Size) -> Size {
     edit symbols,
   )
 
+  rival_power = mean_power(symbols[peak - from..])
   var weights = List.filled(symbols.size, 0.0)
-  Detector.new(@modulation, run.lock.level)
-    .weigh(symbols, mean_power(symbols[peak - from..]), edit weights)
+  Detector.new(@modulation, run.lock.level).weigh(symbols, rival_power, edit weights)
   var totals: List<F64> = [0.0], total = 0.0, best = 0.0
   for weight in weights {
     total += weight - toll
@@ -162,7 +162,11 @@ fn Receiver.find_edge(edit self, run: Run, peak: Size, done: Size) -> Size {
     best = max(best, total)
   }
 
-  from + (totals.find_where(sum => sum > best - edge_margin) else panic("the best is among them"))
+  kept = totals.find_where(sum => sum > best - edge_margin) else panic("the best is among them")
+
+  // Strong interference leaks through the filter's tails, and can turn one symbol into another.
+  spoiled = if rival_power > 4.0 * run.lock.level.power { whole(@filter.reach.floor()) } else { 0 }
+  max(from + kept - spoiled, 0)
 }
 
 // Drops all that was gathered past the first `count` symbols.

@@ -41,6 +41,11 @@ pub fn Track.new(
 // The standard deviation of the phase.
 pub fn Track.spread(self) -> F64 { @covariance[0][0].sqrt() }
 
+// Returns what the track believes of the phase, as if that had been measured.
+pub fn Track.reading(self) -> Reading {
+  Reading { time: @time, phase: @phase, variance: @covariance[0][0] }
+}
+
 // These two leave out the drift, which is too noisy to carry far.
 pub fn Track.phase_at(self, time: F64) -> F64 { @phase + @rate * (time - @time) }
 
