@@ -141,6 +141,11 @@ test "dropped samples don't give shifted bits" {
   expect report.gaps[0].start > 1840 and report.gaps[0].end == report.bit_count
 }
 
+test "a recording of whole symbols gives exactly their bits" {
+  (report, _) = receive(Pass { delay: 0.0, tail: 0.8, seed: each(1..9) }, random_bits(100, 1), 200)
+  expect report.bit_count == 100
+}
+
 test "a recording that's only the pattern has no bits" {
   (report, _) = receive(Pass { delay: 0.0, tail: 0.0 }, [], 10)
   expect report.bit_count == 0 and report.gaps.is_empty()

@@ -43,8 +43,8 @@ const loss_limit = 14.0
 // At a run's end, a symbol is kept only if there's this much evidence that the signal reached it.
 const edge_margin = 5.0
 
-// The time of the last symbol that counts as being in the recording.
-pub fn Receiver.end_time(self) -> F64 { F64(@samples.size) / @filter.samples_per_symbol }
+// A symbol counts as recorded if its centre is no later than this, half a sample past the last one.
+pub fn Receiver.end_time(self) -> F64 { (F64(@samples.size) - 0.5) / @filter.samples_per_symbol }
 
 // Follows the signal from the symbol `first`, no further than the time `until`.
 pub fn Receiver.follow(
