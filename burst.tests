@@ -135,6 +135,21 @@ test "a step in the radio's gain is followed" {
   expect wrong == 0 and report.gaps.sum(gap => gap.end - gap.start) < 20
 }
 
+test "a weak carrier that jumps in frequency doesn't give turned bits" {
+  pass = Pass { snr_db: 5.5, samples_per_symbol: 2.0, seed: each(1..5) }
+  sent = random_bits(6000, 1)
+  var samples = pass.record(opening + sent), soft = List.filled(6000, i8(0))
+  for index, edit sample in samples[3000..] {
+    (cos, sin) = (F32((tau * 0.0015 * F64(index)).cos()), F32((tau * 0.0015 * F64(index)).sin()))
+    sample = Sample { re: sample.re * cos - sample.im * sin, im: sample.re * sin + sample.im * cos }
+  }
+
+  // Noise alone gets 3% of bits wrong, and a turned phase half of them or more.
+  _ = demodulate(samples, settings_for(pass), opening, edit soft)
+  expect soft[..2500].count(bit => bit != 0) > 2000
+  for start in 0..6000 by 200 { expect errors(soft[start..], sent[start..start + 200]) < 25 }
+}
+
 test "dropped samples don't give shifted bits" {
   (report, wrong) = receive_damaged((edit samples) => samples.remove_range(4000, 4022))
   expect wrong <= 2 and report.gaps.size == 1

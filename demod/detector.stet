@@ -110,19 +110,53 @@ pub fn Detector.decide(self, symbol: Complex) -> Complex {
   }
 }
 
-// Sets `evidence` to the log of how much likelier each symbol is to be signal than to be nothing
-// but noise of `rival_power`.
-pub fn Detector.weigh(self, symbols: [Complex], rival_power: F64, edit evidence: [F64]) {
-  require evidence.size == symbols.size
+// What symbols may be, other than a signal in lock. It may be gone, leaving noise of some power, or
+// it may be there with a phase that isn't being followed.
+pub type Rival = noise(F64) | spinning
 
-  rival = max(rival_power, 1e-6 * @noise)  // Perfect silence would divide by zero.
-  base = (rival / @noise).ln() - @amplitude * @amplitude / @noise
-  slope = 1.0 / rival - 1.0 / @noise
-  for index, symbol in symbols {
-    evidence[index] = base + slope * symbol.power() + log_cosh_half(symbol.re * @gain)
-    if @modulation is :qpsk { evidence[index] += log_cosh_half(symbol.im * @gain) }
+// Sets `weights` to the log of how much likelier each symbol is to be in lock than to be the rival.
+pub fn Detector.weigh(self, symbols: [Complex], rival: Rival, edit weights: List<F64>) {
+  weights.clear()
+  match rival {
+    :noise(measured) => {
+      power = max(measured, 1e-6 * @noise)  // Perfect silence would divide by zero.
+      base = (power / @noise).ln() - @amplitude * @amplitude / @noise
+      slope = 1.0 / power - 1.0 / @noise
+      for symbol in symbols {
+        weights.push(@affinity(symbol) + base + slope * symbol.power())
+      }
+    }
+    :spinning => {
+      scale = 2.0 * @amplitude / @noise
+      for symbol in symbols {
+        weights.push(@affinity(symbol) - log_bessel(scale * symbol.power().sqrt()))
+      }
+    }
   }
 }
+
+// The part of a symbol's log-likelihood in lock that depends on its phase.
+fn Detector.affinity(self, symbol: Complex) -> F64 {
+  match @modulation {
+    :bpsk => log_cosh_half(symbol.re * @gain)
+    :qpsk => log_cosh_half(symbol.re * @gain) + log_cosh_half(symbol.im * @gain)
+  }
+}
+
+// ln(I0(x)) - x, where I0 is the Bessel function that averages e^(x cos(phase)) over all phases.
+const bessel_steps = 16.0
+
+const bessel_table: List<F64> = List.filled_by(1024, index => {
+  x = (F64(index) + 0.5) / bessel_steps
+  var total = 0.0
+  for point in 0..32 {
+    total += (x * ((pi * (F64(point) + 0.5) / 32.0).cos() - 1.0)).exp()
+  }
+
+  (total / 32.0).ln()
+})
+
+fn log_bessel(x: F64) -> F64 { x + bessel_table[(x * bessel_steps).to_int_clamped(0, 1023)] }
 
 fn log_cosh_half(ratio: F64) -> F64 { ratio.abs() / 2.0 + softness(ratio).excess }
 

@@ -60,7 +60,16 @@ test "constant bits say nothing about the clock" {
 test "the evidence is for a signal, and against noise of the same power" {
   (snr_db, gain) = each((5.0, 1.0), (-60.0, 0.00115))
   symbols = received(Pass { snr_db, gain }, random_bits(1000, 1))
-  var evidence = List.filled(symbols.size, 0.0)
-  detector_at(:qpsk, 5.0).weigh(symbols, mean_power(symbols), edit evidence)
+  var evidence = List<F64>()
+  detector_at(:qpsk, 5.0).weigh(symbols, :noise(mean_power(symbols)), edit evidence)
   expect if snr_db > 0.0 { math.sum(evidence) > 50.0 } else { math.sum(evidence) < -50.0 }
+}
+
+test "the evidence is for a steady phase, and against one that spins" {
+  spin = each(0.0, 0.003)
+  steady = received(Pass { snr_db: 5.0 }, random_bits(2000, 1))
+  symbols = List.filled_by(steady.size, index => steady[index] * complex.unit(spin * F64(index)))
+  var evidence = List<F64>()
+  detector_at(:qpsk, 5.0).weigh(symbols, :spinning, edit evidence)
+  expect if spin == 0.0 { math.sum(evidence) > 50.0 } else { math.sum(evidence) < -50.0 }
 }

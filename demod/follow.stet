@@ -6,6 +6,7 @@ import ./filter { Filter, Sample, whole }
 import ./lock { Lock }
 import ./modulation { Modulation }
 import ./output { Confidence }
+import ./tally { Tally }
 import ./track { Reading, Track }
 
 pub data Receiver { samples: [Sample], filter: Filter, modulation: Modulation }
@@ -34,14 +35,10 @@ pub data Run {
 
 const largest_block = 32
 
-// Each symbol's evidence has this taken off, so that a signal that's too weak to follow loses lock.
-const toll = 0.05
-
-// Lock is lost once the evidence has fallen this far from its peak.
-const loss_limit = 14.0
-
-// At a run's end, a symbol is kept only if there's this much evidence that the signal reached it.
-const edge_margin = 5.0
+// How far the evidence may fall before lock is lost. The second is the smaller, as a slip of the
+// phase is brief, and harms every bit after it if it's missed.
+const presence_limit = 14.0
+const steadiness_limit = 10.0
 
 // A symbol counts as recorded if its centre is no later than this, half a sample past the last one.
 pub fn Receiver.end_time(self) -> F64 { (F64(@samples.size) - 0.5) / @filter.samples_per_symbol }
@@ -55,11 +52,12 @@ pub fn Receiver.follow(
   direction: Direction = :forward,
 ) -> Run {
   var run = Run { first, direction, lock: start }, lock = copy start
-  var symbols = List<Complex>(), weights = List<F64>()
-  var done: Size = 0, peak: Size = 0, evidence = 0.0, is_lost = false
-  while not is_lost {
+  var symbols = List<Complex>(), against_noise = List<F64>(), against_spin = List<F64>()
+  var presence = Tally.new(@modulation.toll, presence_limit, start)
+  var steadiness = Tally.new(0.0, steadiness_limit, start)
+  loop {
     // Blocks start small, so that the tracks are corrected often while they're still rough.
-    next = run.symbol(done)
+    next = run.symbol(presence.count)
     left = whole((F64(direction.step) * (lock.clock.phase_at(until) - F64(next))).floor()) + 1
     size = min(left, (lock.level.count / 4.0).to_int_clamped(4, largest_block))
     if size <= 0 { break }
@@ -70,25 +68,27 @@ pub fn Receiver.follow(
     @read(lock, next, size, direction, edit symbols)
     detector = Detector.new(@modulation, lock.level)
     detector.add_bits(symbols, edit run.bits)
-    weights.grow_to(size, 0.0)
-    detector.weigh(symbols, mean_power(symbols), edit weights[..size])
+    detector.weigh(symbols, :noise(mean_power(symbols)), edit against_noise)
+    detector.weigh(symbols, :spinning, edit against_spin)
 
-    earlier_peak = peak
-    for weight in weights[..size] {
-      done += 1
-      evidence += weight - toll
-      if evidence > run.evidence { (run.evidence, peak) = (evidence, done) }
-      is_lost = evidence < run.evidence - loss_limit
-      if is_lost { break }
-    }
+    presence.add(against_noise, lock)
+    steadiness.add(against_spin[..presence.count - steadiness.count], lock)
+    if presence.is_lost() or steadiness.is_lost() { break }
 
-    if peak > earlier_peak { run.lock = lock }
     if direction is :backward { symbols.reverse() }
-    if not is_lost { @learn(edit lock, detector, symbols, edit run.readings) }
+    @learn(edit lock, detector, symbols, edit run.readings)
   }
 
-  is_clean = evidence > run.evidence - edge_margin
-  run.keep(if is_clean { done } else { @find_edge(run, peak, done) }, @modulation)
+  (run.evidence, run.lock) = (presence.best, presence.lock)
+  var count = steadiness.count
+  if presence.is_doubtful() { count = min(count, @find_edge(run, presence)) }
+
+  // Where the signal has simply gone, its phase means nothing.
+  if steadiness.is_doubtful() and not presence.is_lost() and steadiness.safe < count {
+    (count, run.lock) = (steadiness.safe, steadiness.lock)
+  }
+
+  run.keep(count, @modulation)
   run
 }
 
@@ -141,28 +141,23 @@ const edge_reach = 128
 
 // Returns how many of a run's symbols came before the signal ended. Now that the noise after the
 // peak can be measured, the symbols near it can be told from that noise far more sharply.
-fn Receiver.find_edge(edit self, run: Run, peak: Size, done: Size) -> Size {
-  from = max(peak - edge_reach, 0)
+fn Receiver.find_edge(edit self, run: Run, presence: Tally) -> Size {
+  from = max(presence.peak - edge_reach, 0)
   var symbols = List<Complex>()
-  @read(
-    run.lock,
-    run.symbol(from),
-    min(peak + edge_reach, done) - from,
-    run.direction,
-    edit symbols,
-  )
+  count = min(presence.peak + edge_reach, presence.count) - from
+  @read(run.lock, run.symbol(from), count, run.direction, edit symbols)
 
-  rival_power = mean_power(symbols[peak - from..])
-  var weights = List.filled(symbols.size, 0.0)
-  Detector.new(@modulation, run.lock.level).weigh(symbols, rival_power, edit weights)
+  rival_power = mean_power(symbols[presence.peak - from..])
+  var weights = List<F64>()
+  Detector.new(@modulation, run.lock.level).weigh(symbols, :noise(rival_power), edit weights)
   var totals: List<F64> = [0.0], total = 0.0, best = 0.0
   for weight in weights {
-    total += weight - toll
+    total += weight - presence.toll
     totals.push(total)
     best = max(best, total)
   }
 
-  kept = totals.find_where(sum => sum > best - edge_margin) else panic("the best is among them")
+  kept = totals.find_where(sum => sum > best - tally.margin) else panic("the best is among them")
 
   // Strong interference leaks through the filter's tails, and can turn one symbol into another.
   spoiled = if rival_power > 4.0 * run.lock.level.power { whole(@filter.reach.floor()) } else { 0 }

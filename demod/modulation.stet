@@ -5,11 +5,11 @@ import ./complex { Complex }
 // A 1 is sent as a positive amplitude and a 0 as a negative one. BPSK sends each bit on I. QPSK
 // sends the first of each pair on I, and the second on Q.
 //
-// Lock is judged as if Es/N0 were at least `least_snr`, since much below that the phase could slip
-// unseen.
-pub table Modulation | bits_per_symbol: Int | least_snr: F64 {
-  bpsk               | 1                    | 0.7
-  qpsk               | 2                    | 2.2
+// Lock is judged as if Es/N0 were at least `least_snr`, and each symbol has to give `toll` nats of
+// evidence on average. A weaker signal could slip unseen.
+pub table Modulation | bits_per_symbol: Int | least_snr: F64 | toll: F64 {
+  bpsk               | 1                    | 0.8            | 0.08
+  qpsk               | 2                    | 2.2            | 0.05
 }
 
 // Returns the symbols that carry `bits`. Each has a power of 1.

@@ -1,0 +1,50 @@
+// Adds up a run's evidence for being in lock, against one rival, and notices when it has turned.
+// This is Page's cumulative sum test. Evidence is in nats, and positions count symbols.
+
+import ./lock { Lock }
+
+// At a run's end, a symbol is kept only if there's this much evidence that lock reached it.
+pub const margin = 5.0
+
+pub type Tally {
+  // Each symbol's evidence has `toll` taken off. Lock is lost once the total is `limit` off its
+  // best.
+  pub readonly toll: F64,
+  limit: F64,
+  total: F64 = 0.0,
+  pub readonly count: Size = 0,
+
+  // The best total, where it was, and the lock that the symbols there were read with.
+  pub readonly best: F64 = 0.0,
+  pub readonly peak: Size = 0,
+  pub readonly lock: Lock,
+
+  // A position that the total has since risen `margin` above, and the next one that may become so.
+  pub readonly safe: Size = 0,
+  candidate: Size = 0,
+  candidate_total: F64 = 0.0,
+}
+
+pub fn Tally.new(toll: F64, limit: F64, lock: Lock) -> Tally { Tally { toll, limit, lock } }
+
+// Adds the evidence of symbols that were read with `lock`, stopping at any that loses it.
+pub fn Tally.add(edit self, weights: [F64], lock: Lock) {
+  start = @count
+  for weight in weights {
+    @count += 1
+    @total += weight - @toll
+    if @total > @best { (@best, @peak) = (@total, @count) }
+    if @total > @candidate_total + margin {
+      (@safe, @candidate, @candidate_total) = (@candidate, @count, @total)
+    }
+
+    if @is_lost() { break }
+  }
+
+  if @peak > start { @lock = lock }
+}
+
+pub fn Tally.is_lost(self) -> Bool { @total < @best - @limit }
+
+// Tells whether the symbols since the peak can't be taken on trust.
+pub fn Tally.is_doubtful(self) -> Bool { @total < @best - margin }
