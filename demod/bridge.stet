@@ -15,8 +15,9 @@ const most_doubt = 1e-4
 const jump_chance = 1e-7
 
 // How steady the oscillators are isn't known. So each of these multiples of the usual wander is
-// tried, and counts for as much as it explains the readings.
-const phase_scales = [1e-3, 3e-2, 1.0, 30.0]
+// tried, and counts for as much as it explains the readings. Those over 1 start out as much less
+// likely as they're larger.
+const phase_scales = [1e-3, 3e-2, 1.0, 10.0, 100.0, 1000.0]
 const rate_scales = [1e-7, 3e-6, 1e-4, 3e-3, 0.1, 3.0, 100.0]
 
 // Returns how many cycles the readings `after` the gap are ahead of those `before` it.
@@ -35,10 +36,13 @@ pub fn cycles_ahead(before: [Reading], after: [Reading], prior: Prior) -> Int? {
         drift: rate * usual.drift,
       }
 
-      steps.push(measure_step(before.last_items(context), after.first_items(context), Prior {
+      var step = measure_step(before.last_items(context), after.first_items(context), Prior {
         ..prior,
         wander,
-      }))
+      })
+
+      step.log_likelihood -= (max(phase, 1.0) * max(rate, 1.0)).ln()
+      steps.push(step)
     }
   }
 

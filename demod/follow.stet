@@ -37,8 +37,8 @@ const largest_block = 32
 
 // How far the evidence may fall before lock is lost. The second is the smaller, as a slip of the
 // phase is brief, and harms every bit after it if it's missed.
-const presence_limit = 14.0
-const steadiness_limit = 10.0
+const presence_limit = 20.0
+const steadiness_limit = 11.0
 
 // A symbol counts as recorded if its centre is no later than this, half a sample past the last one.
 pub fn Receiver.end_time(self) -> F64 { (F64(@samples.size) - 0.5) / @filter.samples_per_symbol }
