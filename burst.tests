@@ -90,6 +90,18 @@ test "a fade may begin right after the pattern" {
   expect report.gaps == [Gap { start: 0, end: 400 }] and errors(soft, sent) == 0
 }
 
+test "snatches of signal that can't be placed alone are placed together" {
+  fades = List.filled_by(9, index => (1600 + 400 * index, 1830 + 400 * index))
+  pass = Pass { samples_per_symbol: 2.0, fades: [(72, 1430)] + fades }
+  sent = random_bits(2 * 5100, 1)
+  (report, soft) = receive(pass, sent, sent.size)
+  expect report.gaps.size == 10 and report.gaps[0] == Gap { start: 80, end: 2796 }
+  expect errors(soft, sent) == 0
+
+  (alone, _) = receive(pass, sent[..2 * 1600], sent.size)
+  expect alone.gaps == [Gap { start: 80, end: alone.bit_count }]
+}
+
 test "a signal that comes back too late to be placed stays at zero" {
   sent = random_bits(2 * 12_300, 1)
   (report, soft) =

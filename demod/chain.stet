@@ -1,0 +1,102 @@
+// Runs whose places and phases are tied to each other.
+
+import ./bridge { Prior }
+import ./follow { Readings, Run }
+import ./lock { Lock }
+import ./modulation { Modulation }
+import ./output { Confidence }
+import ./track { Reading, Track }
+
+// The bits of one run, and the number of its first symbol.
+pub data Link { first: Int, bits: List<Confidence> }
+
+pub type Chain {
+  modulation: Modulation,
+  pub readonly links: List<Link>,
+  readings: Readings,
+
+  // The lock at the end of the last run, and the symbol after it.
+  pub readonly lock: Lock,
+  pub readonly end: Int,
+}
+
+pub fn Chain.of_run(take run: Run, modulation: Modulation) -> Chain {
+  end = run.symbol(run.count)
+  Chain {
+    modulation,
+    links: [Link { first: run.first, bits: run.bits }],
+    readings: run.readings,
+    lock: run.lock,
+    end,
+  }
+}
+
+// Returns a chain with no bits, whose only readings are the pattern's.
+pub fn Chain.of_pattern(opening: Lock, pattern_size: Size, modulation: Modulation) -> Chain {
+  readings = Readings { clock: [opening.clock.reading()], carrier: [opening.carrier.reading()] }
+  Chain { modulation, links: [], readings, lock: opening, end: pattern_size }
+}
+
+// How many symbols, and how many of the modulation's ambiguities, one chain is ahead of another.
+pub data Lead { symbols: Int = 0, turns: Int = 0 }
+
+// Returns how far a later chain is ahead of this one, or none if that's in doubt.
+pub fn Chain.lead_of(self, later: Chain) -> Lead? {
+  // The rates' spreads are wide, as the readings themselves have to show the rates.
+  symbols = try bridge.cycles_ahead(@readings.clock, later.readings.clock, Prior {
+    cycle: 1.0,
+    rate: 1.0,
+    rate_spread: 3.0 * lock.clock_rate_spread,
+    drift_spread: lock.clock_drift_spread,
+    wander: lock.clock_wander,
+  })
+
+  turns = try bridge.cycles_ahead(@readings.carrier, later.readings.carrier, Prior {
+    cycle: @modulation.ambiguity(),
+    rate: @lock.carrier.rate,
+    rate_spread: 0.05,
+    drift_spread: lock.carrier_drift_spread,
+    wander: lock.carrier_wander,
+  })
+
+  // Two runs can't have the same symbol.
+  if (try later.links.first()).first - symbols < @end { none } else { Lead { symbols, turns } }
+}
+
+// Takes a later chain's lead away, and adds it to the end of this one.
+pub fn Chain.append(edit self, take later: Chain, lead: Lead) {
+  for link in take later.links {
+    var bits = link.bits
+    turn_bits(edit bits, @modulation, lead.turns)
+    @links.push(Link { first: link.first - lead.symbols, bits })
+  }
+
+  (@lock, @end) = (later.lock, later.end - lead.symbols)
+  carry(edit @lock.clock, later.readings.clock, -F64(lead.symbols), edit @readings.clock)
+  carry(
+    edit @lock.carrier,
+    later.readings.carrier,
+    -F64(lead.turns) * @modulation.ambiguity(),
+    edit @readings.carrier,
+  )
+}
+
+// Adds `offset` to a track and to its readings, which go on the end of `kept`.
+fn carry(edit track: Track, readings: [Reading], offset: F64, edit kept: List<Reading>) {
+  track.shift(offset)
+  for reading in readings {
+    kept.push(Reading { ..reading, phase: reading.phase + offset })
+  }
+}
+
+// Changes bits as if their symbols had been turned anticlockwise by `count` times the ambiguity.
+fn turn_bits(edit bits: [Confidence], modulation: Modulation, count: Int) {
+  for _ in 0..count.floor_mod(2 * modulation.bits_per_symbol) {
+    match modulation {
+      :bpsk => for edit bit in bits { bit = -bit }
+      :qpsk => for at in 0..bits.size / 2 {
+        (bits[2 * at], bits[2 * at + 1]) = (-bits[2 * at + 1], bits[2 * at])
+      }
+    }
+  }
+}
