@@ -11,8 +11,8 @@ pub data Prior { cycle: F64, rate: F64, rate_spread: F64, drift_spread: F64, wan
 const most_doubt = 1e-4
 
 // The weight given to a phase having jumped by any amount at all, as when samples were dropped.
-// It rejects an offset that's about four and a half standard deviations from a whole number.
-const jump_chance = 1e-7
+// It rejects an offset that's about five standard deviations from a whole number.
+const jump_chance = 1e-8
 
 // How steady the oscillators are isn't known. So each of these multiples of the usual wander is
 // tried, and counts for as much as it explains the readings. Those over 1 start out as much less

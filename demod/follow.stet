@@ -35,10 +35,11 @@ pub data Run {
 
 const largest_block = 32
 
-// How far the evidence may fall before lock is lost. The second is the smaller, as a slip of the
-// phase is brief, and harms every bit after it if it's missed.
+// How far the evidence may fall before lock is lost. Each nat makes a false alarm e times rarer.
 const presence_limit = 20.0
-const steadiness_limit = 11.0
+
+// This starts lower, since a slip of the phase is brief, and likeliest before the tracks settle.
+fn steadiness_limit(followed: Size) -> F64 { min(11.0 + F64(followed) / 100.0, 17.0) }
 
 // A symbol counts as recorded if its centre is no later than this, half a sample past the last one.
 pub fn Receiver.end_time(self) -> F64 { (F64(@samples.size) - 0.5) / @filter.samples_per_symbol }
@@ -53,8 +54,8 @@ pub fn Receiver.follow(
 ) -> Run {
   var run = Run { first, direction, lock: start }, lock = copy start
   var symbols = List<Complex>(), against_noise = List<F64>(), against_spin = List<F64>()
-  var presence = Tally.new(@modulation.toll, presence_limit, start)
-  var steadiness = Tally.new(0.0, steadiness_limit, start)
+  var presence = Tally.new(@modulation.toll, start)
+  var steadiness = Tally.new(0.0, start)
   loop {
     // Blocks start small, so that the tracks are corrected often while they're still rough.
     next = run.symbol(presence.count)
@@ -71,9 +72,10 @@ pub fn Receiver.follow(
     detector.weigh(symbols, :noise(mean_power(symbols)), edit against_noise)
     detector.weigh(symbols, :spinning, edit against_spin)
 
-    presence.add(against_noise, lock)
-    steadiness.add(against_spin[..presence.count - steadiness.count], lock)
-    if presence.is_lost() or steadiness.is_lost() { break }
+    presence.add(against_noise, presence_limit, lock)
+    counted = against_spin[..presence.count - steadiness.count]
+    steadiness.add(counted, steadiness_limit(steadiness.count), lock)
+    if presence.is_lost or steadiness.is_lost { break }
 
     if direction is :backward { symbols.reverse() }
     @learn(edit lock, detector, symbols, edit run.readings)
@@ -84,7 +86,7 @@ pub fn Receiver.follow(
   if presence.is_doubtful() { count = min(count, @find_edge(run, presence)) }
 
   // Where the signal has simply gone, its phase means nothing.
-  if steadiness.is_doubtful() and not presence.is_lost() and steadiness.safe < count {
+  if steadiness.is_doubtful() and not presence.is_lost and steadiness.safe < count {
     (count, run.lock) = (steadiness.safe, steadiness.lock)
   }
 

@@ -7,10 +7,9 @@ import ./lock { Lock }
 pub const margin = 5.0
 
 pub type Tally {
-  // Each symbol's evidence has `toll` taken off. Lock is lost once the total is `limit` off its
-  // best.
+  // Each symbol's evidence has this taken off.
   pub readonly toll: F64,
-  limit: F64,
+  pub readonly is_lost: Bool = false,
   total: F64 = 0.0,
   pub readonly count: Size = 0,
 
@@ -25,10 +24,11 @@ pub type Tally {
   candidate_total: F64 = 0.0,
 }
 
-pub fn Tally.new(toll: F64, limit: F64, lock: Lock) -> Tally { Tally { toll, limit, lock } }
+pub fn Tally.new(toll: F64, lock: Lock) -> Tally { Tally { toll, lock } }
 
-// Adds the evidence of symbols that were read with `lock`, stopping at any that loses it.
-pub fn Tally.add(edit self, weights: [F64], lock: Lock) {
+// Adds the evidence of symbols that were read with `lock`. Lock is lost, and the rest are left out,
+// if the total falls more than `limit` from its best.
+pub fn Tally.add(edit self, weights: [F64], limit: F64, lock: Lock) {
   start = @count
   for weight in weights {
     @count += 1
@@ -38,13 +38,12 @@ pub fn Tally.add(edit self, weights: [F64], lock: Lock) {
       (@safe, @candidate, @candidate_total) = (@candidate, @count, @total)
     }
 
-    if @is_lost() { break }
+    @is_lost = @total < @best - limit
+    if @is_lost { break }
   }
 
   if @peak > start { @lock = lock }
 }
-
-pub fn Tally.is_lost(self) -> Bool { @total < @best - @limit }
 
 // Tells whether the symbols since the peak can't be taken on trust.
 pub fn Tally.is_doubtful(self) -> Bool { @total < @best - margin }
