@@ -11,3 +11,6 @@ compile demo
 dist/demo > dist/demo.txt
 grep -Fx 'No lock from bit 224 up to bit 368' dist/demo.txt
 grep -Fx 'Low of 984 hPa moving east. __________________, and rain by dusk. Fair on Sunday.' dist/demo.txt
+
+compile tests
+dist/tests

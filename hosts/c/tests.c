@@ -1,0 +1,263 @@
+// Tests of the built library that need C's view of memory, or more bursts than the others can run.
+#include <stdio.h>
+#include <string.h>
+#include <sys/mman.h>
+#include <time.h>
+#include <unistd.h>
+#include "burst.h"
+#include "satellite.h"
+
+#define EXPECT(condition) \
+  do { \
+    if (!(condition)) { \
+      printf("FAILED at line %d: %s\n", __LINE__, #condition); \
+      exit(1); \
+    } \
+  } while (0)
+
+enum { PATTERN_SYMBOLS = 64 };
+
+static uint8_t *random_bits(long count) {
+  uint8_t *bits = allocate(count, 1);
+  for (long index = 0; index < count; index++) bits[index] = uniform() < 0.5;
+  return bits;
+}
+
+static Pass random_pass(int bits_per_symbol, double snr_db) {
+  Pass pass = {.bits_per_symbol = bits_per_symbol, .snr_db = snr_db, .tail = 0.55};
+  pass.samples_per_symbol = between(2, 3);
+  pass.rolloff = 0.35;
+  pass.delay = between(0, 300);
+  pass.phase = uniform();
+  pass.frequency = between(-0.05, 0.05);
+  pass.drift = between(-1e-7, 1e-7);
+  pass.clock_error = between(-2e-4, 2e-4);
+  return pass;
+}
+
+static burst_Settings settings_for(const Pass *pass) {
+  return (burst_Settings){
+    .sample_rate = 72000 * pass->samples_per_symbol,
+    .symbol_rate = 72000,
+    .modulation = pass->bits_per_symbol == 1 ? burst_Modulation_bpsk : burst_Modulation_qpsk,
+    .rolloff = pass->rolloff,
+    .max_shift = 4000,
+    .threshold = 0.55,
+  };
+}
+
+// What became of some bursts. The first three count bits that were sent outside any fade.
+typedef struct {
+  long bits, zeros, errors;
+  long leaked;   // Bits of a fade that weren't zero.
+  long garbled;  // Bursts with a stretch of bits that were turned or shifted.
+  long missed;   // Bursts whose pattern wasn't found.
+  double seconds;
+} Outcome;
+
+static void add_bits(Outcome *outcome, const Pass *pass, const int8_t *soft, const uint8_t *sent, long count) {
+  // This climbs while bits are confidently wrong more than a fifth of the time, as noise can't keep up.
+  long suspicion = 0;
+  bool is_garbled = false;
+  for (long index = 0; index < count; index++) {
+    long symbol = PATTERN_SYMBOLS + index / pass->bits_per_symbol;
+    if (symbol >= pass->fade_start && symbol < pass->fade_end) {
+      outcome->leaked += soft[index] != 0;
+      continue;
+    }
+
+    bool is_wrong = soft[index] != 0 && (soft[index] > 0) != sent[index];
+    outcome->bits++;
+    outcome->zeros += soft[index] == 0;
+    outcome->errors += is_wrong;
+    suspicion += (is_wrong ? 4 : -1) * abs(soft[index]);
+    if (suspicion < 0) suspicion = 0;
+    is_garbled |= suspicion > 2000;
+  }
+  outcome->garbled += is_garbled;
+}
+
+static void add_burst(Outcome *outcome, const Pass *pass, long symbols) {
+  size_t pattern_size = PATTERN_SYMBOLS * pass->bits_per_symbol, count = symbols * pass->bits_per_symbol;
+  uint8_t *bits = random_bits(pattern_size + count);
+  int8_t *soft = allocate(count, 1);
+  burst_SampleSlice samples = record(pass, bits, pattern_size + count);
+  burst_Settings settings = settings_for(pass);
+
+  clock_t start = clock();
+  burst_ReportOrProblem result = burst_demodulate(
+      samples, &settings, (burst_Bytes){bits, pattern_size}, (burst_MutableI8Slice){soft, count});
+  outcome->seconds += (double)(clock() - start) / CLOCKS_PER_SEC;
+
+  if (result.kind == burst_ReportOrProblem_ok) {
+    add_bits(outcome, pass, soft, bits + pattern_size, count);
+    burst_drop_Report(&result.ok);
+  } else {
+    EXPECT(result.failed == burst_Problem_no_pattern);
+    outcome->missed++;
+  }
+
+  free((void *)samples.data);
+  free(soft);
+  free(bits);
+}
+
+// The share of bits that a perfect receiver gets wrong.
+static double ideal_error_rate(int bits_per_symbol, double snr_db) {
+  return erfc(sqrt(pow(10, snr_db / 10) / bits_per_symbol)) / 2;
+}
+
+static void test_bursts_with_fades(int bits_per_symbol, double snr_db) {
+  enum { BURSTS = 100 };
+  Outcome outcome = {0};
+  for (int burst = 0; burst < BURSTS; burst++) {
+    Pass pass = random_pass(bits_per_symbol, snr_db);
+    pass.fade_start = (long)between(2000, 6000);
+    pass.has_agc = burst % 2;
+
+    // A shorter fade holds too little evidence to be told from a weak signal, above all when the
+    // power doesn't drop. test_hard_channels has those.
+    pass.fade_end = pass.fade_start + (long)between(pass.has_agc ? 300 : 100, 1500);
+    add_burst(&outcome, &pass, 10000);
+  }
+
+  double error_rate = (double)outcome.errors / (outcome.bits - outcome.zeros);
+  printf("%d-bit symbols at %.0f dB: %.5f wrong (ideal %.5f), %.4f zero, %ld leaked\n", bits_per_symbol, snr_db,
+         error_rate, ideal_error_rate(bits_per_symbol, snr_db), (double)outcome.zeros / outcome.bits, outcome.leaked);
+  EXPECT(outcome.missed == 0 && outcome.garbled == 0);
+  EXPECT(error_rate < ideal_error_rate(bits_per_symbol, snr_db - 0.3));
+  EXPECT(outcome.zeros < 0.03 * outcome.bits);
+  EXPECT(outcome.leaked < BURSTS);
+}
+
+// Bits may be lost here, but those that come back mustn't be turned or shifted.
+static void test_hard_channels(void) {
+  Outcome outcome = {0};
+  for (int burst = 0; burst < 400; burst++) {
+    int bits_per_symbol = 1 + burst % 2;
+    Pass pass = random_pass(bits_per_symbol, between(-6, 3) + 4 * bits_per_symbol);
+    pass.fade_start = (long)between(PATTERN_SYMBOLS, 3000);
+    pass.fade_end = pass.fade_start + (long)pow(5000, uniform());
+    pass.has_agc = uniform() < 0.5;
+    pass.jitter = between(0, 1e-3);
+    pass.swell_db = between(0, 10);
+    pass.swell_period = between(1000, 10000);
+    add_burst(&outcome, &pass, 10000);
+  }
+
+  printf("Hard channels: %.2f zero, %ld missed\n", (double)outcome.zeros / outcome.bits, outcome.missed);
+  EXPECT(outcome.garbled == 0);
+  EXPECT(outcome.zeros < 0.7 * outcome.bits);
+}
+
+// Returns memory that ends where a page begins that can't be touched.
+static void *fenced(size_t size, const void *contents, int protection) {
+  size_t page = sysconf(_SC_PAGESIZE), rounded = (size / page + 1) * page;
+  char *start = mmap(NULL, rounded + page, PROT_READ | PROT_WRITE, MAP_PRIVATE | MAP_ANONYMOUS, -1, 0);
+  EXPECT(start != MAP_FAILED);
+  if (contents) memcpy(start + rounded - size, contents, size);
+  EXPECT(mprotect(start, rounded, protection) == 0 && mprotect(start + rounded, page, PROT_NONE) == 0);
+  return start + rounded - size;
+}
+
+// A write to the samples, or any access past the end of a buffer, would end the process.
+static void test_memory_is_respected(void) {
+  Pass pass = random_pass(2, 15);
+  uint8_t *bits = random_bits(1128);
+  burst_SampleSlice made = record(&pass, bits, 1128);
+  burst_SampleSlice samples = {fenced(made.size * sizeof *made.data, made.data, PROT_READ), made.size};
+  burst_Bytes pattern = {fenced(128, bits, PROT_READ), 128};
+  burst_Settings settings = settings_for(&pass);
+
+  for (int64_t capacity = 0; capacity < 1100; capacity += 37) {
+    burst_MutableI8Slice soft = {fenced(capacity, NULL, PROT_READ | PROT_WRITE), capacity};
+    burst_ReportOrProblem result = burst_demodulate(samples, &settings, pattern, soft);
+    EXPECT(result.kind == burst_ReportOrProblem_ok);
+    EXPECT(result.ok.bit_count == (capacity < 1000 ? capacity : 1000));
+    EXPECT(result.ok.bit_count + result.ok.bits_left_out == 1000);
+    for (int64_t bit = 0; bit < result.ok.bit_count; bit++) EXPECT((soft.data[bit] > 0) == bits[128 + bit]);
+    burst_drop_Report(&result.ok);
+  }
+
+  burst_ReportOrProblem empty =
+      burst_demodulate((burst_SampleSlice){NULL, 0}, &settings, pattern, (burst_MutableI8Slice){NULL, 0});
+  EXPECT(empty.kind == burst_ReportOrProblem_failed && empty.failed == burst_Problem_no_pattern);
+  free((void *)made.data);
+  free(bits);
+}
+
+// Odd settings and wrecked samples mustn't stop the process.
+static void test_odd_input(int rounds) {
+  for (int round = 0; round < rounds; round++) {
+    Pass pass = random_pass(1 + round % 2, between(-5, 60));
+    pass.rolloff = (round / 200 % 5 + 0.1) / 4.1;
+    pass.samples_per_symbol = (1 + pass.rolloff) * pow(6, uniform() * uniform());
+    pass.clock_error = 0.03 * pow(between(-1, 1), 5);
+    pass.drift = 1e-3 * pow(between(-1, 1), 7);
+    long count = 2 * (long)(4 * pow(400, uniform()));
+    uint8_t *bits = random_bits(count);
+    if (round % 5 == 0) memset(bits + count / 4, 1, count / 2);
+    burst_SampleSlice samples = record(&pass, bits, count);
+
+    burst_Sample *data = (burst_Sample *)samples.data;
+    for (int damage = 0; damage < round % 4; damage++) {
+      size_t start = uniform() * samples.size, length = pow(samples.size - start, uniform());
+      double gain = uniform() < 0.3 ? 0 : pow(10, between(-46, 40));
+      for (size_t at = start; at < start + length; at++) {
+        data[at].re = fmax(fmin(gain * data[at].re, 3.4e38), -3.4e38);
+        data[at].im = fmax(fmin(gain * data[at].im, 3.4e38), -3.4e38);
+      }
+    }
+
+    burst_Settings settings = settings_for(&pass);
+    settings.threshold = pow(uniform(), round % 7 ? 0.3 : 30);
+    if (round % 9 == 0) settings.rolloff = pass.rolloff * pow(uniform(), 30);
+    if (round % 11 == 0) settings.max_shift = round % 22 ? 0 : settings.sample_rate / 2;
+    size_t pattern_size = 2 * (long)(4 * pow(fmin(count / 8, 20), uniform()));
+    int8_t soft[4000];
+    burst_ReportOrProblem result = burst_demodulate(
+        samples, &settings, (burst_Bytes){bits, pattern_size}, (burst_MutableI8Slice){soft, sizeof soft});
+    if (result.kind == burst_ReportOrProblem_ok) burst_drop_Report(&result.ok);
+    else EXPECT(result.failed == burst_Problem_no_pattern);
+    free(data);
+    free(bits);
+  }
+}
+
+// The carrier sweeps through 7 kHz, as it does in a pass at 137 MHz. The signal is gone for a while.
+static void test_long_recording(long seconds) {
+  long symbols = 72000 * seconds;
+  Pass pass = random_pass(2, 8);
+  pass.samples_per_symbol = 2;
+  pass.frequency = 3500.0 / 72000;
+  pass.drift = -2 * pass.frequency / symbols;
+  pass.fade_start = symbols / 2;
+  pass.fade_end = pass.fade_start + 20000;
+  Outcome outcome = {0};
+  add_burst(&outcome, &pass, symbols);
+
+  printf("%ld s of signal took %.2f s, with %ld good bits zero\n", seconds, outcome.seconds, outcome.zeros);
+  EXPECT(outcome.missed == 0 && outcome.garbled == 0 && outcome.zeros < 1e-4 * outcome.bits);
+}
+
+static void test_noise_gives_no_bits(long seconds) {
+  Pass pass = random_pass(2, -100);
+  Outcome outcome = {0};
+  add_burst(&outcome, &pass, 72000 * seconds);
+  printf("%ld s of noise took %.2f s\n", seconds, outcome.seconds);
+  EXPECT(outcome.missed == 1);
+}
+
+// An argument multiplies the length of the last three tests. 30 makes a whole pass of 15 minutes.
+int main(int argc, char **argv) {
+  int scale = argc > 1 ? atoi(argv[1]) : 1;
+  test_memory_is_respected();
+  test_bursts_with_fades(1, 0);
+  test_bursts_with_fades(1, 6);
+  test_bursts_with_fades(2, 4);
+  test_bursts_with_fades(2, 10);
+  test_hard_channels();
+  test_odd_input(2000 * scale);
+  test_long_recording(30 * scale);
+  test_noise_gives_no_bits(2 * scale);
+}
