@@ -1,8 +1,6 @@
 // A Kalman filter for a phase that advances with time. One follows the carrier, in turns, and
 // another the symbol clock, in symbols. Time is in symbols at the nominal rate.
 
-import arrays
-
 // A measurement of a phase.
 pub data Reading { time: F64, phase: F64, variance: F64 }
 
@@ -60,7 +58,7 @@ pub fn Track.move_to(edit self, time: F64) {
   [phase, rate, drift] = coast([@phase, @rate, @drift], step)
   (@time, @phase, @rate, @drift) = (time, phase, rate, drift)
 
-  rows = arrays.map(@covariance, row => coast(row, step))
+  rows = [coast(@covariance[0], step), coast(@covariance[1], step), coast(@covariance[2], step)]
   added = @wander.over(step)
   for i in 0..3 {
     column = coast([rows[0][i], rows[1][i], rows[2][i]], step)
@@ -92,8 +90,9 @@ fn Wander.over(self, step: F64) -> [[F64; 3]; 3] {
 pub fn Track.observe(edit self, reading: Reading) -> Surprise {
   @move_to(reading.time)
   with_phase = @covariance[0]
-  surprise = Surprise { error: reading.phase - @phase, variance: with_phase[0] + reading.variance }
-  gains = arrays.map(with_phase, part => part / surprise.variance)
+  total = with_phase[0] + reading.variance
+  surprise = Surprise { error: reading.phase - @phase, variance: total }
+  gains = [with_phase[0] / total, with_phase[1] / total, with_phase[2] / total]
 
   @phase += gains[0] * surprise.error
   @rate += gains[1] * surprise.error
