@@ -54,7 +54,10 @@ fn run_around(edit receiver: Receiver, lock: Lock, floor: F64) -> Run? {
   if rewind.evidence < least_evidence { return none }
 
   run = receiver.follow(rewind.lock, rewind.symbol(rewind.count - 1), receiver.end_time())
-  if run.evidence < least_evidence { none } else { run }
+
+  // A run may be cut back to nothing, and the next search would then find the same one forever.
+  makes_progress = run.count > 0 and run.end_time() > floor + 0.5
+  if makes_progress and run.evidence >= least_evidence { run } else { none }
 }
 
 // The strongest tone in a window whose first strobe is at `time`.
