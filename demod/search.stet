@@ -1,7 +1,7 @@
 // Finds the opening pattern. The scan proposes places, and the exact score decides.
 
 import ./complex { Complex }
-import ./filter { Filter, Sample, Strobes }
+import ./filter { Filter, Sample, Strobes, whole }
 import ./scan { Guess, Scanner }
 
 // How the pattern fits the recording at one time and frequency.
@@ -32,7 +32,9 @@ pub fn find(
   // A slightly wrong symbol rate mustn't hide a pattern that ends with the recording.
   latest = F64(samples.size) / filter.samples_per_symbol - F64(pattern.size - 1) + 0.5
   var scanner = Scanner.new(filter, pattern, max_frequency), found: Fit? = none
-  var start = -(scanner.hop / 16)  // A peak at the first sample needs a guess before it.
+
+  // A peak at the first sample needs a guess before it.
+  var start = -whole(filter.samples_per_symbol.ceil())
   loop {
     invariant if found is some(fit) { fit.score >= threshold }
 

@@ -29,6 +29,10 @@ test "noise, silence and other bits hold no pattern" {
   expect search(Pass {}, random_bits(2000, 3), opening) is none
 }
 
+test "a pattern that began before the recording isn't found" {
+  expect search(Pass { delay: -5.0 }, opening + random_bits(40, 1), opening) is none
+}
+
 test "the threshold is exact" {
   pass = Pass { snr_db: 6.0 }
   fit = search(pass, opening, opening) else panic("not found")
