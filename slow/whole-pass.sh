@@ -1,0 +1,7 @@
+#!/bin/sh
+# Runs the C tests at full length, with a pass of 15 minutes. It takes a few minutes and 1.5 GB.
+# Run it in the package's folder.
+set -e
+
+sh test/hosts.sh
+dist/tests 30
