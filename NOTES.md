@@ -15,3 +15,18 @@
 4. Bits never come back confidently inverted or swapped after lock was lost.
 5. The bit count never exceeds my buffer's capacity, and nothing past that count is written.
 6. My samples are never changed.
+
+## Other rules
+- The first place that clears the threshold opens the burst, unless a better one overlaps it. Later
+  copies of the pattern are returned as ordinary bits.
+- The whole pattern has to be in the recording, give or take about a symbol at each end.
+- A symbol is in the recording if its centre is no more than half a sample past the last one.
+- If the recording ends without lock, the last gap's length comes from the last known symbol rate,
+  so it may be off by a few symbols.
+- At a gap's edges, doubtful symbols are given up. Beside interference that's much stronger than the
+  signal, so are all that the matched filter could have carried it to.
+- Hundreds of constant or alternating symbols in a row show nothing of the clock, and lose lock once
+  it could have slipped. That comes later if the clock's rate has been measured for longer.
+- A smaller buffer gets the same first bits as a larger one.
+- One infinite or NaN sample anywhere refuses the whole call.
+- I and Q are taken as given. A recording with an inverted spectrum has to be put right first.
