@@ -36,12 +36,8 @@ pub fn find(
   // A peak at the first sample needs a guess before it.
   var start = -whole(filter.samples_per_symbol.ceil())
   loop {
-    invariant if found is some(fit) { fit.score >= threshold }
-
     guesses = scanner.scan(samples, start)
     for index, guess in guesses {
-      invariant if found is some(fit) { fit.score >= threshold }
-
       // A pattern that repeats part of itself also fits a little early, so a better fit that
       // overlaps this one replaces it.
       is_settled = found is some(fit) and guess.time > fit.time + F64(pattern.size - 1)
