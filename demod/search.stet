@@ -27,6 +27,8 @@ pub fn find(
   max_frequency: F64,
   threshold: F64,
 ) -> Fit? {
+  require pattern.size >= 2  // One symbol has no frequency. Settings.check asks for more.
+
   claim if result is some(fit) { fit.score >= threshold }
 
   // A slightly wrong symbol rate mustn't hide a pattern that ends with the recording.
