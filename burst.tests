@@ -57,6 +57,33 @@ test "a small buffer gets the first bits, and is told how many it missed" {
   expect soft == receive(Pass { snr_db: 8.0 }, sent, 200).1[..capacity]
 }
 
+test "a buffer that ends in a gap, or at its edge, gets the same first bits and gaps" {
+  width = each(1, 2)
+  pass = Pass { bits_per_symbol: width, samples_per_symbol: 2.0, tail: 60.5, fades: [(300, 340)] }
+  sent = random_bits(600 * width, 1)
+  samples = pass.record(opening + sent)
+  var all = List.filled(1400, untouched)
+  full = demodulate(samples, settings_for(pass), opening, edit all)
+  expect full.gaps == [
+    Gap { start: 300 * width - opening.size, end: 340 * width - opening.size },
+    Gap { start: sent.size, end: full.bit_count },
+  ]
+
+  for gap in full.gaps {
+    (start, end) = (gap.start, gap.end)
+    for capacity in [start - 1, start, start + 1, (start + end) / 2, end - 1, end, end + 1] {
+      var soft = List.filled(capacity, untouched)
+      report = demodulate(samples, settings_for(pass), opening, edit soft)
+      expect soft == all[..capacity]
+      expect report.bit_count == min(capacity, full.bit_count)
+      expect report.bit_count + report.bits_left_out == full.bit_count
+      expect report.gaps == full.gaps
+        .filter(whole => whole.start < capacity)
+        .map(whole => Gap { start: whole.start, end: min(whole.end, capacity) })
+    }
+  }
+}
+
 test "the noise after a burst is one gap" {
   sent = random_bits(200, 1)
   (report, soft) = receive(Pass { tail: 900.5 }, sent, 3000)
