@@ -64,17 +64,17 @@ export fn demodulate(
   samples_per_symbol = settings.samples_per_symbol()
   if F64(samples.size) < F64(symbols.size - 2) * samples_per_symbol { fail :no_pattern }
 
-  var receiver = Receiver {
+  receiver = Receiver {
     samples,
     filter: Filter.new(samples_per_symbol, settings.rolloff),
     modulation: settings.modulation,
   }
 
   max_frequency = settings.max_shift / settings.symbol_rate
-  fit = search.find(samples, edit receiver.filter, symbols, max_frequency, settings.threshold)
+  fit = search.find(samples, receiver.filter, symbols, max_frequency, settings.threshold)
     else fail :no_pattern
 
-  received = payload.receive(edit receiver, fit, symbols.size)
+  received = payload.receive(receiver, fit, symbols.size)
   bit_count = min(received.bit_count, soft.size)
   output.write(received.stretches, edit soft[..bit_count])
 

@@ -3,8 +3,7 @@ import ./satellite { Pass, random_bits }
 
 // Reads symbols with the clock and the carrier behind the true ones by the amounts given.
 fn received(pass: Pass, bits: [u8], clock_lag: F64 = 0.0, carrier_lag: F64 = 0.0) -> List<Complex> {
-  var filter = Filter.new(pass.samples_per_symbol, pass.rolloff)
-  var symbols = List.filled(bits.size / pass.bits_per_symbol, complex.zero)
+  filter = Filter.new(pass.samples_per_symbol, pass.rolloff)
   phase = pass.phase + pass.frequency * clock_lag - carrier_lag
   strobes = Strobes {
     first: pass.delay + clock_lag,
@@ -13,8 +12,7 @@ fn received(pass: Pass, bits: [u8], clock_lag: F64 = 0.0, carrier_lag: F64 = 0.0
     frequency: pass.frequency,
   }
 
-  filter.read(pass.record(bits), strobes, edit symbols)
-  symbols
+  filter.read(pass.record(bits), strobes, bits.size / pass.bits_per_symbol)
 }
 
 fn detector_at(modulation: Modulation, snr_db: F64) -> Detector {

@@ -30,11 +30,10 @@ pub type Filter {
   // A row of taps for each step from one sample to the next. The centre of row 0 is at `lead`.
   rows: List<List<F64>>,
   lead: Size,
-
-  // The shifted samples around the latest strobes, which are kept only to reuse their memory.
-  shifted_re: List<F64> = [],
-  shifted_im: List<F64> = [],
 }
+
+// The shifted samples around the latest strobes, which are kept only to reuse their memory.
+pub data Scratch { re: List<F64> = [], im: List<F64> = [] }
 
 pub fn Filter.new(samples_per_symbol: F64, rolloff: F64) -> Filter {
   reach = (2.5 / rolloff).clamp(4.0, 16.0)  // A smaller rolloff has longer tails.
@@ -71,16 +70,29 @@ pub fn pulse(time: F64, rolloff: F64) -> F64 {
   top / (pi * time * (1.0 - edge * edge))
 }
 
-// Fills `symbols` with the filter's output at successive strobes. The recording is taken to be
-// silent before its start and after its end.
-pub simd fn Filter.read(edit self, samples: [Sample], strobes: Strobes, edit symbols: [Complex]) {
+// Returns the filter's output at `count` successive strobes. The recording is taken to be silent
+// before its start and after its end.
+pub fn Filter.read(self, samples: [Sample], strobes: Strobes, count: Size) -> List<Complex> {
+  var symbols = List.filled(count, complex.zero), scratch = Scratch {}
+  @read_into(samples, strobes, edit scratch, edit symbols)
+  symbols
+}
+
+// The same, for a loop that reuses its memory.
+pub simd fn Filter.read_into(
+  self,
+  samples: [Sample],
+  strobes: Strobes,
+  edit scratch: Scratch,
+  edit symbols: [Complex],
+) {
   first = strobes.first * @samples_per_symbol
   spacing = strobes.spacing * @samples_per_symbol
   start = whole(first.floor()) - @lead
   count = whole((spacing * F64(symbols.size)).ceil()) + 2 * @lead + 4
 
   frequency = strobes.frequency / @samples_per_symbol
-  @shift(samples, start, count, strobes.phase + frequency * (F64(start) - first), frequency)
+  scratch.shift(samples, start, count, strobes.phase + frequency * (F64(start) - first), frequency)
 
   first_step = (first - first.floor()) * F64(@rows.size)
   for index, edit symbol in symbols {
@@ -88,22 +100,22 @@ pub simd fn Filter.read(edit self, samples: [Sample], strobes: Strobes, edit sym
     taps = @rows[step % @rows.size]
     at = step / @rows.size
     symbol = Complex {
-      re: math.dot(taps, @shifted_re[at..at + taps.size]),
-      im: math.dot(taps, @shifted_im[at..at + taps.size]),
+      re: math.dot(taps, scratch.re[at..at + taps.size]),
+      im: math.dot(taps, scratch.im[at..at + taps.size]),
     }
   }
 }
 
 // Keeps `count` samples from `start` on, without a carrier that has `phase` at the first of them.
-fn Filter.shift(edit self, samples: [Sample], start: Int, count: Int, phase: F64, frequency: F64) {
-  @shifted_re.grow_to(count, 0.0)
-  @shifted_im.grow_to(count, 0.0)
+fn Scratch.shift(edit self, samples: [Sample], start: Int, count: Int, phase: F64, frequency: F64) {
+  @re.grow_to(count, 0.0)
+  @im.grow_to(count, 0.0)
 
   turn = complex.unit(-frequency)
   var oscillator = complex.unit(-phase)
   for index in 0..count {
     shifted = sample_at(samples, start + index) * oscillator
-    (@shifted_re[index], @shifted_im[index]) = (shifted.re, shifted.im)
+    (@re[index], @im[index]) = (shifted.re, shifted.im)
     oscillator = oscillator * turn
   }
 }

@@ -11,9 +11,7 @@ test "with the true timing and carrier, the filter gives the symbols that were s
 
   bits = random_bits(100, 1)
   strobes = Strobes { first: pass.delay, spacing: 1.0, phase: pass.phase, frequency: -0.21 }
-  var filter = Filter.new(pass.samples_per_symbol, pass.rolloff)
-  var symbols = List.filled(50, complex.zero)
-  filter.read(pass.record(bits), strobes, edit symbols)
+  symbols = Filter.new(pass.samples_per_symbol, pass.rolloff).read(pass.record(bits), strobes, 50)
 
   for index, symbol in symbols {
     (re, im) = pass.symbol(bits, index)
@@ -22,9 +20,10 @@ test "with the true timing and carrier, the filter gives the symbols that were s
 }
 
 test "outside the recording there's silence" {
-  var filter = Filter.new(4.0, 0.5), symbols = [complex.unit(0.1); 3]
+  var scratch = Scratch {}, symbols = [complex.unit(0.1); 3]
   strobes = Strobes { first: each(-20.0, 20.0), spacing: 1.0, phase: 0.0, frequency: 0.0 }
-  filter.read([Sample { re: 1.0, im: 1.0 }; 8], strobes, edit symbols)
+  Filter.new(4.0, 0.5)
+    .read_into([Sample { re: 1.0, im: 1.0 }; 8], strobes, edit scratch, edit symbols)
   expect symbols.all(symbol => symbol.power() == 0.0)
 }
 

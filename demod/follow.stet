@@ -2,7 +2,7 @@
 
 import ./complex { Complex }
 import ./detector { Detector, level_of, mean_power }
-import ./filter { Filter, Sample, whole }
+import ./filter { Filter, Sample, Scratch, whole }
 import ./lock { Lock }
 import ./modulation { Modulation }
 import ./output { Confidence }
@@ -46,13 +46,13 @@ pub fn Receiver.end_time(self) -> F64 { (F64(@samples.size) - 0.5) / @filter.sam
 
 // Follows the signal from the symbol `first`, no further than the time `until`.
 pub fn Receiver.follow(
-  edit self,
+  self,
   start: Lock,
   first: Int,
   until: F64,
   direction: Direction = :forward,
 ) -> Run {
-  var run = Run { first, direction, lock: start }, lock = copy start
+  var run = Run { first, direction, lock: start }, lock = copy start, scratch = Scratch {}
   var symbols = List<Complex>(), against_noise = List<F64>(), against_spin = List<F64>()
   var presence = Tally.new(@modulation.toll, start)
   var steadiness = Tally.new(0.0, start)
@@ -66,7 +66,7 @@ pub fn Receiver.follow(
     lock.move_to(F64(next) + F64(direction.step * (size - 1)) / 2.0)
     if not lock.is_sure(@modulation) { break }
 
-    @read(lock, next, size, direction, edit symbols)
+    @read(lock, next, size, direction, edit scratch, edit symbols)
     detector = Detector.new(@modulation, lock.level)
     detector.add_bits(symbols, edit run.bits)
     detector.weigh(symbols, :noise(mean_power(symbols)), edit against_noise)
@@ -96,17 +96,18 @@ pub fn Receiver.follow(
 
 // Replaces `symbols` with the `count` symbols from `first` on, in the order of travel.
 fn Receiver.read(
-  edit self,
+  self,
   lock: Lock,
   first: Int,
   count: Size,
   direction: Direction,
+  edit scratch: Scratch,
   edit symbols: List<Complex>,
 ) {
   symbols.truncate(count)
   symbols.grow_to(count, complex.zero)
   earliest = if direction is :forward { first } else { first - count + 1 }
-  @filter.read(@samples, lock.strobes(F64(earliest)), edit symbols)
+  @filter.read_into(@samples, lock.strobes(F64(earliest)), edit scratch, edit symbols)
   if direction is :backward { symbols.reverse() }
 }
 
@@ -143,11 +144,11 @@ const edge_reach = 128
 
 // Returns how many of a run's symbols came before the signal ended. Now that the noise after the
 // peak can be measured, the symbols near it can be told from that noise far more sharply.
-fn Receiver.find_edge(edit self, run: Run, presence: Tally) -> Size {
+fn Receiver.find_edge(self, run: Run, presence: Tally) -> Size {
   from = max(presence.peak - edge_reach, 0)
-  var symbols = List<Complex>()
+  var symbols = List<Complex>(), scratch = Scratch {}
   count = min(presence.peak + edge_reach, presence.count) - from
-  @read(run.lock, run.symbol(from), count, run.direction, edit symbols)
+  @read(run.lock, run.symbol(from), count, run.direction, edit scratch, edit symbols)
 
   rival_power = mean_power(symbols[presence.peak - from..])
   var weights = List<F64>()

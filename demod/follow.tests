@@ -7,14 +7,14 @@ const pattern_size = 32
 fn followed(pass: Pass, bits: [u8], most_errors: Int = 0) -> Run {
   modulation: Modulation = if pass.bits_per_symbol == 1 { :bpsk } else { :qpsk }
   samples = pass.record(bits)
-  var receiver = Receiver {
+  receiver = Receiver {
     samples,
     filter: Filter.new(pass.samples_per_symbol, pass.rolloff),
     modulation,
   }
 
   pattern = modulation.symbols(bits[..pattern_size * pass.bits_per_symbol])
-  fit = search.find(samples, edit receiver.filter, pattern, 0.02, 0.7) else panic("not found")
+  fit = search.find(samples, receiver.filter, pattern, 0.02, 0.7) else panic("not found")
   run = receiver.follow(
     Lock.of_pattern(fit, pattern_size, modulation),
     pattern_size,
@@ -64,7 +64,7 @@ test "a run ends before the clock can slip on constant bits" {
 test "a run can be followed backward, to the very symbol where the signal starts" {
   pass = Pass { fades: [(0, 205)], clock_error: 5e-4 }
   samples = pass.record(random_bits(2000, 1))
-  var receiver = Receiver { samples, filter: Filter.new(4.0, pass.rolloff), modulation: :qpsk }
+  receiver = Receiver { samples, filter: Filter.new(4.0, pass.rolloff), modulation: :qpsk }
   time = 900.0 / (1.0 + pass.clock_error)
   carrier = Reading {
     time: pass.delay + time,

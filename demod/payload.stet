@@ -12,7 +12,7 @@ import ./search { Fit }
 // The count is of all the bits from the pattern's end to the recording's, in lock or not.
 pub data Payload { stretches: List<Stretch>, bit_count: Size }
 
-pub fn receive(edit receiver: Receiver, fit: Fit, pattern_size: Size) -> Payload {
+pub fn receive(receiver: Receiver, fit: Fit, pattern_size: Size) -> Payload {
   modulation = receiver.modulation
   opening = Lock.of_pattern(fit, pattern_size, modulation)
   first = receiver.follow(opening, pattern_size, receiver.end_time())
@@ -21,7 +21,7 @@ pub fn receive(edit receiver: Receiver, fit: Fit, pattern_size: Size) -> Payload
 
   // Runs that are too short to be tied to the trusted ones alone may be enough together.
   var waiting: Chain? = none
-  while regain.next_run(edit receiver, trusted.lock, searched) is some(run) {
+  while regain.next_run(receiver, trusted.lock, searched) is some(run) {
     searched = run.end_time()
     latest = join(waiting.take(), Chain.of_run(run, modulation))
     if trusted.lead_of(latest) is some(lead) {

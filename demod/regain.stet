@@ -27,11 +27,11 @@ const foothold = 64
 
 // Returns the next run that's after the time `from`. Its symbol numbers may be off by a whole
 // number, and its carrier by a multiple of the modulation's ambiguity.
-pub fn next_run(edit receiver: Receiver, last: Lock, from: F64) -> Run? {
+pub fn next_run(receiver: Receiver, last: Lock, from: F64) -> Run? {
   var fft = Fft.new(2 * window / group), time = from, floor = from
   while time < receiver.end_time() {
-    if find_lock(edit receiver, edit fft, last, time) is some(lock) {
-      if run_around(edit receiver, lock, floor) is some(run) { return run }
+    if find_lock(receiver, edit fft, last, time) is some(lock) {
+      if run_around(receiver, lock, floor) is some(run) { return run }
 
       // This keeps a long run that ends up rejected from being followed over and over.
       floor = max(floor, time - F64(8 * window))
@@ -45,7 +45,7 @@ pub fn next_run(edit receiver: Receiver, last: Lock, from: F64) -> Run? {
 
 // Follows a rough lock forward until it has settled, back to where the signal starts, and then
 // forward again for good.
-fn run_around(edit receiver: Receiver, lock: Lock, floor: F64) -> Run? {
+fn run_around(receiver: Receiver, lock: Lock, floor: F64) -> Run? {
   settled_by = min(lock.clock.time + F64(window), receiver.end_time())
   trial = receiver.follow(lock, whole(lock.clock.phase.round()), settled_by)
   if trial.count == 0 { return none }
@@ -64,10 +64,10 @@ fn run_around(edit receiver: Receiver, lock: Lock, floor: F64) -> Run? {
 data Tone { time: F64, symbols: List<Complex>, frequency: F64, power: F64, noise: F64 }
 
 // Returns a rough lock on the signal in the window that starts at `time`, if there seems to be one.
-fn find_lock(edit receiver: Receiver, edit fft: Fft, last: Lock, time: F64) -> Lock? {
+fn find_lock(receiver: Receiver, edit fft: Fft, last: Lock, time: F64) -> Lock? {
   var tones = List<Tone>()
   for quarter in 0..4 {
-    tones.push(tone_at(edit receiver, edit fft, last, time + F64(quarter) / 4.0))
+    tones.push(tone_at(receiver, edit fft, last, time + F64(quarter) / 4.0))
   }
 
   tone = try tones.max_by(tone => tone.power)
@@ -112,9 +112,8 @@ fn find_lock(edit receiver: Receiver, edit fft: Fft, last: Lock, time: F64) -> L
   }
 }
 
-fn tone_at(edit receiver: Receiver, edit fft: Fft, last: Lock, time: F64) -> Tone {
-  var symbols = List.filled(window, complex.zero)
-  receiver.filter.read(receiver.samples, last.strobes(last.clock.phase_at(time)), edit symbols)
+fn tone_at(receiver: Receiver, edit fft: Fft, last: Lock, time: F64) -> Tone {
+  symbols = receiver.filter.read(receiver.samples, last.strobes(last.clock.phase_at(time)), window)
 
   var spectrum = List.filled(2 * window / group, complex.zero), noise = 0.0
   for index, symbol in symbols {

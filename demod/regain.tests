@@ -14,13 +14,13 @@ fn stale_lock(pass: Pass) -> Lock {
 fn regained(pass: Pass) -> Run? {
   modulation: Modulation = if pass.bits_per_symbol == 1 { :bpsk } else { :qpsk }
   samples = pass.record(random_bits(1500 * pass.bits_per_symbol, 1))
-  var receiver = Receiver {
+  receiver = Receiver {
     samples,
     filter: Filter.new(pass.samples_per_symbol, pass.rolloff),
     modulation,
   }
 
-  next_run(edit receiver, stale_lock(pass), 0.0)
+  next_run(receiver, stale_lock(pass), 0.0)
 }
 
 test "a signal is regained from its first symbol to its last" {

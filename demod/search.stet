@@ -22,7 +22,7 @@ const grid_loss = 0.7
 // Returns the first place at which the pattern's score reaches `threshold`.
 pub fn find(
   samples: [Sample],
-  edit filter: Filter,
+  filter: Filter,
   pattern: [Complex],
   max_frequency: F64,
   threshold: F64,
@@ -46,7 +46,7 @@ pub fn find(
       if is_settled or guess.time > latest { return found }
       if guess.score < grid_loss * threshold or not is_peak(guesses, index) { continue }
 
-      closest = refine(samples, edit filter, pattern, guess)
+      closest = refine(samples, filter, pattern, guess)
       is_better = found is not some(earlier) or closest.score > earlier.score
       if closest.score >= threshold and is_better { found = closest }
     }
@@ -61,13 +61,13 @@ fn is_peak(guesses: [Guess], index: Int) -> Bool {
 }
 
 // Climbs from a guess to the best fit near it, in ever smaller steps.
-fn refine(samples: [Sample], edit filter: Filter, pattern: [Complex], guess: Guess) -> Fit {
-  var best = fit_at(samples, edit filter, pattern, guess.time, guess.frequency)
+fn refine(samples: [Sample], filter: Filter, pattern: [Complex], guess: Guess) -> Fit {
+  var best = fit_at(samples, filter, pattern, guess.time, guess.frequency)
   var time_step = 0.25, frequency_step = 0.25 / F64(pattern.size)
   for _ in 0..7 {
     for (later, higher) in [(-1.0, 0.0), (1.0, 0.0), (0.0, -1.0), (0.0, 1.0)] {
       time = best.time + later * time_step
-      fit = fit_at(samples, edit filter, pattern, time, best.frequency + higher * frequency_step)
+      fit = fit_at(samples, filter, pattern, time, best.frequency + higher * frequency_step)
       if fit.score > best.score { best = fit }
     }
 
@@ -77,15 +77,10 @@ fn refine(samples: [Sample], edit filter: Filter, pattern: [Complex], guess: Gue
   best
 }
 
-fn fit_at(
-  samples: [Sample],
-  edit filter: Filter,
-  pattern: [Complex],
-  time: F64,
-  frequency: F64,
-) -> Fit {
-  var symbols = List.filled(pattern.size, complex.zero), sum = complex.zero, energy = 0.0
-  filter.read(samples, Strobes { first: time, spacing: 1.0, phase: 0.0, frequency }, edit symbols)
+fn fit_at(samples: [Sample], filter: Filter, pattern: [Complex], time: F64, frequency: F64) -> Fit {
+  strobes = Strobes { first: time, spacing: 1.0, phase: 0.0, frequency }
+  symbols = filter.read(samples, strobes, pattern.size)
+  var sum = complex.zero, energy = 0.0
   for index, symbol in symbols {
     sum += symbol * pattern[index].conj()
     energy += symbol.power()

@@ -4,8 +4,8 @@ import ./satellite { Pass, random_bits }
 const opening = random_bits(64, 7)
 
 fn search(pass: Pass, bits: [u8], pattern: [u8], threshold: F64 = 0.8) -> Fit? {
-  var filter = Filter.new(pass.samples_per_symbol, pass.rolloff)
-  find(pass.record(bits), edit filter, Modulation.qpsk.symbols(pattern), 0.2, threshold)
+  filter = Filter.new(pass.samples_per_symbol, pass.rolloff)
+  find(pass.record(bits), filter, Modulation.qpsk.symbols(pattern), 0.2, threshold)
 }
 
 test "the pattern's time, frequency and phase are found" {
