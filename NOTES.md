@@ -3,6 +3,7 @@
 ## Open questions
 - **Which modulation?** SPEC.md names none. The library takes BPSK and Gray-coded QPSK, with
   root-raised-cosine pulses. It doesn't take offset QPSK or split-phase signals.
+  Some weather satellites send offset QPSK, which is refused when the pattern shows it.
 - **What if the signal comes back, but its phase or its count of symbols is in doubt?** The pattern
   only opens the burst, so nothing later can settle either. That's treated as no lock, and the bits
   stay zero, since bits that are inverted or shifted would do more harm than bits that are missing.

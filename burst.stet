@@ -3,6 +3,7 @@
 import math { tau }
 import ./demod/filter { Filter, Sample }
 import ./demod/follow { Receiver }
+import ./demod/mismatch
 import ./demod/output { Gap }
 import ./demod/payload
 import ./demod/search
@@ -73,6 +74,7 @@ export fn demodulate(
   max_frequency = settings.max_shift / settings.symbol_rate
   fit = search.find(samples, receiver.filter, symbols, max_frequency, settings.threshold)
     else fail :no_pattern
+  mismatch.check(receiver, symbols, fit)
 
   received = payload.receive(receiver, fit, symbols.size)
   bit_count = min(received.bit_count, soft.size)

@@ -218,6 +218,33 @@ test "nothing is written without the pattern" {
   expect soft.all(bit => bit == untouched)
 }
 
+test "a burst at another symbol rate is refused, and nothing is written" {
+  pass = Pass { bits_per_symbol: each(1, 2), clock_error: each(-0.016, 0.016) }
+  var soft = [untouched; 100]
+  samples = pass.record(opening + random_bits(100, 1))
+  expect demodulate(samples, settings_for(pass), opening, edit soft) fails :wrong_symbol_rate
+  expect soft.all(bit => bit == untouched)
+}
+
+test "offset QPSK is refused, and nothing is written" {
+  // Q comes from a recording that's half a symbol later or earlier.
+  pass = Pass { phase: 0.0, frequency: 0.0, tail: 2.0 }
+  bits = opening + random_bits(100, 1)
+  on_i = pass.record(bits)
+  on_q = Pass { ..pass, delay: pass.delay + each(-0.5, 0.5), tail: 3.0 }.record(bits)
+  samples = List.filled_by(on_i.size, at => Sample { re: on_i[at].re, im: on_q[at].im })
+
+  var soft = [untouched; 100]
+  expect demodulate(samples, settings_for(pass), opening, edit soft) fails :offset_qpsk
+  expect soft.all(bit => bit == untouched)
+}
+
+test "a burst with an inverted spectrum isn't found" {
+  samples = Pass {}.record(opening + random_bits(100, 1))
+  inverted = samples.map(sample => Sample { ..sample, im: -sample.im })
+  expect refusal(settings_for(Pass {}), opening, inverted) == :no_pattern
+}
+
 fn refusal(settings: Settings, pattern: [u8] = opening, samples: [Sample] = []) -> Problem? {
   var soft = [untouched; 4]
   _ = demodulate(samples, settings, pattern, edit soft) catch problem { return problem }

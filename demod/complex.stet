@@ -23,3 +23,12 @@ pub fn Complex.conj(self) -> Complex { Complex { re: @re, im: -@im } }
 pub fn Complex.power(self) -> F64 { @re * @re + @im * @im }
 
 pub fn Complex.angle(self) -> F64 { @im.atan2(@re) / tau }
+
+// Returns the sum of the values, each turned back by the one that's in its place in `expected`.
+pub fn correlate(values: [Complex], expected: [Complex]) -> Complex {
+  require values.size == expected.size
+
+  var sum = copy zero
+  for index, value in values { sum += value * expected[index].conj() }
+  sum
+}

@@ -2,7 +2,7 @@
 // the clock are off, and whether they're a signal at all.
 
 import math { pi, tau }
-import ./complex { Complex }
+import ./complex { Complex, correlate }
 import ./modulation { Modulation }
 import ./output { Confidence }
 
@@ -162,13 +162,6 @@ fn log_cosh_half(ratio: F64) -> F64 { ratio.abs() / 2.0 + softness(ratio).excess
 
 pub fn mean_power(symbols: [Complex]) -> F64 {
   math.sum_of(symbols, symbol => symbol.power()) / F64(symbols.size)
-}
-
-// Returns the sum of the symbols, each turned back by the decision on it.
-fn correlate(symbols: [Complex], decisions: [Complex]) -> Complex {
-  var sum = complex.zero
-  for index, symbol in symbols { sum += symbol * decisions[index].conj() }
-  sum
 }
 
 pub fn level_of(symbols: [Complex], decisions: [Complex]) -> Level {

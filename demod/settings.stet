@@ -22,14 +22,16 @@ pub data Settings {
   threshold: F64,
 }
 
-pub table Problem | message: Str {
-  no_pattern      | "the opening pattern didn't reach the threshold"
-  bad_rolloff     | "the rolloff has to be over 0, and at most 1"
-  bad_rates       | "the rates have to be positive, with at least 1 + rolloff samples for each symbol"
-  bad_shift       | "the largest shift has to be from 0 to half the sample rate"
-  bad_threshold   | "the threshold has to be over 0, and at most 1"
-  bad_pattern     | "the pattern has to be 4 or more whole symbols, with a 0 or a 1 in each byte"
-  bad_sample      | "a sample is infinite or not a number"
+pub table Problem   | message: Str {
+  no_pattern        | "the opening pattern didn't reach the threshold"
+  bad_rolloff       | "the rolloff has to be over 0, and at most 1"
+  bad_rates         | "the rates have to be positive, with at least 1 + rolloff samples for each symbol"
+  bad_shift         | "the largest shift has to be from 0 to half the sample rate"
+  bad_threshold     | "the threshold has to be over 0, and at most 1"
+  bad_pattern       | "the pattern has to be 4 or more whole symbols, with a 0 or a 1 in each byte"
+  bad_sample        | "a sample is infinite or not a number"
+  offset_qpsk       | "the pattern seems to have been sent as offset QPSK, which isn't supported"
+  wrong_symbol_rate | "the pattern seems to have been sent at another symbol rate"
 }
 
 // With fewer symbols, some time, frequency, phase and gain would fit almost any noise.

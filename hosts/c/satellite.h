@@ -15,6 +15,7 @@ typedef struct {
   double jitter;       // The size of the random step that the phase takes in each symbol.
   double clock_error;  // Positive if the satellite's clock is fast.
   double snr_db;       // Es/N0
+  double q_delay;      // How far Q lags behind I. It's a half for offset QPSK.
   long fade_start, fade_end;  // The signal is gone for these symbols.
   bool has_agc;               // If so, the noise rises in a fade to keep the power steady.
   double swell_db, swell_period;  // The signal's strength swings by this much to each side.
@@ -74,13 +75,16 @@ static inline burst_SampleSlice record(const Pass *pass, const uint8_t *bits, lo
   for (size_t index = 0; index < count; index++) {
     double time = index / pass->samples_per_symbol - pass->delay;
     double place = time * (1 + pass->clock_error), parts[2] = {0, 0};
-    long nearest = (long)floor(place);
-    for (long sent = nearest - PULSE_REACH + 1; sent <= nearest + PULSE_REACH; sent++) {
-      if (sent < 0 || sent >= symbols || (sent >= pass->fade_start && sent < pass->fade_end)) continue;
-      double distance = fabs(place - sent) * PULSE_STEPS;
-      int step = (int)distance;
-      double height = pulse[step] + (pulse[step + 1] - pulse[step]) * (distance - step);
-      for (int part = 0; part < width; part++) parts[part] += (2 * bits[sent * width + part] - 1) * height;
+    for (int part = 0; part < width; part++) {
+      double centre = place - part * pass->q_delay;
+      long nearest = (long)floor(centre);
+      for (long sent = nearest - PULSE_REACH + 1; sent <= nearest + PULSE_REACH; sent++) {
+        if (sent < 0 || sent >= symbols || (sent >= pass->fade_start && sent < pass->fade_end)) continue;
+        double distance = fabs(centre - sent) * PULSE_STEPS;
+        int step = (int)distance;
+        double height = pulse[step] + (pulse[step + 1] - pulse[step]) * (distance - step);
+        parts[part] += (2 * bits[sent * width + part] - 1) * height;
+      }
     }
 
     if (pass->jitter) walk += pass->jitter / sqrt(pass->samples_per_symbol) * normal();

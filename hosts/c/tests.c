@@ -150,6 +150,43 @@ static void test_hard_channels(void) {
   EXPECT(outcome.zeros < 0.7 * outcome.bits);
 }
 
+// Sends a weather satellite's pattern at 10 dB, and returns how many bursts in 200 fail with `problem`
+// when they're given as QPSK at the nominal rate.
+static int count_refusals(int bits_per_symbol, double q_delay, double clock_error, burst_Problem problem) {
+  int refusals = 0;
+  for (int burst = 0; burst < 200; burst++) {
+    Pass pass = random_pass(bits_per_symbol, 10);
+    pass.samples_per_symbol = 2;
+    pass.rolloff = 0.6;
+    pass.q_delay = q_delay;
+    pass.clock_error += clock_error;
+    uint8_t *bits = random_bits(264);
+    for (int bit = 0; bit < 64; bit++) bits[bit] = 0xFCA2B63DB00D9794 >> (63 - bit) & 1;
+    burst_SampleSlice samples = record(&pass, bits, 264);
+
+    burst_Settings settings = settings_for(&pass);
+    settings.modulation = burst_Modulation_qpsk;
+    settings.threshold = 0.75;
+    int8_t soft[200];
+    burst_ReportOrProblem result =
+        burst_demodulate(samples, &settings, (burst_Bytes){bits, 64}, (burst_MutableI8Slice){soft, sizeof soft});
+    if (result.kind == burst_ReportOrProblem_ok) burst_drop_Report(&result.ok);
+    else refusals += result.failed == problem;
+    free((void *)samples.data);
+    free(bits);
+  }
+  return refusals;
+}
+
+// The first four would clear the threshold and keep lock, with bits in the wrong places.
+static void test_other_signals_are_refused(void) {
+  EXPECT(count_refusals(2, 0.5, 0, burst_Problem_offset_qpsk) == 200);
+  EXPECT(count_refusals(2, -0.5, 0, burst_Problem_offset_qpsk) == 200);
+  EXPECT(count_refusals(2, 0, 0.025, burst_Problem_wrong_symbol_rate) == 200);
+  EXPECT(count_refusals(2, 0, -0.025, burst_Problem_wrong_symbol_rate) == 200);
+  EXPECT(count_refusals(1, 0, 0, burst_Problem_no_pattern) == 200);
+}
+
 // Returns memory that ends where a page begins that can't be touched.
 static void *fenced(size_t size, const void *contents, int protection) {
   size_t page = sysconf(_SC_PAGESIZE), rounded = (size / page + 1) * page;
@@ -218,7 +255,8 @@ static void test_odd_input(int rounds) {
     burst_ReportOrProblem result = burst_demodulate(
         samples, &settings, (burst_Bytes){bits, pattern_size}, (burst_MutableI8Slice){soft, sizeof soft});
     if (result.kind == burst_ReportOrProblem_ok) burst_drop_Report(&result.ok);
-    else EXPECT(result.failed == burst_Problem_no_pattern);
+    else EXPECT(result.failed == burst_Problem_no_pattern || result.failed == burst_Problem_wrong_symbol_rate ||
+                (result.failed == burst_Problem_offset_qpsk && pass.bits_per_symbol == 2));
     free(data);
     free(bits);
   }
@@ -248,7 +286,7 @@ static void test_noise_gives_no_bits(long seconds) {
   EXPECT(outcome.missed == 1);
 }
 
-// An argument multiplies the length of the last three tests. 30 makes a whole pass of 15 minutes.
+// An argument multiplies the length of the tests that take it. 30 makes a whole pass of 15 minutes.
 int main(int argc, char **argv) {
   int scale = argc > 1 ? atoi(argv[1]) : 1;
   test_memory_is_respected();
@@ -260,4 +298,5 @@ int main(int argc, char **argv) {
   test_odd_input(2000 * scale);
   test_long_recording(30 * scale);
   test_noise_gives_no_bits(2 * scale);
+  test_other_signals_are_refused();
 }
