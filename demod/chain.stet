@@ -7,41 +7,62 @@ import ./modulation { Modulation }
 import ./output { Confidence }
 import ./track { Reading, Track }
 
-// The bits of one run, and the number of its first symbol.
-pub data Link { first: Int, bits: List<Confidence> }
+// The bits of one run, and the numbers of its first symbol and of the one after its last.
+pub data Link { first: Int, end: Int, bits: List<Confidence> }
 
 pub type Chain {
-  modulation: Modulation,
+  pub readonly modulation: Modulation,
   pub readonly links: List<Link>,
   readings: Readings,
 
-  // The lock at the end of the last run, and the symbol after it.
+  // The lock at the end of the last run.
   pub readonly lock: Lock,
+
+  // The first run's first symbol, and the symbol after the last run.
+  pub readonly start: Int,
   pub readonly end: Int,
 }
+  // Each run holds whole symbols, and no two have the same one.
+  claim @start <= @end
+  claim every link in @links {
+    @start <= link.first <= link.end <= @end
+      and link.bits.size == (link.end - link.first) * @modulation.bits_per_symbol
+  }
+  claim every later in 0..@links.size {
+    every earlier in 0..later { @links[earlier].end <= @links[later].first }
+  }
 
-pub fn Chain.of_run(take run: Run, modulation: Modulation) -> Chain {
+pub fn Chain.of_run(take run: Run) -> Chain {
+  proved require run.direction is :forward
+
   end = run.symbol(run.count)
   Chain {
-    modulation,
-    links: [Link { first: run.first, bits: run.bits }],
+    modulation: run.modulation,
+    links: [Link { first: run.first, end, bits: run.bits }],
     readings: run.readings,
     lock: run.lock,
+    start: run.first,
     end,
   }
 }
 
-// Returns a chain with no bits, whose only readings are the pattern's.
-pub fn Chain.of_pattern(opening: Lock, pattern_size: Size, modulation: Modulation) -> Chain {
-  readings = Readings { clock: [opening.clock.reading()], carrier: [opening.carrier.reading()] }
-  Chain { modulation, links: [], readings, lock: opening, end: pattern_size }
+// The same for the run that starts at the pattern, whose readings follow those of its `opening`.
+pub fn Chain.of_first_run(opening: Lock, take run: Run) -> Chain {
+  proved require run.direction is :forward
+
+  var chain = Chain.of_run(run)
+  chain.readings.clock.insert(0, opening.clock.reading())
+  chain.readings.carrier.insert(0, opening.carrier.reading())
+  chain
 }
 
 // How many symbols, and how many of the modulation's ambiguities, one chain is ahead of another.
-pub data Lead { symbols: Int = 0, turns: Int = 0 }
+pub data Lead { symbols: Int, turns: Int }
 
 // Returns how far a later chain is ahead of this one, or none if that's in doubt.
 pub fn Chain.lead_of(self, later: Chain) -> Lead? {
+  claim if result is some(lead) { later.start - lead.symbols >= @end }
+
   // The rates' spreads are wide, as the readings themselves have to show the rates.
   symbols = try bridge.cycles_ahead(@readings.clock, later.readings.clock, Prior {
     cycle: 1.0,
@@ -60,15 +81,20 @@ pub fn Chain.lead_of(self, later: Chain) -> Lead? {
   })
 
   // Two runs can't have the same symbol.
-  if (try later.links.first()).first - symbols < @end { none } else { Lead { symbols, turns } }
+  if later.start - symbols < @end { none } else { Lead { symbols, turns } }
 }
 
 // Takes a later chain's lead away, and adds it to the end of this one.
 pub fn Chain.append(edit self, take later: Chain, lead: Lead) {
+  // No run is placed by a guess.
+  proved require @lead_of(later) == lead and later.modulation == @modulation
+
+  claim @start == old @start and @modulation == old @modulation
+
   for link in take later.links {
     var bits = link.bits
     turn_bits(edit bits, @modulation, lead.turns)
-    @links.push(Link { first: link.first - lead.symbols, bits })
+    @links.push(Link { first: link.first - lead.symbols, end: link.end - lead.symbols, bits })
   }
 
   (@lock, @end) = (later.lock, later.end - lead.symbols)

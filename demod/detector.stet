@@ -40,7 +40,7 @@ pub data Offset { ahead: F64, variance: F64 }
 
 // What's expected of symbols at one level.
 pub type Detector {
-  modulation: Modulation,
+  pub readonly modulation: Modulation,
   snr: F64,
   amplitude: F64,
 
@@ -75,6 +75,8 @@ pub fn Detector.new(modulation: Modulation, level: Level) -> Detector {
 
 // Adds the confidence of each bit in `symbols` to `bits`.
 pub fn Detector.add_bits(self, symbols: [Complex], edit bits: List<Confidence>) {
+  claim bits.size == (old bits).size + symbols.size * @modulation.bits_per_symbol
+
   scale = steps_per_nat * @gain * @snr / min(@snr, strictest_snr)
   for symbol in symbols {
     bits.push(confidence(symbol.re * scale))
@@ -116,6 +118,8 @@ pub type Rival = noise(F64) | spinning
 
 // Sets `weights` to the log of how much likelier each symbol is to be in lock than to be the rival.
 pub fn Detector.weigh(self, symbols: [Complex], rival: Rival, edit weights: List<F64>) {
+  claim weights.size == symbols.size
+
   weights.clear()
   match rival {
     :noise(measured) => {

@@ -19,19 +19,22 @@ pub table Direction | step: Int {
 // What the clock and the carrier were measured to be, in the order that they were followed.
 pub data Readings { clock: List<Reading> = [], carrier: List<Reading> = [] }
 
-// Symbols that were followed in unbroken lock, starting from the symbol `first`.
-pub data Run {
-  first: Int,
-  direction: Direction,
-  count: Size = 0,
-  bits: List<Confidence> = [],
-  readings: Readings = Readings {},
+// Symbols that were followed in unbroken lock, starting from the symbol `first`. Only this module
+// can make one, or change its bits.
+pub type Run {
+  pub readonly modulation: Modulation,
+  pub readonly first: Int,
+  pub readonly direction: Direction,
+  pub readonly count: Size = 0,
+  pub readonly bits: List<Confidence> = [],
+  pub readonly readings: Readings = Readings {},
 
   // The most evidence that the run gathered for being a signal, in nats, and the lock at that
   // point.
-  evidence: F64 = 0.0,
-  lock: Lock,
+  pub readonly evidence: F64 = 0.0,
+  pub readonly lock: Lock,
 }
+  claim @bits.size == @count * @modulation.bits_per_symbol
 
 const largest_block = 32
 
@@ -52,13 +55,23 @@ pub fn Receiver.follow(
   until: F64,
   direction: Direction = :forward,
 ) -> Run {
-  var run = Run { first, direction, lock: start }, lock = copy start, scratch = Scratch {}
+  claim result.first == first and result.direction == direction
+  claim result.modulation == @modulation
+
+  // Every run is cut back, and takes no more bits after that.
+  claim Run.finish called
+  claim before Run.extend(_, _, _, _, _, _) { Run.finish never called }
+
+  var run = Run { modulation: @modulation, first, direction, lock: start }
+  var lock = copy start, scratch = Scratch {}
   var symbols = List<Complex>(), against_noise = List<F64>(), against_spin = List<F64>()
   var presence = Tally.new(@modulation.toll, start)
   var steadiness = Tally.new(0.0, start)
   loop {
+    invariant run.count == presence.count == steadiness.count
+
     // Blocks start small, so that the tracks are corrected often while they're still rough.
-    next = run.symbol(presence.count)
+    next = run.symbol(run.count)
     left = whole((F64(direction.step) * (lock.clock.phase_at(until) - F64(next))).floor()) + 1
     size = min(left, (lock.level.count / 4.0).to_int_clamped(4, largest_block))
     if size <= 0 { break }
@@ -66,9 +79,7 @@ pub fn Receiver.follow(
     lock.move_to(F64(next) + F64(direction.step * (size - 1)) / 2.0)
     if not lock.is_sure(@modulation) { break }
 
-    @read(lock, next, size, direction, edit scratch, edit symbols)
-    detector = Detector.new(@modulation, lock.level)
-    detector.add_bits(symbols, edit run.bits)
+    detector = run.extend(self, lock, size, edit scratch, edit symbols)
     detector.weigh(symbols, :noise(mean_power(symbols)), edit against_noise)
     detector.weigh(symbols, :spinning, edit against_spin)
 
@@ -81,17 +92,56 @@ pub fn Receiver.follow(
     @learn(edit lock, detector, symbols, edit run.readings)
   }
 
-  (run.evidence, run.lock) = (presence.best, presence.lock)
+  run.finish(self, presence, steadiness)
+  run
+}
+
+// Reads the run's next `count` symbols into `symbols`, and adds their bits. Nothing else adds any.
+// Returns the detector that judged them.
+fn Run.extend(
+  edit self,
+  receiver: Receiver,
+  lock: Lock,
+  count: Size,
+  edit scratch: Scratch,
+  edit symbols: List<Complex>,
+) -> Detector {
+  // No bit comes from a clock or a carrier that may have slipped.
+  proved require lock.is_sure(@modulation)
+
+  claim @count == old @count + count and symbols.size == count
+
+  receiver.read(lock, @symbol(@count), count, @direction, edit scratch, edit symbols)
+  detector = Detector.new(@modulation, lock.level)
+  detector.add_bits(symbols, edit @bits)
+  @count += count
+  detector
+}
+
+// Cuts a run back to where the evidence for its lock ended.
+fn Run.finish(edit self, receiver: Receiver, presence: Tally, steadiness: Tally) {
+  proved require steadiness.count <= presence.count <= @count
+
+  claim @bits == (old @bits)[..@bits.size]
+
+  // Nothing is kept past the symbol at which lock was lost, or far past the evidence's peak.
+  claim @count <= steadiness.count
+  claim if presence.is_lost { @count <= presence.peak + edge_reach }
+  claim if steadiness.is_lost and not presence.is_lost { @count <= steadiness.safe }
+
+  // Nothing is given up without a doubt.
+  claim presence.is_doubtful() or steadiness.is_doubtful() or @count == steadiness.count
+
+  (@evidence, @lock) = (presence.best, presence.lock)
   var count = steadiness.count
-  if presence.is_doubtful() { count = min(count, @find_edge(run, presence)) }
+  if presence.is_doubtful() { count = min(count, receiver.find_edge(self, presence)) }
 
   // Where the signal has simply gone, its phase means nothing.
   if steadiness.is_doubtful() and not presence.is_lost and steadiness.safe < count {
-    (count, run.lock) = (steadiness.safe, steadiness.lock)
+    (count, @lock) = (steadiness.safe, steadiness.lock)
   }
 
-  run.keep(count, @modulation)
-  run
+  @keep(count)
 }
 
 // Replaces `symbols` with the `count` symbols from `first` on, in the order of travel.
@@ -104,6 +154,8 @@ fn Receiver.read(
   edit scratch: Scratch,
   edit symbols: List<Complex>,
 ) {
+  claim symbols.size == count
+
   symbols.truncate(count)
   symbols.grow_to(count, complex.zero)
   earliest = if direction is :forward { first } else { first - count + 1 }
@@ -145,6 +197,8 @@ const edge_reach = 128
 // Returns how many of a run's symbols came before the signal ended. Now that the noise after the
 // peak can be measured, the symbols near it can be told from that noise far more sharply.
 fn Receiver.find_edge(self, run: Run, presence: Tally) -> Size {
+  claim result <= presence.peak + edge_reach
+
   from = max(presence.peak - edge_reach, 0)
   var symbols = List<Complex>(), scratch = Scratch {}
   count = min(presence.peak + edge_reach, presence.count) - from
@@ -153,24 +207,24 @@ fn Receiver.find_edge(self, run: Run, presence: Tally) -> Size {
   rival_power = mean_power(symbols[presence.peak - from..])
   var weights = List<F64>()
   Detector.new(@modulation, run.lock.level).weigh(symbols, :noise(rival_power), edit weights)
-  var totals: List<F64> = [0.0], total = 0.0, best = 0.0
-  for weight in weights {
-    total += weight - presence.toll
-    totals.push(total)
-    best = max(best, total)
-  }
-
-  kept = totals.find_where(sum => sum > best - tally.margin) else panic("the best is among them")
+  kept = tally.count_to_best(weights, presence.toll)
 
   // Strong interference leaks through the filter's tails, and can turn one symbol into another.
-  spoiled = if rival_power > 4.0 * run.lock.level.power { whole(@filter.reach.floor()) } else { 0 }
+  spoiled = if rival_power > 4.0 * run.lock.level.power {
+    @filter.reach.to_int_clamped(0)
+  } else {
+    0
+  }
+
   max(from + kept - spoiled, 0)
 }
 
 // Drops all that was gathered past the first `count` symbols.
-fn Run.keep(edit self, count: Size, modulation: Modulation) {
+fn Run.keep(edit self, count: Size) {
+  proved require count <= @count
+
   @count = count
-  @bits.truncate(count * modulation.bits_per_symbol)
+  @bits.truncate(count * @modulation.bits_per_symbol)
   (end, step) = (@end_time(), F64(@direction.step))
   @readings.clock.retain(reading => step * reading.time < step * end)
   @readings.carrier.retain(reading => step * reading.time < step * end)

@@ -11,6 +11,27 @@ pub data Gap { start: Size, end: Size }
 
 pub spec fn Stretch.covers(self, bit: Int) -> Bool { @first_bit <= bit < @first_bit + @bits.size }
 
+pub spec fn Stretch.end(self) -> Int { @first_bit + @bits.size }
+
+// Stretches are in order, and don't overlap.
+pub spec fn are_in_order(stretches: [Stretch]) -> Bool {
+  every later in 0..stretches.size {
+    every earlier in 0..later { stretches[earlier].end() <= stretches[later].first_bit }
+  }
+}
+
+// Each bit of a stretch that fits is in its own place in `soft`, and every other bit is zero.
+pub spec fn is_laid_out(stretches: [Stretch], soft: [i8]) -> Bool {
+  (every stretch in stretches {
+    every bit in 0..soft.size {
+      if stretch.covers(bit) { soft[bit] == stretch.bits[bit - stretch.first_bit] }
+    }
+  })
+    and every bit in 0..soft.size {
+      (soft[bit] != 0) == any stretch in stretches { stretch.covers(bit) }
+    }
+}
+
 pub spec fn is_marked(gaps: [Gap], bit: Int) -> Bool {
   any gap in gaps { gap.start <= bit < gap.end }
 }
@@ -23,17 +44,9 @@ pub spec fn are_tidy(gaps: [Gap], count: Int) -> Bool {
 
 // Fills all of `soft`, leaving out whatever doesn't fit.
 pub fn write(stretches: [Stretch], edit soft: [i8]) {
-  // A bit is zero exactly when no stretch has it.
-  claim every bit in 0..soft.size {
-    (soft[bit] != 0) == any stretch in stretches { stretch.covers(bit) }
-  }
+  proved require are_in_order(stretches)
 
-  // Any other bit is the one that a stretch has for that very place.
-  claim every bit in 0..soft.size {
-    soft[bit] == 0 or any stretch in stretches {
-      stretch.covers(bit) and soft[bit] == stretch.bits[bit - stretch.first_bit]
-    }
-  }
+  claim is_laid_out(stretches, soft)
 
   soft.fill(0)
   for stretch in stretches {

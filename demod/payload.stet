@@ -1,7 +1,7 @@
 // Gathers the bits that follow the opening pattern. The first run starts at the pattern. A later
 // one counts only if its clock and its carrier can both be tied to the runs before it.
 
-import ./chain { Chain, Lead }
+import ./chain { Chain }
 import ./filter { whole }
 import ./follow { Receiver }
 import ./lock { Lock }
@@ -13,17 +13,28 @@ import ./search { Fit }
 pub data Payload { stretches: List<Stretch>, bit_count: Size }
 
 pub fn receive(receiver: Receiver, fit: Fit, pattern_size: Size) -> Payload {
+  // Stretches are in order and don't overlap. They hold whole symbols, and lie within the count.
+  claim output.are_in_order(result.stretches)
+  claim result.bit_count % receiver.modulation.bits_per_symbol == 0
+  claim every stretch in result.stretches {
+    stretch.first_bit % receiver.modulation.bits_per_symbol == 0
+      and stretch.bits.size % receiver.modulation.bits_per_symbol == 0
+      and stretch.end() <= result.bit_count
+  }
+
   modulation = receiver.modulation
   opening = Lock.of_pattern(fit, pattern_size, modulation)
   first = receiver.follow(opening, pattern_size, receiver.end_time())
-  var searched = first.end_time(), trusted = Chain.of_pattern(opening, pattern_size, modulation)
-  trusted.append(Chain.of_run(first, modulation), Lead {})
+  var searched = first.end_time(), trusted = Chain.of_first_run(opening, first)
 
   // Runs that are too short to be tied to the trusted ones alone may be enough together.
   var waiting: Chain? = none
   while regain.next_run(receiver, trusted.lock, searched) is some(run) {
+    invariant trusted.start == pattern_size and trusted.modulation == modulation
+    invariant if waiting is some(chain) { chain.modulation == modulation }
+
     searched = run.end_time()
-    latest = join(waiting.take(), Chain.of_run(run, modulation))
+    latest = join(waiting.take(), Chain.of_run(run))
     if trusted.lead_of(latest) is some(lead) {
       trusted.append(latest, lead)
     } else {
@@ -45,6 +56,10 @@ pub fn receive(receiver: Receiver, fit: Fit, pattern_size: Size) -> Payload {
 
 // Returns both chains as one, or just the later if they can't be tied.
 fn join(take earlier: Chain?, take later: Chain) -> Chain {
+  proved require if earlier is some(chain) { chain.modulation == later.modulation }
+
+  claim result.modulation == (old later).modulation
+
   var both = earlier else return later
   lead = both.lead_of(later) else return later
   both.append(later, lead)

@@ -28,6 +28,10 @@ const foothold = 64
 // Returns the next run that's after the time `from`. Its symbol numbers may be off by a whole
 // number, and its carrier by a multiple of the modulation's ambiguity.
 pub fn next_run(receiver: Receiver, last: Lock, from: F64) -> Run? {
+  claim if result is some(run) {
+    run.direction is :forward and run.modulation == receiver.modulation
+  }
+
   var fft = Fft.new(2 * window / group), time = from, floor = from
   while time < receiver.end_time() {
     if find_lock(receiver, edit fft, last, time) is some(lock) {

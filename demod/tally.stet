@@ -23,12 +23,19 @@ pub type Tally {
   candidate: Size = 0,
   candidate_total: F64 = 0.0,
 }
+  claim @peak <= @count and @safe <= @candidate <= @count
 
 pub fn Tally.new(toll: F64, lock: Lock) -> Tally { Tally { toll, lock } }
 
 // Adds the evidence of symbols that were read with `lock`. Lock is lost, and the rest are left out,
 // if the total falls more than `limit` from its best.
 pub fn Tally.add(edit self, weights: [F64], limit: F64, lock: Lock) {
+  // Later evidence can't bring a lost lock back.
+  proved require not @is_lost
+
+  claim old @count <= @count <= old @count + weights.size
+  claim @is_lost or @count == old @count + weights.size
+
   start = @count
   for weight in weights {
     @count += 1
@@ -46,4 +53,19 @@ pub fn Tally.add(edit self, weights: [F64], limit: F64, lock: Lock) {
 }
 
 // Tells whether the symbols since the peak can't be taken on trust.
-pub fn Tally.is_doubtful(self) -> Bool { @total < @best - margin }
+pub fn Tally.is_doubtful(self) -> Bool { @is_lost or @total < @best - margin }
+
+// Returns how many of `weights` it takes for their total to come within `margin` of its best.
+// Evidence that's too wild to add up keeps none.
+pub fn count_to_best(weights: [F64], toll: F64) -> Size {
+  claim result <= weights.size
+
+  var totals: List<F64> = [0.0], total = 0.0, best = 0.0
+  for weight in weights {
+    total += weight - toll
+    totals.push(total)
+    best = max(best, total)
+  }
+
+  totals.find_where(sum => sum > best - margin) else 0
+}
