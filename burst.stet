@@ -42,6 +42,8 @@ export fn demodulate(
   pattern: [u8],
   edit soft: [i8],
 ) -> Report fails Problem {
+  claim terminates
+
   // No bits are written unless the pattern clears the threshold.
   claim if succeeds { result.opening.score >= settings.threshold } else { soft == old soft }
 

@@ -34,6 +34,8 @@ pub fn Fft.transform(edit self, edit values: List<Complex>) {
 
 // One pass of Stockham's algorithm, which leaves the bins in order with no shuffle at the end.
 simd fn butterflies(from: [Complex], edit to: [Complex], twiddles: [Complex], stride: Int) {
+  require stride >= 1
+
   half = from.size / 2
   var start = 0
   while start < half {

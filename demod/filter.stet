@@ -19,9 +19,13 @@ pub data Strobes {
 // Rounding a strobe to one of this many steps in a symbol adds noise that's over 40 dB down.
 const steps_per_symbol = 64.0
 
+// The settings ask for at least 1, give or take rounding, and a recording holds at least two
+// symbols.
+pub type SamplesPerSymbol = F64 where 0.99 <= it <= 1.5e14
+
 // A root-raised-cosine filter.
 pub type Filter {
-  pub readonly samples_per_symbol: F64,
+  pub readonly samples_per_symbol: SamplesPerSymbol,
   pub readonly rolloff: F64,
 
   // How many symbols the filter looks to each side.
@@ -35,7 +39,7 @@ pub type Filter {
 // The shifted samples around the latest strobes, which are kept only to reuse their memory.
 pub data Scratch { re: List<F64> = [], im: List<F64> = [] }
 
-pub fn Filter.new(samples_per_symbol: F64, rolloff: F64) -> Filter {
+pub fn Filter.new(samples_per_symbol: SamplesPerSymbol, rolloff: F64) -> Filter {
   reach = (2.5 / rolloff).clamp(4.0, 16.0)  // A smaller rolloff has longer tails.
   lead = whole((reach * samples_per_symbol).ceil())
   row_count = whole((steps_per_symbol / samples_per_symbol).ceil())

@@ -2,7 +2,7 @@
 
 import ./complex { Complex }
 import ./detector { Detector, level_of, mean_power }
-import ./filter { Filter, Sample, Scratch, whole }
+import ./filter { Filter, Sample, Scratch }
 import ./lock { Lock }
 import ./modulation { Modulation }
 import ./output { Confidence }
@@ -45,7 +45,17 @@ const presence_limit = 20.0
 fn steadiness_limit(followed: Size) -> F64 { min(11.0 + F64(followed) / 100.0, 17.0) }
 
 // A symbol counts as recorded if its centre is no later than this, half a sample past the last one.
-pub fn Receiver.end_time(self) -> F64 { (F64(@samples.size) - 0.5) / @filter.samples_per_symbol }
+pub fn Receiver.end_time(self) -> F64 {
+  claim result <= latest_time
+
+  (F64(@samples.size) - 0.5) / @filter.samples_per_symbol
+}
+
+// No recording that fits in memory goes on past this.
+pub const latest_time = 3e14
+
+// Each symbol takes a sample or more, so a clock that counts more than this has run away.
+pub fn Receiver.most_symbols(self) -> Size { 2 * @samples.size }
 
 // Follows the signal from the symbol `first`, no further than the time `until`.
 pub fn Receiver.follow(
@@ -68,11 +78,13 @@ pub fn Receiver.follow(
   var presence = Tally.new(@modulation.toll, start)
   var steadiness = Tally.new(0.0, start)
   loop {
-    invariant run.count == presence.count == steadiness.count
+    invariant run.count == presence.count == steadiness.count and run.count <= @most_symbols()
+    decreases @most_symbols() - run.count
 
     // Blocks start small, so that the tracks are corrected often while they're still rough.
     next = run.symbol(run.count)
-    left = whole((F64(direction.step) * (lock.clock.phase_at(until) - F64(next))).floor()) + 1
+    ahead = F64(direction.step) * (lock.clock.phase_at(until) - F64(next))
+    left = (ahead.floor() + 1.0).to_int_clamped(0, @most_symbols() - run.count)
     size = min(left, (lock.level.count / 4.0).to_int_clamped(4, largest_block))
     if size <= 0 { break }
 

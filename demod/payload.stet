@@ -25,14 +25,18 @@ pub fn receive(receiver: Receiver, fit: Fit, pattern_size: Size) -> Payload {
   modulation = receiver.modulation
   opening = Lock.of_pattern(fit, pattern_size, modulation)
   first = receiver.follow(opening, pattern_size, receiver.end_time())
-  var searched = first.end_time(), trusted = Chain.of_first_run(opening, first)
+  var searched = first.end_time().max_ignoring_nan(0.0)
+  var trusted = Chain.of_first_run(opening, first)
 
   // Runs that are too short to be tied to the trusted ones alone may be enough together.
   var waiting: Chain? = none
   while regain.next_run(receiver, trusted.lock, searched) is some(run) {
     invariant trusted.start == pattern_size and trusted.modulation == modulation
     invariant if waiting is some(chain) { chain.modulation == modulation }
+    invariant searched >= 0.0
+    decreases regain.quarters_left(searched)
 
+    proof regain.half_a_symbol_counts(searched, run.end_time())
     searched = run.end_time()
     latest = join(waiting.take(), Chain.of_run(run))
     if trusted.lead_of(latest) is some(lead) {

@@ -28,12 +28,19 @@ const foothold = 64
 // Returns the next run that's after the time `from`. Its symbol numbers may be off by a whole
 // number, and its carrier by a multiple of the modulation's ambiguity.
 pub fn next_run(receiver: Receiver, last: Lock, from: F64) -> Run? {
+  require from >= 0.0
+
   claim if result is some(run) {
     run.direction is :forward and run.modulation == receiver.modulation
   }
 
+  claim if result is some(run) { from <= follow.latest_time and run.end_time() > from + 0.5 }
+
   var fft = Fft.new(2 * window / group), time = from, floor = from
   while time < receiver.end_time() {
+    invariant from <= time and from <= floor <= time
+    decreases quarters_left(time)
+
     if find_lock(receiver, edit fft, last, time) is some(lock) {
       if run_around(receiver, lock, floor) is some(run) { return run }
 
@@ -47,9 +54,21 @@ pub fn next_run(receiver: Receiver, last: Lock, from: F64) -> Run? {
   none
 }
 
+// Counts the quarters of a symbol from `time` to beyond any recording's end. Each search uses some
+// up.
+pub spec fn quarters_left(time: F64) -> Int { (1 << 52) - (4.0 * time).to_int_clamped(0, 1 << 52) }
+
+pub proof fn half_a_symbol_counts(from: F64, to: F64) {
+  require 0.0 <= from <= follow.latest_time, to > from + 0.5
+
+  claim 0 <= quarters_left(to) < quarters_left(from)
+}
+
 // Follows a rough lock forward until it has settled, back to where the signal starts, and then
 // forward again for good.
 fn run_around(receiver: Receiver, lock: Lock, floor: F64) -> Run? {
+  claim if result is some(run) { run.end_time() > floor + 0.5 }
+
   settled_by = min(lock.clock.time + F64(window), receiver.end_time())
   trial = receiver.follow(lock, whole(lock.clock.phase.round()), settled_by)
   if trial.count == 0 { return none }

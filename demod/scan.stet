@@ -25,7 +25,7 @@ pub type Scanner {
   margin: Int,
 
   // How many samples each block gives guesses for.
-  pub readonly hop: Int,
+  pub readonly hop: Int where it >= 1,
 
   // The shifts to try, in bins. Those of one list are in the same band.
   bands: List<List<Int>>,

@@ -37,7 +37,7 @@ pub fn find(
 
   // A peak at the first sample needs a guess before it.
   var start = -whole(filter.samples_per_symbol.ceil())
-  loop {
+  while start < samples.size {
     guesses = scanner.scan(samples, start)
     for index, guess in guesses {
       // A pattern that repeats part of itself also fits a little early, so a better fit that
@@ -53,6 +53,8 @@ pub fn find(
 
     start += scanner.hop
   }
+
+  found
 }
 
 fn is_peak(guesses: [Guess], index: Int) -> Bool {
