@@ -1,6 +1,8 @@
 // Removes a frequency shift from the samples, and reads the matched filter's output at any time,
 // whether or not a sample was taken then.
 
+must not panic
+
 import math { pi }
 import ./complex { Complex }
 
@@ -11,7 +13,7 @@ pub data Sample { re: F32, im: F32 }
 // from the first sample.
 pub data Strobes {
   first: F64,
-  spacing: F64,
+  spacing: F64 where 0.9 <= it <= 1.1,
   phase: F64,      // At the first strobe.
   frequency: F64,  // In turns for each symbol.
 }
@@ -23,23 +25,29 @@ const steps_per_symbol = 64.0
 // symbols.
 pub type SamplesPerSymbol = F64 where 0.99 <= it <= 1.5e14
 
+pub type Rolloff = F64 where 0.0 < it <= 1.0
+
 // A root-raised-cosine filter.
 pub type Filter {
   pub readonly samples_per_symbol: SamplesPerSymbol,
-  pub readonly rolloff: F64,
+  pub readonly rolloff: Rolloff,
 
   // How many symbols the filter looks to each side.
-  pub readonly reach: F64,
+  pub readonly reach: F64 where 4.0 <= it <= 16.0,
 
   // A row of taps for each step from one sample to the next. The centre of row 0 is at `lead`.
   rows: List<List<F64>>,
   lead: Size,
 }
+  claim 1 <= @rows.size <= 66
+  claim every row in @rows { row.size == 2 * @lead + 2 }
 
 // The shifted samples around the latest strobes, which are kept only to reuse their memory.
 pub data Scratch { re: List<F64> = [], im: List<F64> = [] }
 
-pub fn Filter.new(samples_per_symbol: SamplesPerSymbol, rolloff: F64) -> Filter {
+pub fn Filter.new(samples_per_symbol: SamplesPerSymbol, rolloff: Rolloff) -> Filter {
+  claim result.samples_per_symbol == samples_per_symbol
+
   reach = (2.5 / rolloff).clamp(4.0, 16.0)  // A smaller rolloff has longer tails.
   lead = whole((reach * samples_per_symbol).ceil())
   row_count = whole((steps_per_symbol / samples_per_symbol).ceil())
@@ -51,13 +59,9 @@ pub fn Filter.new(samples_per_symbol: SamplesPerSymbol, rolloff: F64) -> Filter 
   Filter { samples_per_symbol, rolloff, reach, rows, lead }
 }
 
-// Converts a count or a position that has been rounded. The settings and the recording's length
-// keep each of these far inside the range.
-pub fn whole(number: F64) -> Int {
-  claim -(1 << 53) <= result <= 1 << 53
-
-  number.to_int(-(1 << 53), 1 << 53) else panic("a count or a position is finite, and of sane size")
-}
+// Converts a count or a position that has been rounded. A count past these limits wouldn't fit in
+// memory, and a position past them is outside any recording.
+pub inline fn whole(number: F64) -> Int { number.to_int_clamped(-(1 << 55), 1 << 55) }
 
 // Returns the height of a pulse, `time` symbols from its centre. Its energy is 1.
 pub fn pulse(time: F64, rolloff: F64) -> F64 {
@@ -77,6 +81,8 @@ pub fn pulse(time: F64, rolloff: F64) -> F64 {
 // Returns the filter's output at `count` successive strobes. The recording is taken to be silent
 // before its start and after its end.
 pub fn Filter.read(self, samples: [Sample], strobes: Strobes, count: Size) -> List<Complex> {
+  claim result.size == count
+
   var symbols = List.filled(count, complex.zero), scratch = Scratch {}
   @read_into(samples, strobes, edit scratch, edit symbols)
   symbols
@@ -91,16 +97,24 @@ pub simd fn Filter.read_into(
   edit symbols: [Complex],
 ) {
   first = strobes.first * @samples_per_symbol
+  if not first.abs() <= 1e16 {
+    symbols.fill(complex.zero)  // No recording is this long.
+    return
+  }
+
   spacing = strobes.spacing * @samples_per_symbol
   start = whole(first.floor()) - @lead
-  count = whole((spacing * F64(symbols.size)).ceil()) + 2 * @lead + 4
+  span = whole((spacing * F64(symbols.size)).ceil())
+  count = span + 2 * @lead + 4
 
   frequency = strobes.frequency / @samples_per_symbol
   scratch.shift(samples, start, count, strobes.phase + frequency * (F64(start) - first), frequency)
 
-  first_step = (first - first.floor()) * F64(@rows.size)
+  fraction = first - first.floor()
+  prove 0.0 <= fraction <= 1.01 and 0.5 <= spacing <= 2e14 and 0 <= span <= 1 << 48
   for index, edit symbol in symbols {
-    step = whole((first_step + F64(index) * spacing * F64(@rows.size)).round())
+    step = step_of(fraction, index, spacing, @rows.size)
+    proof step_is_inside(fraction, index, spacing, @rows.size, symbols.size)
     taps = @rows[step % @rows.size]
     at = step / @rows.size
     symbol = Complex {
@@ -110,8 +124,40 @@ pub simd fn Filter.read_into(
   }
 }
 
+// Returns which step a strobe is nearest to, if each sample has `rows` of them and the first strobe
+// is `fraction` of a sample along.
+inline fn step_of(fraction: F64, index: Int, spacing: F64, rows: Int) -> Int {
+  whole((fraction * F64(rows) + F64(index) * spacing * F64(rows)).round())
+}
+
+// Rounding can't carry a strobe past the samples that were shifted for it.
+proof fn step_is_inside(fraction: F64, index: Int, spacing: F64, rows: Int, count: Int) {
+  spec span = whole((spacing * F64(count)).ceil())
+
+  require 0.0 <= fraction <= 1.01, 0.5 <= spacing <= 2e14, 1 <= rows <= 66
+  require 0 <= index < count <= 1 << 48, span <= 1 << 48
+
+  claim 0 <= step_of(fraction, index, spacing, rows) / rows <= span + 2
+  claim step_of(fraction, index, spacing, rows) >= 0
+
+  prove spacing * F64(count) <= 3e14
+  prove F64(index) * spacing <= F64(span) + 0.25
+  prove step_of(fraction, index, spacing, rows) < (span + 3) * rows by { cases rows }
+}
+
 // Keeps `count` samples from `start` on, without a carrier that has `phase` at the first of them.
-fn Scratch.shift(edit self, samples: [Sample], start: Int, count: Int, phase: F64, frequency: F64) {
+fn Scratch.shift(
+  edit self,
+  samples: [Sample],
+  start: Int,
+  count: Size,
+  phase: F64,
+  frequency: F64,
+) {
+  require start <= 1 << 55
+
+  claim @re.size >= count and @im.size >= count
+
   @re.grow_to(count, 0.0)
   @im.grow_to(count, 0.0)
 

@@ -31,3 +31,10 @@ test "the pulse is smooth where its formula divides by zero" {
   time = each(0.0, 0.5, -0.5)
   expect pulse(time, 0.5).is_near(pulse(time + 1e-5, 0.5), 1e-4)
 }
+
+test "a time that's wild, or isn't a number, reads as silence" {
+  first = each(1e15, -1e15, 1e300, -F64.infinity(), F64.nan())
+  strobes = Strobes { first, spacing: 1.0, phase: 0.0, frequency: 0.0 }
+  symbols = Filter.new(4.0, 0.5).read([Sample { re: 1.0, im: 1.0 }; 8], strobes, 3)
+  expect symbols.all(symbol => symbol.power() == 0.0)
+}
