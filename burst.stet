@@ -1,5 +1,8 @@
 // Turns a recorded satellite burst into soft bits, for a receiver that's written in C.
 
+// A panic would end the station's process. This covers every module that's imported.
+must not panic
+
 import math { tau }
 import ./demod/filter { Filter, Sample }
 import ./demod/follow { Receiver }

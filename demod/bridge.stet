@@ -22,6 +22,8 @@ const rate_scales = [1e-7, 3e-6, 1e-4, 3e-3, 0.1, 3.0, 100.0]
 
 // Returns how many cycles the readings `after` the gap are ahead of those `before` it.
 pub fn cycles_ahead(before: [Reading], after: [Reading], prior: Prior) -> Int? {
+  claim if result is some(cycles) { -(1 << 53) <= cycles <= 1 << 53 }
+
   gap = (try after.first()).time - (try before.last()).time
 
   // Readings that are far from the gap, for its length, take time and say little.
@@ -55,7 +57,7 @@ pub fn cycles_ahead(before: [Reading], after: [Reading], prior: Prior) -> Int? {
     wrong += weight * step.fit_of_others(cycles)
   }
 
-  if wrong < most_doubt * right { cycles.to_int() } else { none }
+  if wrong < most_doubt * right { cycles.to_int(-(1 << 53), 1 << 53) } else { none }
 }
 
 // The step at the gap that best explains the readings, and how well it does.
@@ -81,6 +83,8 @@ fn Step.fit_of_others(self, cycles: F64) -> F64 {
 // Runs a track through the readings, and a twin through nothing but a step of one cycle. A track is
 // linear, so the readings' step is the multiple of the twin's errors that best matches their own.
 fn measure_step(before: [Reading], after: [Reading], prior: Prior) -> Step {
+  require not before.is_empty()
+
   start = before[0]
   var track = Track.new(start, prior.rate, prior.rate_spread, prior.drift_spread, prior.wander)
   var twin = Track.new(

@@ -2,10 +2,13 @@
 
 import ./bridge { Prior }
 import ./follow { Readings, Run }
-import ./lock { Lock }
+import ./lock { Lock, SaneLock }
 import ./modulation { Modulation }
 import ./output { Confidence }
 import ./track { Reading, Track }
+
+// No run ends past this, and none is placed there.
+pub const last_symbol = 1 << 54
 
 // The bits of one run, and the numbers of its first symbol and of the one after its last.
 pub data Link { first: Int, end: Int, bits: List<Confidence> }
@@ -16,14 +19,14 @@ pub type Chain {
   readings: Readings,
 
   // The lock at the end of the last run.
-  pub readonly lock: Lock,
+  pub readonly lock: SaneLock,
 
   // The first run's first symbol, and the symbol after the last run.
   pub readonly start: Int,
   pub readonly end: Int,
 }
   // Each run holds whole symbols, and no two have the same one.
-  claim @start <= @end
+  claim -last_symbol <= @start <= @end <= last_symbol
   claim every link in @links {
     @start <= link.first <= link.end <= @end
       and link.bits.size == (link.end - link.first) * @modulation.bits_per_symbol
@@ -61,7 +64,9 @@ pub data Lead { symbols: Int, turns: Int }
 
 // Returns how far a later chain is ahead of this one, or none if that's in doubt.
 pub fn Chain.lead_of(self, later: Chain) -> Lead? {
-  claim if result is some(lead) { later.start - lead.symbols >= @end }
+  claim if result is some(lead) {
+    later.start - lead.symbols >= @end and later.end - lead.symbols <= last_symbol
+  }
 
   // The rates' spreads are wide, as the readings themselves have to show the rates.
   symbols = try bridge.cycles_ahead(@readings.clock, later.readings.clock, Prior {
@@ -81,7 +86,8 @@ pub fn Chain.lead_of(self, later: Chain) -> Lead? {
   })
 
   // Two runs can't have the same symbol.
-  if later.start - symbols < @end { none } else { Lead { symbols, turns } }
+  if later.start - symbols < @end or later.end - symbols > last_symbol { return none }
+  Lead { symbols, turns }
 }
 
 // Takes a later chain's lead away, and adds it to the end of this one.
@@ -97,14 +103,16 @@ pub fn Chain.append(edit self, take later: Chain, lead: Lead) {
     @links.push(Link { first: link.first - lead.symbols, end: link.end - lead.symbols, bits })
   }
 
-  (@lock, @end) = (later.lock, later.end - lead.symbols)
-  carry(edit @lock.clock, later.readings.clock, -F64(lead.symbols), edit @readings.clock)
+  var lock = later.lock
+  carry(edit lock.clock, later.readings.clock, -F64(lead.symbols), edit @readings.clock)
   carry(
-    edit @lock.carrier,
+    edit lock.carrier,
     later.readings.carrier,
     -F64(lead.turns) * @modulation.ambiguity(),
     edit @readings.carrier,
   )
+
+  (@lock, @end) = (lock, later.end - lead.symbols)
 }
 
 // Adds `offset` to a track and to its readings, which go on the end of `kept`.

@@ -169,6 +169,8 @@ pub fn mean_power(symbols: [Complex]) -> F64 {
 }
 
 pub fn level_of(symbols: [Complex], decisions: [Complex]) -> Level {
+  require decisions.size == symbols.size
+
   count = F64(symbols.size)
   Level { amplitude: correlate(symbols, decisions).re / count, power: mean_power(symbols), count }
 }
@@ -178,6 +180,8 @@ fn Detector.efficiency(self) -> F64 { 1.0 - (1.0 + @bit_snr) * @bit_error }
 
 // Measures the carrier, in turns.
 pub fn Detector.carrier_offset(self, symbols: [Complex], decisions: [Complex]) -> Offset {
+  require decisions.size == symbols.size
+
   efficiency = match @modulation {
     :bpsk => 1.0 - @bit_error
     :qpsk => @efficiency()
@@ -198,6 +202,8 @@ pub fn Detector.clock_offset(
   decisions: [Complex],
   rolloff: F64,
 ) -> Offset? {
+  require decisions.size == symbols.size
+
   if symbols.size < 3 { return none }
 
   var lean = 0.0, change = 0.0

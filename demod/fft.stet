@@ -1,7 +1,5 @@
 // The fast Fourier transform, for sizes that are powers of two.
 
-must not panic
-
 import ./complex { Complex }
 
 pub type Fft { pub readonly size: Size, twiddles: List<Complex>, scratch: List<Complex> }
@@ -26,7 +24,7 @@ pub fn size_for(count: Int) -> Size {
 pub fn Fft.new(size: Size) -> Fft {
   require size >= 2, size.is_power_of_two()
 
-  claim result.size == size
+  claim result.size == size and size <= 1 << 48  // No longer list fits in memory.
 
   Fft {
     size,

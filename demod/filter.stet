@@ -1,8 +1,6 @@
 // Removes a frequency shift from the samples, and reads the matched filter's output at any time,
 // whether or not a sample was taken then.
 
-must not panic
-
 import math { pi }
 import ./complex { Complex }
 

@@ -3,7 +3,7 @@
 import ./complex { Complex }
 import ./detector { Detector, level_of, mean_power }
 import ./filter { Filter, Sample, Scratch }
-import ./lock { Lock }
+import ./lock { Lock, SaneLock }
 import ./modulation { Modulation }
 import ./output { Confidence }
 import ./tally { Tally }
@@ -19,11 +19,14 @@ pub table Direction | step: Int {
 // What the clock and the carrier were measured to be, in the order that they were followed.
 pub data Readings { clock: List<Reading> = [], carrier: List<Reading> = [] }
 
+// The number of a symbol. A track's phase can't tell one from the next past these limits.
+pub type Symbol = Int where -(1 << 53) <= it <= 1 << 53
+
 // Symbols that were followed in unbroken lock, starting from the symbol `first`. Only this module
 // can make one, or change its bits.
 pub type Run {
   pub readonly modulation: Modulation,
-  pub readonly first: Int,
+  pub readonly first: Symbol,
   pub readonly direction: Direction,
   pub readonly count: Size = 0,
   pub readonly bits: List<Confidence> = [],
@@ -32,7 +35,7 @@ pub type Run {
   // The most evidence that the run gathered for being a signal, in nats, and the lock at that
   // point.
   pub readonly evidence: F64 = 0.0,
-  pub readonly lock: Lock,
+  pub readonly lock: SaneLock,
 }
   claim @bits.size == @count * @modulation.bits_per_symbol
 
@@ -60,8 +63,8 @@ pub fn Receiver.most_symbols(self) -> Size { 2 * @samples.size }
 // Follows the signal from the symbol `first`, no further than the time `until`.
 pub fn Receiver.follow(
   self,
-  start: Lock,
-  first: Int,
+  start: SaneLock,
+  first: Symbol,
   until: F64,
   direction: Direction = :forward,
 ) -> Run {
@@ -73,7 +76,7 @@ pub fn Receiver.follow(
   claim before Run.extend(_, _, _, _, _, _) { Run.finish never called }
 
   var run = Run { modulation: @modulation, first, direction, lock: start }
-  var lock = copy start, scratch = Scratch {}
+  var lock: Lock = copy start, scratch = Scratch {}
   var symbols = List<Complex>(), against_noise = List<F64>(), against_spin = List<F64>()
   var presence = Tally.new(@modulation.toll, start)
   var steadiness = Tally.new(0.0, start)
@@ -113,7 +116,7 @@ pub fn Receiver.follow(
 fn Run.extend(
   edit self,
   receiver: Receiver,
-  lock: Lock,
+  lock: SaneLock,
   count: Size,
   edit scratch: Scratch,
   edit symbols: List<Complex>,
@@ -159,13 +162,15 @@ fn Run.finish(edit self, receiver: Receiver, presence: Tally, steadiness: Tally)
 // Replaces `symbols` with the `count` symbols from `first` on, in the order of travel.
 fn Receiver.read(
   self,
-  lock: Lock,
+  lock: SaneLock,
   first: Int,
   count: Size,
   direction: Direction,
   edit scratch: Scratch,
   edit symbols: List<Complex>,
 ) {
+  require -(1 << 54) <= first <= 1 << 54
+
   claim symbols.size == count
 
   symbols.truncate(count)
@@ -209,6 +214,8 @@ const edge_reach = 128
 // Returns how many of a run's symbols came before the signal ended. Now that the noise after the
 // peak can be measured, the symbols near it can be told from that noise far more sharply.
 fn Receiver.find_edge(self, run: Run, presence: Tally) -> Size {
+  proved require presence.count <= run.count
+
   claim result <= presence.peak + edge_reach
 
   from = max(presence.peak - edge_reach, 0)
@@ -243,7 +250,11 @@ fn Run.keep(edit self, count: Size) {
 }
 
 // Returns the number of the symbol that's `steps` along the run.
-pub fn Run.symbol(self, steps: Int) -> Int { @first + @direction.step * steps }
+pub fn Run.symbol(self, steps: Int) -> Int {
+  require -1 <= steps <= 1 << 48
+
+  @first + @direction.step * steps
+}
 
 // The time halfway from the run's last symbol to the next one.
 pub fn Run.end_time(self) -> F64 {

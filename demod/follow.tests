@@ -82,3 +82,16 @@ test "a run can be followed backward, to the very symbol where the signal starts
   expect run.symbol(run.count - 1) == 205
   expect run.end_time().is_near(pass.delay + 204.5 / (1.0 + pass.clock_error), 0.03)
 }
+
+test "a lock whose clock is wild, or isn't a number, gives no bits" {
+  samples = Pass {}.record(random_bits(200, 1))
+  receiver = Receiver { samples, filter: Filter.new(4.0, 0.5), modulation: :qpsk }
+  reading = Reading { time: each(-1e300, -1e12, 1e300, F64.nan()), phase: 0.0, variance: 1e-4 }
+  start = Lock {
+    clock: lock.new_clock(reading, 1.0),
+    carrier: lock.new_carrier(reading, 0.0, 1e-4),
+    level: detector.Level { amplitude: 1.0, power: 1.03, count: 64.0 },
+  }
+
+  expect receiver.follow(start, 0, receiver.end_time()).bits.is_empty()
+}

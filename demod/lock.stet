@@ -10,6 +10,9 @@ import ./track { Reading, Track, Wander }
 // The clock's phase is the number of the symbol that's arriving. The pattern's first symbol is 0.
 pub data Lock { clock: Track, carrier: Track, level: Level }
 
+// A lock whose clock hasn't run away. Any that's kept, or that samples are read with, is one.
+pub type SaneLock = Lock where 0.95 <= it.clock.rate <= 1.05
+
 // These set how quickly each track follows a change, and so how much noise it lets in.
 pub const clock_wander = Wander { phase: 1e-7, rate: 1e-14, drift: 1e-24 }
 pub const carrier_wander = Wander { phase: 1e-7, rate: 2.5e-12, drift: 1e-18 }
@@ -29,7 +32,7 @@ pub fn new_carrier(start: Reading, rate: F64, rate_spread: F64) -> Track {
 
 // Returns the lock that the pattern gives. It's set at the pattern's middle, where the errors in
 // phase and in frequency are independent. Their variances are the Cramér-Rao bounds.
-pub fn Lock.of_pattern(fit: Fit, pattern_size: Size, modulation: Modulation) -> Lock {
+pub fn Lock.of_pattern(fit: Fit, pattern_size: Size, modulation: Modulation) -> SaneLock {
   count = F64(pattern_size)
   level = Level { amplitude: fit.amplitude, power: fit.power, count }
 
@@ -55,13 +58,12 @@ pub fn Lock.move_to(edit self, symbol: F64) {
 
 // Returns the strobes for the symbols from `first` on.
 pub fn Lock.strobes(self, first: F64) -> Strobes {
+  require 0.95 <= @clock.rate <= 1.05
+
+  spacing = 1.0 / @clock.rate
+  prove 0.9 <= spacing <= 1.1
   time = @clock.time_of(first)
-  Strobes {
-    first: time,
-    spacing: 1.0 / @clock.rate,
-    phase: @carrier.phase_at(time),
-    frequency: @carrier.rate,
-  }
+  Strobes { first: time, spacing, phase: @carrier.phase_at(time), frequency: @carrier.rate }
 }
 
 // Tells whether both tracks are too well known to have slipped to a neighbouring symbol or phase.

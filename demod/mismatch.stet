@@ -37,6 +37,8 @@ pub fn check(receiver: Receiver, pattern: [Complex], fit: Fit) fails Problem {
 }
 
 fn is_likelier(symbols: [Complex], pattern: [Complex], fit: Fit) -> Bool {
+  require symbols.size == pattern.size
+
   // With a short pattern, a wrong reading may gather more power and yet be less like it.
   rival = explained(symbols, pattern)
   if rival <= fit.score * fit.score * mean_power(symbols) { return false }
@@ -52,6 +54,10 @@ fn is_likelier(symbols: [Complex], pattern: [Complex], fit: Fit) -> Bool {
 // Reads symbols that are `spacing` apart, and whose middle is `delay` after the fit's. The carrier
 // is the fit's.
 fn read(receiver: Receiver, fit: Fit, count: Size, delay: F64, spacing: F64) -> List<Complex> {
+  require 0.9 <= spacing <= 1.1
+
+  claim result.size == count
+
   later = delay + (1.0 - spacing) * F64(count - 1) / 2.0
   phase = fit.phase + fit.frequency * later
   strobes = Strobes { first: fit.time + later, spacing, phase, frequency: fit.frequency }
@@ -59,10 +65,14 @@ fn read(receiver: Receiver, fit: Fit, count: Size, delay: F64, spacing: F64) -> 
 }
 
 fn combine(on_i: [Complex], on_q: [Complex]) -> List<Complex> {
+  require on_i.size == on_q.size
+
   List.filled_by(on_i.size, index => Complex { re: on_i[index].re, im: on_q[index].im })
 }
 
 // Returns the power of the part of `symbols` that the pattern explains.
 fn explained(symbols: [Complex], pattern: [Complex]) -> F64 {
+  require symbols.size == pattern.size
+
   (complex.correlate(symbols, pattern) / F64(pattern.size)).power()
 }

@@ -2,7 +2,6 @@
 // one counts only if its clock and its carrier can both be tied to the runs before it.
 
 import ./chain { Chain }
-import ./filter { whole }
 import ./follow { Receiver }
 import ./lock { Lock }
 import ./output { Stretch }
@@ -13,6 +12,8 @@ import ./search { Fit }
 pub data Payload { stretches: List<Stretch>, bit_count: Size }
 
 pub fn receive(receiver: Receiver, fit: Fit, pattern_size: Size) -> Payload {
+  require pattern_size <= 1 << 48
+
   // Stretches are in order and don't overlap. They hold whole symbols, and lie within the count.
   claim output.are_in_order(result.stretches)
   claim result.bit_count % receiver.modulation.bits_per_symbol == 0
@@ -47,7 +48,8 @@ pub fn receive(receiver: Receiver, fit: Fit, pattern_size: Size) -> Payload {
   }
 
   // The clock coasts through whatever is left.
-  end = max(whole(trusted.lock.clock.phase_at(receiver.end_time()).floor()) + 1, trusted.end)
+  last = trusted.lock.clock.phase_at(receiver.end_time()).floor()
+  end = max((last + 1.0).to_int_clamped(0, receiver.most_symbols()), trusted.end)
   width = modulation.bits_per_symbol
   Payload {
     stretches: trusted.links.map(link => Stretch {

@@ -4,9 +4,8 @@
 import ./complex { Complex }
 import ./detector { Detector, Level, level_of, mean_power }
 import ./fft { Fft }
-import ./filter { whole }
 import ./follow { Receiver, Run }
-import ./lock { Lock }
+import ./lock { SaneLock }
 import ./modulation { Modulation }
 import ./track { Reading }
 
@@ -27,7 +26,7 @@ const foothold = 64
 
 // Returns the next run that's after the time `from`. Its symbol numbers may be off by a whole
 // number, and its carrier by a multiple of the modulation's ambiguity.
-pub fn next_run(receiver: Receiver, last: Lock, from: F64) -> Run? {
+pub fn next_run(receiver: Receiver, last: SaneLock, from: F64) -> Run? {
   require from >= 0.0
 
   claim if result is some(run) {
@@ -48,6 +47,7 @@ pub fn next_run(receiver: Receiver, last: Lock, from: F64) -> Run? {
       floor = max(floor, time - F64(8 * window))
     }
 
+    proof half_a_symbol_counts(time, time + F64(window / 2))
     time += F64(window / 2)
   }
 
@@ -66,11 +66,12 @@ pub proof fn half_a_symbol_counts(from: F64, to: F64) {
 
 // Follows a rough lock forward until it has settled, back to where the signal starts, and then
 // forward again for good.
-fn run_around(receiver: Receiver, lock: Lock, floor: F64) -> Run? {
+fn run_around(receiver: Receiver, lock: SaneLock, floor: F64) -> Run? {
   claim if result is some(run) { run.end_time() > floor + 0.5 }
 
   settled_by = min(lock.clock.time + F64(window), receiver.end_time())
-  trial = receiver.follow(lock, whole(lock.clock.phase.round()), settled_by)
+  first = try lock.clock.phase.round().to_int(-(1 << 52), 1 << 52)
+  trial = receiver.follow(lock, first, settled_by)
   if trial.count == 0 { return none }
 
   rewind = receiver.follow(trial.lock, trial.symbol(trial.count - 1), floor, :backward)
@@ -87,9 +88,15 @@ fn run_around(receiver: Receiver, lock: Lock, floor: F64) -> Run? {
 data Tone { time: F64, symbols: List<Complex>, frequency: F64, power: F64, noise: F64 }
 
 // Returns a rough lock on the signal in the window that starts at `time`, if there seems to be one.
-fn find_lock(receiver: Receiver, edit fft: Fft, last: Lock, time: F64) -> Lock? {
+fn find_lock(receiver: Receiver, edit fft: Fft, last: SaneLock, time: F64) -> SaneLock? {
+  require fft.size == 2 * window / group
+
+  claim fft.size == old fft.size
+
   var tones = List<Tone>()
   for quarter in 0..4 {
+    invariant every tone in tones { tone.symbols.size == window }
+
     tones.push(tone_at(receiver, edit fft, last, time + F64(quarter) / 4.0))
   }
 
@@ -124,7 +131,7 @@ fn find_lock(receiver: Receiver, edit fft: Fft, last: Lock, time: F64) -> Lock? 
     variance: (modulation.ambiguity() / 16.0).powi(2),
   }
 
-  Lock {
+  lock.Lock {
     clock: lock.new_clock(clock, last.clock.rate),
     carrier: lock.new_carrier(
       carrier,
@@ -135,7 +142,11 @@ fn find_lock(receiver: Receiver, edit fft: Fft, last: Lock, time: F64) -> Lock? 
   }
 }
 
-fn tone_at(receiver: Receiver, edit fft: Fft, last: Lock, time: F64) -> Tone {
+fn tone_at(receiver: Receiver, edit fft: Fft, last: SaneLock, time: F64) -> Tone {
+  require fft.size == 2 * window / group
+
+  claim result.symbols.size == window and fft.size == old fft.size
+
   symbols = receiver.filter.read(receiver.samples, last.strobes(last.clock.phase_at(time)), window)
 
   var spectrum = List.filled(2 * window / group, complex.zero), noise = 0.0
@@ -146,7 +157,7 @@ fn tone_at(receiver: Receiver, edit fft: Fft, last: Lock, time: F64) -> Tone {
   }
 
   fft.transform(edit spectrum)
-  bin = spectrum.find_max_by(value => value.power()) else panic("a spectrum has bins")
+  bin = spectrum.find_max_by(value => value.power()) else never
   turns = F64(bin) / F64(spectrum.size)
   frequency = (turns - turns.round()) / F64(group) * receiver.modulation.ambiguity()
   Tone { time, symbols, frequency, power: spectrum[bin].power(), noise }

@@ -1,4 +1,5 @@
 import ./filter { Filter }
+import ./lock { Lock }
 import ./satellite { Pass, random_bits }
 
 // The lock on a signal that has since moved a little in frequency, and has any phase and timing.

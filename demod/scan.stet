@@ -4,7 +4,7 @@
 import math { pi }
 import ./complex { Complex }
 import ./fft { Fft }
-import ./filter { Filter, Sample, whole }
+import ./filter { Filter, Sample, SamplesPerSymbol, whole }
 
 // A point of the grid, and roughly how well the pattern fits there. The time is in symbols, and
 // the frequency in turns for each symbol. Beside perfect silence the score can be far too high,
@@ -14,6 +14,14 @@ pub data Guess { time: F64, frequency: F64, score: F64 }
 // The matched filter's power hardly changes over this much frequency, so it's worked out just once.
 const band_width = 0.125
 
+// The `count` points of a block's grid that give guesses, and how many points the pattern covers.
+data Points { first: Size, count: Size, window: Size }
+
+type Shift = Int where -(1 << 48) <= it <= 1 << 48
+
+// No recording that fits in memory could hold a pattern of more samples than this.
+pub const longest_pattern = 6e14
+
 pub type Scanner {
   samples_per_symbol: F64,
   pattern_size: Size,
@@ -22,13 +30,15 @@ pub type Scanner {
   block_symbols: F64,
 
   // The pulses' tails wrap around a block, so this many samples at its start give no guesses.
-  margin: Int,
+  margin: Size,
 
   // How many samples each block gives guesses for.
-  pub readonly hop: Int where it >= 1,
+  pub readonly hop: Size where it >= 1,
+
+  points: Points,
 
   // The shifts to try, in bins. Those of one list are in the same band.
-  bands: List<List<Int>>,
+  bands: List<List<Shift>>,
 
   // The bins around 0 of the matched filter, and of the filter that's matched to the whole pattern.
   pulse_response: List<Complex>,
@@ -39,26 +49,34 @@ pub type Scanner {
   grid_fft: Fft,
   grid: List<Complex>,
 }
+  claim @block_fft.size == @spectrum.size and @grid_fft.size == @grid.size
+  claim @points.first + @points.count + @points.window <= @grid.size
+  claim every band in @bands { band.size > 0 }
 
 pub fn Scanner.new(filter: Filter, pattern: [Complex], max_frequency: F64) -> Scanner {
-  samples_per_symbol = filter.samples_per_symbol
-  margin = whole((filter.reach * samples_per_symbol).ceil())
-  extent = whole((F64(pattern.size) * samples_per_symbol).ceil()) + 2 * margin
-  block_size = fft.size_for(3 * extent)
-  block_symbols = F64(block_size) / samples_per_symbol
-  grid_size = fft.size_for(whole((2.0 * block_symbols).ceil()))
+  require pattern.size >= 1, F64(pattern.size) * filter.samples_per_symbol <= longest_pattern
 
+  samples_per_symbol = filter.samples_per_symbol
+  margin = round_up(filter.reach * samples_per_symbol)
+  extent = round_up(F64(pattern.size) * samples_per_symbol) + 2 * margin
+  block_size = fft.size_for(3 * extent)
   var block_fft = Fft.new(block_size), spectrum = waveform(filter, pattern, block_size)
   block_fft.transform(edit spectrum)
-  edge = whole((block_symbols * (1.0 + filter.rolloff) / 2.0).ceil()) - 1
+
+  block_symbols = F64(block_size) / samples_per_symbol
+  prove 2.5 * F64(pattern.size) <= block_symbols <= 3e14
+  grid_fft = Fft.new(fft.size_for(round_up(2.0 * block_symbols)))
+  hop = block_size - extent
+  edge = round_up(block_symbols * (1.0 + filter.rolloff) / 2.0) - 1
 
   Scanner {
     samples_per_symbol,
     pattern_size: pattern.size,
     block_symbols,
     margin,
-    hop: block_size - extent,
-    bands: bands_of(max_frequency, block_symbols, pattern.size),
+    hop,
+    points: points_of(block_size, grid_fft.size, margin, hop, pattern.size, samples_per_symbol),
+    bands: bands_of(max_frequency, block_size, block_symbols, pattern.size),
     pulse_response: List.filled_by(2 * edge + 1, index => {
       Complex { re: pulse_gain(F64(index - edge) / block_symbols, filter.rolloff), im: 0.0 }
     }),
@@ -67,13 +85,63 @@ pub fn Scanner.new(filter: Filter, pattern: [Complex], max_frequency: F64) -> Sc
     }),
     block_fft,
     spectrum,
-    grid_fft: Fft.new(grid_size),
-    grid: List.filled(grid_size, complex.zero),
+    grid: List.filled(grid_fft.size, complex.zero),
+    grid_fft,
+  }
+}
+
+fn round_up(number: F64) -> Size {
+  proved require 0.5 <= number <= 3e15
+
+  claim 1 <= result <= 1 << 52 and F64(result) >= number
+
+  whole(number.ceil())
+}
+
+fn points_of(
+  block_size: Size,
+  grid_size: Size,
+  margin: Size,
+  hop: Size,
+  pattern_size: Size,
+  samples_per_symbol: SamplesPerSymbol,
+) -> Points {
+  proved require 1 <= block_size <= 1 << 48
+    and 1 <= grid_size <= 1 << 48
+    and pattern_size <= 1 << 48
+  proved require F64(grid_size) >= 1.99 * (F64(block_size) / samples_per_symbol)
+  proved require F64(margin) >= 3.9 * samples_per_symbol and hop >= margin
+  proved require F64(pattern_size) * samples_per_symbol <= F64(block_size - hop - 2 * margin)
+
+  // The margin at the block's end leaves room for all the rounding.
+  claim result.first + result.count + result.window <= grid_size
+
+  samples_per_point = F64(block_size) / F64(grid_size)
+  first = F64(margin) / samples_per_point
+  end = F64(margin + hop) / samples_per_point
+  window = F64(pattern_size) * F64(grid_size) / (F64(block_size) / samples_per_symbol)
+
+  spec rest = F64(block_size - hop - 2 * margin) / samples_per_point
+  prove samples_per_point <= 0.51 * samples_per_symbol
+  prove 7.0 <= first <= 3e14
+  prove 2.0 * first - 0.5 <= end <= 3e14
+  prove 0.0 <= rest <= 3e14
+  prove 0.0 <= window <= rest + 0.5
+  prove end + rest + first <= F64(grid_size) + 0.5
+
+  Points {
+    first: whole(first.ceil()),
+    count: whole(end.ceil()) - whole(first.ceil()),
+    window: whole(window.round()),
   }
 }
 
 // Returns the pattern as it's sent, around a circle on which its first symbol is at 0.
 fn waveform(shape: Filter, pattern: [Complex], size: Size) -> List<Complex> {
+  require size >= 1
+
+  claim result.size == size
+
   var wave = List.filled(size, complex.zero)
   for index, symbol in pattern {
     from = whole(((F64(index) - shape.reach) * shape.samples_per_symbol).ceil())
@@ -94,29 +162,41 @@ fn pulse_gain(frequency: F64, rolloff: F64) -> F64 {
 }
 
 // Shifts are so close that any carrier is within a quarter of a turn of one, over the pattern.
-fn bands_of(max_frequency: F64, block_symbols: F64, pattern_size: Size) -> List<List<Int>> {
+fn bands_of(
+  max_frequency: F64,
+  block_size: Size,
+  block_symbols: F64,
+  pattern_size: Size,
+) -> List<List<Shift>> {
+  proved require block_size <= 1 << 48 and pattern_size >= 1
+  proved require 2.5 * F64(pattern_size) <= block_symbols <= 3e14
+
+  claim every band in result { band.size > 0 }
+
   step = whole((block_symbols / F64(2 * pattern_size)).floor())
-  steps = whole((max_frequency * block_symbols / F64(step)).round())
-  shifts = List.filled_by(2 * steps + 1, index => (index - steps) * step)
+
+  // Shifts wrap around the spectrum, so there's nothing new past its size.
+  steps = (max_frequency * block_symbols / F64(step)).round().to_int_clamped(0, block_size / step)
+  shifts: List<Shift> = List.filled_by(2 * steps + 1, index => (index - steps) * step)
   shifts.chunks(whole((band_width * block_symbols / F64(step)).ceil())).map(band => copy band)
 }
 
 // Returns the best guess for each time on the grid, in the `hop` samples from `start` on.
 pub fn Scanner.scan(edit self, samples: [Sample], start: Int) -> List<Guess> {
+  require -(1 << 55) <= start <= 1 << 55
+
   origin = start - @margin
   for index, edit value in @spectrum { value = filter.sample_at(samples, origin + index) }
   @block_fft.transform(edit @spectrum)
 
   samples_per_point = F64(@spectrum.size) / F64(@grid.size)
-  first = whole((F64(@margin) / samples_per_point).ceil())
-  count = whole((F64(@margin + @hop) / samples_per_point).ceil()) - first
+  (first, count, window) = (@points.first, @points.count, @points.window)
   var guesses = List.filled_by(count, index => {
     time = (F64(origin) + F64(first + index) * samples_per_point) / @samples_per_symbol
     Guess { time, frequency: 0.0, score: 0.0 }
   })
 
   // Scores stay squared until the end.
-  window = whole((F64(@pattern_size * @grid.size) / @block_symbols).round())
   for band in @bands {
     apply(@spectrum, band[band.size / 2], @pulse_response, edit @grid_fft, edit @grid)
     scales = scales_of(@grid[first..first + count + window], window, @pattern_size)
@@ -138,11 +218,15 @@ pub fn Scanner.scan(edit self, samples: [Sample], start: Int) -> List<Guess> {
 // inverse transform and doesn't change its power.
 fn apply(
   spectrum: [Complex],
-  shift: Int,
+  shift: Shift,
   response: [Complex],
   edit grid_fft: Fft,
   edit grid: List<Complex>,
 ) {
+  require spectrum.size.is_power_of_two(), grid.size == grid_fft.size
+
+  claim grid.size == (old grid).size and grid_fft.size == grid.size
+
   grid.fill(complex.zero)
   edge = response.size / 2
   for index, gain in response {
@@ -154,7 +238,11 @@ fn apply(
 }
 
 // Returns what turns a correlation's power into a squared score, for each window of `filtered`.
-fn scales_of(filtered: [Complex], window: Int, pattern_size: Size) -> List<F64> {
+fn scales_of(filtered: [Complex], window: Size, pattern_size: Size) -> List<F64> {
+  require window <= filtered.size
+
+  claim result.size == filtered.size - window
+
   var totals: List<F64> = [0.0], total = 0.0
   for value in filtered {
     total += value.power()

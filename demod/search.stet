@@ -28,6 +28,7 @@ pub fn find(
   threshold: F64,
 ) -> Fit? {
   require pattern.size >= 2  // One symbol has no frequency. Settings.check asks for more.
+  require F64(pattern.size) * filter.samples_per_symbol <= scan.longest_pattern
 
   claim if result is some(fit) { fit.score >= threshold }
 
@@ -57,7 +58,9 @@ pub fn find(
   found
 }
 
-fn is_peak(guesses: [Guess], index: Int) -> Bool {
+fn is_peak(guesses: [Guess], index: Size) -> Bool {
+  require index < guesses.size
+
   around = guesses[max(index - 1, 0)..min(index + 2, guesses.size)]
   around.all(guess => guess.score <= guesses[index].score)
 }

@@ -1,7 +1,7 @@
 // Adds up a run's evidence for being in lock, against one rival, and notices when it has turned.
 // This is Page's cumulative sum test. Evidence is in nats, and positions count symbols.
 
-import ./lock { Lock }
+import ./lock { SaneLock }
 
 // At a run's end, a symbol is kept only if there's this much evidence that lock reached it.
 pub const margin = 5.0
@@ -16,7 +16,7 @@ pub type Tally {
   // The best total, where it was, and the lock that the symbols there were read with.
   pub readonly best: F64 = 0.0,
   pub readonly peak: Size = 0,
-  pub readonly lock: Lock,
+  pub readonly lock: SaneLock,
 
   // A position that the total has since risen `margin` above, and the next one that may become so.
   pub readonly safe: Size = 0,
@@ -25,13 +25,14 @@ pub type Tally {
 }
   claim @peak <= @count and @safe <= @candidate <= @count
 
-pub fn Tally.new(toll: F64, lock: Lock) -> Tally { Tally { toll, lock } }
+pub fn Tally.new(toll: F64, lock: SaneLock) -> Tally { Tally { toll, lock } }
 
 // Adds the evidence of symbols that were read with `lock`. Lock is lost, and the rest are left out,
 // if the total falls more than `limit` from its best.
-pub fn Tally.add(edit self, weights: [F64], limit: F64, lock: Lock) {
+pub fn Tally.add(edit self, weights: [F64], limit: F64, lock: SaneLock) {
   // Later evidence can't bring a lost lock back.
   proved require not @is_lost
+  proved require @count <= 1 << 48
 
   claim old @count <= @count <= old @count + weights.size
   claim @is_lost or @count == old @count + weights.size
