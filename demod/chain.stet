@@ -11,7 +11,16 @@ import ./track { Reading, Track }
 pub const last_symbol = 1 << 54
 
 // The bits of one run, and the numbers of its first symbol and of the one after its last.
-pub data Link { first: Int, end: Int, bits: List<Confidence> }
+pub data Link {
+  first: Int,
+  end: Int,
+
+  // These are as they were followed, with a carrier that was `turns` ambiguities ahead.
+  bits: List<Confidence>,
+  turns: Int where 0 <= it < 4,
+
+  run: ProofOnly<Run>,
+}
 
 pub type Chain {
   pub readonly modulation: Modulation,
@@ -29,6 +38,7 @@ pub type Chain {
   claim -last_symbol <= @start <= @end <= last_symbol
   claim every link in @links {
     @start <= link.first <= link.end <= @end
+      and link.bits == link.run.bits
       and link.bits.size == (link.end - link.first) * @modulation.bits_per_symbol
   }
   claim every later in 0..@links.size {
@@ -38,10 +48,13 @@ pub type Chain {
 pub fn Chain.of_run(take run: Run) -> Chain {
   proved require run.direction is :forward
 
+  claim result.links.size == 1 and identical(result.links[0].run, old run)
+  claim result.links[0].first == (old run).first and result.links[0].turns == 0
+
   end = run.symbol(run.count)
   Chain {
     modulation: run.modulation,
-    links: [Link { first: run.first, end, bits: run.bits }],
+    links: [Link { first: run.first, end, bits: run.bits, turns: 0, run: proof_only(old run) }],
     readings: run.readings,
     lock: run.lock,
     start: run.first,
@@ -97,10 +110,24 @@ pub fn Chain.append(edit self, take later: Chain, lead: Lead) {
 
   claim @start == old @start and @modulation == old @modulation
 
+  // The earlier runs stay where they are, and all the later ones move and turn by the lead.
+  spec kept = (old @links).size
+
+  claim @links.size == kept + (old later).links.size and identical(@links[..kept], old @links)
+  claim every at, link in (old later).links {
+    identical(@links[kept + at].run, link.run)
+      and @links[kept + at].first == link.first - lead.symbols
+      and @links[kept + at].turns == (link.turns + lead.turns).floor_mod(4)
+  }
+
   for link in take later.links {
-    var bits = link.bits
-    turn_bits(edit bits, @modulation, lead.turns)
-    @links.push(Link { first: link.first - lead.symbols, end: link.end - lead.symbols, bits })
+    @links.push(Link {
+      first: link.first - lead.symbols,
+      end: link.end - lead.symbols,
+      turns: (link.turns + lead.turns).floor_mod(4),
+      run: link.run,
+      bits: link.bits,
+    })
   }
 
   var lock = later.lock
@@ -123,14 +150,45 @@ fn carry(edit track: Track, readings: [Reading], offset: F64, edit kept: List<Re
   }
 }
 
-// Changes bits as if their symbols had been turned anticlockwise by `count` times the ambiguity.
-fn turn_bits(edit bits: [Confidence], modulation: Modulation, count: Int) {
-  for _ in 0..count.floor_mod(2 * modulation.bits_per_symbol) {
-    match modulation {
-      :bpsk => for edit bit in bits { bit = -bit }
-      :qpsk => for at in 0..bits.size / 2 {
-        (bits[2 * at], bits[2 * at + 1]) = (-bits[2 * at + 1], bits[2 * at])
-      }
-    }
+// The bit at `at`, once its symbol has been turned anticlockwise by `count` times the ambiguity.
+spec fn turned_bit(bits: [Confidence], modulation: Modulation, count: Int, at: Int) -> Int {
+  if modulation is :bpsk {
+    return if count.floor_mod(2) == 0 { bits[at] } else { -bits[at] }
   }
+
+  (i, q) = (bits[at - at % 2], bits[at - at % 2 + 1])
+  match count.floor_mod(4) {
+    0 => if at % 2 == 0 { i } else { q }
+    1 => if at % 2 == 0 { -q } else { i }
+    2 => if at % 2 == 0 { -i } else { -q }
+    else => if at % 2 == 0 { q } else { -i }
+  }
+}
+
+pub spec fn is_turned(
+  turned: [Confidence],
+  bits: [Confidence],
+  modulation: Modulation,
+  count: Int,
+) -> Bool {
+  turned.size == bits.size
+    and bits.size % modulation.bits_per_symbol == 0
+    and every at in 0..bits.size { turned[at] == turned_bit(bits, modulation, count, at) }
+}
+
+// Returns bits as if their symbols had been turned anticlockwise by `count` times the ambiguity.
+pub fn turn_bits(bits: [Confidence], modulation: Modulation, count: Int) -> List<Confidence> {
+  require bits.size % modulation.bits_per_symbol == 0
+
+  claim is_turned(result, bits, modulation, count)
+
+  quarters = count.floor_mod(2 * modulation.bits_per_symbol) * (2 / modulation.bits_per_symbol)
+  if quarters == 0 { return copy bits }
+
+  // A quarter turn takes I to Q, and Q to -I.
+  List.filled_by(bits.size, at => {
+    if quarters == 2 { return -bits[at] }
+    other = if at % 2 == 0 { -bits[at + 1] } else { bits[at - 1] }
+    if quarters == 1 { other } else { -other }
+  })
 }

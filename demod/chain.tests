@@ -1,7 +1,5 @@
 fn turned(modulation: Modulation, count: Int) -> List<Confidence> {
-  var bits: List<Confidence> = [1, 2]
-  turn_bits(edit bits, modulation, count)
-  bits
+  turn_bits([1, 2], modulation, count)
 }
 
 test turned {

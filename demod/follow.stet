@@ -27,6 +27,7 @@ pub type Symbol = Int where -(1 << 53) <= it <= 1 << 53
 pub type Run {
   pub readonly modulation: Modulation,
   pub readonly first: Symbol,
+  pub readonly start: ProofOnly<SaneLock>,
   pub readonly direction: Direction,
   pub readonly count: Size = 0,
   pub readonly bits: List<Confidence> = [],
@@ -60,6 +61,11 @@ pub const latest_time = 3e14
 // Each symbol takes a sample or more, so a clock that counts more than this has run away.
 pub fn Receiver.most_symbols(self) -> Size { 2 * @samples.size }
 
+// The run's bits are all that following these samples gives, from the lock that it started with.
+pub spec fn Receiver.gave(self, run: Run) -> Bool {
+  run.bits == @follow(run.start, run.first, @end_time()).bits
+}
+
 // Follows the signal from the symbol `first`, no further than the time `until`.
 pub fn Receiver.follow(
   self,
@@ -69,13 +75,15 @@ pub fn Receiver.follow(
   direction: Direction = :forward,
 ) -> Run {
   claim result.first == first and result.direction == direction
-  claim result.modulation == @modulation
+  claim result.modulation == @modulation and identical(result.start, start)
+  claim never panics
+  claim terminates
 
   // Every run is cut back, and takes no more bits after that.
   claim Run.finish called
   claim before Run.extend(_, _, _, _, _, _) { Run.finish never called }
 
-  var run = Run { modulation: @modulation, first, direction, lock: start }
+  var run = Run { modulation: @modulation, first, start: proof_only(start), direction, lock: start }
   var lock: Lock = copy start, scratch = Scratch {}
   var symbols = List<Complex>(), against_noise = List<F64>(), against_spin = List<F64>()
   var presence = Tally.new(@modulation.toll, start)

@@ -1,15 +1,26 @@
 // Gathers the bits that follow the opening pattern. The first run starts at the pattern. A later
 // one counts only if its clock and its carrier can both be tied to the runs before it.
 
-import ./chain { Chain }
+import ./chain { Chain, Link }
 import ./follow { Receiver }
 import ./lock { Lock }
 import ./output { Stretch }
 import ./regain
 import ./search { Fit }
 
-// The count is of all the bits from the pattern's end to the recording's, in lock or not.
-pub data Payload { stretches: List<Stretch>, bit_count: Size }
+pub data Payload {
+  stretches: List<Stretch>,
+
+  // All the bits from the pattern's end to the recording's, in lock or not.
+  bit_count: Size,
+
+  // Where each stretch came from.
+  links: ProofOnly<List<Link>>,
+}
+
+spec fn all_came_from(receiver: Receiver, links: [Link]) -> Bool {
+  every link in links { receiver.gave(link.run) }
+}
 
 pub fn receive(receiver: Receiver, fit: Fit, pattern_size: Size) -> Payload {
   require pattern_size <= 1 << 48
@@ -23,17 +34,41 @@ pub fn receive(receiver: Receiver, fit: Fit, pattern_size: Size) -> Payload {
       and stretch.end() <= result.bit_count
   }
 
+  // The first stretch is just what was followed from the pattern's end.
+  spec start = Lock.of_pattern(fit, pattern_size, receiver.modulation)
+
+  claim result.stretches.size >= 1 and result.stretches[0].first_bit == 0
+  claim result.stretches[0].bits == receiver.follow(start, pattern_size, receiver.end_time()).bits
+
+  // Every stretch is a whole run that was followed in lock, in the place and turn that its chain
+  // gave it.
+  claim result.links.size == result.stretches.size and all_came_from(receiver, result.links)
+  claim every at, link in result.links {
+    result.stretches[at].first_bit
+        == (link.first - pattern_size) * receiver.modulation.bits_per_symbol
+      and chain.is_turned(result.stretches[at].bits, link.run.bits, receiver.modulation, link.turns)
+  }
+
+  // A run that can be placed isn't dropped.
+  claim after Chain.lead_of(_, _) returned some(found) { Chain.append(_, _, found) called }
+
   modulation = receiver.modulation
   opening = Lock.of_pattern(fit, pattern_size, modulation)
   first = receiver.follow(opening, pattern_size, receiver.end_time())
   var searched = first.end_time().max_ignoring_nan(0.0)
   var trusted = Chain.of_first_run(opening, first)
+  spec first_link = trusted.links[0]
 
   // Runs that are too short to be tied to the trusted ones alone may be enough together.
   var waiting: Chain? = none
   while regain.next_run(receiver, trusted.lock, searched) is some(run) {
     invariant trusted.start == pattern_size and trusted.modulation == modulation
-    invariant if waiting is some(chain) { chain.modulation == modulation }
+    invariant all_came_from(receiver, trusted.links)
+    invariant trusted.links.size >= 1 and identical(trusted.links[0], first_link)
+    invariant if waiting is some(later) {
+      later.modulation == modulation and all_came_from(receiver, later.links)
+    }
+
     invariant searched >= 0.0
     decreases regain.quarters_left(searched)
 
@@ -54,15 +89,16 @@ pub fn receive(receiver: Receiver, fit: Fit, pattern_size: Size) -> Payload {
   Payload {
     stretches: trusted.links.map(link => Stretch {
       first_bit: (link.first - pattern_size) * width,
-      bits: link.bits,
+      bits: chain.turn_bits(link.bits, modulation, link.turns),
     }),
     bit_count: (end - pattern_size) * width,
+    links: proof_only(trusted.links),
   }
 }
 
 // Returns both chains as one, or just the later if they can't be tied.
 fn join(take earlier: Chain?, take later: Chain) -> Chain {
-  proved require if earlier is some(chain) { chain.modulation == later.modulation }
+  proved require if earlier is some(both) { both.modulation == later.modulation }
 
   claim result.modulation == (old later).modulation
 

@@ -33,6 +33,7 @@ pub fn next_run(receiver: Receiver, last: SaneLock, from: F64) -> Run? {
     run.direction is :forward and run.modulation == receiver.modulation
   }
 
+  claim if result is some(run) { receiver.gave(run) }
   claim if result is some(run) { from <= follow.latest_time and run.end_time() > from + 0.5 }
 
   var fft = Fft.new(2 * window / group), time = from, floor = from
@@ -67,7 +68,7 @@ pub proof fn half_a_symbol_counts(from: F64, to: F64) {
 // Follows a rough lock forward until it has settled, back to where the signal starts, and then
 // forward again for good.
 fn run_around(receiver: Receiver, lock: SaneLock, floor: F64) -> Run? {
-  claim if result is some(run) { run.end_time() > floor + 0.5 }
+  claim if result is some(run) { receiver.gave(run) and run.end_time() > floor + 0.5 }
 
   settled_by = min(lock.clock.time + F64(window), receiver.end_time())
   first = try lock.clock.phase.round().to_int(-(1 << 52), 1 << 52)
