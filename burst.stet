@@ -4,12 +4,13 @@
 must not panic
 
 import math { tau }
+import ./demod/complex { Complex }
 import ./demod/filter { Filter, Sample }
 import ./demod/follow { Receiver }
 import ./demod/mismatch
 import ./demod/output { Gap }
-import ./demod/payload
-import ./demod/search
+import ./demod/payload { Payload }
+import ./demod/search { Fit }
 import ./demod/settings { Problem, Settings }
 
 // Where and how the opening pattern was found.
@@ -48,12 +49,22 @@ export fn demodulate(
   claim terminates
 
   // No bits are written unless the pattern clears the threshold.
+  claim succeeds == (find_burst(samples, settings, pattern) returns _)
   claim if succeeds { result.opening.score >= settings.threshold } else { soft == old soft }
 
-  // The count fits the buffer, nothing past it is written, and only a full buffer leaves bits out.
+  // The count fits the buffer, and nothing past it is written.
   claim if succeeds { result.bit_count <= soft.size }
   claim if succeeds { soft[result.bit_count..] == (old soft)[result.bit_count..] }
+
+  // Only a full buffer leaves bits out.
   claim if succeeds { result.bits_left_out == 0 or result.bit_count == soft.size }
+
+  // The buffer holds what was followed in lock from the reported opening on, and is zero elsewhere.
+  claim if succeeds and find_burst(samples, settings, pattern) returns burst {
+    identical(result.opening, burst.opening(settings))
+      and result.bit_count + result.bits_left_out == burst.payload().bit_count
+      and output.is_laid_out(burst.payload().stretches, soft[..result.bit_count])
+  }
 
   // A bit is zero exactly when it's in a gap.
   claim if succeeds {
@@ -61,6 +72,41 @@ export fn demodulate(
   }
 
   claim if succeeds { output.are_tidy(result.gaps, result.bit_count) }
+
+  burst = find_burst(samples, settings, pattern)
+  received = burst.payload()
+  bit_count = min(received.bit_count, soft.size)
+  output.write(received.stretches, edit soft[..bit_count])
+
+  Report {
+    opening: burst.opening(settings),
+    bit_count,
+    bits_left_out: received.bit_count - bit_count,
+    gaps: output.find_gaps(soft[..bit_count]),
+  }
+}
+
+// A recording, and where in it the pattern's symbols are.
+data Burst { receiver: Receiver, pattern: List<Complex>, fit: Fit }
+
+fn find_burst(samples: [Sample], settings: Settings, pattern: [u8]) -> Burst fails Problem {
+  // The burst is of the caller's own samples, settings and pattern.
+  claim if succeeds {
+    identical(result.receiver.samples, samples)
+      and result.receiver.modulation == settings.modulation
+      and identical(
+        result.receiver.filter,
+        Filter.new(settings.samples_per_symbol(), settings.rolloff),
+      )
+      and identical(result.pattern, settings.modulation.symbols(pattern))
+  }
+
+  // The pattern clears the threshold in those samples, at the time and frequency that bits are read
+  // from.
+  claim if succeeds {
+    search.is_measured(samples, result.receiver.filter, result.pattern, result.fit)
+      and result.fit.score >= settings.threshold
+  }
 
   settings.check(pattern)
   if not samples.all(sample => sample.re.is_finite() and sample.im.is_finite()) { fail :bad_sample }
@@ -81,22 +127,19 @@ export fn demodulate(
     else fail :no_pattern
   mismatch.check(receiver, symbols, fit)
 
-  received = payload.receive(receiver, fit, symbols.size)
-  bit_count = min(received.bit_count, soft.size)
-  output.write(received.stretches, edit soft[..bit_count])
+  Burst { receiver, pattern: symbols, fit }
+}
 
-  Report {
-    opening: Opening {
-      score: fit.score,
-      start: fit.time * samples_per_symbol,
-      shift: fit.frequency * settings.symbol_rate,
-      phase: fit.phase * tau,
-    },
-    bit_count,
-    bits_left_out: received.bit_count - bit_count,
-    gaps: output.find_gaps(soft[..bit_count]),
+fn Burst.opening(self, settings: Settings) -> Opening {
+  Opening {
+    score: @fit.score,
+    start: @fit.time * settings.samples_per_symbol(),
+    shift: @fit.frequency * settings.symbol_rate,
+    phase: @fit.phase * tau,
   }
 }
+
+fn Burst.payload(self) -> Payload { payload.receive(@receiver, @fit, @pattern.size) }
 
 // Says what went wrong, in a sentence for a log. The text is static, and has no zero byte after it.
 export fn describe(problem: Problem) -> Str { problem.message }

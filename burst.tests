@@ -49,6 +49,27 @@ test "a burst comes back bit for bit, whatever its phase and strength" {
   expect report.opening.phase.is_near(tau * pass.phase, 0.15)
 }
 
+test "the score is the pattern's true correlation, at the start and shift that are reported" {
+  pass = Pass {
+    bits_per_symbol: each(1, 2),
+    samples_per_symbol: each(2.0, 3.37),
+    snr_db: each(0.0, 5.0, 20.0),
+    gain: 37.0,
+  }
+
+  samples = pass.record(opening + random_bits(40, 1))
+  var soft = [untouched; 40]
+  settings = Settings { ..settings_for(pass), threshold: 0.6 }
+  found = demodulate(samples, settings, opening, edit soft).opening
+  reported = Pass {
+    ..pass,
+    delay: found.start / pass.samples_per_symbol,
+    frequency: found.shift / 72_000.0,
+  }
+
+  expect found.score.is_near(reported.score(samples, opening), 0.003)
+}
+
 test "a small buffer gets the first bits, and is told how many it missed" {
   capacity = each(0, 1, 199, 200)
   sent = random_bits(200, 1)

@@ -33,6 +33,11 @@ pub fn new_carrier(start: Reading, rate: F64, rate_spread: F64) -> Track {
 // Returns the lock that the pattern gives. It's set at the pattern's middle, where the errors in
 // phase and in frequency are independent. Their variances are the Cramér-Rao bounds.
 pub fn Lock.of_pattern(fit: Fit, pattern_size: Size, modulation: Modulation) -> SaneLock {
+  // The first symbol after the pattern is read just where the fit puts it.
+  claim if fit.time.abs() <= 1e12 and F64(pattern_size) <= 1e12 {
+    (result.strobes(F64(pattern_size)).first - (fit.time + F64(pattern_size))).abs() <= 0.01
+  }
+
   count = F64(pattern_size)
   level = Level { amplitude: fit.amplitude, power: fit.power, count }
 

@@ -48,6 +48,12 @@ fn pulse_table(rolloff: F64) -> List<F64> {
   })
 }
 
+fn height_at(pulse: [F64], time: F64) -> F64 {
+  distance = time.abs() * F64(pulse_steps)
+  step = floor_of(distance)
+  pulse[step] + (pulse[step + 1] - pulse[step]) * (distance - F64(step))
+}
+
 fn floor_of(number: F64) -> Int {
   number.floor().to_int() else panic("a test's numbers are finite")
 }
@@ -76,9 +82,7 @@ pub fn Pass.record(self, bits: [u8]) -> List<Sample> {
     nearest = floor_of(place)
     var re = 0.0, im = 0.0
     for sent in max(0, nearest - pulse_reach + 1)..min(symbols.size, nearest + pulse_reach + 1) {
-      distance = (place - F64(sent)).abs() * F64(pulse_steps)
-      step = floor_of(distance)
-      height = pulse[step] + (pulse[step + 1] - pulse[step]) * (distance - F64(step))
+      height = height_at(pulse, place - F64(sent))
       (re, im) = (re + symbols[sent].0 * height, im + symbols[sent].1 * height)
     }
 
@@ -88,4 +92,28 @@ pub fn Pass.record(self, bits: [u8]) -> List<Sample> {
       im: F32(@gain * (re * angle.sin() + im * angle.cos() + noise * rng.normal())),
     }
   })
+}
+
+// Works out the normalized correlation of `samples` with `bits`, straight from its definition, at
+// this pass's delay and frequency.
+pub fn Pass.score(self, samples: [Sample], bits: [u8]) -> F64 {
+  pulse = pulse_table(@rolloff)
+  count = bits.size / @bits_per_symbol
+  var sum_re = 0.0, sum_im = 0.0, energy = 0.0
+  for symbol in 0..count {
+    var re = 0.0, im = 0.0
+    for index, sample in samples {
+      time = F64(index) / @samples_per_symbol - @delay
+      if (time - F64(symbol)).abs() >= F64(pulse_reach) { continue }
+      (height, angle) = (height_at(pulse, time - F64(symbol)), tau * @frequency * time)
+      re += height * (sample.re * angle.cos() + sample.im * angle.sin())
+      im += height * (sample.im * angle.cos() - sample.re * angle.sin())
+    }
+
+    (i, q) = @symbol(bits, symbol)
+    (sum_re, sum_im) = (sum_re + re * i + im * q, sum_im + im * i - re * q)
+    energy += re * re + im * im
+  }
+
+  ((sum_re * sum_re + sum_im * sum_im) / (F64(count) * energy)).sqrt()
 }

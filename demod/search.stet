@@ -30,7 +30,9 @@ pub fn find(
   require pattern.size >= 2  // One symbol has no frequency. Settings.check asks for more.
   require F64(pattern.size) * filter.samples_per_symbol <= scan.longest_pattern
 
-  claim if result is some(fit) { fit.score >= threshold }
+  claim if result is some(fit) {
+    is_measured(samples, filter, pattern, fit) and fit.score >= threshold
+  }
 
   // A slightly wrong symbol rate mustn't hide a pattern that ends with the recording.
   latest = F64(samples.size) / filter.samples_per_symbol - F64(pattern.size - 1) + 0.5
@@ -39,6 +41,10 @@ pub fn find(
   // A peak at the first sample needs a guess before it.
   var start = -whole(filter.samples_per_symbol.ceil())
   while start < samples.size {
+    invariant if found is some(fit) {
+      is_measured(samples, filter, pattern, fit) and fit.score >= threshold
+    }
+
     guesses = scanner.scan(samples, start)
     for index, guess in guesses {
       // A pattern that repeats part of itself also fits a little early, so a better fit that
@@ -67,6 +73,8 @@ fn is_peak(guesses: [Guess], index: Size) -> Bool {
 
 // Climbs from a guess to the best fit near it, in ever smaller steps.
 fn refine(samples: [Sample], filter: Filter, pattern: [Complex], guess: Guess) -> Fit {
+  claim is_measured(samples, filter, pattern, result)
+
   var best = fit_at(samples, filter, pattern, guess.time, guess.frequency)
   var time_step = 0.25, frequency_step = 0.25 / F64(pattern.size)
   for _ in 0..7 {
@@ -82,7 +90,16 @@ fn refine(samples: [Sample], filter: Filter, pattern: [Complex], guess: Guess) -
   best
 }
 
+// All of `fit` is what the samples show at its time and frequency.
+pub spec fn is_measured(samples: [Sample], filter: Filter, pattern: [Complex], fit: Fit) -> Bool {
+  identical(fit, fit_at(samples, filter, pattern, fit.time, fit.frequency))
+}
+
 fn fit_at(samples: [Sample], filter: Filter, pattern: [Complex], time: F64, frequency: F64) -> Fit {
+  claim identical(result.time, time) and identical(result.frequency, frequency)
+  claim never panics
+  claim terminates
+
   strobes = Strobes { first: time, spacing: 1.0, phase: 0.0, frequency }
   symbols = filter.read(samples, strobes, pattern.size)
   var sum = complex.zero, energy = 0.0
