@@ -76,15 +76,28 @@ pub fn Detector.new(modulation: Modulation, level: Level) -> Detector {
 // Adds the confidence of each bit in `symbols` to `bits`.
 pub fn Detector.add_bits(self, symbols: [Complex], edit bits: List<Confidence>) {
   claim bits.size == (old bits).size + symbols.size * @modulation.bits_per_symbol
+  claim bits[..(old bits).size] == old bits
 
-  scale = steps_per_nat * @gain * @snr / min(@snr, strictest_snr)
+  // Each symbol's bits go in its own place, with I before Q.
+  claim every at, symbol in symbols {
+    place = (old bits).size + at * @modulation.bits_per_symbol
+    bits[place] == confidence(symbol.re * @scale())
+      and (@modulation is :bpsk or bits[place + 1] == confidence(symbol.im * @scale()))
+  }
+
+  scale = @scale()
   for symbol in symbols {
     bits.push(confidence(symbol.re * scale))
     if @modulation is :qpsk { bits.push(confidence(symbol.im * scale)) }
   }
 }
 
+// What turns I or Q into a confidence.
+fn Detector.scale(self) -> F64 { steps_per_nat * @gain * @snr / min(@snr, strictest_snr) }
+
 fn confidence(steps: F64) -> Confidence {
+  claim (result < 0) == (steps < 0.0)
+
   size = i8((steps.abs() + 0.5).to_int_clamped(1, 127))
   if steps < 0.0 { -size } else { size }
 }

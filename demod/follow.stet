@@ -133,6 +133,7 @@ fn Run.extend(
   proved require lock.is_sure(@modulation)
 
   claim @count == old @count + count and symbols.size == count
+  claim @bits[..(old @bits).size] == old @bits
 
   receiver.read(lock, @symbol(@count), count, @direction, edit scratch, edit symbols)
   detector = Detector.new(@modulation, lock.level)

@@ -65,6 +65,8 @@ pub fn Lock.move_to(edit self, symbol: F64) {
 pub fn Lock.strobes(self, first: F64) -> Strobes {
   require 0.95 <= @clock.rate <= 1.05
 
+  claim identical(result.first, @clock.time_of(first))
+
   spacing = 1.0 / @clock.rate
   prove 0.9 <= spacing <= 1.1
   time = @clock.time_of(first)

@@ -36,6 +36,7 @@ pub fn Tally.add(edit self, weights: [F64], limit: F64, lock: SaneLock) {
 
   claim old @count <= @count <= old @count + weights.size
   claim @is_lost or @count == old @count + weights.size
+  claim weights.is_empty() or @is_lost == (@total < @best - limit)
 
   start = @count
   for weight in weights {
