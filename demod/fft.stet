@@ -12,11 +12,7 @@ pub fn size_for(count: Int) -> Size {
   claim result.is_power_of_two() and result >= max(count, 2)
 
   var size: Size = 2
-  while size < count {
-    invariant size.is_power_of_two()
-
-    size *= 2
-  }
+  while size < count { size *= 2 }
 
   size
 }

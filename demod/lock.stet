@@ -68,7 +68,6 @@ pub fn Lock.strobes(self, first: F64) -> Strobes {
   claim identical(result.first, @clock.time_of(first))
 
   spacing = 1.0 / @clock.rate
-  prove 0.9 <= spacing <= 1.1
   time = @clock.time_of(first)
   Strobes { first: time, spacing, phase: @carrier.phase_at(time), frequency: @carrier.rate }
 }

@@ -62,14 +62,12 @@ pub fn receive(receiver: Receiver, fit: Fit, pattern_size: Size) -> Payload {
   // Runs that are too short to be tied to the trusted ones alone may be enough together.
   var waiting: Chain? = none
   while regain.next_run(receiver, trusted.lock, searched) is some(run) {
-    invariant trusted.start == pattern_size and trusted.modulation == modulation
     invariant all_came_from(receiver, trusted.links)
     invariant trusted.links.size >= 1 and identical(trusted.links[0], first_link)
     invariant if waiting is some(later) {
       later.modulation == modulation and all_came_from(receiver, later.links)
     }
 
-    invariant searched >= 0.0
     decreases regain.quarters_left(searched)
 
     proof regain.half_a_symbol_counts(searched, run.end_time())

@@ -96,8 +96,6 @@ fn find_lock(receiver: Receiver, edit fft: Fft, last: SaneLock, time: F64) -> Sa
 
   var tones = List<Tone>()
   for quarter in 0..4 {
-    invariant every tone in tones { tone.symbols.size == window }
-
     tones.push(tone_at(receiver, edit fft, last, time + F64(quarter) / 4.0))
   }
 

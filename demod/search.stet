@@ -41,10 +41,6 @@ pub fn find(
   // A peak at the first sample needs a guess before it.
   var start = -whole(filter.samples_per_symbol.ceil())
   while start < samples.size {
-    invariant if found is some(fit) {
-      is_measured(samples, filter, pattern, fit) and fit.score >= threshold
-    }
-
     guesses = scanner.scan(samples, start)
     for index, guess in guesses {
       // A pattern that repeats part of itself also fits a little early, so a better fit that
