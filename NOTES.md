@@ -16,10 +16,13 @@
 4. Bits never come back confidently inverted or swapped after lock was lost.
 5. The bit count never exceeds my buffer's capacity, and nothing past that count is written.
 6. My samples are never changed.
+7. A call ends, and nothing in a recording can crash my process.
 
 ## Other rules
 - The first place that clears the threshold opens the burst, unless a better one overlaps it. Later
   copies of the pattern are returned as ordinary bits.
+- If that place fits much better as offset QPSK or at another symbol rate, the call is refused, and
+  no later copy of the pattern is tried.
 - The whole pattern has to be in the recording, give or take about a symbol at each end.
 - A symbol is in the recording if its centre is no more than half a sample past the last one.
 - If the recording ends without lock, the last gap's length comes from the last known symbol rate,

@@ -101,8 +101,7 @@ fn find_burst(samples: [Sample], settings: Settings, pattern: [u8]) -> Burst fai
       and identical(result.pattern, settings.modulation.symbols(pattern))
   }
 
-  // The pattern clears the threshold in those samples, at the time and frequency that bits are read
-  // from.
+  // The pattern clears the threshold in those samples, at the place that bits are read from.
   claim if succeeds {
     search.is_measured(samples, result.receiver.filter, result.pattern, result.fit)
       and result.fit.score >= settings.threshold

@@ -19,8 +19,7 @@ pub data Strobes {
 // Rounding a strobe to one of this many steps in a symbol adds noise that's over 40 dB down.
 const steps_per_symbol = 64.0
 
-// The settings ask for at least 1, give or take rounding, and a recording holds at least two
-// symbols.
+// The settings ask for at least 1, before rounding, and a recording holds two symbols or more.
 pub type SamplesPerSymbol = F64 where 0.99 <= it <= 1.5e14
 
 pub type Rolloff = F64 where 0.0 < it <= 1.0

@@ -27,7 +27,7 @@ pub type Symbol = Int where -(1 << 53) <= it <= 1 << 53
 pub type Run {
   pub readonly modulation: Modulation,
   pub readonly first: Symbol,
-  pub readonly start: ProofOnly<SaneLock>,
+  pub readonly start: ProofOnly<SaneLock>,  // The lock that it was followed from.
   pub readonly direction: Direction,
   pub readonly count: Size = 0,
   pub readonly bits: List<Confidence> = [],

@@ -40,8 +40,7 @@ pub fn receive(receiver: Receiver, fit: Fit, pattern_size: Size) -> Payload {
   claim result.stretches.size >= 1 and result.stretches[0].first_bit == 0
   claim result.stretches[0].bits == receiver.follow(start, pattern_size, receiver.end_time()).bits
 
-  // Every stretch is a whole run that was followed in lock, in the place and turn that its chain
-  // gave it.
+  // Every stretch is a whole run that was followed in lock, placed and turned as its chain says.
   claim result.links.size == result.stretches.size and all_came_from(receiver, result.links)
   claim every at, link in result.links {
     result.stretches[at].first_bit

@@ -55,8 +55,7 @@ pub fn next_run(receiver: Receiver, last: SaneLock, from: F64) -> Run? {
   none
 }
 
-// Counts the quarters of a symbol from `time` to beyond any recording's end. Each search uses some
-// up.
+// Counts the quarters of a symbol from `time` to past any recording's end. Each search uses some.
 pub spec fn quarters_left(time: F64) -> Int { (1 << 52) - (4.0 * time).to_int_clamped(0, 1 << 52) }
 
 pub proof fn half_a_symbol_counts(from: F64, to: F64) {
