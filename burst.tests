@@ -138,6 +138,19 @@ test "a fade may begin right after the pattern" {
   expect report.gaps == [Gap { start: 0, end: 400 }] and errors(soft, sent) == 0
 }
 
+test "a fade may begin inside the pattern" {
+  pattern = random_bits(128, 7)
+  pass = Pass { samples_per_symbol: 2.0, snr_db: 12.0, fades: [(30, 70)], seed: each(1..20) }
+  sent = random_bits(1000, 1)
+  var soft = [untouched; 1000]
+  settings = Settings { ..settings_for(pass), threshold: 0.55 }
+  report = demodulate(pass.record(pattern + sent), settings, pattern, edit soft)
+  expect errors(soft[12..], sent[12..]) <= 1
+
+  // A doubtful symbol at the fade's edge may be given up.
+  expect report.gaps.size == 1 and report.gaps[0].start == 0 and 12 <= report.gaps[0].end <= 14
+}
+
 test "snatches of signal that can't be placed alone are placed together" {
   fades = List.filled_by(9, index => (1600 + 400 * index, 1830 + 400 * index))
   pass = Pass { samples_per_symbol: 2.0, fades: [(72, 1430)] + fades }
