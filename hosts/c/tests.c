@@ -52,15 +52,18 @@ typedef struct {
   long leaked;   // Bits of a fade that weren't zero.
   long garbled;  // Bursts with a stretch of bits that were turned or shifted.
   long missed;   // Bursts whose pattern wasn't found.
+  long refused;  // Bursts that were taken for another kind of signal.
+  long strayed;  // Bursts that were opened by something other than their pattern.
   double seconds;
 } Outcome;
 
-static void add_bits(Outcome *outcome, const Pass *pass, const int8_t *soft, const uint8_t *sent, long count) {
+static void add_bits(Outcome *outcome, const Pass *pass, long pattern_symbols, const int8_t *soft,
+                     const uint8_t *sent, long count) {
   // This climbs while bits are confidently wrong more than a fifth of the time, as noise can't keep up.
   long suspicion = 0;
   bool is_garbled = false;
   for (long index = 0; index < count; index++) {
-    long symbol = PATTERN_SYMBOLS + index / pass->bits_per_symbol;
+    long symbol = pattern_symbols + index / pass->bits_per_symbol;
     if (symbol >= pass->fade_start && symbol < pass->fade_end) {
       outcome->leaked += soft[index] != 0;
       continue;
@@ -77,9 +80,9 @@ static void add_bits(Outcome *outcome, const Pass *pass, const int8_t *soft, con
   outcome->garbled += is_garbled;
 }
 
-static void add_burst(Outcome *outcome, const Pass *pass, long symbols) {
-  size_t pattern_size = PATTERN_SYMBOLS * pass->bits_per_symbol, count = symbols * pass->bits_per_symbol;
-  uint8_t *bits = random_bits(pattern_size + count);
+// Sends `bits`, which are a pattern and then `symbols` more symbols.
+static void add_sent(Outcome *outcome, const Pass *pass, const uint8_t *bits, long pattern_symbols, long symbols) {
+  size_t pattern_size = pattern_symbols * pass->bits_per_symbol, count = symbols * pass->bits_per_symbol;
   int8_t *soft = allocate(count, 1);
   burst_SampleSlice samples = record(pass, bits, pattern_size + count);
   burst_Settings settings = settings_for(pass);
@@ -90,15 +93,24 @@ static void add_burst(Outcome *outcome, const Pass *pass, long symbols) {
   outcome->seconds += (double)(clock() - start) / CLOCKS_PER_SEC;
 
   if (result.kind == burst_ReportOrProblem_ok) {
-    add_bits(outcome, pass, soft, bits + pattern_size, count);
+    if (fabs(result.ok.opening.start / pass->samples_per_symbol - pass->delay) > 2) outcome->strayed++;
+    else add_bits(outcome, pass, pattern_symbols, soft, bits + pattern_size, count);
     burst_drop_Report(&result.ok);
-  } else {
-    EXPECT(result.failed == burst_Problem_no_pattern);
+  } else if (result.failed == burst_Problem_no_pattern) {
     outcome->missed++;
+  } else {
+    outcome->refused++;
   }
 
   free((void *)samples.data);
   free(soft);
+}
+
+// Sends random bits after a pattern of the usual length, which may be missed but not mistaken.
+static void add_burst(Outcome *outcome, const Pass *pass, long symbols) {
+  uint8_t *bits = random_bits((PATTERN_SYMBOLS + symbols) * pass->bits_per_symbol);
+  add_sent(outcome, pass, bits, PATTERN_SYMBOLS, symbols);
+  EXPECT(outcome->refused == 0 && outcome->strayed == 0);
   free(bits);
 }
 
@@ -148,6 +160,31 @@ static void test_hard_channels(void) {
   printf("Hard channels: %.2f zero, %ld missed\n", (double)outcome.zeros / outcome.bits, outcome.missed);
   EXPECT(outcome.garbled == 0);
   EXPECT(outcome.zeros < 0.7 * outcome.bits);
+}
+
+// Whatever part of the pattern is lost, a burst that it opens has the right bits, and nearly all.
+static void test_fades_in_the_pattern(void) {
+  enum { BURSTS = 4000, SYMBOLS = 400 };
+  Outcome outcome = {0};
+  for (int burst = 0; burst < BURSTS; burst++) {
+    int bits_per_symbol = 1 + burst % 2;
+    Pass pass = random_pass(bits_per_symbol, between(-4, 16) + 4 * bits_per_symbol);
+    pass.fade_start = (long)between(-10, PATTERN_SYMBOLS);
+    pass.fade_end = pass.fade_start + (long)between(1, 50);
+    pass.has_agc = uniform() < 0.5;
+    uint8_t *bits = random_bits((PATTERN_SYMBOLS + SYMBOLS) * bits_per_symbol);
+    add_sent(&outcome, &pass, bits, PATTERN_SYMBOLS, SYMBOLS);
+    free(bits);
+  }
+
+  printf("Fades in the pattern: %ld garbled, %.3f zero, %ld missed, %ld refused, %ld strayed\n", outcome.garbled,
+         (double)outcome.zeros / outcome.bits, outcome.missed, outcome.refused, outcome.strayed);
+  EXPECT(outcome.garbled == 0);
+  EXPECT(outcome.zeros < 0.015 * outcome.bits);
+  EXPECT(outcome.missed < 0.2 * BURSTS);
+
+  // What's left of a pattern may fit a rival better, and once it's missed, data may pass for it.
+  EXPECT(outcome.refused + outcome.strayed < 0.005 * BURSTS);
 }
 
 // Sends a weather satellite's pattern at 10 dB, and returns how many bursts in 200 fail with `problem`
@@ -299,4 +336,5 @@ int main(int argc, char **argv) {
   test_long_recording(30 * scale);
   test_noise_gives_no_bits(2 * scale);
   test_other_signals_are_refused();
+  test_fades_in_the_pattern();
 }
