@@ -4,6 +4,7 @@
 must not panic
 
 import math { tau }
+import ./demod/anchor { Anchor }
 import ./demod/complex { Complex }
 import ./demod/filter { Filter, Sample }
 import ./demod/follow { Receiver }
@@ -87,7 +88,7 @@ export fn demodulate(
 }
 
 // A recording, and where in it the pattern's symbols are.
-data Burst { receiver: Receiver, pattern: List<Complex>, fit: Fit }
+data Burst { receiver: Receiver, pattern: List<Complex>, fit: Fit, anchor: Anchor }
 
 fn find_burst(samples: [Sample], settings: Settings, pattern: [u8]) -> Burst fails Problem {
   // The burst is of the caller's own samples, settings and pattern.
@@ -101,10 +102,14 @@ fn find_burst(samples: [Sample], settings: Settings, pattern: [u8]) -> Burst fai
       and identical(result.pattern, settings.modulation.symbols(pattern))
   }
 
-  // The pattern clears the threshold in those samples, at the place that bits are read from.
+  // The pattern clears the threshold in those samples, and bits are read from a part of that place.
   claim if succeeds {
     search.is_measured(samples, result.receiver.filter, result.pattern, result.fit)
       and result.fit.score >= settings.threshold
+      and identical(
+        result.anchor,
+        anchor.choose(samples, result.receiver.filter, result.pattern, result.fit),
+      )
   }
 
   settings.check(pattern)
@@ -126,7 +131,12 @@ fn find_burst(samples: [Sample], settings: Settings, pattern: [u8]) -> Burst fai
     else fail :no_pattern
   mismatch.check(receiver, symbols, fit)
 
-  Burst { receiver, pattern: symbols, fit }
+  Burst {
+    receiver,
+    pattern: symbols,
+    fit,
+    anchor: anchor.choose(samples, receiver.filter, symbols, fit),
+  }
 }
 
 fn Burst.opening(self, settings: Settings) -> Opening {
@@ -138,7 +148,7 @@ fn Burst.opening(self, settings: Settings) -> Opening {
   }
 }
 
-fn Burst.payload(self) -> Payload { payload.receive(@receiver, @fit, @pattern.size) }
+fn Burst.payload(self) -> Payload { payload.receive(@receiver, @anchor, @pattern.size) }
 
 // Says what went wrong, in a sentence for a log. The text is static, and has no zero byte after it.
 export fn describe(problem: Problem) -> Str { problem.message }

@@ -1,3 +1,4 @@
+import ./anchor { Anchor }
 import ./satellite { Pass, random_bits }
 import ./search
 
@@ -16,7 +17,7 @@ fn followed(pass: Pass, bits: [u8], most_errors: Int = 0) -> Run {
   pattern = modulation.symbols(bits[..pattern_size * pass.bits_per_symbol])
   fit = search.find(samples, receiver.filter, pattern, 0.02, 0.7) else panic("not found")
   run = receiver.follow(
-    Lock.of_pattern(fit, pattern_size, modulation),
+    Lock.of_pattern(Anchor { start: 0, end: pattern_size, fit }, modulation),
     pattern_size,
     receiver.end_time(),
   )

@@ -1,10 +1,10 @@
 // What the receiver believes about the signal while it's in lock.
 
 import math { tau }
+import ./anchor { Anchor }
 import ./detector { Level }
 import ./filter { Strobes }
 import ./modulation { Modulation }
-import ./search { Fit }
 import ./track { Reading, Track, Wander }
 
 // The clock's phase is the number of the symbol that's arriving. The pattern's first symbol is 0.
@@ -30,15 +30,16 @@ pub fn new_carrier(start: Reading, rate: F64, rate_spread: F64) -> Track {
   Track.new(start, rate, rate_spread, carrier_drift_spread, carrier_wander)
 }
 
-// Returns the lock that the pattern gives. It's set at the pattern's middle, where the errors in
+// Returns the lock that the pattern gives. It's set at the anchor's middle, where the errors in
 // phase and in frequency are independent. Their variances are the Cramér-Rao bounds.
-pub fn Lock.of_pattern(fit: Fit, pattern_size: Size, modulation: Modulation) -> SaneLock {
-  // The first symbol after the pattern is read just where the fit puts it.
-  claim if fit.time.abs() <= 1e12 and F64(pattern_size) <= 1e12 {
-    (result.strobes(F64(pattern_size)).first - (fit.time + F64(pattern_size))).abs() <= 0.01
+pub fn Lock.of_pattern(anchor: Anchor, modulation: Modulation) -> SaneLock {
+  // The first symbol after the anchor is read just where its fit puts it.
+  claim if anchor.fit.time.abs() <= 1e12 and F64(anchor.end) <= 1e12 {
+    expected = anchor.fit.time + F64(anchor.end - anchor.start)
+    (result.strobes(F64(anchor.end)).first - expected).abs() <= 0.01
   }
 
-  count = F64(pattern_size)
+  (fit, count) = (anchor.fit, F64(anchor.end - anchor.start))
   level = Level { amplitude: fit.amplitude, power: fit.power, count }
 
   // The fit took up four of the pattern's degrees of freedom, which hides some of its noise.
@@ -47,9 +48,10 @@ pub fn Lock.of_pattern(fit: Fit, pattern_size: Size, modulation: Modulation) -> 
   time = fit.time + middle
   variance = 1.0 / (information * tau * tau)
   carrier = Reading { time, phase: fit.phase + fit.frequency * middle, variance }
+  clock = Reading { time, phase: F64(anchor.start) + middle, variance: 1.0 / (3.0 * information) }
 
   Lock {
-    clock: new_clock(Reading { time, phase: middle, variance: 1.0 / (3.0 * information) }, 1.0),
+    clock: new_clock(clock, 1.0),
     carrier: new_carrier(carrier, fit.frequency, (12.0 * variance).sqrt() / count),
     level,
   }

@@ -1,12 +1,12 @@
 // Gathers the bits that follow the opening pattern. The first run starts at the pattern. A later
 // one counts only if its clock and its carrier can both be tied to the runs before it.
 
+import ./anchor { Anchor }
 import ./chain { Chain, Link }
 import ./follow { Receiver }
 import ./lock { Lock }
 import ./output { Stretch }
 import ./regain
-import ./search { Fit }
 
 pub data Payload {
   stretches: List<Stretch>,
@@ -22,7 +22,7 @@ spec fn all_came_from(receiver: Receiver, links: [Link]) -> Bool {
   every link in links { receiver.gave(link.run) }
 }
 
-pub fn receive(receiver: Receiver, fit: Fit, pattern_size: Size) -> Payload {
+pub fn receive(receiver: Receiver, anchor: Anchor, pattern_size: Size) -> Payload {
   require pattern_size <= 1 << 48
 
   // Stretches are in order and don't overlap. They hold whole symbols, and lie within the count.
@@ -35,7 +35,7 @@ pub fn receive(receiver: Receiver, fit: Fit, pattern_size: Size) -> Payload {
   }
 
   // The first stretch is just what was followed from the pattern's end.
-  spec start = Lock.of_pattern(fit, pattern_size, receiver.modulation)
+  spec start = Lock.of_pattern(anchor, receiver.modulation)
 
   claim result.stretches.size >= 1 and result.stretches[0].first_bit == 0
   claim result.stretches[0].bits == receiver.follow(start, pattern_size, receiver.end_time()).bits
@@ -52,7 +52,7 @@ pub fn receive(receiver: Receiver, fit: Fit, pattern_size: Size) -> Payload {
   claim after Chain.lead_of(_, _) returned some(found) { Chain.append(_, _, found) called }
 
   modulation = receiver.modulation
-  opening = Lock.of_pattern(fit, pattern_size, modulation)
+  opening = Lock.of_pattern(anchor, modulation)
   first = receiver.follow(opening, pattern_size, receiver.end_time())
   var searched = first.end_time().max_ignoring_nan(0.0)
   var trusted = Chain.of_first_run(opening, first)

@@ -68,22 +68,35 @@ fn is_peak(guesses: [Guess], index: Size) -> Bool {
 }
 
 // Climbs from a guess to the best fit near it, in ever smaller steps.
-fn refine(samples: [Sample], filter: Filter, pattern: [Complex], guess: Guess) -> Fit {
+pub fn refine(samples: [Sample], filter: Filter, pattern: [Complex], guess: Guess) -> Fit {
   claim is_measured(samples, filter, pattern, result)
+  claim if guess.time.abs() <= 1e12 { (result.time - guess.time).abs() <= 0.505 }
 
   var best = fit_at(samples, filter, pattern, guess.time, guess.frequency)
   var time_step = 0.25, frequency_step = 0.25 / F64(pattern.size)
-  for _ in 0..7 {
-    for (later, higher) in [(-1.0, 0.0), (1.0, 0.0), (0.0, -1.0), (0.0, 1.0)] {
-      time = best.time + later * time_step
-      fit = fit_at(samples, filter, pattern, time, best.frequency + higher * frequency_step)
-      if fit.score > best.score { best = fit }
+  for round in 0..7 {
+    // The steps add up to half a symbol, and each round may add a little rounding.
+    invariant 0.0 <= time_step <= 0.25
+    invariant if guess.time.abs() <= 1e12 {
+      (best.time - guess.time).abs() <= 0.5 - 2.0 * time_step + 0.0007 * F64(round)
     }
+
+    (earlier, later) = (best.time - time_step, best.time + time_step)
+    best = best.or_better(fit_at(samples, filter, pattern, earlier, best.frequency))
+    best = best.or_better(fit_at(samples, filter, pattern, later, best.frequency))
+
+    (lower, higher) = (best.frequency - frequency_step, best.frequency + frequency_step)
+    best = best.or_better(fit_at(samples, filter, pattern, best.time, lower))
+    best = best.or_better(fit_at(samples, filter, pattern, best.time, higher))
 
     (time_step, frequency_step) = (time_step / 2.0, frequency_step / 2.0)
   }
 
   best
+}
+
+fn Fit.or_better(self, other: Fit) -> Fit {
+  if other.score > @score { other } else { self }
 }
 
 // All of `fit` is what the samples show at its time and frequency.

@@ -35,7 +35,7 @@ pub table Problem   | message: Str {
 }
 
 // With fewer symbols, some time, frequency, phase and gain would fit almost any noise.
-const shortest_pattern = 4
+pub const shortest_pattern = 4
 
 pub fn Settings.samples_per_symbol(self) -> F64 { @sample_rate / @symbol_rate }
 
