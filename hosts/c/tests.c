@@ -187,6 +187,33 @@ static void test_fades_in_the_pattern(void) {
   EXPECT(outcome.refused + outcome.strayed < 0.005 * BURSTS);
 }
 
+// A satellite with nothing to say may repeat a few bits. Some such fills show nothing of the clock, so
+// bits may be lost in them, but those that come back mustn't be turned or shifted.
+static void test_repeated_fills(void) {
+  enum { SYMBOLS = 6000 };
+  Outcome outcome = {0};
+  for (int burst = 0; burst < 2048; burst++) {
+    int bits_per_symbol = 1 + burst % 2;
+    Pass pass = random_pass(bits_per_symbol, between(-4, 16) + 4 * bits_per_symbol);
+    uint8_t *bits = random_bits((PATTERN_SYMBOLS + SYMBOLS) * bits_per_symbol);
+    uint8_t *fill = bits + (PATTERN_SYMBOLS + (long)(pow(500, uniform()) - 1)) * bits_per_symbol;
+
+    // Each byte has its turns, and then random words of other lengths.
+    int period = burst < 1536 ? 8 : (int)between(1, 25);
+    if (burst < 1536) for (int bit = 0; bit < 8; bit++) fill[bit] = burst / 2 >> bit & 1;
+    long length = (long)between(1000, 5000) * bits_per_symbol;
+    for (long bit = period; bit < length; bit++) fill[bit] = fill[bit - period];
+
+    add_sent(&outcome, &pass, bits, PATTERN_SYMBOLS, SYMBOLS);
+    free(bits);
+  }
+
+  printf("Repeated fills: %ld garbled, %.3f zero\n", outcome.garbled, (double)outcome.zeros / outcome.bits);
+  EXPECT(outcome.garbled == 0);
+  EXPECT(outcome.zeros < 0.06 * outcome.bits);
+  EXPECT(outcome.missed + outcome.refused + outcome.strayed == 0);
+}
+
 // Sends a weather satellite's pattern at 10 dB, and returns how many bursts in 200 fail with `problem`
 // when they're given as QPSK at the nominal rate.
 static int count_refusals(int bits_per_symbol, double q_delay, double clock_error, burst_Problem problem) {
@@ -337,4 +364,5 @@ int main(int argc, char **argv) {
   test_noise_gives_no_bits(2 * scale);
   test_other_signals_are_refused();
   test_fades_in_the_pattern();
+  test_repeated_fills();
 }
