@@ -33,6 +33,8 @@
   signal, so are all that the matched filter could have carried it to.
 - Hundreds of constant or alternating symbols in a row show nothing of the clock, and lose lock once
   it could have slipped. That comes later if the clock's rate has been measured for longer.
+- QPSK symbols that keep stepping round by a quarter turn, as a repeated 0x1E or 0x4B does, show
+  nothing of the clock or the carrier, and lose lock sooner.
 - A smaller buffer gets the same first bits as a larger one.
 - One infinite or NaN sample anywhere refuses the whole call.
 - I and Q are taken as given. A recording with an inverted spectrum has to be put right first.

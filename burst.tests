@@ -227,8 +227,8 @@ test "a fill whose symbols go round in a circle doesn't give shifted bits" {
   circling = List.filled_by(8000, at => u8(0x1E >> (7 - at % 8) & 1))
   sent = circling + random_bits(2000, 1)
   pass = Pass { samples_per_symbol: 2.0, clock_error: each(-3e-4, -2e-4, 2e-4, 3e-4) }
-  (_, soft) = receive(pass, sent, sent.size)
-  expect errors(soft, sent) == 0
+  (report, soft) = receive(pass, sent, sent.size)
+  expect errors(soft, sent[..report.bit_count]) == 0
 }
 
 test "dropped samples don't give shifted bits" {

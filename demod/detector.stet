@@ -191,6 +191,17 @@ pub fn level_of(symbols: [Complex], decisions: [Complex]) -> Level {
 // The share of its information that a measurement keeps when doubtful bits leak into each other.
 fn Detector.efficiency(self) -> F64 { 1.0 - (1.0 + @bit_snr) * @bit_error }
 
+// Tells whether the symbols mostly step round the same way, by a quarter turn each. They're then
+// nearly a tone, in which a late clock looks just like a turned carrier.
+pub fn Detector.is_circling(self, decisions: [Complex]) -> Bool {
+  if decisions.size < 2 { return false }
+
+  // This is 1 or -1 if they all do, and about 0 for random bits, though less so for only a few.
+  (steps, certainty) = (F64(decisions.size - 1), 1.0 - @bit_error)
+  turn = correlate(decisions[1..], decisions[..decisions.size - 1]).im / steps / certainty.powi(2)
+  turn * turn > 0.25 + 1.0 / steps
+}
+
 // Measures the carrier, in turns.
 pub fn Detector.carrier_offset(self, symbols: [Complex], decisions: [Complex]) -> Offset {
   require decisions.size == symbols.size

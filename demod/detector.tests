@@ -55,6 +55,16 @@ test "constant bits say nothing about the clock" {
   expect detector.clock_offset(symbols, symbols.map(symbol => detector.decide(symbol)), 0.5) is none
 }
 
+test "symbols that go round in a circle are told from random ones, even when they're weak" {
+  (byte, snr_db) = (each(0x1E, 0x4B), each(4.0, 20.0))
+  detector = detector_at(:qpsk, snr_db)
+  circling = List.filled_by(640, at => u8(byte >> (7 - at % 8) & 1))
+  for (bits, is_circling) in [(circling, true), (random_bits(640, 1), false)] {
+    decisions = received(Pass { snr_db }, bits).map(symbol => detector.decide(symbol))
+    for block in decisions.chunks(32) { expect detector.is_circling(block) == is_circling }
+  }
+}
+
 test "the evidence is for a signal, and against noise of the same power" {
   (snr_db, gain) = each((5.0, 1.0), (-60.0, 0.00115))
   symbols = received(Pass { snr_db, gain }, random_bits(1000, 1))

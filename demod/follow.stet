@@ -198,12 +198,15 @@ fn Receiver.learn(
   edit readings: Readings,
 ) {
   decisions = symbols.map(symbol => judge.decide(symbol))
+  lock.level.absorb(level_of(symbols, decisions))
+
+  // The two tracks could slip together here, with no sign in either's readings.
+  if judge.is_circling(decisions) { return }
+
   correct(edit lock.carrier, judge.carrier_offset(symbols, decisions), edit readings.carrier)
   if judge.clock_offset(symbols, decisions, @filter.rolloff) is some(offset) {
     correct(edit lock.clock, offset, edit readings.clock)
   }
-
-  lock.level.absorb(level_of(symbols, decisions))
 }
 
 fn correct(edit track: Track, offset: detector.Offset, edit readings: List<Reading>) {
