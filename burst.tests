@@ -151,6 +151,16 @@ test "a fade may begin inside the pattern" {
   expect report.gaps.size == 1 and report.gaps[0].start == 0 and 12 <= report.gaps[0].end <= 14
 }
 
+test "a long pattern opens a short burst" {
+  pattern = random_bits(2048, 7)
+  pass = Pass { samples_per_symbol: 2.0, frequency: 0.001 }
+  sent = random_bits(200, 1)
+  var soft = [untouched; 200]
+  settings = Settings { ..settings_for(pass), max_shift: 100.0 }
+  report = demodulate(pass.record(pattern + sent), settings, pattern, edit soft)
+  expect report.bit_count == 200 and report.gaps.is_empty() and errors(soft, sent) == 0
+}
+
 test "snatches of signal that can't be placed alone are placed together" {
   fades = List.filled_by(9, index => (1600 + 400 * index, 1830 + 400 * index))
   pass = Pass { samples_per_symbol: 2.0, fades: [(72, 1430)] + fades }
