@@ -187,6 +187,26 @@ static void test_fades_in_the_pattern(void) {
   EXPECT(outcome.refused + outcome.strayed < 0.005 * BURSTS);
 }
 
+// However long the pattern is, the weakest signals and the worst oscillators in README.md are received.
+static void test_pattern_lengths(void) {
+  Outcome outcome = {0};
+  for (int burst = 0; burst < 300; burst++) {
+    int bits_per_symbol = 1 + burst % 2;
+    bool is_strong = burst / 2 % 2;
+    Pass pass = random_pass(bits_per_symbol, is_strong ? 20 : 4 * (bits_per_symbol - 1));
+    if (is_strong) pass.clock_error *= 5, pass.drift *= 10;
+    long pattern_symbols = (long)(PATTERN_SYMBOLS * pow(18, uniform())), symbols = (long)between(100, 1000);
+    uint8_t *bits = random_bits((pattern_symbols + symbols) * bits_per_symbol);
+    add_sent(&outcome, &pass, bits, pattern_symbols, symbols);
+    free(bits);
+  }
+
+  printf("Pattern lengths: %ld garbled, %.3f zero\n", outcome.garbled, (double)outcome.zeros / outcome.bits);
+  EXPECT(outcome.garbled == 0);
+  EXPECT(outcome.zeros < 0.03 * outcome.bits);
+  EXPECT(outcome.missed + outcome.refused + outcome.strayed == 0);
+}
+
 // A satellite with nothing to say may repeat a few bits. Some such fills show nothing of the clock, so
 // bits may be lost in them, but those that come back mustn't be turned or shifted.
 static void test_repeated_fills(void) {
@@ -365,4 +385,5 @@ int main(int argc, char **argv) {
   test_other_signals_are_refused();
   test_fades_in_the_pattern();
   test_repeated_fills();
+  test_pattern_lengths();
 }
