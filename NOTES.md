@@ -23,8 +23,9 @@
   copies of the pattern are returned as ordinary bits.
 - If that place fits much better as offset QPSK or at another symbol rate, the call is refused, and
   no later copy of the pattern is tried.
-- If the signal faded during the pattern, lock starts from the best unbroken part of it. The score
-  and the opening that are reported are still those of the whole pattern.
+- If the signal faded during the pattern, lock starts from the best unbroken part of it. Of a long
+  pattern, it starts from the last 256 symbols or fewer that hold a signal. The score and the
+  opening that are reported are still those of the whole pattern.
 - The whole pattern has to be in the recording, give or take about a symbol at each end.
 - A symbol is in the recording if its centre is no more than half a sample past the last one.
 - If the recording ends without lock, the last gap's length comes from the last known symbol rate,

@@ -1,5 +1,6 @@
 // Chooses the part of the opening pattern that the first lock is taken from. The pattern's fit is
-// an average, which is far less sure than it seems if the signal faded partway through.
+// an average, so it says little of the carrier and the clock at the pattern's end if the signal
+// faded partway through, or if the pattern is so long that they've drifted.
 
 import ./complex { Complex }
 import ./filter { Filter, Sample, Strobes }
@@ -13,6 +14,12 @@ pub data Anchor { start: Size, end: Size, fit: Fit } where start <= end
 // A part that may become the anchor. Its frequency is counted from that of the whole pattern's fit.
 data Part { start: Size, end: Size, frequency: F64, merit: F64 } where start <= end
 
+// The carrier and the clock keep their rates for this many symbols.
+const longest = 256
+
+// Noise never gives a part this much merit.
+const sure_merit = 30.0
+
 // A part needs this much more merit than the whole pattern, which noise seldom gives it.
 const margin = 3.0
 
@@ -23,7 +30,7 @@ const toll = 0.3
 // Returns a part of the pattern that the signal filled. That's usually all of it.
 pub fn choose(samples: [Sample], filter: Filter, pattern: [Complex], whole: Fit) -> Anchor {
   // Its fit is measured in the samples, against those symbols, where the whole fit puts them.
-  claim result.end <= pattern.size
+  claim result.end <= pattern.size and result.end - result.start <= longest
   claim if search.is_measured(samples, filter, pattern, whole) {
     search.is_measured(samples, filter, pattern[result.start..result.end], result.fit)
   }
@@ -37,8 +44,9 @@ pub fn choose(samples: [Sample], filter: Filter, pattern: [Complex], whole: Fit)
   symbols = filter.read(samples, strobes, pattern.size)
   tone = List.filled_by(pattern.size, index => symbols[index] * pattern[index].conj())
 
-  part = best_part(tone, 0, tone.size)
-  if part.merit <= merit_of(pattern.size, whole.score * whole.score) + margin {
+  part = latest_part(tone)
+  whole_merit = merit_of(pattern.size, whole.score * whole.score)
+  if pattern.size <= longest and part.merit <= whole_merit + margin {
     return Anchor { start: 0, end: pattern.size, fit: whole }
   }
 
@@ -48,13 +56,28 @@ pub fn choose(samples: [Sample], filter: Filter, pattern: [Complex], whole: Fit)
   Anchor { start: part.start, end: part.end, fit }
 }
 
-// Returns the part with the most merit from `start` up to `end`, or all of that if none has any.
-fn best_part(tone: [Complex], start: Size, end: Size) -> Part {
-  require start <= end <= tone.size
+// Works back from the pattern's end until it finds the signal.
+fn latest_part(tone: [Complex]) -> Part {
+  claim result.end <= tone.size and result.end - result.start <= longest
 
-  claim result.end <= end
+  var end = tone.size, best = best_part(tone, end)
+  while end > longest and best.merit < sure_merit {
+    end -= longest / 2
+    part = best_part(tone, end)
+    if part.merit > best.merit { best = part }
+  }
 
-  size = end - start
+  best
+}
+
+// Returns the best part of the `longest` symbols before `end`, or all of them if none has merit.
+fn best_part(tone: [Complex], end: Size) -> Part {
+  require end <= tone.size
+
+  claim result.end <= end and result.end - result.start <= longest
+
+  size = min(end, longest)
+  start = end - size
   step = size / 32 + 1  // The edges needn't be exact.
   var best = Part { start, end, frequency: 0.0, merit: 0.0 }
 

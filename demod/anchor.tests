@@ -24,3 +24,11 @@ test "the anchor is the longer side of a fade, and has that side's own strength"
   expect anchor.fit.frequency.is_near(pass.frequency, 1e-3)
   expect anchor.fit.amplitude.is_near(1.0, 0.05)
 }
+
+test "a long pattern is anchored at the last of its signal" {
+  end = each(700, 600, 400)
+  (_, anchor) = anchored(Pass { samples_per_symbol: 2.0, fades: [(end, 700)] }, 700)
+
+  // Edges are tried at every ninth symbol.
+  expect (anchor.end - end).abs() < 9 and anchor.end - anchor.start >= 64
+}
