@@ -7,6 +7,15 @@
 - **What if the signal comes back, but its phase or its count of symbols is in doubt?** The pattern
   only opens the burst, so nothing later can settle either. That's treated as no lock, and the bits
   stay zero, since bits that are inverted or shifted would do more harm than bits that are missing.
+- **Can the radio drop samples?** The library assumes not. A drop shifts the later bits with no sign
+  in a fifth to a third of bursts, which breaks rule 3. A stricter test for jumps would catch more,
+  and would also zero the rest of a burst after a harmless one. Only the caller, or a repeat of the
+  pattern, can tell of them all.
+- **Is the data scrambled, and the symbol rate right to 0.2%?** The library assumes so. Nothing tests
+  for a clock that's slipping, so otherwise a weak signal can break rule 3. README.md has the
+  figures. Such a test would need the filter to be read twice for each symbol.
+- **Should a pattern that repeats itself be refused?** It's accepted, since a receiver that finds its
+  own frames can still use the bits. But their places and signs may be wrong.
 - **Who sets the detection threshold?** The caller does, since a good one depends on the pattern.
 
 ## Rules that must always hold
@@ -22,7 +31,7 @@
 - The first place that clears the threshold opens the burst, unless a better one overlaps it. Later
   copies of the pattern are returned as ordinary bits.
 - If that place fits much better as offset QPSK or at another symbol rate, the call is refused, and
-  no later copy of the pattern is tried.
+  no later copy of the pattern is tried. Once in a few hundred, so is a pattern that partly faded.
 - If the signal faded during the pattern, lock starts from the best unbroken part of it. Of a long
   pattern, it starts from the last 256 symbols or fewer that hold a signal. The score and the
   opening that are reported are still those of the whole pattern.
@@ -32,8 +41,8 @@
   so it may be off by a few symbols.
 - At a gap's edges, doubtful symbols are given up. Beside interference that's much stronger than the
   signal, so are all that the matched filter could have carried it to.
-- Hundreds of constant or alternating symbols in a row show nothing of the clock, and lose lock once
-  it could have slipped. That comes later if the clock's rate has been measured for longer.
+- Hundreds of symbols that are nearly all constant or alternating show too little of the clock, and
+  lose lock once it could have slipped. That comes later if its rate has been measured for longer.
 - QPSK symbols that keep stepping round by a quarter turn, as a repeated 0x1E or 0x4B does, show
   nothing of the clock or the carrier, and lose lock sooner.
 - A smaller buffer gets the same first bits as a larger one.
