@@ -1,33 +1,26 @@
 # Notes
 
 ## Open questions
-- **Which modulation?** SPEC.md names none. The library takes BPSK and Gray-coded QPSK, with
-  root-raised-cosine pulses. It doesn't take offset QPSK or split-phase signals.
-  Some weather satellites send offset QPSK, which is refused when the pattern shows it.
-- **What if the signal comes back, but its phase or its count of symbols is in doubt?** The pattern
-  only opens the burst, so nothing later can settle either. That's treated as no lock, and the bits
-  stay zero, since bits that are inverted or shifted would do more harm than bits that are missing.
-- **Can the radio drop samples?** The library assumes not. A drop shifts the later bits with no sign
-  in a fifth to a third of bursts, which breaks rule 3. A stricter test for jumps would catch more,
-  and would also zero the rest of a burst after a harmless one. Only the caller, or a repeat of the
-  pattern, can tell of them all.
-- **Is the data scrambled, and the symbol rate right to 0.2%?** The library assumes so. Nothing tests
-  for a clock that's slipping, so otherwise a weak signal can break rule 3. README.md has the
-  figures. Such a test would need the filter to be read twice for each symbol.
-- **Should a pattern that repeats itself be refused?** It's accepted, since a receiver that finds its
-  own frames can still use the bits. But their places and signs may be wrong.
-- **Who sets the detection threshold?** The caller does, since a good one depends on the pattern.
+None.
 
 ## Rules that must always hold
 1. I get no bits unless the opening pattern clears my detection threshold.
 2. A bit from a stretch without lock has exactly zero confidence, and the stretch is marked.
-3. Bits keep their places: losing lock never shifts the bits that come after it.
+3. Bits keep their places in a recording with no samples missing: losing lock never shifts the bits
+   that come after it.
 4. Bits never come back confidently inverted or swapped after lock was lost.
 5. The bit count never exceeds my buffer's capacity, and nothing past that count is written.
 6. My samples are never changed.
 7. A call ends, and nothing in a recording can crash my process.
 
 ## Other rules
+- BPSK and Gray-coded QPSK, with root-raised-cosine pulses, are the only modulations.
+- The caller sets the detection threshold.
+- If the signal comes back, but its phase or its count of symbols is in doubt, its bits stay zero.
+- A radio can drop samples, but the samples can't always show it. There's to be no stricter test for
+  jumps, and README.md keeps its warning.
+- These stay as limits in README.md: a leftover tone, data with 2% ones, a huge sample, a jump in
+  phase, a very short fade and a partly faded pattern.
 - The first place that clears the threshold opens the burst, unless a better one overlaps it. Later
   copies of the pattern are returned as ordinary bits.
 - If that place fits much better as offset QPSK or at another symbol rate, the call is refused, and
