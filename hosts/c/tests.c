@@ -2,114 +2,19 @@
 #include <stdio.h>
 #include <string.h>
 #include <sys/mman.h>
-#include <time.h>
 #include <unistd.h>
 #include "burst.h"
-#include "satellite.h"
-
-#define EXPECT(condition) \
-  do { \
-    if (!(condition)) { \
-      printf("FAILED at line %d: %s\n", __LINE__, #condition); \
-      exit(1); \
-    } \
-  } while (0)
+#include "outcome.h"
 
 enum { PATTERN_SYMBOLS = 64 };
 
-static uint8_t *random_bits(long count) {
-  uint8_t *bits = allocate(count, 1);
-  for (long index = 0; index < count; index++) bits[index] = uniform() < 0.5;
-  return bits;
-}
-
-static Pass random_pass(int bits_per_symbol, double snr_db) {
-  Pass pass = {.bits_per_symbol = bits_per_symbol, .snr_db = snr_db, .tail = 0.55};
-  pass.samples_per_symbol = between(2, 3);
-  pass.rolloff = 0.35;
-  pass.delay = between(0, 300);
-  pass.phase = uniform();
-  pass.frequency = between(-0.05, 0.05);
-  pass.drift = between(-1e-7, 1e-7);
-  pass.clock_error = between(-2e-4, 2e-4);
-  return pass;
-}
-
-static burst_Settings settings_for(const Pass *pass) {
-  return (burst_Settings){
-    .sample_rate = 72000 * pass->samples_per_symbol,
-    .symbol_rate = 72000,
-    .modulation = pass->bits_per_symbol == 1 ? burst_Modulation_bpsk : burst_Modulation_qpsk,
-    .rolloff = pass->rolloff,
-    .max_shift = 4000,
-    .threshold = 0.55,
-  };
-}
-
-// What became of some bursts. The first three count bits that were sent outside any fade.
-typedef struct {
-  long bits, zeros, errors;
-  long leaked;   // Bits of a fade that weren't zero.
-  long garbled;  // Bursts with a stretch of bits that were turned or shifted.
-  long missed;   // Bursts whose pattern wasn't found.
-  long refused;  // Bursts that were taken for another kind of signal.
-  long strayed;  // Bursts that were opened by something other than their pattern.
-  double seconds;
-} Outcome;
-
-static void add_bits(Outcome *outcome, const Pass *pass, long pattern_symbols, const int8_t *soft,
-                     const uint8_t *sent, long count) {
-  // This climbs while bits are confidently wrong more than a fifth of the time, as noise can't keep up.
-  long suspicion = 0;
-  bool is_garbled = false;
-  for (long index = 0; index < count; index++) {
-    long symbol = pattern_symbols + index / pass->bits_per_symbol;
-    if (symbol >= pass->fade_start && symbol < pass->fade_end) {
-      outcome->leaked += soft[index] != 0;
-      continue;
-    }
-
-    bool is_wrong = soft[index] != 0 && (soft[index] > 0) != sent[index];
-    outcome->bits++;
-    outcome->zeros += soft[index] == 0;
-    outcome->errors += is_wrong;
-    suspicion += (is_wrong ? 4 : -1) * abs(soft[index]);
-    if (suspicion < 0) suspicion = 0;
-    is_garbled |= suspicion > 2000;
-  }
-  outcome->garbled += is_garbled;
-}
-
-// Sends `bits`, which are a pattern and then `symbols` more symbols.
-static void add_sent(Outcome *outcome, const Pass *pass, const uint8_t *bits, long pattern_symbols, long symbols) {
-  size_t pattern_size = pattern_symbols * pass->bits_per_symbol, count = symbols * pass->bits_per_symbol;
-  int8_t *soft = allocate(count, 1);
-  burst_SampleSlice samples = record(pass, bits, pattern_size + count);
-  burst_Settings settings = settings_for(pass);
-
-  clock_t start = clock();
-  burst_ReportOrProblem result = burst_demodulate(
-      samples, &settings, (burst_Bytes){bits, pattern_size}, (burst_MutableI8Slice){soft, count});
-  outcome->seconds += (double)(clock() - start) / CLOCKS_PER_SEC;
-
-  if (result.kind == burst_ReportOrProblem_ok) {
-    if (fabs(result.ok.opening.start / pass->samples_per_symbol - pass->delay) > 2) outcome->strayed++;
-    else add_bits(outcome, pass, pattern_symbols, soft, bits + pattern_size, count);
-    burst_drop_Report(&result.ok);
-  } else if (result.failed == burst_Problem_no_pattern) {
-    outcome->missed++;
-  } else {
-    outcome->refused++;
-  }
-
-  free((void *)samples.data);
-  free(soft);
-}
+// This is low enough to find even the weakest bursts.
+#define THRESHOLD 0.55
 
 // Sends random bits after a pattern of the usual length, which may be missed but not mistaken.
 static void add_burst(Outcome *outcome, const Pass *pass, long symbols) {
   uint8_t *bits = random_bits((PATTERN_SYMBOLS + symbols) * pass->bits_per_symbol);
-  add_sent(outcome, pass, bits, PATTERN_SYMBOLS, symbols);
+  add_sent(outcome, pass, THRESHOLD, bits, PATTERN_SYMBOLS, symbols);
   EXPECT(outcome->refused == 0 && outcome->strayed == 0);
   free(bits);
 }
@@ -173,7 +78,7 @@ static void test_fades_in_the_pattern(void) {
     pass.fade_end = pass.fade_start + (long)between(1, 50);
     pass.has_agc = uniform() < 0.5;
     uint8_t *bits = random_bits((PATTERN_SYMBOLS + SYMBOLS) * bits_per_symbol);
-    add_sent(&outcome, &pass, bits, PATTERN_SYMBOLS, SYMBOLS);
+    add_sent(&outcome, &pass, THRESHOLD, bits, PATTERN_SYMBOLS, SYMBOLS);
     free(bits);
   }
 
@@ -197,7 +102,7 @@ static void test_pattern_lengths(void) {
     if (is_strong) pass.clock_error *= 5, pass.drift *= 10;
     long pattern_symbols = (long)(PATTERN_SYMBOLS * pow(18, uniform())), symbols = (long)between(100, 1000);
     uint8_t *bits = random_bits((pattern_symbols + symbols) * bits_per_symbol);
-    add_sent(&outcome, &pass, bits, pattern_symbols, symbols);
+    add_sent(&outcome, &pass, THRESHOLD, bits, pattern_symbols, symbols);
     free(bits);
   }
 
@@ -224,7 +129,7 @@ static void test_repeated_fills(void) {
     long length = (long)between(1000, 5000) * bits_per_symbol;
     for (long bit = period; bit < length; bit++) fill[bit] = fill[bit - period];
 
-    add_sent(&outcome, &pass, bits, PATTERN_SYMBOLS, SYMBOLS);
+    add_sent(&outcome, &pass, THRESHOLD, bits, PATTERN_SYMBOLS, SYMBOLS);
     free(bits);
   }
 
@@ -248,9 +153,8 @@ static int count_refusals(int bits_per_symbol, double q_delay, double clock_erro
     for (int bit = 0; bit < 64; bit++) bits[bit] = 0xFCA2B63DB00D9794 >> (63 - bit) & 1;
     burst_SampleSlice samples = record(&pass, bits, 264);
 
-    burst_Settings settings = settings_for(&pass);
+    burst_Settings settings = settings_for(&pass, 0.75);
     settings.modulation = burst_Modulation_qpsk;
-    settings.threshold = 0.75;
     int8_t soft[200];
     burst_ReportOrProblem result =
         burst_demodulate(samples, &settings, (burst_Bytes){bits, 64}, (burst_MutableI8Slice){soft, sizeof soft});
@@ -288,7 +192,7 @@ static void test_memory_is_respected(void) {
   burst_SampleSlice made = record(&pass, bits, 1128);
   burst_SampleSlice samples = {fenced(made.size * sizeof *made.data, made.data, PROT_READ), made.size};
   burst_Bytes pattern = {fenced(128, bits, PROT_READ), 128};
-  burst_Settings settings = settings_for(&pass);
+  burst_Settings settings = settings_for(&pass, THRESHOLD);
 
   for (int64_t capacity = 0; capacity < 1100; capacity += 37) {
     burst_MutableI8Slice soft = {fenced(capacity, NULL, PROT_READ | PROT_WRITE), capacity};
@@ -330,8 +234,7 @@ static void test_odd_input(int rounds) {
       }
     }
 
-    burst_Settings settings = settings_for(&pass);
-    settings.threshold = pow(uniform(), round % 7 ? 0.3 : 30);
+    burst_Settings settings = settings_for(&pass, pow(uniform(), round % 7 ? 0.3 : 30));
     if (round % 9 == 0) settings.rolloff = pass.rolloff * pow(uniform(), 30);
     if (round % 11 == 0) settings.max_shift = round % 22 ? 0 : settings.sample_rate / 2;
     size_t pattern_size = 2 * (long)(4 * pow(fmin(count / 8, 20), uniform()));
