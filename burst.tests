@@ -241,6 +241,21 @@ test "a fill whose symbols go round in a circle doesn't give shifted bits" {
   expect errors(soft, sent[..report.bit_count]) == 0
 }
 
+test "a symbol rate that's a little off doesn't give shifted bits" {
+  pass = Pass {
+    bits_per_symbol: each(1, 2),
+    samples_per_symbol: 2.0,
+    rolloff: 0.6,
+    clock_error: each(-0.005, 0.005),
+    snr_db: 6.0,
+  }
+
+  // Noise alone gets 2% of QPSK's bits wrong, and a shift half of them.
+  sent = random_bits(2000, 1)
+  (_, soft) = receive(pass, sent, sent.size + 100)
+  for start in 0..1900 by 100 { expect errors(soft[start..], sent[start..start + 100]) < 10 }
+}
+
 test "dropped samples don't give shifted bits" {
   (report, wrong) = receive_damaged((edit samples) => samples.remove_range(4000, 4022))
   expect wrong <= 2 and report.gaps.size == 1
