@@ -19,6 +19,11 @@ static inline uint8_t *random_bits(long count) {
   return bits;
 }
 
+// Spells out the last `count` bits of `word`, highest first.
+static inline void set_bits(uint8_t *bits, long count, uint64_t word) {
+  for (long bit = 0; bit < count; bit++) bits[bit] = word >> (count - 1 - bit) & 1;
+}
+
 static inline Pass random_pass(int bits_per_symbol, double snr_db) {
   Pass pass = {.bits_per_symbol = bits_per_symbol, .snr_db = snr_db, .tail = 0.55};
   pass.samples_per_symbol = between(2, 3);
@@ -57,6 +62,10 @@ static inline void add_bits(Outcome *outcome, const Pass *pass, long pattern_sym
                             const uint8_t *sent, long count) {
   // This climbs while bits are confidently wrong more than a fifth of the time, as noise can't keep up.
   long suspicion = 0;
+
+  // These climb while the bits are more like those a symbol earlier, or later. They see a shift even in
+  // data so dull that few of its bits change.
+  long leans[2] = {0, 0};
   bool is_garbled = false;
   for (long index = 0; index < count; index++) {
     long symbol = pattern_symbols + index / pass->bits_per_symbol;
@@ -72,6 +81,13 @@ static inline void add_bits(Outcome *outcome, const Pass *pass, long pattern_sym
     suspicion += (is_wrong ? 4 : -1) * abs(soft[index]);
     if (suspicion < 0) suspicion = 0;
     is_garbled |= suspicion > 2000;
+
+    for (int side = 0; side < 2; side++) {
+      long other = index + (2 * side - 1) * pass->bits_per_symbol;
+      if (other >= 0 && other < count) leans[side] += soft[index] * (sent[other] - sent[index]);
+      if (leans[side] < 0) leans[side] = 0;
+      is_garbled |= leans[side] > 500;
+    }
   }
   outcome->garbled += is_garbled;
 }

@@ -150,7 +150,7 @@ static int count_refusals(int bits_per_symbol, double q_delay, double clock_erro
     pass.q_delay = q_delay;
     pass.clock_error += clock_error;
     uint8_t *bits = random_bits(264);
-    for (int bit = 0; bit < 64; bit++) bits[bit] = 0xFCA2B63DB00D9794 >> (63 - bit) & 1;
+    set_bits(bits, 64, 0xFCA2B63DB00D9794);
     burst_SampleSlice samples = record(&pass, bits, 264);
 
     burst_Settings settings = settings_for(&pass, 0.75);

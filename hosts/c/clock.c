@@ -1,0 +1,140 @@
+// Tests of the symbol clock. One that slips may cost bits, but mustn't give any in the wrong places.
+#include "outcome.h"
+
+enum { BURSTS = 200 };
+
+// The station's own signals.
+static Pass station_pass(int bits_per_symbol, double snr_db) {
+  Pass pass = random_pass(bits_per_symbol, snr_db);
+  pass.samples_per_symbol = between(2, 4);
+  pass.rolloff = 0.6;
+  return pass;
+}
+
+static double either_sign(double size) { return uniform() < 0.5 ? -size : size; }
+
+// Sends a pattern of 32 symbols, which is the station's, or a random one of 64. A share of `ones`
+// of the bits that follow are ones.
+static void add_burst(Outcome *outcome, const Pass *pass, long pattern_symbols, long symbols, double ones) {
+  long pattern_size = pattern_symbols * pass->bits_per_symbol;
+  long size = pattern_size + symbols * pass->bits_per_symbol;
+  uint8_t *bits = allocate(size, 1);
+  for (long bit = 0; bit < size; bit++) bits[bit] = uniform() < (bit < pattern_size ? 0.5 : ones);
+  if (pattern_symbols == 32) {
+    set_bits(bits, pattern_size, pass->bits_per_symbol == 1 ? 0x1ACFFC1D : 0xFCA2B63DB00D9794);
+  }
+
+  add_sent(outcome, pass, pattern_symbols == 32 ? 0.75 : 0.6, bits, pattern_symbols, symbols);
+  free(bits);
+}
+
+static void print(const Outcome *outcome) {
+  printf(": %ld garbled, %.4f zero, %ld refused, %ld missed\n", outcome->garbled,
+         outcome->zeros / fmax(outcome->bits, 1), outcome->refused, outcome->missed);
+}
+
+static void test_wrong_rate(int bits_per_symbol, double snr_db, double error) {
+  Outcome outcome = {0};
+  for (int burst = 0; burst < BURSTS; burst++) {
+    Pass pass = station_pass(bits_per_symbol, snr_db);
+    pass.clock_error = either_sign(error);
+    add_burst(&outcome, &pass, 32, 10000, 0.5);
+  }
+
+  printf("%d-bit symbols at %.0f dB, %.1f%% off", bits_per_symbol, snr_db, 100 * error);
+  print(&outcome);
+  EXPECT(outcome.garbled + outcome.strayed <= BURSTS / 200);
+}
+
+static void test_few_ones(double snr_db) {
+  Outcome outcome = {0};
+  for (int burst = 0; burst < BURSTS; burst++) {
+    Pass pass = station_pass(1, snr_db);
+    add_burst(&outcome, &pass, 64, 10000, 0.1);
+  }
+
+  printf("10%% ones at %.0f dB", snr_db);
+  print(&outcome);
+  EXPECT(outcome.garbled + outcome.strayed <= BURSTS / 200);
+  if (snr_db >= 6) {
+    EXPECT(outcome.garbled + outcome.strayed + outcome.refused + outcome.missed == 0);
+    EXPECT(outcome.zeros < 0.01 * outcome.bits);
+  }
+}
+
+// Most of these are refused, so it takes more of them to try the rest.
+static void test_weak_offset_qpsk(void) {
+  Outcome outcome = {0};
+  for (int burst = 0; burst < 3 * BURSTS; burst++) {
+    Pass pass = station_pass(2, 6);
+    pass.q_delay = either_sign(0.5);
+    add_burst(&outcome, &pass, 32, 4000, 0.5);
+  }
+
+  printf("Offset QPSK at 6 dB");
+  print(&outcome);
+  EXPECT(outcome.garbled + outcome.strayed <= 3 * BURSTS / 200);
+}
+
+// The clocks that README.md promises to follow.
+static void test_good_clock(int bits_per_symbol, double snr_db, double error) {
+  Outcome outcome = {0};
+  for (int burst = 0; burst < BURSTS; burst++) {
+    Pass pass = station_pass(bits_per_symbol, snr_db);
+    pass.clock_error = either_sign(error);
+    add_burst(&outcome, &pass, 64, 10000, 0.5);
+  }
+
+  printf("%d-bit symbols at %.0f dB, %.0f ppm off", bits_per_symbol, snr_db, 1e6 * error);
+  print(&outcome);
+  EXPECT(outcome.garbled + outcome.strayed + outcome.refused == 0);
+  EXPECT(outcome.zeros < 0.01 * outcome.bits);
+
+  // At 0 dB, a true pattern scores under 0.6 about once in 300.
+  EXPECT(outcome.missed <= (snr_db == 0 ? BURSTS / 50 : 0));
+}
+
+// Whatever makes a clock slip, and whatever else happens to the burst.
+static void test_any_slip(void) {
+  Outcome outcome = {0};
+  for (int burst = 0; burst < 10 * BURSTS; burst++) {
+    int bits_per_symbol = 1 + burst % 2;
+    Pass pass = station_pass(bits_per_symbol, between(-4, 12) + 4 * bits_per_symbol);
+    pass.rolloff = (1 + burst / 2 / BURSTS) / 5.0;
+    pass.clock_error = either_sign(2e-4 * pow(100, uniform()));
+    if (burst % 3 == 0) {
+      pass.fade_start = (long)between(64, 500);
+      pass.fade_end = pass.fade_start + (long)pow(500, uniform());
+      pass.has_agc = uniform() < 0.5;
+    }
+
+    add_burst(&outcome, &pass, uniform() < 0.5 ? 32 : 64, 2000, between(0.1, 0.9));
+  }
+
+  printf("Any slip");
+  print(&outcome);
+  EXPECT(outcome.garbled <= 10 * BURSTS / 400);
+}
+
+// The argument is how many bits a symbol has, so that the two modulations can run side by side.
+int main(int argc, char **argv) {
+  EXPECT(argc == 2);
+  int bits_per_symbol = atoi(argv[1]);
+  double errors[] = {0.003, 0.005, 0.008, 0.012, 0.016};
+  for (int at = 0; at < 5; at++) {
+    test_wrong_rate(bits_per_symbol, 6, errors[at]);
+    test_wrong_rate(bits_per_symbol, 10, errors[at]);
+  }
+
+  test_good_clock(bits_per_symbol, bits_per_symbol == 1 ? 0 : 4, 2e-4);
+  test_good_clock(bits_per_symbol, 10, 1e-3);
+  if (bits_per_symbol == 1) {
+    test_few_ones(0);
+    test_few_ones(1);
+    test_few_ones(2);
+    test_few_ones(6);
+  } else {
+    test_weak_offset_qpsk();
+    test_any_slip();
+  }
+}
