@@ -12,6 +12,9 @@ None.
 5. The bit count never exceeds my buffer's capacity, and nothing past that count is written.
 6. My samples are never changed.
 7. A call ends, and nothing in a recording can crash my process.
+8. A clock that slips costs me bits, which are zero and marked. It doesn't hand me confident bits in
+   the wrong places. README.md gives the limit, where a burst is too short or too weak to show it.
+9. The signals that README.md promises are received as well as it says.
 
 ## Other rules
 - BPSK and Gray-coded QPSK, with root-raised-cosine pulses, are the only modulations.
@@ -34,6 +37,7 @@ None.
   so it may be off by a few symbols.
 - At a gap's edges, doubtful symbols are given up. Beside interference that's much stronger than the
   signal, so are all that the matched filter could have carried it to.
+- When the clock slips, the bits are given up back to where it was last sure. That's often all of them.
 - Hundreds of symbols that are nearly all constant or alternating show too little of the clock, and
   lose lock once it could have slipped. That comes later if its rate has been measured for longer.
 - QPSK symbols that keep stepping round by a quarter turn, as a repeated 0x1E or 0x4B does, show

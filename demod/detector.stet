@@ -152,6 +152,54 @@ pub fn Detector.weigh(self, symbols: [Complex], rival: Rival, edit weights: List
   }
 }
 
+// The clock is judged in groups of at most this many symbols. Even one that's 1.6% off moves only a
+// quarter of a symbol in that time.
+const timing_group = 16
+
+// A slipping clock is taken to be half a symbol out for this share of the groups. Under 1, a group
+// can count far more against the clock than for it, so a slip isn't made up for once it's over.
+const astray_share = 0.7
+
+// The clock is judged as if Es/N0 were no more than this. The pulses' overshoot at a group's ends
+// would otherwise count against a strong signal.
+const timing_snr = 4.0
+
+// Sets `weights` to the log of how much likelier each symbol is to be on time than to be read by a
+// slipping clock. `halfway` has the filter's output before the first symbol, and after each one.
+pub fn Detector.weigh_timing(
+  self,
+  symbols: [Complex],
+  halfway: [Complex],
+  edit weights: List<F64>,
+) {
+  require halfway.size == symbols.size + 1
+
+  claim weights.size == symbols.size
+
+  weights.clear()
+  scale = min(timing_snr / min(@snr, strictest_snr), 1.0)
+  var before = @affinity(halfway[0])
+  while weights.size < symbols.size {
+    invariant weights.size <= symbols.size
+    decreases symbols.size - weights.size
+
+    // The groups are of about the same size, since a very small one would mislead.
+    (start, left) = (weights.size, symbols.size - weights.size)
+    size = if left <= timing_group { left } else { min(left / 2, timing_group) }
+
+    // This is the log of how much likelier the group is to be on time than half a symbol out.
+    var lead = 0.0
+    for at in start..start + size {
+      after = @affinity(halfway[at + 1])
+      lead += scale * (@affinity(symbols[at]) - (before + after) / 2.0)
+      before = after
+    }
+
+    weight = -(1.0 - astray_share + astray_share * (-lead).exp()).ln()
+    weights.grow_to(start + size, weight / F64(size))
+  }
+}
+
 // The part of a symbol's log-likelihood in lock that depends on its phase.
 fn Detector.affinity(self, symbol: Complex) -> F64 {
   match @modulation {

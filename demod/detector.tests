@@ -81,3 +81,17 @@ test "the evidence is for a steady phase, and against one that spins" {
   detector_at(:qpsk, 5.0).weigh(symbols, :spinning, edit evidence)
   expect if spin == 0.0 { math.sum(evidence) > 50.0 } else { math.sum(evidence) < -50.0 }
 }
+
+test "the evidence is for a clock that's on time, and against one that's out or slipping" {
+  (modulation, snr_db) =
+    each((Modulation.bpsk, 0.0), (Modulation.qpsk, 4.0), (Modulation.qpsk, 20.0))
+  (lag, clock_error) = each((0.0, 0.0), (0.5, 0.0), (0.0, 0.01))
+  width = modulation.bits_per_symbol
+  pass = Pass { bits_per_symbol: width, snr_db, samples_per_symbol: 2.0, clock_error }
+  bits = random_bits(2001 * width, 1)
+  (symbols, halfway) = (received(pass, bits, lag)[..2000], received(pass, bits, lag - 0.5))
+  var evidence = List<F64>()
+  detector_at(modulation, snr_db).weigh_timing(symbols, halfway, edit evidence)
+  is_on_time = lag == 0.0 and clock_error == 0.0
+  expect if is_on_time { math.sum(evidence) > 50.0 } else { math.sum(evidence) < -50.0 }
+}

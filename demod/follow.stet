@@ -44,6 +44,7 @@ const largest_block = 32
 
 // How far the evidence may fall before lock is lost. Each nat makes a false alarm e times rarer.
 const presence_limit = 20.0
+const timing_limit = 17.0
 
 // This starts lower, since a slip of the phase is brief, and likeliest before the tracks settle.
 fn steadiness_limit(followed: Size) -> F64 { min(11.0 + F64(followed) / 100.0, 17.0) }
@@ -88,8 +89,11 @@ pub fn Receiver.follow(
   var symbols = List<Complex>(), against_noise = List<F64>(), against_spin = List<F64>()
   var presence = Tally.new(@modulation.toll, start)
   var steadiness = Tally.new(0.0, start)
+  var halfway = List<Complex>(), against_slip = List<F64>()
+  var timing = Tally.new(0.0, start), timing_while_present = Tally.new(0.0, start)
   loop {
     invariant run.count == presence.count == steadiness.count and run.count <= @most_symbols()
+    invariant timing.is_lost or timing.count == run.count
     decreases @most_symbols() - run.count
 
     // Blocks start small, so that the tracks are corrected often while they're still rough.
@@ -106,16 +110,30 @@ pub fn Receiver.follow(
     detector.weigh(symbols, :noise(mean_power(symbols)), edit against_noise)
     detector.weigh(symbols, :spinning, edit against_spin)
 
+    // A clock that slips has to pass through half a symbol out, so the filter is read there too.
+    before_next = F64(next) - F64(direction.step) / 2.0
+    @read(lock, before_next, size + 1, direction, edit scratch, edit halfway)
+    detector.weigh_timing(symbols, halfway, edit against_slip)
+
     presence.add(against_noise, presence_limit, lock)
     counted = against_spin[..presence.count - steadiness.count]
     steadiness.add(counted, steadiness_limit(steadiness.count), lock)
-    if presence.is_lost or steadiness.is_lost { break }
+    if presence.peak > run.count - size { timing_while_present = timing }
+    if not timing.is_lost {
+      timing.add(against_slip[..steadiness.count - timing.count], timing_limit, lock)
+    }
+
+    // A fade counts against the timing too, and its edge is found far better once presence is lost.
+    may_be_fading = presence.is_doubtful() and timing.safe > 0
+    if presence.is_lost or steadiness.is_lost or (timing.is_lost and not may_be_fading) { break }
 
     if direction is :backward { symbols.reverse() }
     @learn(edit lock, detector, symbols, edit run.readings)
   }
 
-  run.finish(self, presence, steadiness)
+  // Where the signal has simply gone, its timing means nothing.
+  if presence.is_lost { timing = timing_while_present }
+  run.finish(self, presence, steadiness, timing)
   run
 }
 
@@ -135,7 +153,7 @@ fn Run.extend(
   claim @count == old @count + count and symbols.size == count
   claim @bits[..(old @bits).size] == old @bits
 
-  receiver.read(lock, @symbol(@count), count, @direction, edit scratch, edit symbols)
+  receiver.read(lock, F64(@symbol(@count)), count, @direction, edit scratch, edit symbols)
   detector = Detector.new(@modulation, lock.level)
   detector.add_bits(symbols, edit @bits)
   @count += count
@@ -143,7 +161,7 @@ fn Run.extend(
 }
 
 // Cuts a run back to where the evidence for its lock ended.
-fn Run.finish(edit self, receiver: Receiver, presence: Tally, steadiness: Tally) {
+fn Run.finish(edit self, receiver: Receiver, presence: Tally, steadiness: Tally, timing: Tally) {
   proved require steadiness.count <= presence.count <= @count
 
   claim @bits == (old @bits)[..@bits.size]
@@ -152,9 +170,13 @@ fn Run.finish(edit self, receiver: Receiver, presence: Tally, steadiness: Tally)
   claim @count <= steadiness.count
   claim if presence.is_lost { @count <= presence.peak + edge_reach }
   claim if steadiness.is_lost and not presence.is_lost { @count <= steadiness.safe }
+  claim if timing.is_lost { @count <= timing.safe }
 
   // Nothing is given up without a doubt.
-  claim presence.is_doubtful() or steadiness.is_doubtful() or @count == steadiness.count
+  claim presence.is_doubtful()
+    or steadiness.is_doubtful()
+    or timing.is_doubtful()
+    or @count == steadiness.count
 
   (@evidence, @lock) = (presence.best, presence.lock)
   var count = steadiness.count
@@ -165,27 +187,31 @@ fn Run.finish(edit self, receiver: Receiver, presence: Tally, steadiness: Tally)
     (count, @lock) = (steadiness.safe, steadiness.lock)
   }
 
+  // A clock that has once been sure slips slowly, and loses lock before any bit is out of place.
+  // One that never was may have slipped from the start, so a doubt is enough.
+  may_have_slipped = timing.is_lost or (timing.is_doubtful() and timing.safe == 0)
+  if may_have_slipped and timing.safe < count { (count, @lock) = (timing.safe, timing.lock) }
+
   @keep(count)
 }
 
-// Replaces `symbols` with the `count` symbols from `first` on, in the order of travel.
+// Replaces `symbols` with the `count` symbols from `first` on, in the order of travel. A fraction
+// reads between them.
 fn Receiver.read(
   self,
   lock: SaneLock,
-  first: Int,
+  first: F64,
   count: Size,
   direction: Direction,
   edit scratch: Scratch,
   edit symbols: List<Complex>,
 ) {
-  require -(1 << 54) <= first <= 1 << 54
-
   claim symbols.size == count
 
   symbols.truncate(count)
   symbols.grow_to(count, complex.zero)
-  earliest = if direction is :forward { first } else { first - count + 1 }
-  @filter.read_into(@samples, lock.strobes(F64(earliest)), edit scratch, edit symbols)
+  earliest = if direction is :forward { first } else { first - F64(count - 1) }
+  @filter.read_into(@samples, lock.strobes(earliest), edit scratch, edit symbols)
   if direction is :backward { symbols.reverse() }
 }
 
@@ -233,7 +259,7 @@ fn Receiver.find_edge(self, run: Run, presence: Tally) -> Size {
   from = max(presence.peak - edge_reach, 0)
   var symbols = List<Complex>(), scratch = Scratch {}
   count = min(presence.peak + edge_reach, presence.count) - from
-  @read(run.lock, run.symbol(from), count, run.direction, edit scratch, edit symbols)
+  @read(run.lock, F64(run.symbol(from)), count, run.direction, edit scratch, edit symbols)
 
   rival_power = mean_power(symbols[presence.peak - from..])
   var weights = List<F64>()

@@ -94,6 +94,24 @@ static void test_good_clock(int bits_per_symbol, double snr_db, double error) {
   EXPECT(outcome.missed <= (snr_db == 0 ? BURSTS / 50 : 0));
 }
 
+// The noise in a fade looks like a slipping clock too, but mustn't cost the bits before it.
+static void test_weak_signal_with_a_fade(void) {
+  Outcome outcome = {0};
+  for (int burst = 0; burst < 5 * BURSTS; burst++) {
+    Pass pass = station_pass(2, 4);
+    pass.fade_start = (long)between(500, 1000);
+    pass.fade_end = pass.fade_start + 300;
+    pass.has_agc = true;
+    add_burst(&outcome, &pass, 64, 2000, 0.5);
+  }
+
+  printf("A fade at 4 dB");
+  print(&outcome);
+
+  // About 10.5% are zero whether or not the clock is judged.
+  EXPECT(outcome.garbled == 0 && outcome.zeros < 0.115 * outcome.bits);
+}
+
 // Whatever makes a clock slip, and whatever else happens to the burst.
 static void test_any_slip(void) {
   Outcome outcome = {0};
@@ -136,5 +154,6 @@ int main(int argc, char **argv) {
   } else {
     test_weak_offset_qpsk();
     test_any_slip();
+    test_weak_signal_with_a_fade();
   }
 }
