@@ -5,7 +5,16 @@ import math { tau }
 import ./track { Reading, Track, Wander }
 
 // What's assumed about a phase before any reading. Spreads are standard deviations.
-pub data Prior { cycle: F64, rate: F64, rate_spread: F64, drift_spread: F64, wander: Wander }
+pub data Prior {
+  cycle: F64,
+  rate: F64,
+  rate_spread: F64,
+  drift_spread: F64,
+  wander: Wander,
+
+  // How likely this is beside any others that are tried with it.
+  weight: F64 = 1.0,
+}
 
 // A gap is bridged only if the chance of being wrong is under this.
 const most_doubt = 1e-4
@@ -20,8 +29,9 @@ const jump_chance = 1e-8
 const phase_scales = [1e-3, 3e-2, 1.0, 10.0, 100.0, 1000.0]
 const rate_scales = [1e-7, 3e-6, 1e-4, 3e-3, 0.1, 3.0, 100.0]
 
-// Returns how many cycles the readings `after` the gap are ahead of those `before` it.
-pub fn cycles_ahead(before: [Reading], after: [Reading], prior: Prior) -> Int? {
+// Returns how many cycles the readings `after` the gap are ahead of those `before` it. Each prior
+// counts for as much as it explains them.
+pub fn cycles_ahead(before: [Reading], after: [Reading], priors: [Prior]) -> Int? {
   claim if result is some(cycles) { -(1 << 53) <= cycles <= 1 << 53 }
 
   gap = (try after.first()).time - (try before.last()).time
@@ -29,23 +39,8 @@ pub fn cycles_ahead(before: [Reading], after: [Reading], prior: Prior) -> Int? {
   // Readings that are far from the gap, for its length, take time and say little.
   context = (gap / 8.0).to_int_clamped(64, 2048)
   var steps = List<Step>()
-  for phase in phase_scales {
-    for rate in rate_scales {
-      usual = prior.wander
-      wander = Wander {
-        phase: phase * usual.phase,
-        rate: rate * usual.rate,
-        drift: rate * usual.drift,
-      }
-
-      var step = measure_step(before.last_items(context), after.first_items(context), Prior {
-        ..prior,
-        wander,
-      })
-
-      step.log_likelihood -= (max(phase, 1.0) * max(rate, 1.0)).ln()
-      steps.push(step)
-    }
+  for prior in priors {
+    steps.append(measure_steps(before.last_items(context), after.first_items(context), prior))
   }
 
   likeliest = try steps.max_by(step => step.log_likelihood)
@@ -58,6 +53,29 @@ pub fn cycles_ahead(before: [Reading], after: [Reading], prior: Prior) -> Int? {
   }
 
   if wrong < most_doubt * right { cycles.to_int(-(1 << 53), 1 << 53) } else { none }
+}
+
+// Measures the step at each multiple of the prior's wander.
+fn measure_steps(before: [Reading], after: [Reading], prior: Prior) -> List<Step> {
+  require not before.is_empty()
+
+  var steps = List<Step>()
+  for phase in phase_scales {
+    for rate in rate_scales {
+      usual = prior.wander
+      wander = Wander {
+        phase: phase * usual.phase,
+        rate: rate * usual.rate,
+        drift: rate * usual.drift,
+      }
+
+      var step = measure_step(before, after, Prior { ..prior, wander })
+      step.log_likelihood += (prior.weight / (max(phase, 1.0) * max(rate, 1.0))).ln()
+      steps.push(step)
+    }
+  }
+
+  steps
 }
 
 // The step at the gap that best explains the readings, and how well it does.

@@ -21,7 +21,7 @@ fn bridged(count: Size, gap: Size, step: F64, jitter: F64 = 0.0, seed: Int = 1) 
     readings.push(Reading { time, phase, variance: 1e-4 })
   }
 
-  cycles_ahead(readings[..count], readings[count..], quarter_turns)
+  cycles_ahead(readings[..count], readings[count..], [quarter_turns])
 }
 
 test "whole cycles are counted across a gap" {
@@ -42,4 +42,18 @@ test "an unsteady oscillator is bridged over a short gap, and not over a long on
   seed = each(1..6)
   expect bridged(100, 40, 0.25, jitter: 2e-3, seed: seed) == 1
   expect bridged(100, 5000, 0.25, jitter: 2e-3, seed: seed) is none
+}
+
+test "a rate that may be far off has to be shown by the readings" {
+  near = Prior { ..quarter_turns, cycle: 1.0, rate: 1.0, rate_spread: 9e-4 }
+  far = Prior { ..near, rate_spread: 0.01, weight: 0.01 }
+  readings = List.filled_by(16, index => {
+    time = 32.0 * F64(index)
+    Reading { time, phase: 1.008 * time, variance: 1e-3 }
+  })
+
+  // A clock that's 0.8% fast gains a whole symbol between these two.
+  expect cycles_ahead(readings[..1], readings[4..5], [near]) == 1
+  expect cycles_ahead(readings[..1], readings[4..5], [near, far]) is none
+  expect cycles_ahead(readings[..6], readings[9..], [near, far]) == 0
 }

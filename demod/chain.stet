@@ -82,21 +82,28 @@ pub fn Chain.lead_of(self, later: Chain) -> Lead? {
   }
 
   // The rates' spreads are wide, as the readings themselves have to show the rates.
-  symbols = try bridge.cycles_ahead(@readings.clock, later.readings.clock, Prior {
+  clock = Prior {
     cycle: 1.0,
     rate: 1.0,
     rate_spread: 3.0 * lock.clock_rate_spread,
     drift_spread: lock.clock_drift_spread,
     wander: lock.clock_wander,
-  })
+  }
 
-  turns = try bridge.cycles_ahead(@readings.carrier, later.readings.carrier, Prior {
+  // The caller's symbol rate may be far off, and short runs then look like a good signal between
+  // fades. That's likelier for a strong signal, as a weak one's runs are given up whole.
+  weight = (@lock.level.snr(@modulation) / 60.0).powi(2)
+  wrong_clock = Prior { ..clock, rate_spread: 0.01, weight }
+  carrier = Prior {
     cycle: @modulation.ambiguity(),
     rate: @lock.carrier.rate,
     rate_spread: 0.05,
     drift_spread: lock.carrier_drift_spread,
     wander: lock.carrier_wander,
-  })
+  }
+
+  symbols = try bridge.cycles_ahead(@readings.clock, later.readings.clock, [clock, wrong_clock])
+  turns = try bridge.cycles_ahead(@readings.carrier, later.readings.carrier, [carrier])
 
   // Two runs can't have the same symbol.
   if later.start - symbols < @end or later.end - symbols > last_symbol { return none }
