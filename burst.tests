@@ -346,3 +346,32 @@ test "a bad pattern or sample is refused" {
   expect refusal(good, opening, [Sample { re: 0.0, im: F32.nan() }]) == :bad_sample
   expect refusal(good, opening, [Sample { re: F32.infinity(), im: 0.0 }]) == :bad_sample
 }
+
+// Returns the bits of `digits`, which are in binary unless `width` says that they're in hex.
+fn bits_of(digits: Str, width: Int = 1) -> List<u8> {
+  List.filled_by(digits.size * width, at => {
+    digit = digits[at / width].to_digit(16) else panic("not a digit")
+    u8(digit >> (width - 1 - at % width) & 1)
+  })
+}
+
+test "a pattern that only repeats itself is refused, and nothing is written" {
+  (bits_per_symbol, pattern) = each(
+    (1, bits_of("1".repeat(32))),
+    (1, bits_of("1010")),
+    (1, bits_of("10".repeat(16))),
+    (1, bits_of("110".repeat(10) + "11")),
+    (1, bits_of("7E7E", 4)),
+    (2, bits_of("1100".repeat(16))),
+    (2, bits_of("1E".repeat(8), 4)),
+  )
+
+  pass = Pass { bits_per_symbol, snr_db: 10.0 }
+  samples = each(pass.record(pattern + random_bits(100, 1)), List<Sample>(), [
+    Sample { re: F32.nan(), im: 0.0 },
+  ])
+
+  var soft = [untouched; 100]
+  expect demodulate(samples, settings_for(pass), pattern, edit soft) fails :bad_pattern
+  expect soft.all(bit => bit == untouched)
+}
