@@ -12,7 +12,7 @@ import ./demod/mismatch
 import ./demod/output { Gap }
 import ./demod/payload { Payload }
 import ./demod/search { Fit }
-import ./demod/settings { Problem, Settings }
+import ./demod/settings { Problem, Settings, only_repeats }
 
 // Where and how the opening pattern was found.
 pub data Opening {
@@ -52,6 +52,9 @@ export fn demodulate(
   // No bits are written unless the pattern clears the threshold.
   claim succeeds == (find_burst(samples, settings, pattern) returns _)
   claim if succeeds { result.opening.score >= settings.threshold } else { soft == old soft }
+
+  // A pattern that only repeats a group of 8 bits or fewer gives none either.
+  claim if only_repeats(pattern) { fails }
 
   // The count fits the buffer, and nothing past it is written.
   claim if succeeds { result.bit_count <= soft.size }

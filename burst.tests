@@ -375,3 +375,17 @@ test "a pattern that only repeats itself is refused, and nothing is written" {
   expect demodulate(samples, settings_for(pass), pattern, edit soft) fails :bad_pattern
   expect soft.all(bit => bit == untouched)
 }
+
+test "a pattern that does more than repeat 8 bits or fewer is taken" {
+  pattern = bits_of(each("1101", "1111100110101", "111010010".repeat(4), "011111110111111"))
+  expect refusal(settings_for(Pass { bits_per_symbol: 1 }), pattern) == :no_pattern
+}
+
+test "a pattern that only begins by repeating itself gives its payload in the right places" {
+  pattern = bits_of("1100".repeat(32)) + bits_of("FCA2B63DB00D9794", 4)
+  pass = Pass { samples_per_symbol: 2.0, rolloff: 0.6, snr_db: 10.0, seed: each(1..5) }
+  sent = random_bits(400, 1)
+  var soft = [untouched; 400]
+  report = demodulate(pass.record(pattern + sent), settings_for(pass), pattern, edit soft)
+  expect report.bit_count == 400 and report.gaps.is_empty() and errors(soft, sent) <= 2
+}

@@ -39,8 +39,24 @@ pub const shortest_pattern = 4
 
 pub fn Settings.samples_per_symbol(self) -> F64 { @sample_rate / @symbol_rate }
 
+// For some n from 1 to 8, the pattern has at least 2n bits, and each bit after the first n equals
+// the one n places before it.
+pub spec fn only_repeats(pattern: [u8]) -> Bool {
+  any n in 1..=8 {
+    pattern.size >= 2 * n and every at in n..pattern.size { pattern[at] == pattern[at - n] }
+  }
+}
+
 // Each test is written so that NaN fails it.
 pub fn Settings.check(self, pattern: [u8]) fails Problem {
+  // No other pattern of 4 or more whole symbols is called bad.
+  claim if fails :bad_pattern {
+    only_repeats(pattern)
+      or pattern.size < 4 * @modulation.bits_per_symbol
+      or pattern.size % @modulation.bits_per_symbol != 0
+      or any bit in pattern { bit > 1 }
+  }
+
   if not 0.0 < @rolloff <= 1.0 { fail :bad_rolloff }
   if not (@symbol_rate > 0.0 and @sample_rate.is_finite()) { fail :bad_rates }
 
