@@ -14,7 +14,9 @@ None.
 7. A call ends, and nothing in a recording can crash my process.
 8. A clock that slips costs me bits, which are zero and marked. It doesn't hand me confident bits in
    the wrong places. README.md gives the limit, where a burst is too short or too weak to show it.
-9. The signals that README.md promises are received as well as it says.
+9. A pattern that only repeats a group of 8 bits or fewer gives me no bits, and leaves my buffer as
+   it was.
+10. The signals that README.md promises are received as well as it says.
 
 ## Other rules
 - BPSK and Gray-coded QPSK, with root-raised-cosine pulses, are the only modulations.

@@ -343,6 +343,7 @@ test "a bad pattern or sample is refused" {
   expect refusal(good, opening[..6]) == :bad_pattern
   expect refusal(good, opening[..63]) == :bad_pattern
   expect refusal(good, "01010101") == :bad_pattern
+  expect describe(:bad_pattern).contains("repeat a group of 8 bits or fewer")
   expect refusal(good, opening, [Sample { re: 0.0, im: F32.nan() }]) == :bad_sample
   expect refusal(good, opening, [Sample { re: F32.infinity(), im: 0.0 }]) == :bad_sample
 }

@@ -28,7 +28,7 @@ pub table Problem   | message: Str {
   bad_rates         | "the rates have to be positive, with at least 1 + rolloff samples for each symbol"
   bad_shift         | "the largest shift has to be from 0 to half the sample rate"
   bad_threshold     | "the threshold has to be over 0, and at most 1"
-  bad_pattern       | "the pattern has to be 4 or more whole symbols, with a 0 or a 1 in each byte"
+  bad_pattern       | "the pattern has to be 4 or more whole symbols, with a 0 or a 1 in each byte, and mustn't only repeat a group of 8 bits or fewer"
   bad_sample        | "a sample is infinite or not a number"
   offset_qpsk       | "the pattern seems to have been sent as offset QPSK, which isn't supported"
   wrong_symbol_rate | "the pattern seems to have been sent at another symbol rate"
@@ -36,6 +36,9 @@ pub table Problem   | message: Str {
 
 // With fewer symbols, some time, frequency, phase and gain would fit almost any noise.
 pub const shortest_pattern = 4
+
+// A pattern is refused if it only repeats a group of this many bits or fewer.
+const longest_repeat = 8
 
 pub fn Settings.samples_per_symbol(self) -> F64 { @sample_rate / @symbol_rate }
 
@@ -49,6 +52,8 @@ pub spec fn only_repeats(pattern: [u8]) -> Bool {
 
 // Each test is written so that NaN fails it.
 pub fn Settings.check(self, pattern: [u8]) fails Problem {
+  claim if only_repeats(pattern) { fails }
+
   // No other pattern of 4 or more whole symbols is called bad.
   claim if fails :bad_pattern {
     only_repeats(pattern)
@@ -68,4 +73,9 @@ pub fn Settings.check(self, pattern: [u8]) fails Problem {
   bits = @modulation.bits_per_symbol
   if pattern.size < shortest_pattern * bits or pattern.size % bits != 0 { fail :bad_pattern }
   if pattern.any(bit => bit > 1) { fail :bad_pattern }
+
+  // A pattern that's the same when it's shifted would open the burst out of place.
+  for shift in 1..=min(longest_repeat, pattern.size / 2) {
+    if pattern[shift..] == pattern[..pattern.size - shift] { fail :bad_pattern }
+  }
 }

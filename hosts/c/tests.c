@@ -211,6 +211,15 @@ static void test_memory_is_respected(void) {
   free(bits);
 }
 
+static bool only_repeats(const uint8_t *pattern, size_t size) {
+  for (size_t group = 1; group <= 8 && 2 * group <= size; group++) {
+    size_t same = 0;
+    while (same < size && pattern[same] == pattern[same % group]) same++;
+    if (same == size) return true;
+  }
+  return false;
+}
+
 // Odd settings and wrecked samples mustn't stop the process.
 static void test_odd_input(int rounds) {
   for (int round = 0; round < rounds; round++) {
@@ -241,7 +250,9 @@ static void test_odd_input(int rounds) {
     int8_t soft[4000];
     burst_ReportOrProblem result = burst_demodulate(
         samples, &settings, (burst_Bytes){bits, pattern_size}, (burst_MutableI8Slice){soft, sizeof soft});
-    if (result.kind == burst_ReportOrProblem_ok) burst_drop_Report(&result.ok);
+    if (only_repeats(bits, pattern_size))
+      EXPECT(result.kind == burst_ReportOrProblem_failed && result.failed == burst_Problem_bad_pattern);
+    else if (result.kind == burst_ReportOrProblem_ok) burst_drop_Report(&result.ok);
     else EXPECT(result.failed == burst_Problem_no_pattern || result.failed == burst_Problem_wrong_symbol_rate ||
                 (result.failed == burst_Problem_offset_qpsk && pass.bits_per_symbol == 2));
     free(data);
