@@ -390,3 +390,14 @@ test "a pattern that only begins by repeating itself gives its payload in the ri
   report = demodulate(pass.record(pattern + sent), settings_for(pass), pattern, edit soft)
   expect report.bit_count == 400 and report.gaps.is_empty() and errors(soft, sent) <= 2
 }
+
+test "a good burst with a short pattern isn't taken for another symbol rate" {
+  pattern = bits_of("1111100110101")
+  seed = each(570, 861, 1054)
+  pass = Pass { bits_per_symbol: 1, samples_per_symbol: 2.0, rolloff: 0.6, seed }
+  sent = random_bits(300, seed)
+  var soft = [untouched; 300]
+  settings = Settings { ..settings_for(pass), threshold: 0.9 }
+  report = demodulate(pass.record(pattern + sent), settings, pattern, edit soft)
+  expect report.bit_count == 300 and report.gaps.is_empty() and errors(soft, sent) == 0
+}
