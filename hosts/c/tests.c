@@ -166,13 +166,65 @@ static int count_refusals(int bits_per_symbol, double q_delay, double clock_erro
   return refusals;
 }
 
-// The first four would clear the threshold and keep lock, with bits in the wrong places.
+// All but the last would clear the threshold.
 static void test_other_signals_are_refused(void) {
   EXPECT(count_refusals(2, 0.5, 0, burst_Problem_offset_qpsk) == 200);
   EXPECT(count_refusals(2, -0.5, 0, burst_Problem_offset_qpsk) == 200);
   EXPECT(count_refusals(2, 0, 0.025, burst_Problem_wrong_symbol_rate) == 200);
   EXPECT(count_refusals(2, 0, -0.025, burst_Problem_wrong_symbol_rate) == 200);
+  EXPECT(count_refusals(2, 0, 0.032, burst_Problem_wrong_symbol_rate) == 200);
+  EXPECT(count_refusals(2, 0, -0.032, burst_Problem_wrong_symbol_rate) == 200);
   EXPECT(count_refusals(1, 0, 0, burst_Problem_no_pattern) == 200);
+}
+
+static bool only_repeats(const uint8_t *pattern, size_t size) {
+  for (size_t group = 1; group <= 8 && 2 * group <= size; group++) {
+    size_t same = 0;
+    while (same < size && pattern[same] == pattern[same % group]) same++;
+    if (same == size) return true;
+  }
+  return false;
+}
+
+static void test_barker_13(double snr_db) {
+  Outcome outcome = {0};
+  for (int burst = 0; burst < 3000; burst++) {
+    Pass pass = random_pass(1, snr_db);
+    pass.samples_per_symbol = between(2, 4);
+    pass.rolloff = 0.6;
+    pass.delay /= 10;
+    pass.clock_error = between(-5e-5, 5e-5);
+    uint8_t *bits = random_bits(13 + 300);
+    set_bits(bits, 13, 0x1F35);
+    add_sent(&outcome, &pass, 0.9, bits, 13, 300);
+    free(bits);
+  }
+
+  printf("Barker 13 at %.0f dB: %ld refused, %ld missed\n", snr_db, outcome.refused, outcome.missed);
+  EXPECT(outcome.refused <= 1 && outcome.garbled == 0);
+  EXPECT(outcome.zeros < 0.01 * outcome.bits && outcome.missed + outcome.strayed < 10);
+}
+
+// However short the pattern is, a good burst isn't taken for another kind of signal.
+static void test_short_patterns(void) {
+  enum { BURSTS = 10000, SYMBOLS = 20 };
+  Outcome outcome = {0};
+  for (int burst = 0; burst < BURSTS; burst++) {
+    int bits_per_symbol = 1 + burst % 2;
+    Pass pass = random_pass(bits_per_symbol, between(12, 25));
+    pass.rolloff = (1 + burst / (BURSTS / 5)) / 5.0;
+    pass.delay /= 30;
+    pass.clock_error *= 5;
+    long pattern_symbols = (long)between(6, 25);
+    uint8_t *bits = random_bits((pattern_symbols + SYMBOLS) * bits_per_symbol);
+    if (!only_repeats(bits, pattern_symbols * bits_per_symbol)) {
+      add_sent(&outcome, &pass, 0.95, bits, pattern_symbols, SYMBOLS);
+    }
+    free(bits);
+  }
+
+  printf("Short patterns: %ld refused, %ld missed\n", outcome.refused, outcome.missed);
+  EXPECT(outcome.refused <= 2 && outcome.missed < 0.02 * BURSTS);
 }
 
 // Returns memory that ends where a page begins that can't be touched.
@@ -209,15 +261,6 @@ static void test_memory_is_respected(void) {
   EXPECT(empty.kind == burst_ReportOrProblem_failed && empty.failed == burst_Problem_no_pattern);
   free((void *)made.data);
   free(bits);
-}
-
-static bool only_repeats(const uint8_t *pattern, size_t size) {
-  for (size_t group = 1; group <= 8 && 2 * group <= size; group++) {
-    size_t same = 0;
-    while (same < size && pattern[same] == pattern[same % group]) same++;
-    if (same == size) return true;
-  }
-  return false;
 }
 
 // Odd settings and wrecked samples mustn't stop the process.
@@ -300,4 +343,8 @@ int main(int argc, char **argv) {
   test_fades_in_the_pattern();
   test_repeated_fills();
   test_pattern_lengths();
+  test_short_patterns();
+  test_barker_13(10);
+  test_barker_13(15);
+  test_barker_13(20);
 }
