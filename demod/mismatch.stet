@@ -11,7 +11,7 @@ import ./settings { Problem }
 // How many nats likelier another kind of signal has to be. Noise seldom gives that to a good burst.
 const least_evidence = 10.0
 
-// The clock can slip unseen once its rate is about 1% off, and the pattern is found up to about 5%.
+// The pattern shows a rate that's about 1% off or more, and is found up to about 5%.
 const wrong_spacings = [0.97, 0.985, 1.015, 1.03]
 
 // Another kind of signal, and the pattern's symbols if the recording is read as that kind.
@@ -33,22 +33,31 @@ pub fn check(receiver: Receiver, pattern: [Complex], fit: Fit) fails Problem {
   }
 
   best = rivals.max_by(rival => explained(rival.symbols, pattern)) else return
-  if is_likelier(best.symbols, pattern, fit) { fail best.problem }
+  if is_likelier(best, pattern, fit) { fail best.problem }
 }
 
-fn is_likelier(symbols: [Complex], pattern: [Complex], fit: Fit) -> Bool {
-  require symbols.size == pattern.size
+fn is_likelier(rival: Rival, pattern: [Complex], fit: Fit) -> Bool {
+  require rival.symbols.size == pattern.size
 
-  // With a short pattern, a wrong reading may gather more power and yet be less like it.
-  rival = explained(symbols, pattern)
-  if rival <= fit.score * fit.score * mean_power(symbols) { return false }
-
-  // However clean the signal is, the receiver's own errors are about 20 dB under it.
+  // The fit took up four of the pattern's degrees of freedom, which hides some of its noise. And
+  // however clean the signal is, the receiver's own errors are about 20 dB under it.
+  count = F64(pattern.size - 2)
   signal = fit.amplitude * fit.amplitude
   noise = fit.power - signal + 0.01 * signal
 
-  // The fit took up four of the pattern's degrees of freedom, which hides some of its noise.
-  F64(pattern.size - 2) * (rival - signal) > least_evidence * noise
+  // With a short pattern, a wrong reading may gather more power and yet be less like it.
+  gathered = explained(rival.symbols, pattern)
+  unexplained = 1.01 - gathered / mean_power(rival.symbols)
+  likeness = count * ((1.01 - fit.score * fit.score) / unexplained).ln()
+  likeness > least_likeness(rival.problem, count)
+    and count * (gathered - signal) > least_evidence * noise
+}
+
+// Returns how many nats more like the pattern a rival has to be. At another rate, a pattern's ends
+// can gather power from the symbols beside them, which matters more the shorter it is. So that
+// takes about 4 for 13 symbols, and a half for 32.
+fn least_likeness(problem: Problem, count: F64) -> F64 {
+  if problem is :wrong_symbol_rate { 500.0 / (count * count) } else { 0.0 }
 }
 
 // Reads symbols that are `spacing` apart, and whose middle is `delay` after the fit's. The carrier
