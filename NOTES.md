@@ -1,7 +1,9 @@
 # Notes
 
 ## Open questions
-None.
+- **Can the symbol rate jump during a burst?** The library assumes not. A jump of 0.2% or more loses
+  lock, but later bits may then be placed by the old rate, which breaks rule 8. README.md has the
+  figures. Catching more of them would take a stricter test for jumps, so it's left as a limit.
 
 ## Rules that must always hold
 1. I get no bits unless the opening pattern clears my detection threshold.
@@ -16,7 +18,7 @@ None.
    the wrong places. README.md gives the limit, where a burst is too short or too weak to show it.
 9. A pattern that only repeats a group of 8 bits or fewer gives me no bits, and leaves my buffer as
    it was.
-10. The signals that README.md promises are received as well as it says.
+10. The signals that README.md promises keep their bits. They aren't given up for fear of a slip.
 
 ## Other rules
 - BPSK and Gray-coded QPSK, with root-raised-cosine pulses, are the only modulations.
@@ -39,7 +41,10 @@ None.
   so it may be off by a few symbols.
 - At a gap's edges, doubtful symbols are given up. Beside interference that's much stronger than the
   signal, so are all that the matched filter could have carried it to.
-- When the clock slips, the bits are given up back to where it was last sure. That's often all of them.
+- When the clock slips, bits are given up back to where it was last sure, which may be the pattern.
+  A dropped sample that moves the clock by a quarter of a symbol or more can look the same, and then
+  costs the rest of the burst.
+- Short runs on each side of a gap are tied only if they show that the symbol rate isn't far off.
 - Hundreds of symbols that are nearly all constant or alternating show too little of the clock, and
   lose lock once it could have slipped. That comes later if its rate has been measured for longer.
 - QPSK symbols that keep stepping round by a quarter turn, as a repeated 0x1E or 0x4B does, show
