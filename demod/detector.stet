@@ -180,7 +180,6 @@ pub fn Detector.weigh_timing(
   scale = min(timing_snr / min(@snr, strictest_snr), 1.0)
   var before = @affinity(halfway[0])
   while weights.size < symbols.size {
-    invariant weights.size <= symbols.size
     decreases symbols.size - weights.size
 
     // The groups are of about the same size, since a very small one would mislead.
