@@ -1,33 +1,40 @@
 # Notes
 
 ## Open questions
-- **Can the symbol rate jump during a burst?** The library assumes not. A jump of 0.2% or more loses
-  lock, but later bits may then be placed by the old rate, which breaks rule 8. README.md has the
-  figures. Catching more of them would take a stricter test for jumps, so it's left as a limit.
+- **When have the expected copies stopped coming?** The library waits until two in a row are missing.
+  So one damaged copy doesn't hand the frames to a pair of copies in the payloads around it, but two
+  do.
 
 ## Rules that must always hold
 1. I get no bits unless the opening pattern clears my detection threshold.
 2. A bit from a stretch without lock has exactly zero confidence, and the stretch is marked.
 3. Bits keep their places in a recording with no samples missing: losing lock never shifts the bits
-   that come after it.
+   that come after it. With frames, whole ones may be miscounted if the clock drifts by half a frame
+   in a gap.
 4. Bits never come back confidently inverted or swapped after lock was lost.
 5. The bit count never exceeds my buffer's capacity, and nothing past that count is written.
 6. My samples are never changed.
 7. A call ends, and nothing in a recording can crash my process.
 8. A clock that slips costs me bits, which are zero and marked. It doesn't hand me confident bits in
-   the wrong places. README.md gives the limit, where a burst is too short or too weak to show it.
+   the wrong places. That's for a symbol rate that doesn't jump. README.md gives the limits: a jump,
+   and a burst that's too short or too weak to show a slip.
 9. A pattern that only repeats a group of 8 bits or fewer gives me no bits, and leaves my buffer as
    it was.
 10. The signals that README.md promises keep their bits. They aren't given up for fear of a slip.
+11. Every copy of the pattern that counts has cleared my threshold, and its payload begins at a
+    multiple of the frame length that no other has.
+12. Bits that such a copy shows to be shifted or turned never reach me with any confidence.
+13. With a frame length of 0, frames change no answer and cost no time.
 
 ## Other rules
 - BPSK and Gray-coded QPSK, with root-raised-cosine pulses, are the only modulations.
 - The caller sets the detection threshold.
-- If the signal comes back, but its phase or its count of symbols is in doubt, its bits stay zero.
+- If the signal comes back, but its phase or its count of symbols is in doubt, its bits stay zero. With
+  frames, that's until a copy counts.
 - A radio can drop samples, but the samples can't always show it. There's to be no stricter test for
   jumps, and README.md keeps its warning.
 - These stay as limits in README.md: a leftover tone, data with 2% ones, a huge sample, a jump in
-  phase, a very short fade and a partly faded pattern.
+  phase or in the symbol rate, a very short fade and a partly faded pattern.
 - The first place that clears the threshold opens the burst, unless a better one overlaps it. Later
   copies of the pattern are returned as ordinary bits.
 - If that place fits much better as offset QPSK or at another symbol rate, the call is refused, and
@@ -43,7 +50,7 @@
   signal, so are all that the matched filter could have carried it to.
 - When the clock slips, bits are given up back to where it was last sure, which may be the pattern.
   A dropped sample that moves the clock by a quarter of a symbol or more can look the same, and then
-  costs the rest of the burst.
+  costs the rest of the burst, or the bits up to the next copy that counts.
 - Short runs on each side of a gap are tied only if they show that the symbol rate isn't far off.
 - Hundreds of symbols that are nearly all constant or alternating show too little of the clock, and
   lose lock once it could have slipped. That comes later if its rate has been measured for longer.
@@ -52,3 +59,13 @@
 - A smaller buffer gets the same first bits as a larger one.
 - One infinite or NaN sample anywhere refuses the whole call.
 - I and Q are taken as given. A recording with an inverted spectrum has to be put right first.
+- A frame length other than 0 has to be whole symbols, and at least twice the pattern's length.
+  `bad_frame_length` comes after the other checks of the settings and pattern, and before `bad_sample`.
+- A later copy counts if it clears the threshold where the bits being followed expect one. Any other
+  counts only if the bits followed from it reach another, exactly one frame later.
+- A copy's payload goes to the multiple of the frame length that's nearest by the time since the last
+  copy that counted. A tie goes to the later, and it's always at least one frame on.
+- If bits run into a copy that counts, and it shows them shifted or turned, all are zero back to the
+  last copy that counted. A weak or damaged copy costs nothing, and no later copy refuses the call.
+- The report lists the copies that count, if their payloads begin among the written bits.
+- A pass that keeps its lock may take a quarter longer with frames than without.
