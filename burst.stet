@@ -56,6 +56,9 @@ export fn demodulate(
   // A pattern that only repeats a group of 8 bits or fewer gives none either.
   claim if only_repeats(pattern) { fails }
 
+  // Nor does a frame length that's neither 0 nor whole symbols, at least twice the pattern's.
+  claim if not settings.has_good_frames(pattern) { fails }
+
   // The count fits the buffer, and nothing past it is written.
   claim if succeeds { result.bit_count <= soft.size }
   claim if succeeds { soft[result.bit_count..] == (old soft)[result.bit_count..] }

@@ -348,6 +348,29 @@ test "a bad pattern or sample is refused" {
   expect refusal(good, opening, [Sample { re: F32.infinity(), im: 0.0 }]) == :bad_sample
 }
 
+test "a bad frame length is refused, and nothing is written" {
+  frame_length = each(16_383, 126, 64, 1, -128, Int.min_value(), Int.max_value())
+  var soft = [untouched; 100]
+  samples = Pass {}.record(opening + random_bits(100, 1))
+  settings = Settings { ..settings_for(Pass {}), frame_length }
+  expect demodulate(samples, settings, opening, edit soft) fails :bad_frame_length
+  expect soft.all(bit => bit == untouched)
+}
+
+test "a frame length of whole symbols, and twice the pattern's or more, is taken" {
+  (bits_per_symbol, frame_length) = each((2, 128), (2, 16_384), (1, 129), (1, Int.max_value()))
+  settings = Settings { ..settings_for(Pass { bits_per_symbol }), frame_length }
+  expect refusal(settings) == :no_pattern
+}
+
+test "the frame length is checked after the other settings and the pattern" {
+  bad = Settings { ..settings_for(Pass {}), frame_length: 1 }
+  expect refusal(Settings { ..bad, threshold: 0.0 }) == :bad_threshold
+  expect refusal(bad, List.filled(64, u8(1))) == :bad_pattern
+  expect refusal(bad, opening, [Sample { re: 0.0, im: F32.nan() }]) == :bad_frame_length
+  expect Int(Problem.wrong_symbol_rate) == 8 and Int(Problem.bad_frame_length) == 9
+}
+
 // Returns the bits of `digits`, which are in binary unless `width` says that they're in hex.
 fn bits_of(digits: Str, width: Int = 1) -> List<u8> {
   List.filled_by(digits.size * width, at => {

@@ -20,6 +20,10 @@ pub data Settings {
 
   // The score that the pattern has to reach. It's over 0, and at most 1, which is a perfect match.
   threshold: F64,
+
+  // The bits from the start of one copy of the pattern to the start of the next, or 0 to use only
+  // the first copy. It has to be whole symbols, and at least twice the pattern's length.
+  frame_length: Int = 0,
 }
 
 pub table Problem   | message: Str {
@@ -32,6 +36,7 @@ pub table Problem   | message: Str {
   bad_sample        | "a sample is infinite or not a number"
   offset_qpsk       | "the pattern seems to have been sent as offset QPSK, which isn't supported"
   wrong_symbol_rate | "the pattern seems to have been sent at another symbol rate"
+  bad_frame_length  | "the frame length has to be 0, or whole symbols and at least twice the pattern's length"
 }
 
 // With fewer symbols, some time, frequency, phase and gain would fit almost any noise.
@@ -50,6 +55,12 @@ pub spec fn only_repeats(pattern: [u8]) -> Bool {
   }
 }
 
+// The frame length is 0, or it's whole symbols and at least twice the pattern's length.
+pub spec fn Settings.has_good_frames(self, pattern: [u8]) -> Bool {
+  @frame_length == 0
+    or (@frame_length % @modulation.bits_per_symbol == 0 and @frame_length >= 2 * pattern.size)
+}
+
 // Each test is written so that NaN fails it.
 pub fn Settings.check(self, pattern: [u8]) fails Problem {
   claim if only_repeats(pattern) { fails }
@@ -61,6 +72,10 @@ pub fn Settings.check(self, pattern: [u8]) fails Problem {
       or pattern.size % @modulation.bits_per_symbol != 0
       or any bit in pattern { bit > 1 }
   }
+
+  // A bad frame length is refused, and no other is called bad.
+  claim if not @has_good_frames(pattern) { fails }
+  claim if fails :bad_frame_length { not @has_good_frames(pattern) and not only_repeats(pattern) }
 
   if not 0.0 < @rolloff <= 1.0 { fail :bad_rolloff }
   if not (@symbol_rate > 0.0 and @sample_rate.is_finite()) { fail :bad_rates }
@@ -78,4 +93,7 @@ pub fn Settings.check(self, pattern: [u8]) fails Problem {
   for shift in 1..=min(longest_repeat, pattern.size / 2) {
     if pattern[shift..] == pattern[..pattern.size - shift] { fail :bad_pattern }
   }
+
+  if @frame_length == 0 { return }
+  if @frame_length % bits != 0 or @frame_length < 2 * pattern.size { fail :bad_frame_length }
 }
