@@ -24,25 +24,39 @@ const least_evidence = 30.0
 // How many symbols the first estimates of phase and level come from.
 const foothold = 64
 
-// Returns the next run that's after the time `from`. Its symbol numbers may be off by a whole
-// number, and its carrier by a multiple of the modulation's ambiguity.
-pub fn next_run(receiver: Receiver, last: SaneLock, from: F64) -> Run? {
-  require from >= 0.0
+// How far a search has got. Its next window starts at `time`, and a run has to end after `floor`.
+pub data Progress { floor: F64, time: F64 } where 0.0 <= floor <= time
 
+pub fn Progress.at(time: F64) -> Progress {
+  floor = time.max_ignoring_nan(0.0)
+  Progress { floor, time: floor }
+}
+
+// Returns the next run that's found in a window that starts before `until`. Its symbol numbers may
+// be off by a whole number, and its carrier by a multiple of the modulation's ambiguity.
+pub fn next_run(receiver: Receiver, last: SaneLock, edit progress: Progress, until: F64) -> Run? {
   claim if result is some(run) {
     run.direction is :forward and run.modulation == receiver.modulation
   }
 
   claim if result is some(run) { receiver.gave(run) }
-  claim if result is some(run) { from <= follow.latest_time and run.end_time() > from + 0.5 }
+  claim if result is not none {
+    (old progress).floor <= follow.latest_time and progress.floor > (old progress).floor + 0.5
+  }
 
-  var fft = Fft.new(2 * window / group), time = from, floor = from
-  while time < receiver.end_time() {
-    invariant from <= time and from <= floor <= time
+  // Making the transform would cost more than following a short frame does.
+  if progress.time >= until or progress.time >= receiver.end_time() { return none }
+
+  var fft = Fft.new(2 * window / group), time = progress.time, floor = progress.floor
+  while time < until and time < receiver.end_time() {
+    invariant progress.floor <= floor <= time
     decreases quarters_left(time)
 
     if find_lock(receiver, edit fft, last, time) is some(lock) {
-      if run_around(receiver, lock, floor) is some(run) { return run }
+      if run_around(receiver, lock, floor) is some(run) {
+        progress = Progress { floor: run.end_time(), time: run.end_time() }
+        return run
+      }
 
       // This keeps a long run that ends up rejected from being followed over and over.
       floor = max(floor, time - F64(8 * window))
@@ -52,6 +66,7 @@ pub fn next_run(receiver: Receiver, last: SaneLock, from: F64) -> Run? {
     time += F64(window / 2)
   }
 
+  progress = Progress { floor, time }
   none
 }
 

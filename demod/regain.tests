@@ -21,7 +21,8 @@ fn regained(pass: Pass) -> Run? {
     modulation,
   }
 
-  next_run(receiver, stale_lock(pass), 0.0)
+  var progress = Progress.at(0.0)
+  next_run(receiver, stale_lock(pass), edit progress, receiver.end_time())
 }
 
 test "a signal is regained from its first symbol to its last" {
