@@ -8,9 +8,11 @@ import ./demod/anchor { Anchor }
 import ./demod/complex { Complex }
 import ./demod/filter { Filter, Sample }
 import ./demod/follow { Receiver }
+import ./demod/frames { Framing }
+import ./demod/ledger { Counted, Frames }
 import ./demod/mismatch
 import ./demod/output { Gap }
-import ./demod/payload { Payload }
+import ./demod/payload
 import ./demod/search { Fit }
 import ./demod/settings { Problem, Settings, only_repeats }
 
@@ -27,6 +29,18 @@ pub data Opening {
   phase: F64,
 }
 
+// A copy of the pattern that counts.
+pub data PatternCopy {
+  // The bit at which its payload begins, which is a multiple of the frame length.
+  payload_bit: Size,
+
+  // These mean what the opening's do.
+  score: F64,
+  start: F64,
+  shift: F64,
+  phase: F64,
+}
+
 pub data Report {
   opening: Opening,
 
@@ -36,6 +50,10 @@ pub data Report {
 
   // The stretches of the written bits that were without lock, in order.
   gaps: List<Gap>,
+
+  // The copies that count and whose payloads begin among the written bits, in order. The first is
+  // the opening. There are none if the frame length is 0.
+  copies: List<PatternCopy>,
 }
 
 // Finds `pattern` in `samples`, and writes a confidence to `soft` for each bit that follows it, up
@@ -68,9 +86,9 @@ export fn demodulate(
 
   // The buffer holds what was followed in lock from the reported opening on, and is zero elsewhere.
   claim if succeeds and find_burst(samples, settings, pattern) returns burst {
-    identical(result.opening, burst.opening(settings))
-      and result.bit_count + result.bits_left_out == burst.payload().bit_count
-      and output.is_laid_out(burst.payload().stretches, soft[..result.bit_count])
+    identical(result.opening, opening_of(burst.fit, settings))
+      and result.bit_count + result.bits_left_out == burst.receive(settings).bit_count
+      and output.is_laid_out(burst.receive(settings).stretches, soft[..result.bit_count])
   }
 
   // A bit is zero exactly when it's in a gap.
@@ -81,15 +99,18 @@ export fn demodulate(
   claim if succeeds { output.are_tidy(result.gaps, result.bit_count) }
 
   burst = find_burst(samples, settings, pattern)
-  received = burst.payload()
+  received = burst.receive(settings)
   bit_count = min(received.bit_count, soft.size)
   output.write(received.stretches, edit soft[..bit_count])
 
   Report {
-    opening: burst.opening(settings),
+    opening: opening_of(burst.fit, settings),
     bit_count,
     bits_left_out: received.bit_count - bit_count,
     gaps: output.find_gaps(soft[..bit_count]),
+    copies: received.copies
+      .filter(counted => counted.payload_bit < bit_count)
+      .map(counted => copy_of(counted, settings)),
   }
 }
 
@@ -130,6 +151,7 @@ fn find_burst(samples: [Sample], settings: Settings, pattern: [u8]) -> Burst fai
     samples,
     filter: Filter.new(samples_per_symbol, settings.rolloff),
     modulation: settings.modulation,
+    keeps_marks: settings.frame_length != 0,
   }
 
   max_frequency = settings.max_shift / settings.symbol_rate
@@ -145,16 +167,34 @@ fn find_burst(samples: [Sample], settings: Settings, pattern: [u8]) -> Burst fai
   }
 }
 
-fn Burst.opening(self, settings: Settings) -> Opening {
+fn opening_of(fit: Fit, settings: Settings) -> Opening {
   Opening {
-    score: @fit.score,
-    start: @fit.time * settings.samples_per_symbol(),
-    shift: @fit.frequency * settings.symbol_rate,
-    phase: @fit.phase * tau,
+    score: fit.score,
+    start: fit.time * settings.samples_per_symbol(),
+    shift: fit.frequency * settings.symbol_rate,
+    phase: fit.phase * tau,
   }
 }
 
-fn Burst.payload(self) -> Payload { payload.receive(@receiver, @anchor, @pattern.size) }
+fn copy_of(counted: Counted, settings: Settings) -> PatternCopy {
+  Opening { score, start, shift, phase } = opening_of(counted.fit, settings)
+  PatternCopy { payload_bit: counted.payload_bit, score, start, shift, phase }
+}
+
+fn Burst.receive(self, settings: Settings) -> Frames {
+  if settings.frame_length == 0 {
+    received = payload.receive(@receiver, @anchor, @pattern.size)
+    return Frames { stretches: received.stretches, bit_count: received.bit_count, copies: [] }
+  }
+
+  framing = Framing {
+    pattern: @pattern,
+    frame_size: settings.frame_length / settings.modulation.bits_per_symbol,
+    threshold: settings.threshold,
+  }
+
+  frames.receive(@receiver, framing, @fit, @anchor)
+}
 
 // Says what went wrong, in a sentence for a log. The text is static, and has no zero byte after it.
 export fn describe(problem: Problem) -> Str { problem.message }

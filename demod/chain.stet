@@ -1,7 +1,8 @@
 // Runs whose places and phases are tied to each other.
 
 import ./bridge { Prior }
-import ./follow { Readings, Run }
+import ./filter { Strobes }
+import ./follow { Mark, Readings, Run }
 import ./lock { Lock, SaneLock }
 import ./modulation { Modulation }
 import ./output { Confidence }
@@ -10,6 +11,9 @@ import ./track { Reading, Track }
 // No run ends past this, and none is placed there.
 pub const last_symbol = 1 << 54
 
+// A count of the modulation's ambiguities.
+pub type Turns = Int where 0 <= it < 4
+
 // The bits of one run, and the numbers of its first symbol and of the one after its last.
 pub data Link {
   first: Int,
@@ -17,7 +21,7 @@ pub data Link {
 
   // These are as they were followed, with a carrier that was `turns` ambiguities ahead.
   bits: List<Confidence>,
-  turns: Int where 0 <= it < 4,
+  turns: Turns,
 
   run: ProofOnly<Run>,
 }
@@ -137,6 +141,14 @@ pub fn Chain.append(edit self, take later: Chain, lead: Lead) {
     })
   }
 
+  for mark in later.readings.marks {
+    phase = mark.strobes.phase - F64(lead.turns) * @modulation.ambiguity()
+    @readings.marks.push(Mark {
+      symbol: mark.symbol - F64(lead.symbols),
+      strobes: Strobes { ..mark.strobes, phase },
+    })
+  }
+
   var lock = later.lock
   carry(edit lock.clock, later.readings.clock, -F64(lead.symbols), edit @readings.clock)
   carry(
@@ -155,6 +167,33 @@ fn carry(edit track: Track, readings: [Reading], offset: F64, edit kept: List<Re
   for reading in readings {
     kept.push(Reading { ..reading, phase: reading.phase + offset })
   }
+}
+
+// Returns the mark whose `key` is nearest to `target`. Keys have to rise along the chain.
+pub fn Chain.mark_near(self, target: F64, key: fn(Mark) -> F64) -> Mark? {
+  marks = @readings.marks
+  after = marks.partition_point(mark => key(mark) < target)
+  marks[max(after - 1, 0)..min(after + 1, marks.size)].min_by(mark => (key(mark) - target).abs())
+}
+
+// Returns the links that may hold any of the symbols from `from` up to `to`.
+pub fn Chain.links_in(self, from: Int, to: Int) -> [Link] {
+  start = @links.partition_point(link => link.end <= from)
+  count = @links[start..].partition_point(link => link.first < to)
+  @links[start..start + count]
+}
+
+// Returns the bits of a link's symbols from `from` up to `to`, in the phase of a carrier that its
+// chain's is `turns` ambiguities ahead of.
+pub fn Link.cut(
+  self,
+  modulation: Modulation,
+  from: Int,
+  to: Int,
+  turns: Turns,
+) -> List<Confidence> {
+  width = modulation.bits_per_symbol
+  turn_bits(@bits[(from - @first) * width..(to - @first) * width], modulation, @turns + turns)
 }
 
 // The bit at `at`, once its symbol has been turned anticlockwise by `count` times the ambiguity.

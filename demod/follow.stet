@@ -2,22 +2,33 @@
 
 import ./complex { Complex }
 import ./detector { Detector, level_of, mean_power }
-import ./filter { Filter, Sample, Scratch }
+import ./filter { Filter, Sample, Scratch, Strobes }
 import ./lock { Lock, SaneLock }
 import ./modulation { Modulation }
 import ./output { Confidence }
 import ./tally { Tally }
 import ./track { Reading, Track }
 
-pub data Receiver { samples: [Sample], filter: Filter, modulation: Modulation }
+pub data Receiver {
+  samples: [Sample],
+  filter: Filter,
+  modulation: Modulation,
+
+  // Marks take memory, and only frames need them.
+  keeps_marks: Bool = false,
+}
 
 pub table Direction | step: Int {
   forward           | 1
   backward          | -1
 }
 
-// What the clock and the carrier were measured to be, in the order that they were followed.
-pub data Readings { clock: List<Reading> = [], carrier: List<Reading> = [] }
+// The first symbol of a block, and the strobes that the block was read with.
+pub data Mark { symbol: F64, strobes: Strobes }
+
+// What the clock and the carrier were measured to be, and where each block was read, in the order
+// that they were followed.
+pub data Readings { clock: List<Reading> = [], carrier: List<Reading> = [], marks: List<Mark> = [] }
 
 // The number of a symbol. A track's phase can't tell one from the next past these limits.
 pub type Symbol = Int where -(1 << 53) <= it <= 1 << 53
@@ -105,6 +116,10 @@ pub fn Receiver.follow(
 
     lock.move_to(F64(next) + F64(direction.step * (size - 1)) / 2.0)
     if not lock.is_sure(@modulation) { break }
+
+    if @keeps_marks {
+      run.readings.marks.push(Mark { symbol: F64(next), strobes: lock.strobes(F64(next)) })
+    }
 
     detector = run.extend(self, lock, size, edit scratch, edit symbols)
     detector.weigh(symbols, :noise(mean_power(symbols)), edit against_noise)
@@ -285,6 +300,9 @@ fn Run.keep(edit self, count: Size) {
   (end, step) = (@end_time(), F64(@direction.step))
   @readings.clock.retain(reading => step * reading.time < step * end)
   @readings.carrier.retain(reading => step * reading.time < step * end)
+
+  next = F64(@symbol(count))
+  @readings.marks.retain(mark => step * mark.symbol < step * next)
 }
 
 // Returns the number of the symbol that's `steps` along the run.

@@ -104,7 +104,13 @@ pub spec fn is_measured(samples: [Sample], filter: Filter, pattern: [Complex], f
   identical(fit, fit_at(samples, filter, pattern, fit.time, fit.frequency))
 }
 
-fn fit_at(samples: [Sample], filter: Filter, pattern: [Complex], time: F64, frequency: F64) -> Fit {
+pub fn fit_at(
+  samples: [Sample],
+  filter: Filter,
+  pattern: [Complex],
+  time: F64,
+  frequency: F64,
+) -> Fit {
   claim identical(result.time, time) and identical(result.frequency, frequency)
   claim never panics
   claim terminates

@@ -1,0 +1,75 @@
+// The copies of the pattern that count, and the bits between them. Bits are entered only once the
+// next copy has had its say about them.
+
+import ./chain { Chain }
+import ./modulation { Modulation }
+import ./output { Stretch }
+import ./search { Fit }
+import ./sighting { Sighting }
+
+// A copy that counts, and the bit at which its payload begins.
+pub data Counted { payload_bit: Size, fit: Fit }
+
+// What was received. The count is of all the bits from the opening's end to the recording's.
+pub data Frames { stretches: List<Stretch>, bit_count: Size, copies: List<Counted> }
+
+pub type Ledger {
+  modulation: Modulation,
+
+  // These two are in symbols.
+  pattern_size: Size,
+  frame_size: Int,
+
+  copies: List<Counted>,
+  stretches: List<Stretch> = [],
+
+  // The last copy that counted, in the chain that's followed from it, and its payload's first bit.
+  pub readonly last: Sighting,
+  last_bit: Size = 0,
+}
+
+pub fn Ledger.new(
+  modulation: Modulation,
+  pattern_size: Size,
+  frame_size: Int,
+  opening: Fit,
+) -> Ledger {
+  Ledger {
+    modulation,
+    pattern_size,
+    frame_size,
+    copies: [Counted { payload_bit: 0, fit: opening }],
+    last: Sighting { symbol: 0, fit: opening, turns: 0 },
+  }
+}
+
+// Counts the copy that's `next` in the chain, and enters the bits since the last unless it shows
+// them to be turned.
+pub fn Ledger.count(edit self, chain: Chain, next: Sighting) {
+  if next.turns == @last.turns { @enter(chain, next.symbol + @pattern_size) }
+
+  @last_bit += (next.symbol - @last.symbol) * @modulation.bits_per_symbol
+  @last = next
+  @copies.push(Counted { payload_bit: @last_bit, fit: next.fit })
+}
+
+// Enters the bits after the last copy, which nothing can check. The recording ends before `end`.
+pub fn Ledger.close(take self, chain: Chain, end: Int) -> Frames {
+  @enter(chain, end)
+  rest = max(end - @last.symbol - @pattern_size, 0) * @modulation.bits_per_symbol
+  Frames { stretches: @stretches, bit_count: @last_bit + rest, copies: @copies }
+}
+
+// Enters what was followed from the last copy's end up to the symbol `end`.
+fn Ledger.enter(edit self, chain: Chain, end: Int) {
+  start = @last.symbol + @pattern_size
+  for link in chain.links_in(start, end) {
+    (from, to) = (max(link.first, start), min(link.end, end))
+    if from >= to { continue }
+
+    @stretches.push(Stretch {
+      first_bit: @last_bit + (from - start) * @modulation.bits_per_symbol,
+      bits: link.cut(@modulation, from, to, @last.turns),
+    })
+  }
+}
