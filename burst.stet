@@ -8,13 +8,14 @@ import ./demod/anchor { Anchor }
 import ./demod/complex { Complex }
 import ./demod/filter { Filter, Sample }
 import ./demod/follow { Receiver }
-import ./demod/frames { Framing }
+import ./demod/frames
 import ./demod/ledger { Counted, Frames }
 import ./demod/mismatch
 import ./demod/output { Gap }
 import ./demod/payload
 import ./demod/search { Fit }
 import ./demod/settings { Problem, Settings, only_repeats }
+import ./demod/sighting { Framing }
 
 // Where and how the opening pattern was found.
 pub data Opening {
@@ -187,12 +188,8 @@ fn Burst.receive(self, settings: Settings) -> Frames {
     return Frames { stretches: received.stretches, bit_count: received.bit_count, copies: [] }
   }
 
-  framing = Framing {
-    pattern: @pattern,
-    frame_size: settings.frame_length / settings.modulation.bits_per_symbol,
-    threshold: settings.threshold,
-  }
-
+  frame_size = settings.frame_length / settings.modulation.bits_per_symbol
+  framing = Framing.new(settings.modulation, @pattern, frame_size, settings.threshold)
   frames.receive(@receiver, framing, @fit, @anchor)
 }
 

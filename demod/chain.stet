@@ -176,6 +176,12 @@ pub fn Chain.mark_near(self, target: F64, key: fn(Mark) -> F64) -> Mark? {
   marks[max(after - 1, 0)..min(after + 1, marks.size)].min_by(mark => (key(mark) - target).abs())
 }
 
+// Returns the number of the symbol that arrives at `time`, by the clock that was followed.
+pub fn Chain.symbol_at(self, time: F64) -> F64 {
+  mark = @mark_near(time, mark => mark.strobes.first) else return @lock.clock.phase_at(time)
+  mark.symbol + (time - mark.strobes.first) / mark.strobes.spacing
+}
+
 // Returns the links that may hold any of the symbols from `from` up to `to`.
 pub fn Chain.links_in(self, from: Int, to: Int) -> [Link] {
   start = @links.partition_point(link => link.end <= from)
@@ -194,6 +200,24 @@ pub fn Link.cut(
 ) -> List<Confidence> {
   width = modulation.bits_per_symbol
   turn_bits(@bits[(from - @first) * width..(to - @first) * width], modulation, @turns + turns)
+}
+
+// Returns 1 or -1 for each bit of the symbols from `from` up to `to`, or 0 if it wasn't followed.
+pub fn Chain.signs(self, from: Int, to: Int) -> List<F32> {
+  claim result.size == (to - from) * @modulation.bits_per_symbol
+
+  width = @modulation.bits_per_symbol
+  var signs = List.filled((to - from) * width, F32(0.0))
+  for link in @links_in(from, to) {
+    (start, end) = (max(link.first, from), min(link.end, to))
+    if start >= end { continue }
+
+    for at, bit in link.cut(@modulation, start, end, 0) {
+      signs[(start - from) * width + at] = F32(bit.sign())
+    }
+  }
+
+  signs
 }
 
 // The bit at `at`, once its symbol has been turned anticlockwise by `count` times the ambiguity.

@@ -1,35 +1,59 @@
 // Follows a pass whose pattern comes again in every frame, from one copy that counts to the next.
 
 import ./anchor { Anchor }
-import ./complex { Complex }
+import ./chain
 import ./follow { Receiver }
 import ./ledger { Frames, Ledger }
 import ./search { Fit }
-import ./sighting { Sighting }
+import ./sighting { Framing, Sighting }
 import ./trail { Trail }
 
-// What a copy of the pattern is, and how many symbols there are from one to the next.
-pub data Framing { pattern: [Complex], frame_size: Int, threshold: F64 }
+// Other copies are looked for in at least this many symbols at a time, however short a frame is.
+const least_window = 2048
 
 pub fn receive(receiver: Receiver, framing: Framing, opening: Fit, anchor: Anchor) -> Frames {
   var trail = Trail.new(receiver, anchor, framing.pattern.size)
   var ledger = Ledger.new(receiver.modulation, framing.pattern.size, framing.frame_size, opening)
-  trail.advance(receiver, receiver.end_time())
-  while next_copy(receiver, framing, trail, ledger.last) is some(next) {
+  while next_copy(receiver, framing, edit trail, ledger.last) is some(next) {
     ledger.count(trail.trusted, next)
   }
 
+  trail.advance(receiver, receiver.end_time())
   ledger.close(trail.trusted, trail.end_symbol(receiver))
 }
 
-// Returns the first copy after `last` that counts.
-fn next_copy(receiver: Receiver, framing: Framing, trail: Trail, last: Sighting) -> Sighting? {
-  if framing.frame_size > receiver.most_symbols() { return none }
+// Returns the first copy after `last` that counts, and advances the trail past it.
+fn next_copy(receiver: Receiver, framing: Framing, edit trail: Trail, last: Sighting) -> Sighting? {
+  (pattern_size, frame_size) = (framing.pattern.size, framing.frame_size)
+  if frame_size > receiver.most_symbols() { return none }
 
-  for symbol in last.symbol + framing.frame_size..trail.trusted.end by framing.frame_size {
-    seen = sighting.look_at(receiver, framing.pattern, trail.trusted, symbol) else continue
-    if seen.fit.score >= framing.threshold { return seen }
+  first = (last.fit.time + F64(pattern_size)).to_int_clamped(0, receiver.most_symbols())
+  end = receiver.end_time().to_int_clamped(0, receiver.most_symbols())
+  window = max(frame_size, least_window)
+
+  // One damaged copy doesn't mean that the expected ones have stopped. So another counts only if
+  // none of them does in the two frames after it.
+  patience = 2 * frame_size
+  var place = last.symbol + frame_size
+  for from in first..end by window {
+    horizon = F64(from + window + patience)
+    trail.advance(receiver, horizon + F64(pattern_size))
+
+    var expected: Sighting? = none
+    while expected is none and place < min(trail.trusted.end, symbol_at(trail, horizon)) {
+      expected = framing.copy_at(receiver, trail.trusted, place)
+      place += frame_size
+    }
+
+    until = (if expected is some(seen) { seen.fit.time } else { horizon }) - F64(patience)
+    start = max(symbol_at(trail, F64(from)), last.symbol + pattern_size)
+    other = framing.first_of_pair(receiver, trail.trusted, start, symbol_at(trail, until))
+    if (other else expected) is some(next) { return next }
   }
 
   none
+}
+
+fn symbol_at(trail: Trail, time: F64) -> Int {
+  trail.trusted.symbol_at(time).round().to_int_clamped(0, chain.last_symbol)
 }

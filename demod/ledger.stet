@@ -44,13 +44,21 @@ pub fn Ledger.new(
 }
 
 // Counts the copy that's `next` in the chain, and enters the bits since the last unless it shows
-// them to be turned.
+// them to be shifted or turned.
 pub fn Ledger.count(edit self, chain: Chain, next: Sighting) {
-  if next.turns == @last.turns { @enter(chain, next.symbol + @pattern_size) }
+  elapsed = next.symbol - @last.symbol
+  span = frames_in(elapsed, @frame_size) * @frame_size
+  if elapsed == span and next.turns == @last.turns { @enter(chain, next.symbol + @pattern_size) }
 
-  @last_bit += (next.symbol - @last.symbol) * @modulation.bits_per_symbol
+  @last_bit += span * @modulation.bits_per_symbol
   @last = next
   @copies.push(Counted { payload_bit: @last_bit, fit: next.fit })
+}
+
+// Returns the count of frames that's nearest to `elapsed` symbols. A tie goes to the larger, and
+// it's at least 1.
+fn frames_in(elapsed: Int, frame_size: Int) -> Int {
+  max((2 * elapsed + frame_size) / (2 * frame_size), 1)
 }
 
 // Enters the bits after the last copy, which nothing can check. The recording ends before `end`.

@@ -1,13 +1,104 @@
 // Looks for copies of the pattern among the symbols that were followed.
 
+import math
 import ./chain { Chain, Turns }
 import ./complex { Complex }
 import ./follow { Receiver }
+import ./modulation { Modulation }
 import ./search { Fit }
 
 // How the pattern fits at one of a chain's symbols, and how many ambiguities the chain's carrier is
 // ahead of the one that it gives.
 pub data Sighting { symbol: Int, fit: Fit, turns: Turns }
+
+// What a copy of the pattern is, and how many symbols there are from one to the next.
+pub type Framing {
+  pub readonly pattern: List<Complex>,
+  pub readonly frame_size: Int,
+  pub readonly threshold: F64,
+
+  // The signs of the pattern's bits, and for QPSK those that a quarter turn gives too.
+  shapes: List<List<F32>>,
+
+  // The shifts, in symbols, at which the pattern resembles itself. A good one has none.
+  echoes: List<Size>,
+}
+
+// If a copy that was followed clears the threshold, its signs score this share of it or more.
+const sign_loss = 0.7
+
+pub fn Framing.new(
+  modulation: Modulation,
+  pattern: [Complex],
+  frame_size: Int,
+  threshold: F64,
+) -> Framing {
+  width = modulation.bits_per_symbol
+  shapes = List.filled_by(width, quarters => List.filled_by(pattern.size * width, at => {
+    symbol = pattern[at / width] * complex.unit(F64(quarters) / 4.0)
+    F32(1.0.copysign(if at % width == 0 { symbol.re } else { symbol.im }))
+  }))
+
+  var echoes = List<Size>()
+  padded = shapes[0] + List.filled(pattern.size * width, F32(0.0))
+  for shift in 1..pattern.size {
+    if likeness(shapes, padded[shift * width..]) >= threshold / 2.0 { echoes.push(shift) }
+  }
+
+  Framing { pattern, frame_size, threshold, shapes, echoes }
+}
+
+// Returns how like the pattern `signs` begin, from 0 to 1, in whichever phase suits them best.
+simd fn likeness(shapes: [List<F32>], signs: [F32]) -> F64 {
+  var best = 0.0
+  for shape in shapes {
+    best = max(best, F64(math.dot(shape, signs[..shape.size]).abs()) / F64(shape.size))
+  }
+
+  best
+}
+
+// Returns the copy that begins at one of a chain's symbols, if one there clears the threshold.
+pub fn Framing.copy_at(self, receiver: Receiver, chain: Chain, symbol: Int) -> Sighting? {
+  seen = try look_at(receiver, @pattern, chain, symbol)
+  if seen.fit.score >= @threshold and not @is_echo(chain, symbol) { seen } else { none }
+}
+
+// Tells whether a better copy overlaps the one at `symbol`, which would be only its echo.
+fn Framing.is_echo(self, chain: Chain, symbol: Int) -> Bool {
+  if @echoes.is_empty() { return false }
+
+  (size, width) = (@pattern.size, chain.modulation.bits_per_symbol)
+  signs = chain.signs(symbol - size, symbol + 2 * size)
+  here = likeness(@shapes, signs[size * width..])
+  @echoes.any(shift => {
+    likeness(@shapes, signs[(size - shift) * width..]) > here
+      or likeness(@shapes, signs[(size + shift) * width..]) > here
+  })
+}
+
+// Returns the first copy from the symbol `from` up to `to` that has another one frame later. Their
+// signs propose them, which takes a small part of the time that a scan of the samples would.
+pub fn Framing.first_of_pair(
+  self,
+  receiver: Receiver,
+  chain: Chain,
+  from: Int,
+  to: Int,
+) -> Sighting? {
+  if from >= to { return none }
+
+  signs = chain.signs(from, to + @pattern.size)
+  for symbol in from..to {
+    at = (symbol - from) * chain.modulation.bits_per_symbol
+    if likeness(@shapes, signs[at..]) < sign_loss * @threshold { continue }
+
+    first = @copy_at(receiver, chain, symbol) else continue
+    if @copy_at(receiver, chain, symbol + @frame_size) is not none { return first }
+  }
+
+  none
+}
 
 // A clock and a carrier are carried no further than this many symbols into a gap.
 const reach = 128.0

@@ -165,3 +165,87 @@ test "a frame that's longer than the recording leaves only the opening" {
   got = receive(pass.record(sent), settings)
   expect got.payloads(sent) == "ww" and got.counted() == [0]
 }
+
+// With no frequency shift, dropping whole symbols doesn't disturb the lock.
+fn steady_pass(bits_per_symbol: Int) -> Pass { Pass { ..pass_of(bits_per_symbol), frequency: 0.0 } }
+
+fn drop(edit samples: List<Sample>, pass: Pass, bit: Int, count: Size) {
+  samples.remove_range(sample_of(pass, bit), sample_of(pass, bit) + count)
+}
+
+test "a copy that shows the bits shifted takes them back to the last, and sets their places" {
+  pass = steady_pass(each(1, 2))
+  sent = stream(7)
+  var samples = pass.record(sent)
+  drop(edit samples, pass, 4300, each(2, 200))
+  drop(edit samples, pass, 1300, each(4, 500))
+  got = receive(samples, settings_for(pass))
+  expect got.payloads(sent) == "w0ww0ww" and got.counted() == [0, 1, 2, 3, 4, 5, 6]
+  expect got.report.gaps == [Gap { start: 1024, end: 2048 }, Gap { start: 4096, end: 5120 }]
+  expect got.soft.size == sent.size - opening.size
+}
+
+test "a copy that's out of place doesn't count without another one frame later" {
+  pass = steady_pass(2)
+  sent = stream(6)
+  var samples = pass.record(sent)
+  drop(edit samples, pass, 2500, 2)
+  drop(edit samples, pass, 1500, 2)
+  got = receive(samples, settings_for(pass))
+  expect got.payloads(sent) == "w00www" and got.counted() == [0, 1, 3, 4, 5]
+}
+
+test "a late copy goes to the nearest frame, and a tie to the later" {
+  pass = steady_pass(2)
+  (extra, counted) = each((510, [0, 1, 2, 3]), (512, [0, 1, 3, 4]))
+  got = receive(pass.record(stream(2) + random_bits(extra, 1) + stream(2)), settings_for(pass))
+  expect got.counted() == counted
+  expect got.report.gaps == [Gap { start: 1024, end: counted[2] * frame_length }]
+}
+
+fn plant(edit sent: [u8], bit: Int) {
+  for at, value in opening { sent[bit + at] = value }
+}
+
+test "copies inside payloads change nothing while the expected ones keep coming" {
+  pass = pass_of(each(1, 2))
+  var sent = stream(7)
+  for frame in 0..7 { plant(edit sent, frame * frame_length + 400) }
+  for at, bit in random_bits(64, 1) { sent[3 * frame_length + at] = bit }
+  got = receive(pass.record(sent), settings_for(pass))
+  expect got.payloads(sent) == "wwwwwww" and got.counted() == [0, 1, 2, 4, 5, 6]
+}
+
+test "a false opening is put right by the first true frame" {
+  pass = pass_of(each(1, 2))
+  var sent = stream(4)
+  plant(edit sent, frame_length - each(64, 300, 800))
+  got = receive(pass.record(sent[200..]), settings_for(pass))
+  expect got.payloads(sent) == "0www" and got.counted() == [0, 1, 2, 3]
+}
+
+test "a wrong frame length gives the same bits as none, and lists only the opening" {
+  pass = pass_of(2)
+  samples = pass.record(stream(6))
+  got = receive(samples, Settings { ..settings_for(pass), frame_length: each(1000, 1022, 1026) })
+  expect got.soft == receive(samples, Settings { ..settings_for(pass), frame_length: 0 }).soft
+  expect got.counted() == [0]
+}
+
+test "the shortest frames are followed" {
+  pass = pass_of(2)
+  sent = List.filled_by(100, frame => opening + random_bits(64, frame + 100)).join([])
+  got = receive(pass.record(sent), Settings { ..settings_for(pass), frame_length: 128 })
+  expect got.report.copies.map(listed => listed.payload_bit) == List.filled_by(100, at => 128 * at)
+  expect got.soft.map(bit => u8(Int(bit > 0))) == sent[64..] and got.report.gaps.is_empty()
+}
+
+test "a pattern that begins by repeating itself doesn't hide a shift" {
+  pass = steady_pass(2)
+  pattern = List.filled_by(128, at => u8(at / 2 % 2)) + opening
+  sent = List.filled_by(5, frame => pattern + random_bits(frame_length - 192, frame + 100)).join([])
+  var samples = pass.record(sent)
+  drop(edit samples, pass, 1500, each(2, 4, 8))
+  got = receive(samples, Settings { ..settings_for(pass), threshold: 0.55 }, pattern: pattern)
+  expect got.payloads(sent, pattern.size) == "w0www" and got.counted() == [0, 1, 2, 3, 4]
+}
