@@ -34,19 +34,38 @@ pub fn find(
     is_measured(samples, filter, pattern, fit) and fit.score >= threshold
   }
 
+  var scanner = Scanner.new(filter, pattern, max_frequency)
+  find_between(edit scanner, samples, filter, pattern, threshold, 0.0, F64.infinity())
+}
+
+// The same from the time `from` up to `until`, with a scanner that was made for that pattern.
+pub fn find_between(
+  edit scanner: Scanner,
+  samples: [Sample],
+  filter: Filter,
+  pattern: [Complex],
+  threshold: F64,
+  from: F64,
+  until: F64,
+) -> Fit? {
+  claim if result is some(fit) {
+    is_measured(samples, filter, pattern, fit) and fit.score >= threshold
+  }
+
   // A slightly wrong symbol rate mustn't hide a pattern that ends with the recording.
   latest = F64(samples.size) / filter.samples_per_symbol - F64(pattern.size - 1) + 0.5
-  var scanner = Scanner.new(filter, pattern, max_frequency), found: Fit? = none
+  var found: Fit? = none
 
   // A peak at the first sample needs a guess before it.
-  var start = -whole(filter.samples_per_symbol.ceil())
+  first = (from * filter.samples_per_symbol).to_int_clamped(0, samples.size)
+  var start = first - whole(filter.samples_per_symbol.ceil())
   while start < samples.size {
     guesses = scanner.scan(samples, start)
     for index, guess in guesses {
       // A pattern that repeats part of itself also fits a little early, so a better fit that
       // overlaps this one replaces it.
-      is_settled = found is some(fit) and guess.time > fit.time + F64(pattern.size - 1)
-      if is_settled or guess.time > latest { return found }
+      settled_by = if found is some(fit) { fit.time + F64(pattern.size - 1) } else { until }
+      if guess.time > settled_by or guess.time > latest { return found }
       if guess.score < grid_loss * threshold or not is_peak(guesses, index) { continue }
 
       closest = refine(samples, filter, pattern, guess)

@@ -53,3 +53,13 @@ test "a pattern that begins with a long run of 1100 isn't found early" {
   fit = search(pass, pattern + random_bits(40, 1), pattern, 0.5) else panic("not found")
   expect fit.time.is_near(pass.delay, 0.1)
 }
+
+test "a search between two times finds only a copy that begins there" {
+  samples = Pass {}.record(opening + random_bits(2000, 1) + opening + random_bits(40, 2))
+  (filter, pattern) = (Filter.new(4.0, 0.5), Modulation.qpsk.symbols(opening))
+  var scanner = Scanner.new(filter, pattern, 0.02)
+  expect find_between(edit scanner, samples, filter, pattern, 0.8, 44.0, 1070.0) is none
+
+  found = find_between(edit scanner, samples, filter, pattern, 0.8, each(44.0, 1072.0), 1073.0)
+  expect found is some(fit) and fit.time.is_near(Pass {}.delay + 1032.0, 0.1)
+}
