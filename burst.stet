@@ -155,8 +155,7 @@ fn find_burst(samples: [Sample], settings: Settings, pattern: [u8]) -> Burst fai
     keeps_marks: settings.frame_length != 0,
   }
 
-  max_frequency = settings.max_shift / settings.symbol_rate
-  fit = search.find(samples, receiver.filter, symbols, max_frequency, settings.threshold)
+  fit = search.find(samples, receiver.filter, symbols, settings.max_frequency(), settings.threshold)
     else fail :no_pattern
   mismatch.check(receiver, symbols, fit)
 
@@ -190,7 +189,7 @@ fn Burst.receive(self, settings: Settings) -> Frames {
 
   frame_size = settings.frame_length / settings.modulation.bits_per_symbol
   framing = Framing.new(settings.modulation, @pattern, frame_size, settings.threshold)
-  frames.receive(@receiver, framing, @fit, @anchor)
+  frames.receive(@receiver, framing, settings.max_frequency(), @fit, @anchor)
 }
 
 // Says what went wrong, in a sentence for a log. The text is static, and has no zero byte after it.

@@ -11,6 +11,9 @@ import ./track { Reading, Track }
 // No run ends past this, and none is placed there.
 pub const last_symbol = 1 << 54
 
+// The number of a symbol that isn't before the pattern.
+pub type Place = Int where 0 <= it <= last_symbol
+
 // A count of the modulation's ambiguities.
 pub type Turns = Int where 0 <= it < 4
 
@@ -176,10 +179,28 @@ pub fn Chain.mark_near(self, target: F64, key: fn(Mark) -> F64) -> Mark? {
   marks[max(after - 1, 0)..min(after + 1, marks.size)].min_by(mark => (key(mark) - target).abs())
 }
 
-// Returns the number of the symbol that arrives at `time`, by the clock that was followed.
-pub fn Chain.symbol_at(self, time: F64) -> F64 {
-  mark = @mark_near(time, mark => mark.strobes.first) else return @lock.clock.phase_at(time)
-  mark.symbol + (time - mark.strobes.first) / mark.strobes.spacing
+// Returns the symbol that arrives nearest to `time`, by the clock that was followed.
+pub fn Chain.symbol_at(self, time: F64) -> Place {
+  clock = @lock.clock
+  symbol = if time < clock.time and @mark_near(time, mark => mark.strobes.first) is some(mark) {
+    mark.symbol + (time - mark.strobes.first) / mark.strobes.spacing
+  } else {
+    // Over a long gap, a rate that was barely measured could be further out than the caller's.
+    is_measured = (clock.rate - 1.0).abs() > 3.0 * clock.rate_spread()
+    clock.phase + (time - clock.time) * if is_measured { clock.rate } else { 1.0 }
+  }
+
+  symbol.round().to_int_clamped(0, last_symbol)
+}
+
+// Returns how many of the symbols from `from` up to `to` were followed.
+pub fn Chain.followed_in(self, from: Int, to: Int) -> Int {
+  @links_in(from, to).sum(link => max(min(link.end, to) - max(link.first, from), 0))
+}
+
+// Returns the first symbol from `from` on that wasn't followed in one run with it.
+pub fn Chain.break_after(self, from: Int) -> Int {
+  @links_in(from, from + 1).first()?.end else from
 }
 
 // Returns the links that may hold any of the symbols from `from` up to `to`.

@@ -1,9 +1,11 @@
 // Follows a pass whose pattern comes again in every frame, from one copy that counts to the next.
 
 import ./anchor { Anchor }
-import ./chain
+import ./chain { Chain }
 import ./follow { Receiver }
-import ./ledger { Frames, Ledger }
+import ./ledger { Footing, Frames, Ledger }
+import ./restart
+import ./scan { Scanner }
 import ./search { Fit }
 import ./sighting { Framing, Sighting }
 import ./trail { Trail }
@@ -11,11 +13,28 @@ import ./trail { Trail }
 // Other copies are looked for in at least this many symbols at a time, however short a frame is.
 const least_window = 2048
 
-pub fn receive(receiver: Receiver, framing: Framing, opening: Fit, anchor: Anchor) -> Frames {
+// A copy that counts. If the old trail can't carry the bits on from it, there's a fresh one.
+data Next { seen: Sighting, fresh: Trail? = none }
+
+pub fn receive(
+  receiver: Receiver,
+  framing: Framing,
+  max_frequency: F64,
+  opening: Fit,
+  anchor: Anchor,
+) -> Frames {
   var trail = Trail.new(receiver, anchor, framing.pattern.size)
   var ledger = Ledger.new(receiver.modulation, framing.pattern.size, framing.frame_size, opening)
-  while next_copy(receiver, framing, edit trail, ledger.last) is some(next) {
-    ledger.count(trail.trusted, next)
+  var scanner = Scanner.new(receiver.filter, framing.pattern, max_frequency)
+  while next_copy(receiver, framing, edit scanner, edit trail, ledger.last) is some(next) {
+    time = next.seen.fit.time
+    footing = match next.seen.carrier {
+      :ahead(turns) if next.fresh is none => Footing { time, symbol: next.seen.symbol, turns }
+      else => Footing { time }
+    }
+
+    ledger.count(trail.trusted, next.seen, footing)
+    if take next.fresh is some(fresh) { trail = fresh }
   }
 
   trail.advance(receiver, receiver.end_time())
@@ -23,11 +42,17 @@ pub fn receive(receiver: Receiver, framing: Framing, opening: Fit, anchor: Ancho
 }
 
 // Returns the first copy after `last` that counts, and advances the trail past it.
-fn next_copy(receiver: Receiver, framing: Framing, edit trail: Trail, last: Sighting) -> Sighting? {
+fn next_copy(
+  receiver: Receiver,
+  framing: Framing,
+  edit scanner: Scanner,
+  edit trail: Trail,
+  last: Footing,
+) -> Next? {
   (pattern_size, frame_size) = (framing.pattern.size, framing.frame_size)
   if frame_size > receiver.most_symbols() { return none }
 
-  first = (last.fit.time + F64(pattern_size)).to_int_clamped(0, receiver.most_symbols())
+  first = (last.time + F64(pattern_size)).to_int_clamped(0, receiver.most_symbols())
   end = receiver.end_time().to_int_clamped(0, receiver.most_symbols())
   window = max(frame_size, least_window)
 
@@ -39,21 +64,54 @@ fn next_copy(receiver: Receiver, framing: Framing, edit trail: Trail, last: Sigh
     horizon = F64(from + window + patience)
     trail.advance(receiver, horizon + F64(pattern_size))
 
+    chain = trail.trusted
+    places_end = min(chain.end, chain.symbol_at(horizon))
     var expected: Sighting? = none
-    while expected is none and place < min(trail.trusted.end, symbol_at(trail, horizon)) {
-      expected = framing.copy_at(receiver, trail.trusted, place)
+    while expected is none and place < places_end {
+      expected = framing.copy_at(receiver, chain, place)
       place += frame_size
     }
 
-    until = (if expected is some(seen) { seen.fit.time } else { horizon }) - F64(patience)
-    start = max(symbol_at(trail, F64(from)), last.symbol + pattern_size)
-    other = framing.first_of_pair(receiver, trail.trusted, start, symbol_at(trail, until))
-    if (other else expected) is some(next) { return next }
+    until = (expected?.fit.time else horizon) - F64(patience)
+    other = other_copy(receiver, framing, edit scanner, chain, last, F64(from), until)
+    if other is not none { return other }
+    if expected is some(seen) { return Next { seen } }
   }
 
   none
 }
 
-fn symbol_at(trail: Trail, time: F64) -> Int {
-  trail.trusted.symbol_at(time).round().to_int_clamped(0, chain.last_symbol)
+// Returns the first copy from the time `from` up to `until` whose bits reach another one frame
+// later.
+fn other_copy(
+  receiver: Receiver,
+  framing: Framing,
+  edit scanner: Scanner,
+  chain: Chain,
+  last: Footing,
+  from: F64,
+  until: F64,
+) -> Next? {
+  if from >= until { return none }
+
+  start = max(chain.symbol_at(from), last.symbol + framing.pattern.size)
+  followed = framing.first_of_pair(receiver, chain, start, chain.symbol_at(until))
+
+  // The samples are scanned only where the chain breaks before a pair could end.
+  unbroken = max(chain.break_after(start) - start - framing.frame_size - framing.pattern.size, 0)
+  scan_until = if followed is some(seen) {
+    seen.fit.time - F64(framing.pattern.size)
+  } else {
+    until
+  }
+
+  if restart.find(receiver, framing, edit scanner, from + F64(unbroken), scan_until)
+      is some(found) {
+    return Next {
+      seen: sighting.meet(receiver, framing.pattern, chain, found.fit),
+      fresh: found.trail,
+    }
+  }
+
+  Next { seen: try followed }
 }

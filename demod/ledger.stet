@@ -1,7 +1,7 @@
 // The copies of the pattern that count, and the bits between them. Bits are entered only once the
 // next copy has had its say about them.
 
-import ./chain { Chain }
+import ./chain { Chain, Turns }
 import ./modulation { Modulation }
 import ./output { Stretch }
 import ./search { Fit }
@@ -13,6 +13,10 @@ pub data Counted { payload_bit: Size, fit: Fit }
 // What was received. The count is of all the bits from the opening's end to the recording's.
 pub data Frames { stretches: List<Stretch>, bit_count: Size, copies: List<Counted> }
 
+// When a copy began, its first symbol in the chain that's followed from it, and how many
+// ambiguities that chain's carrier is ahead of its own.
+pub data Footing { time: F64, symbol: Int = 0, turns: Turns = 0 }
+
 pub type Ledger {
   modulation: Modulation,
 
@@ -23,8 +27,8 @@ pub type Ledger {
   copies: List<Counted>,
   stretches: List<Stretch> = [],
 
-  // The last copy that counted, in the chain that's followed from it, and its payload's first bit.
-  pub readonly last: Sighting,
+  // The last copy that counted, and its payload's first bit.
+  pub readonly last: Footing,
   last_bit: Size = 0,
 }
 
@@ -39,19 +43,25 @@ pub fn Ledger.new(
     pattern_size,
     frame_size,
     copies: [Counted { payload_bit: 0, fit: opening }],
-    last: Sighting { symbol: 0, fit: opening, turns: 0 },
+    last: Footing { time: opening.time },
   }
 }
 
 // Counts the copy that's `next` in the chain, and enters the bits since the last unless it shows
-// them to be shifted or turned.
-pub fn Ledger.count(edit self, chain: Chain, next: Sighting) {
+// them to be shifted or turned. Bits go on from `footing`, which may be in another chain.
+pub fn Ledger.count(edit self, chain: Chain, next: Sighting, footing: Footing) {
   elapsed = next.symbol - @last.symbol
   span = frames_in(elapsed, @frame_size) * @frame_size
-  if elapsed == span and next.turns == @last.turns { @enter(chain, next.symbol + @pattern_size) }
+  is_shifted = elapsed != span and chain.followed_in(next.symbol, next.symbol + @pattern_size) > 0
+  match next.carrier {
+    :ahead(turns) if turns == @last.turns and elapsed == span =>
+      @enter(chain, next.symbol + @pattern_size)
+    :unseen if not is_shifted => @enter(chain, @last.symbol + min(elapsed, span))
+    else => {}
+  }
 
   @last_bit += span * @modulation.bits_per_symbol
-  @last = next
+  @last = footing
   @copies.push(Counted { payload_bit: @last_bit, fit: next.fit })
 }
 

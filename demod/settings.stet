@@ -47,6 +47,9 @@ const longest_repeat = 8
 
 pub fn Settings.samples_per_symbol(self) -> F64 { @sample_rate / @symbol_rate }
 
+// The largest shift, in turns for each symbol.
+pub fn Settings.max_frequency(self) -> F64 { @max_shift / @symbol_rate }
+
 // For some n from 1 to 8, the pattern has at least 2n bits, and each bit after the first n equals
 // the one n places before it.
 pub spec fn only_repeats(pattern: [u8]) -> Bool {

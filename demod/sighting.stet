@@ -7,9 +7,12 @@ import ./follow { Receiver }
 import ./modulation { Modulation }
 import ./search { Fit }
 
-// How the pattern fits at one of a chain's symbols, and how many ambiguities the chain's carrier is
-// ahead of the one that it gives.
-pub data Sighting { symbol: Int, fit: Fit, turns: Turns }
+// What a copy shows of a chain's carrier. It's some ambiguities ahead of the copy's, or it doesn't
+// fit the copy in any phase, or too little of the copy was followed to tell.
+pub type Carrier = ahead(Turns) | adrift | unseen
+
+// How the pattern fits the recording at one of a chain's symbols.
+pub data Sighting { symbol: Int, fit: Fit, carrier: Carrier }
 
 // What a copy of the pattern is, and how many symbols there are from one to the next.
 pub type Framing {
@@ -24,8 +27,8 @@ pub type Framing {
   echoes: List<Size>,
 }
 
-// If a copy that was followed clears the threshold, its signs score this share of it or more.
-const sign_loss = 0.7
+// If a copy was rightly followed, its symbols and their signs have this share of its score or more.
+const least_share = 0.7
 
 pub fn Framing.new(
   modulation: Modulation,
@@ -91,7 +94,7 @@ pub fn Framing.first_of_pair(
   signs = chain.signs(from, to + @pattern.size)
   for symbol in from..to {
     at = (symbol - from) * chain.modulation.bits_per_symbol
-    if likeness(@shapes, signs[at..]) < sign_loss * @threshold { continue }
+    if likeness(@shapes, signs[at..]) < least_share * @threshold { continue }
 
     first = @copy_at(receiver, chain, symbol) else continue
     if @copy_at(receiver, chain, symbol + @frame_size) is not none { return first }
@@ -118,5 +121,23 @@ pub fn look_at(receiver: Receiver, pattern: [Complex], chain: Chain, symbol: Int
   fit = search.fit_at(receiver.samples, receiver.filter, pattern, time, strobes.frequency)
   ahead = strobes.phase + strobes.frequency * (later - half) - fit.phase
   turns = try (ahead / receiver.modulation.ambiguity()).round().to_int()
-  Sighting { symbol, fit, turns: turns.floor_mod(2 * receiver.modulation.bits_per_symbol) }
+  Sighting {
+    symbol,
+    fit,
+    carrier: :ahead(turns.floor_mod(2 * receiver.modulation.bits_per_symbol)),
+  }
+}
+
+// Returns what a chain makes of a copy that was found without its help.
+pub fn meet(receiver: Receiver, pattern: [Complex], chain: Chain, fit: Fit) -> Sighting {
+  half = pattern.size / 2
+  symbol = max(chain.symbol_at(fit.time + F64(half)) - half, 0)
+  followed = chain.followed_in(symbol, symbol + pattern.size)
+  seen = if followed > 0 { look_at(receiver, pattern, chain, symbol) } else { none }
+  carrier: Carrier = match seen {
+    some(view) if view.fit.score >= least_share * fit.score => view.carrier
+    else => if followed > half { :adrift } else { :unseen }
+  }
+
+  Sighting { symbol, fit, carrier }
 }

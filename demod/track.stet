@@ -39,6 +39,9 @@ pub fn Track.new(
 // The standard deviation of the phase.
 pub fn Track.spread(self) -> F64 { @covariance[0][0].sqrt() }
 
+// The same for the rate.
+pub fn Track.rate_spread(self) -> F64 { @covariance[1][1].sqrt() }
+
 // Returns what the track believes of the phase, as if that had been measured.
 pub fn Track.reading(self) -> Reading {
   Reading { time: @time, phase: @phase, variance: @covariance[0][0] }

@@ -249,3 +249,66 @@ test "a pattern that begins by repeating itself doesn't hide a shift" {
   got = receive(samples, Settings { ..settings_for(pass), threshold: 0.55 }, pattern: pattern)
   expect got.payloads(sent, pattern.size) == "w0www" and got.counted() == [0, 1, 2, 3, 4]
 }
+
+// Returns a recording of `sent` that's `before`'s up to a bit, and `after`'s from there on.
+fn splice(before: Pass, after: Pass, sent: [u8], bit: Int) -> List<Sample> {
+  at = sample_of(before, bit)
+  before.record(sent)[..at] + after.record(sent)[at..]
+}
+
+test "after a long null, the signal is taken up anywhere within the largest shift" {
+  width = each(1, 2)
+  pass = Pass { ..pass_of(width), frequency: -0.05, fades: [(1500 / width, 9500 / width)] }
+  sent = stream(13)
+  got = receive(splice(pass, Pass { ..pass, frequency: 0.054 }, sent, 5000), settings_for(pass))
+  expect got.payloads(sent) == "wp00000000www" and got.counted() == [0, 1, 10, 11, 12]
+  expect got.report.copies[2].shift.is_near(0.054 * 72_000.0, 100.0)
+  expect got.report.gaps.size == 1 and got.soft.size == sent.size - opening.size
+}
+
+test "a lone copy after a loss doesn't count" {
+  pass = Pass { ..pass_of(2), frequency: -0.05, fades: [(750, 1400), (1900, 2400)] }
+  sent = stream(each(6, 7))
+  got = receive(splice(pass, Pass { ..pass, frequency: 0.05 }, sent, 2000), settings_for(pass))
+  if sent.size == 6 * frame_length {
+    expect got.payloads(sent) == "wp0000" and got.counted() == [0, 1]
+  } else {
+    expect got.payloads(sent) == "wp000ww" and got.counted() == [0, 1, 5, 6]
+  }
+}
+
+test "the bits from a copy cross a short fade on their way to the next" {
+  pass = Pass { ..pass_of(2), frequency: -0.05, fades: [(750, 1400), (1800, 1850)] }
+  sent = stream(6)
+  got = receive(splice(pass, Pass { ..pass, frequency: 0.05 }, sent, 2000), settings_for(pass))
+  expect got.payloads(sent) == "wp0pww" and got.counted() == [0, 1, 3, 4, 5]
+}
+
+test "samples that are dropped in a fade cost no bits outside that frame" {
+  pass = Pass { ..pass_of(2), fades: [(700, 900)] }
+  sent = stream(5)
+  var samples = pass.record(sent)
+  drop(edit samples, pass, 1500, each(1, 3, 101))
+  got = receive(samples, settings_for(pass))
+  expect got.payloads(sent) == "wpwww" and got.counted() == [0, 1, 2, 3, 4]
+}
+
+test "a carrier that's lost between two frames costs neither" {
+  pass = Pass { ..pass_of(each(1, 2)), frequency: 0.05 }
+  after = Pass { ..pass, frequency: -0.04, phase: each(0.0, 0.1, 0.2, 0.3) }
+  sent = stream(5)
+  samples = splice(pass, after, sent, 2 * frame_length)
+  got = receive(samples, settings_for(pass))
+  expect got.payloads(sent)[2..] == "www" and got.counted() == [0, 1, 2, 3, 4]
+
+  plain = receive(samples, Settings { ..settings_for(pass), frame_length: 0 })
+  expect got.soft[..frame_length + payload_size] == plain.soft[..frame_length + payload_size]
+}
+
+test "a later copy at another symbol rate doesn't refuse the call" {
+  pass = Pass { ..pass_of(2), fades: [(1024, 1200)] }
+  sent = stream(6)
+  samples = splice(pass, Pass { ..pass, clock_error: 0.016 }, sent, 2200)
+  got = receive(samples, settings_for(pass))
+  expect got.payloads(sent) == "ww0000" and got.counted() == [0, 1]
+}

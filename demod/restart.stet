@@ -1,0 +1,85 @@
+// Takes the signal up again from a later copy of the pattern, with nothing else to go by.
+
+import ./anchor
+import ./follow { Receiver }
+import ./scan { Scanner }
+import ./search { Fit }
+import ./sighting { Framing }
+import ./trail { Trail }
+
+// A copy, and the trail that's followed from it.
+pub data Restart { fit: Fit, trail: Trail }
+
+// A fade is crossed only with enough signal after it, so a trial has a frame and this many symbols
+// to spare.
+const spare = 512
+
+// Scans from the time `from` up to `until`, and returns the first copy whose bits reach another
+// exactly one frame later.
+pub fn find(
+  receiver: Receiver,
+  framing: Framing,
+  edit scanner: Scanner,
+  from: F64,
+  until: F64,
+) -> Restart? {
+  (pattern, frame_size) = (framing.pattern, framing.frame_size)
+
+  // There has to be room for the second copy, even if the clock is 1% fast.
+  latest = min(until, receiver.end_time() - 0.99 * F64(frame_size + pattern.size - 1))
+
+  // Each copy is tried in a recording that's cut short, or every one that fails could be followed
+  // to the end of the pass.
+  cut = (latest + F64(2 * frame_size + pattern.size + spare)) * receiver.filter.samples_per_symbol
+  var time = from, failed: Trail? = none
+  while time < latest {
+    fit = try search.find_between(
+      edit scanner,
+      receiver.samples,
+      receiver.filter,
+      pattern,
+      framing.threshold,
+      time,
+      latest,
+    )
+    time = max(fit.time, time) + F64(pattern.size - 1)
+    if failed is some(trail) and rules_out(receiver, framing, trail, fit) { continue }
+
+    short = Receiver {
+      ..receiver,
+      samples: receiver.samples[..cut.to_int_clamped(0, receiver.samples.size)],
+    }
+
+    trial = follow_frame(short, framing, fit)
+    if framing.copy_at(short, trial.trusted, frame_size) is none {
+      failed = trial
+      continue
+    }
+
+    trail = follow_frame(receiver, framing, fit)
+    if framing.copy_at(receiver, trail.trusted, frame_size) is not none {
+      return Restart { fit, trail }
+    }
+  }
+
+  none
+}
+
+// Returns the trail from a copy, once it has had every chance to reach the next.
+fn follow_frame(receiver: Receiver, framing: Framing, fit: Fit) -> Trail {
+  pattern = framing.pattern
+  start = anchor.choose(receiver.samples, receiver.filter, pattern, fit)
+  var trail = Trail.new(receiver, start, pattern.size)
+  trail.advance(receiver, fit.time + F64(2 * framing.frame_size + pattern.size))
+  trail
+}
+
+// Tells whether an earlier trial already followed the frame after a copy, and met no other there.
+fn rules_out(receiver: Receiver, framing: Framing, trial: Trail, fit: Fit) -> Bool {
+  chain = trial.trusted
+  symbol = chain.symbol_at(fit.time)
+  next = symbol + framing.frame_size
+  chain.break_after(symbol) >= next + framing.pattern.size
+    and framing.copy_at(receiver, chain, symbol) is not none
+    and framing.copy_at(receiver, chain, next) is none
+}
