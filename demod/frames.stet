@@ -75,7 +75,9 @@ fn next_copy(
     until = (expected?.fit.time else horizon) - F64(patience)
     other = other_copy(receiver, framing, edit scanner, chain, last, F64(from), until)
     if other is not none { return other }
-    if expected is some(seen) { return Next { seen } }
+    if expected is some(seen) {
+      return Next { seen, fresh: restart.resume(receiver, framing.pattern, chain, seen) }
+    }
   }
 
   none

@@ -1,10 +1,12 @@
 // Takes the signal up again from a later copy of the pattern, with nothing else to go by.
 
 import ./anchor
+import ./chain { Chain }
+import ./complex { Complex }
 import ./follow { Receiver }
-import ./scan { Scanner }
+import ./scan { Guess, Scanner }
 import ./search { Fit }
-import ./sighting { Framing }
+import ./sighting { Framing, Sighting }
 import ./trail { Trail }
 
 // A copy, and the trail that's followed from it.
@@ -65,12 +67,28 @@ pub fn find(
   none
 }
 
+// A run's end may be this many symbols out.
+const edge_slack = 32
+
+// Returns a fresh trail from an expected copy at which the chain ends, unless the signal ends there
+// too. The old trail is then kept, as it has more to cross a fade with.
+pub fn resume(receiver: Receiver, pattern: [Complex], chain: Chain, seen: Sighting) -> Trail? {
+  if chain.end > seen.symbol + pattern.size + edge_slack { return none }
+
+  guess = Guess { time: seen.fit.time, frequency: seen.fit.frequency, score: seen.fit.score }
+  fit = search.refine(receiver.samples, receiver.filter, pattern, guess)
+  trail = trail_from(receiver, pattern, fit)
+  if trail.trusted.end > pattern.size + 2 * edge_slack { trail } else { none }
+}
+
+fn trail_from(receiver: Receiver, pattern: [Complex], fit: Fit) -> Trail {
+  Trail.new(receiver, anchor.choose(receiver.samples, receiver.filter, pattern, fit), pattern.size)
+}
+
 // Returns the trail from a copy, once it has had every chance to reach the next.
 fn follow_frame(receiver: Receiver, framing: Framing, fit: Fit) -> Trail {
-  pattern = framing.pattern
-  start = anchor.choose(receiver.samples, receiver.filter, pattern, fit)
-  var trail = Trail.new(receiver, start, pattern.size)
-  trail.advance(receiver, fit.time + F64(2 * framing.frame_size + pattern.size))
+  var trail = trail_from(receiver, framing.pattern, fit)
+  trail.advance(receiver, fit.time + F64(2 * framing.frame_size + framing.pattern.size))
   trail
 }
 

@@ -312,3 +312,17 @@ test "a later copy at another symbol rate doesn't refuse the call" {
   got = receive(samples, settings_for(pass))
   expect got.payloads(sent) == "ww0000" and got.counted() == [0, 1]
 }
+
+test "bits go on from an expected copy, even if lock was lost in it" {
+  // The signal blinks and its phase jumps, so late in the last copy that it clears the threshold.
+  pass = Pass { ..pass_of(1), frequency: 0.05 }
+  sent = stream(3)
+  var samples = pass.record(sent)
+  for edit sample in samples[sample_of(pass, 2 * frame_length + 20)..][..6] {
+    sample = Sample { re: 0.0, im: 0.0 }
+  }
+
+  turn(edit samples[sample_of(pass, 2 * frame_length + 20)..], each(0.19, 0.2, 0.21))
+  got = receive(samples, settings_for(pass))
+  expect got.payloads(sent) == "www" and got.counted() == [0, 1, 2]
+}
