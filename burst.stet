@@ -188,8 +188,14 @@ fn Burst.receive(self, settings: Settings) -> Frames {
   }
 
   frame_size = settings.frame_length / settings.modulation.bits_per_symbol
-  framing = Framing.new(settings.modulation, @pattern, frame_size, settings.threshold)
-  frames.receive(@receiver, framing, settings.max_frequency(), @fit, @anchor)
+  framing = Framing.new(
+    settings.modulation,
+    @pattern,
+    frame_size,
+    settings.threshold,
+    settings.max_frequency(),
+  )
+  frames.receive(@receiver, framing, @fit, @anchor)
 }
 
 // Says what went wrong, in a sentence for a log. The text is static, and has no zero byte after it.

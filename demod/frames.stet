@@ -16,16 +16,10 @@ const least_window = 2048
 // A copy that counts. If the old trail can't carry the bits on from it, there's a fresh one.
 data Next { seen: Sighting, fresh: Trail? = none }
 
-pub fn receive(
-  receiver: Receiver,
-  framing: Framing,
-  max_frequency: F64,
-  opening: Fit,
-  anchor: Anchor,
-) -> Frames {
+pub fn receive(receiver: Receiver, framing: Framing, opening: Fit, anchor: Anchor) -> Frames {
   var trail = Trail.new(receiver, anchor, framing.pattern.size)
   var ledger = Ledger.new(receiver.modulation, framing.pattern.size, framing.frame_size, opening)
-  var scanner = Scanner.new(receiver.filter, framing.pattern, max_frequency)
+  var scanner = Scanner.new(receiver.filter, framing.pattern, framing.max_frequency)
   while next_copy(receiver, framing, edit scanner, edit trail, ledger.last) is some(next) {
     time = next.seen.fit.time
     footing = match next.seen.carrier {
@@ -99,16 +93,21 @@ fn other_copy(
   start = max(chain.symbol_at(from), last.symbol + framing.pattern.size)
   followed = framing.first_of_pair(receiver, chain, start, chain.symbol_at(until))
 
-  // The samples are scanned only where the chain breaks before a pair could end.
-  unbroken = max(chain.break_after(start) - start - framing.frame_size - framing.pattern.size, 0)
+  // The samples are scanned only where the bits might not show a pair.
+  place = start + (last.symbol - start).floor_mod(framing.frame_size)
+  shown = if framing.may_be_aliased(receiver, chain, place) {
+    0
+  } else {
+    max(chain.break_after(start) - start - framing.frame_size - framing.pattern.size, 0)
+  }
+
   scan_until = if followed is some(seen) {
     seen.fit.time - F64(framing.pattern.size)
   } else {
     until
   }
 
-  if restart.find(receiver, framing, edit scanner, from + F64(unbroken), scan_until)
-      is some(found) {
+  if restart.find(receiver, framing, edit scanner, from + F64(shown), scan_until) is some(found) {
     return Next {
       seen: sighting.meet(receiver, framing.pattern, chain, found.fit),
       fresh: found.trail,

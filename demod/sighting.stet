@@ -19,6 +19,7 @@ pub type Framing {
   pub readonly pattern: List<Complex>,
   pub readonly frame_size: Int,
   pub readonly threshold: F64,
+  pub readonly max_frequency: F64,
 
   // The signs of the pattern's bits, and for QPSK those that a quarter turn gives too.
   shapes: List<List<F32>>,
@@ -35,6 +36,7 @@ pub fn Framing.new(
   pattern: [Complex],
   frame_size: Int,
   threshold: F64,
+  max_frequency: F64,
 ) -> Framing {
   width = modulation.bits_per_symbol
   shapes = List.filled_by(width, quarters => List.filled_by(pattern.size * width, at => {
@@ -48,7 +50,7 @@ pub fn Framing.new(
     if likeness(shapes, padded[shift * width..]) >= threshold / 2.0 { echoes.push(shift) }
   }
 
-  Framing { pattern, frame_size, threshold, shapes, echoes }
+  Framing { pattern, frame_size, threshold, max_frequency, shapes, echoes }
 }
 
 // Returns how like the pattern `signs` begin, from 0 to 1, in whichever phase suits them best.
@@ -101,6 +103,14 @@ pub fn Framing.first_of_pair(
   }
 
   none
+}
+
+// Tells whether copies could be hidden from a chain's bits where it expects one at `symbol`. Lock
+// can hold on a carrier that's one ambiguity out in each symbol, if the largest shift reaches one.
+pub fn Framing.may_be_aliased(self, receiver: Receiver, chain: Chain, symbol: Int) -> Bool {
+  seen = look_at(receiver, @pattern, chain, symbol) else return false
+  seen.fit.frequency.abs() + @max_frequency >= receiver.modulation.ambiguity()
+    and seen.fit.score < least_share * @threshold
 }
 
 // A clock and a carrier are carried no further than this many symbols into a gap.

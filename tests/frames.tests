@@ -326,3 +326,15 @@ test "bits go on from an expected copy, even if lock was lost in it" {
   got = receive(samples, settings_for(pass))
   expect got.payloads(sent) == "www" and got.counted() == [0, 1, 2]
 }
+
+test "a carrier that jumps by a quarter of the symbol rate is taken up, though lock held" {
+  pass = Pass { ..pass_of(2), frequency: -0.1 }
+  sent = stream(6)
+  settings = Settings { ..settings_for(pass), max_shift: 11_000.0 }
+  after = Pass { ..pass, frequency: 0.15, phase: pass.phase + each(0.0, 0.25) }
+  samples = splice(pass, after, sent, 1500)
+  expect receive(samples, Settings { ..settings, frame_length: 0 }).payloads(sent) == "wXXXXX"
+
+  got = receive(samples, settings)
+  expect got.payloads(sent) == "w0wwww" and got.counted() == [0, 1, 2, 3, 4, 5]
+}
