@@ -1,0 +1,176 @@
+// Tests of passes whose pattern comes again in every frame, at the station's own sizes.
+#include "stream.h"
+
+enum { FRAME = 16384, BPSK_FRAME = 2048 };
+
+static Stream usual_stream(int bits_per_symbol) {
+  return new_stream(bits_per_symbol, 12, bits_per_symbol == 1 ? BPSK_FRAME : FRAME);
+}
+
+static bool have_same_bits(const Received *one, const Received *other) {
+  return one->report.bit_count == other->report.bit_count && !memcmp(one->soft, other->soft, one->report.bit_count);
+}
+
+static void test_clean_stream(void) {
+  Stream stream = usual_stream(2);
+  transmit(&stream);
+  Received got = receive(&stream), plain = receive_with(&stream, 0, 0.75, 0);
+  EXPECT(are_whole(&stream, &got, 0, 11, 0) && got.report.copies.size == 12);
+  for (long frame = 0; frame < 12; frame++) {
+    burst_PatternCopy copy = got.report.copies.data[frame];
+    EXPECT(copy.payload_bit == frame * FRAME);
+    EXPECT(fabs(copy.start - start_of(&stream, frame)) < stream.pass.samples_per_symbol / 2);
+  }
+
+  EXPECT(got.report.copies.data[0].start == got.report.opening.start);
+  EXPECT(have_same_bits(&got, &plain) && plain.report.copies.size == 0);
+  for (long extra = 0; extra < 2; extra++) {
+    Received few = receive_with(&stream, FRAME, 0.75, 2 * FRAME + extra);
+    EXPECT(!memcmp(few.soft, got.soft, 2 * FRAME + extra) && (long)few.report.copies.size == 2 + extra);
+    free_received(&few);
+  }
+
+  Received wrong = receive_with(&stream, 16000, 0.75, 0), shortest = receive_with(&stream, 128, 0.75, 0);
+  EXPECT(have_same_bits(&wrong, &plain) && wrong.report.copies.size == 1 && shortest.is_ok);
+  free_received(&wrong), free_received(&shortest), free_received(&plain), free_received(&got);
+  free_stream(&stream);
+}
+
+static void test_rising_pass(int runs) {
+  int whole[3] = {0};
+  for (int run = 0; run < runs; run++) {
+    Stream stream = new_stream(2, 60, FRAME);
+    stream.pass.snr_db = 12, stream.pass.rise_db = 15, stream.pass.rise_time = 15 * 30000;
+    transmit(&stream);
+    for (int at = 0; at < 3; at++) {
+      Received got = receive_with(&stream, FRAME, 0.75 + 0.05 * at, 0);
+      double first = start_of(&stream, 0);
+      long opened = lround((got.report.opening.start - first) / (start_of(&stream, 1) - first));
+      whole[at] += are_whole(&stream, &got, 33, 59, opened);
+      free_received(&got);
+    }
+    free_stream(&stream);
+  }
+
+  printf("Rising passes: %d, %d and %d of %d whole\n", whole[0], whole[1], whole[2], runs);
+  for (int at = 0; at < 3; at++) EXPECT(20 * whole[at] >= 19 * runs);
+}
+
+// Every other run has a Doppler shift that moves by 3 kHz in the null.
+static void test_long_null(int run) {
+  Stream stream = new_stream(2, 60, FRAME);
+  stream.pass.fade_start = 144000, stream.pass.fade_end = 360000;
+  if (run % 2) stream.pass.frequency = 0.05, stream.pass.drift = -2e-7;
+  transmit(&stream);
+  Received got = receive(&stream);
+  EXPECT(are_whole(&stream, &got, 0, 16, 0) && are_whole(&stream, &got, 44, 59, 0));
+  EXPECT(is_gap(&got, 18 * FRAME, 43 * FRAME - 64));
+  EXPECT(got.report.copies.size == 34 && got.report.copies.data[18].payload_bit == 720896);
+  free_received(&got);
+  free_stream(&stream);
+}
+
+// Half the bits of a stretch that's out of place are wrong, so this sees one of about 100.
+static bool has_wrong_stretch(const Stream *stream, const Received *got, long frame) {
+  const int8_t *soft = got->soft + frame * stream->frame_length;
+  const uint8_t *sent = stream->bits + frame * stream->frame_length + stream->pattern_size;
+  long wrong = 0;
+  for (long bit = 0; bit < stream->frame_length - stream->pattern_size; bit++) {
+    wrong += soft[bit] && (soft[bit] > 0) != sent[bit];
+    if (bit >= 200) wrong -= soft[bit - 200] && (soft[bit - 200] > 0) != sent[bit - 200];
+    if (wrong > 45) return true;
+  }
+  return false;
+}
+
+// Tells whether frame 4 alone paid for what happened in it. If the bits that are followed without
+// frames are wrong up to the next copy, and run into it, that has to be with all its payload.
+static bool only_frame_4_suffers(const Stream *stream, long dropped, int *emptied) {
+  Received got = receive(stream), plain = receive_with(stream, 0, 0.75, 0);
+  long lost = lround(dropped / stream->pass.samples_per_symbol) * stream->pass.bits_per_symbol;
+  bool is_empty = is_payload_zero(stream, &got, 4);
+  *emptied += is_empty;
+  if (plain.soft[5 * stream->frame_length - lost - 16] && has_wrong_stretch(stream, &plain, 6)) EXPECT(is_empty);
+
+  bool is_good = are_whole(stream, &got, 0, 3, 0) && are_whole(stream, &got, 5, 11, 0);
+  is_good &= !has_wrong_stretch(stream, &got, 4);
+  free_received(&got), free_received(&plain);
+  return is_good;
+}
+
+// A count of 0 drops from 1 to 1,000 samples.
+static void test_dropped_samples(int bits_per_symbol, long count, int runs) {
+  int good = 0, emptied = 0;
+  for (int run = 0; run < runs; run++) {
+    Stream stream = usual_stream(bits_per_symbol);
+    transmit(&stream);
+    long dropped = count ? count : (long)between(1, 1001);
+    drop_samples(&stream, between(start_of(&stream, 4.25), start_of(&stream, 4.75) - dropped), dropped);
+    good += only_frame_4_suffers(&stream, dropped, &emptied);
+    free_stream(&stream);
+  }
+
+  printf("%d-bit symbols, %s dropped: %d of %d good, %d emptied\n", bits_per_symbol, count ? "a few" : "any",
+         good, runs, emptied);
+  EXPECT(100 * good >= 98 * runs);
+}
+
+static void test_phase_jump(int bits_per_symbol) {
+  Stream stream = usual_stream(bits_per_symbol);
+  transmit(&stream);
+  turn_samples(&stream, start_of(&stream, 4.5), 0.5 / bits_per_symbol);
+  int emptied = 0;
+  EXPECT(only_frame_4_suffers(&stream, 0, &emptied));
+  free_stream(&stream);
+}
+
+static void test_misleading_copies(void) {
+  Stream stream = usual_stream(2);
+  long frames[] = {2, 5, 9};
+  for (int at = 0; at < 3; at++) {
+    memcpy(stream.bits + frames[at] * FRAME + 2 * (long)between(32, FRAME / 2 - 32), stream.pattern, 64);
+  }
+  for (long bit = 0; bit < 64; bit++) stream.bits[7 * FRAME + bit] = uniform() < 0.5;
+  transmit(&stream);
+  Received got = receive(&stream);
+  EXPECT(are_whole(&stream, &got, 0, 11, 0) && got.report.copies.size == 11);
+  for (int at = 0; at < 11; at++) EXPECT(got.report.copies.data[at].payload_bit != 114688);
+  free_received(&got);
+  free_stream(&stream);
+}
+
+static void test_false_opening(void) {
+  Stream stream = usual_stream(2);
+  memcpy(stream.bits + FRAME - 3000, stream.pattern, 64);
+  transmit(&stream);
+  size_t missed = start_of(&stream, between(0.01, 0.8));
+  drop_samples(&stream, 0, missed);
+  Received got = receive(&stream);
+  EXPECT(fabs(got.report.opening.start + missed - start_of(&stream, 1 - 3000.0 / FRAME)) < 2);
+  EXPECT(are_whole(&stream, &got, 1, 11, 0) && is_gap(&got, 0, 16320));
+  EXPECT(got.report.copies.data[1].payload_bit == FRAME);
+  free_received(&got);
+  free_stream(&stream);
+}
+
+// The first argument picks one of three parts, which can run side by side. The second multiplies
+// the runs.
+int main(int argc, char **argv) {
+  EXPECT(argc == 3);
+  int part = atoi(argv[1]), scale = atoi(argv[2]);
+  random_state = part;
+  if (part == 1) test_rising_pass(20 * scale);
+  for (int width = 1; part == 2 && width <= 2; width++) {
+    test_dropped_samples(width, 7, 100 * scale);
+    test_dropped_samples(width, 0, 100 * scale);
+  }
+
+  for (int run = 0; part == 3 && run < 20 * scale; run++) {
+    test_clean_stream();
+    if (run % 5 == 0) test_long_null(run);
+    test_phase_jump(1);
+    test_phase_jump(2);
+    test_misleading_copies();
+    test_false_opening();
+  }
+}

@@ -1,0 +1,127 @@
+// Sends a stream of frames through the library, and says what became of each frame.
+#pragma once
+#include <string.h>
+#include "outcome.h"
+
+typedef struct {
+  Pass pass;
+  long frames, frame_length, pattern_size;
+  uint8_t pattern[64], *bits;
+  burst_SampleSlice samples;
+} Stream;
+
+// The station's frames, at 10 dB. A test may change the pass or the bits, and then calls `transmit`.
+static inline Stream new_stream(int bits_per_symbol, long frames, long frame_length) {
+  Stream stream = {.pass = random_pass(bits_per_symbol, 10), .frames = frames, .frame_length = frame_length};
+  stream.pass.samples_per_symbol = 250000.0 / 72000;
+  stream.pass.rolloff = 0.6;
+  stream.pass.clock_error = between(-5e-5, 5e-5);
+  stream.pass.drift = 0;
+  stream.pattern_size = 32 * bits_per_symbol;
+  set_bits(stream.pattern, stream.pattern_size, bits_per_symbol == 1 ? 0x1ACFFC1D : 0xFCA2B63DB00D9794);
+  stream.bits = random_bits(frames * frame_length);
+  for (long frame = 0; frame < frames; frame++) {
+    memcpy(stream.bits + frame * frame_length, stream.pattern, stream.pattern_size);
+  }
+  return stream;
+}
+
+static inline void transmit(Stream *stream) {
+  stream->samples = record(&stream->pass, stream->bits, stream->frames * stream->frame_length);
+}
+
+static inline void free_stream(Stream *stream) {
+  free(stream->bits);
+  free((void *)stream->samples.data);
+}
+
+// Returns the sample at which a frame begins, before any are dropped. It may be a fraction of a frame.
+static inline double start_of(const Stream *stream, double frame) {
+  const Pass *pass = &stream->pass;
+  double symbol = frame * stream->frame_length / pass->bits_per_symbol;
+  return (pass->delay + symbol / (1 + pass->clock_error)) * pass->samples_per_symbol;
+}
+
+static inline void drop_samples(Stream *stream, size_t at, size_t count) {
+  burst_Sample *data = (burst_Sample *)stream->samples.data;
+  stream->samples.size -= count;
+  memmove(data + at, data + at + count, (stream->samples.size - at) * sizeof *data);
+}
+
+static inline void turn_samples(Stream *stream, size_t from, double turns) {
+  burst_Sample *data = (burst_Sample *)stream->samples.data;
+  double re = cos(2 * M_PI * turns), im = sin(2 * M_PI * turns);
+  for (size_t at = from; at < stream->samples.size; at++) {
+    data[at] = (burst_Sample){data[at].re * re - data[at].im * im, data[at].re * im + data[at].im * re};
+  }
+}
+
+typedef struct {
+  bool is_ok;
+  burst_Report report;
+  int8_t *soft;
+  double seconds;
+} Received;
+
+// Also checks the rules that every report has to keep. A capacity of 0 is enough for all the bits.
+static inline Received receive_with(const Stream *stream, long frame_length, double threshold, long capacity) {
+  if (!capacity) capacity = 2 * stream->frames * stream->frame_length + 1000;
+  burst_Settings settings = settings_for(&stream->pass, threshold);
+  settings.frame_length = frame_length;
+  Received got = {.soft = allocate(capacity, 1)};
+  clock_t start = clock();
+  burst_ReportOrProblem result =
+      burst_demodulate(stream->samples, &settings, (burst_Bytes){stream->pattern, stream->pattern_size},
+                       (burst_MutableI8Slice){got.soft, capacity});
+  got.seconds = (double)(clock() - start) / CLOCKS_PER_SEC;
+  got.is_ok = result.kind == burst_ReportOrProblem_ok;
+  if (!got.is_ok) return got;
+
+  got.report = result.ok;
+  const burst_PatternCopy *copies = got.report.copies.data;
+  for (size_t at = 0; at < got.report.copies.size; at++) {
+    EXPECT(copies[at].score >= threshold && copies[at].payload_bit % frame_length == 0);
+    EXPECT(copies[at].payload_bit < got.report.bit_count);
+    if (at) EXPECT(copies[at].payload_bit > copies[at - 1].payload_bit && copies[at].start > copies[at - 1].start);
+  }
+  return got;
+}
+
+static inline Received receive(const Stream *stream) { return receive_with(stream, stream->frame_length, 0.75, 0); }
+
+static inline void free_received(Received *got) {
+  if (got->is_ok) burst_drop_Report(&got->report);
+  free(got->soft);
+}
+
+// Counts the bits of a frame's payload, if it was the frame `opened` that opened the burst.
+static inline Outcome payload_of(const Stream *stream, const Received *got, long frame, long opened) {
+  Outcome outcome = {0};
+  Pass unfaded = {.bits_per_symbol = stream->pass.bits_per_symbol};
+  add_bits(&outcome, &unfaded, 0, got->soft + (frame - opened) * stream->frame_length,
+           stream->bits + frame * stream->frame_length + stream->pattern_size,
+           stream->frame_length - stream->pattern_size);
+  return outcome;
+}
+
+// Tells whether the frames from `first` to `last` are whole. Noise gets 2.3% of bits wrong at 6 dB.
+static inline bool are_whole(const Stream *stream, const Received *got, long first, long last, long opened) {
+  if (!got->is_ok || opened > first) return false;
+  for (long frame = first; frame <= last; frame++) {
+    Outcome outcome = payload_of(stream, got, frame, opened);
+    if (outcome.garbled || outcome.zeros >= 0.01 * outcome.bits || outcome.errors > 0.035 * outcome.bits) return false;
+  }
+  return true;
+}
+
+static inline bool is_gap(const Received *got, long start, long end) {
+  for (long bit = start; bit < end; bit++) if (got->soft[bit]) return false;
+  for (size_t at = 0; at < got->report.gaps.size; at++) {
+    if (got->report.gaps.data[at].start <= start && end <= got->report.gaps.data[at].end) return true;
+  }
+  return false;
+}
+
+static inline bool is_payload_zero(const Stream *stream, const Received *got, long frame) {
+  return is_gap(got, frame * stream->frame_length, (frame + 1) * stream->frame_length - stream->pattern_size);
+}
