@@ -56,7 +56,11 @@ fn next_copy(
   var place = last.symbol + frame_size
   for from in first..end by window {
     horizon = F64(from + window + patience)
-    trail.advance(receiver, horizon + F64(pattern_size))
+
+    // It can take as much signal after a fade as the fade was long to cross it, and more if that
+    // comes in snatches. Starting afresh sooner would lose bits that are kept without frames.
+    fade = max(horizon - trail.trusted.lock.clock.time, 0.0)
+    trail.advance(receiver, horizon + F64(pattern_size) + 2.0 * fade)
 
     chain = trail.trusted
     places_end = min(chain.end, chain.symbol_at(horizon))
