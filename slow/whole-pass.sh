@@ -5,3 +5,5 @@ set -e
 
 sh test/hosts.sh
 dist/tests 30
+sh test/frames.sh 3
+dist/frames/tests 4 1

@@ -118,7 +118,7 @@ static void test_dropped_samples(int bits_per_symbol, long count, int runs) {
 static void test_phase_jump(int bits_per_symbol) {
   Stream stream = usual_stream(bits_per_symbol);
   transmit(&stream);
-  turn_samples(&stream, start_of(&stream, 4.5), 0.5 / bits_per_symbol);
+  turn_samples(&stream, start_of(&stream, 4.5), 0.5 / bits_per_symbol, 0);
   int emptied = 0;
   EXPECT(only_frame_4_suffers(&stream, 0, &emptied));
   free_stream(&stream);
@@ -153,13 +153,98 @@ static void test_false_opening(void) {
   free_stream(&stream);
 }
 
-// The first argument picks one of three parts, which can run side by side. The second multiplies
-// the runs.
+// Something happens anywhere in frame 2, and often in or near its copy. That may cost bits in the
+// frames that it touches, but no others.
+static void test_any_mishap(int runs) {
+  int lost = 0, garbled = 0;
+  for (int run = 0; run < runs; run++) {
+    int bits_per_symbol = 1 + run % 2;
+    Stream stream = new_stream(bits_per_symbol, 7, BPSK_FRAME * bits_per_symbol);
+    stream.pass.snr_db = between(9, 20);
+    double frame = 2 + (uniform() < 0.5 ? between(-0.03, 0.05) : uniform());
+    if (uniform() < 0.3) {
+      stream.pass.fade_start = (long)(frame * BPSK_FRAME);
+      stream.pass.fade_end = stream.pass.fade_start + (long)pow(1000, uniform());
+    }
+
+    transmit(&stream);
+    size_t at = start_of(&stream, frame);
+    if (uniform() < 0.4) turn_samples(&stream, at, uniform(), 0);
+    if (uniform() < 0.3) turn_samples(&stream, at, 0, between(-0.05, 0.05) - stream.pass.frequency);
+    if (uniform() < 0.5) drop_samples(&stream, at, (size_t)pow(3000, uniform()));
+
+    Received got = receive(&stream);
+    bool is_lost = !are_whole(&stream, &got, 0, frame > 2.05, 0) || !are_whole(&stream, &got, frame < 2.5 ? 3 : 4, 6, 0);
+    bool is_garbled = false;
+    for (long each = 0; each < 7; each++) is_garbled |= has_wrong_stretch(&stream, &got, each);
+    lost += is_lost, garbled += is_garbled;
+    free_received(&got);
+    free_stream(&stream);
+  }
+
+  printf("Any mishap: %d of %d lost another frame, and %d had a wrong stretch\n", lost, runs, garbled);
+  EXPECT(lost + garbled <= runs / 500);
+}
+
+static double time_of(const Stream *stream, long frame_length, double threshold) {
+  Received got = receive_with(stream, frame_length, threshold, 0);
+
+  // Lock has to hold, though the recording's very last symbol may be in doubt.
+  EXPECT(got.is_ok && (!got.report.gaps.size || got.report.gaps.data[0].start >= got.report.bit_count - 2));
+  free_received(&got);
+  return got.seconds;
+}
+
+// A pass that keeps its lock may take a quarter longer, even if its copies are weak or out of place.
+static void test_speed(int bits_per_symbol, long sent_length, long frame_length, double snr_db, double threshold) {
+  Stream stream = new_stream(bits_per_symbol, 2000000 * bits_per_symbol / sent_length, sent_length);
+  stream.pass.snr_db = snr_db;
+  transmit(&stream);
+
+  // The two take turns, as the machine's speed varies.
+  double framed = INFINITY, plain = INFINITY;
+  for (int call = 0; call < 9; call++) {
+    framed = fmin(framed, time_of(&stream, frame_length, threshold));
+    plain = fmin(plain, time_of(&stream, 0, threshold));
+  }
+
+  double ratio = framed / plain;
+  printf("Frames of %ld bits, given as %ld, at %.0f dB take %.2f times as long\n", sent_length, frame_length, snr_db, ratio);
+  EXPECT(ratio <= 1.25);
+  free_stream(&stream);
+}
+
+// A pass of 15 minutes that drops samples in every 100th frame, and is gone for a minute.
+static void test_whole_pass(void) {
+  Stream stream = new_stream(2, 7910, FRAME);
+  stream.pass.samples_per_symbol = 2;
+  stream.pass.frequency = 3500.0 / 72000;
+  stream.pass.drift = -2 * stream.pass.frequency / (7910 * FRAME / 2);
+  stream.pass.fade_start = 4000 * FRAME / 2, stream.pass.fade_end = 4527 * FRAME / 2;
+  transmit(&stream);
+  for (long frame = 7850; frame > 0; frame -= 100) drop_samples(&stream, start_of(&stream, frame + 0.5), between(1, 200));
+
+  Received got = receive(&stream);
+  long whole = 0;
+  for (long frame = 0; frame < 7910; frame++) {
+    bool is_whole = are_whole(&stream, &got, frame, frame, 0);
+    EXPECT(is_whole || frame % 100 == 50 || (4000 <= frame && frame <= 4527));
+    whole += is_whole;
+  }
+
+  printf("A whole pass took %.1f s, and %ld frames were whole\n", got.seconds, whole);
+  free_received(&got);
+  free_stream(&stream);
+}
+
+// The first argument picks a part. Parts 1 to 3 can run side by side, and the second argument
+// multiplies their runs. Part 4 is slow, and needs a quiet machine.
 int main(int argc, char **argv) {
   EXPECT(argc == 3);
   int part = atoi(argv[1]), scale = atoi(argv[2]);
   random_state = part;
   if (part == 1) test_rising_pass(20 * scale);
+  if (part == 1) test_any_mishap(500 * scale);
   for (int width = 1; part == 2 && width <= 2; width++) {
     test_dropped_samples(width, 7, 100 * scale);
     test_dropped_samples(width, 0, 100 * scale);
@@ -172,5 +257,14 @@ int main(int argc, char **argv) {
     test_phase_jump(2);
     test_misleading_copies();
     test_false_opening();
+  }
+
+  if (part == 4) {
+    test_speed(2, FRAME, FRAME, 10, 0.75);
+    test_speed(1, BPSK_FRAME, BPSK_FRAME, 10, 0.75);
+    test_speed(2, 256, 256, 10, 0.75);
+    test_speed(2, FRAME, FRAME, 6, 0.92);
+    test_speed(2, FRAME, 16000, 10, 0.75);
+    test_whole_pass();
   }
 }

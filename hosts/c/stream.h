@@ -48,10 +48,12 @@ static inline void drop_samples(Stream *stream, size_t at, size_t count) {
   memmove(data + at, data + at + count, (stream->samples.size - at) * sizeof *data);
 }
 
-static inline void turn_samples(Stream *stream, size_t from, double turns) {
+// The frequency is in turns for each symbol.
+static inline void turn_samples(Stream *stream, size_t from, double turns, double frequency) {
   burst_Sample *data = (burst_Sample *)stream->samples.data;
-  double re = cos(2 * M_PI * turns), im = sin(2 * M_PI * turns);
   for (size_t at = from; at < stream->samples.size; at++) {
+    double angle = 2 * M_PI * (turns + frequency * (at - from) / stream->pass.samples_per_symbol);
+    double re = cos(angle), im = sin(angle);
     data[at] = (burst_Sample){data[at].re * re - data[at].im * im, data[at].re * im + data[at].im * re};
   }
 }
