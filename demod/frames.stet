@@ -95,7 +95,7 @@ fn other_copy(
   if from >= until { return none }
 
   start = max(chain.symbol_at(from), last.symbol + framing.pattern.size)
-  followed = framing.first_of_pair(receiver, chain, start, chain.symbol_at(until))
+  followed = framing.first_of_pair(receiver, chain, last.symbol, start, chain.symbol_at(until))
 
   // The samples are scanned only where the bits might not show a pair.
   place = start + (last.symbol - start).floor_mod(framing.frame_size)

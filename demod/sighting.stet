@@ -82,21 +82,25 @@ fn Framing.is_echo(self, chain: Chain, symbol: Int) -> Bool {
   })
 }
 
-// Returns the first copy from the symbol `from` up to `to` that has another one frame later. Their
-// signs propose them, which takes a small part of the time that a scan of the samples would.
+// Returns the first copy from the symbol `from` up to `to` that's out of step with the one at
+// `last`, and has another one frame later. Their signs propose them, which takes a small part of
+// the time that a scan of the samples would.
 pub fn Framing.first_of_pair(
   self,
   receiver: Receiver,
   chain: Chain,
+  last: Int,
   from: Int,
   to: Int,
 ) -> Sighting? {
-  if from >= to { return none }
+  end = min(to, chain.end - @frame_size)
+  if from >= end { return none }
 
-  signs = chain.signs(from, to + @pattern.size)
-  for symbol in from..to {
+  signs = chain.signs(from, end + @pattern.size)
+  for symbol in from..end {
     at = (symbol - from) * chain.modulation.bits_per_symbol
     if likeness(@shapes, signs[at..]) < least_share * @threshold { continue }
+    if (symbol - last) % @frame_size == 0 { continue }
 
     first = @copy_at(receiver, chain, symbol) else continue
     if @copy_at(receiver, chain, symbol + @frame_size) is not none { return first }
