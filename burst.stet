@@ -13,9 +13,10 @@ import ./demod/ledger { Counted, Frames }
 import ./demod/mismatch
 import ./demod/output { Gap }
 import ./demod/payload
+import ./demod/scan
 import ./demod/search { Fit }
 import ./demod/settings { Problem, Settings, only_repeats }
-import ./demod/sighting { Framing }
+import ./demod/sighting { FrameSize, Framing }
 
 // Where and how the opening pattern was found.
 pub data Opening {
@@ -99,19 +100,65 @@ export fn demodulate(
 
   claim if succeeds { output.are_tidy(result.gaps, result.bit_count) }
 
+  // Every copy that's listed cleared the threshold. Its payload begins among the written bits, at a
+  // multiple of the frame length that's past those before it.
+  claim if succeeds {
+    every listed in result.copies {
+      settings.frame_length > 0
+        and listed.score >= settings.threshold
+        and listed.payload_bit % settings.frame_length == 0
+        and listed.payload_bit < result.bit_count
+    }
+  }
+
+  claim if succeeds {
+    every at in 1..result.copies.size {
+      result.copies[at - 1].payload_bit < result.copies[at].payload_bit
+    }
+  }
+
+  // The list has every copy that counts, up to the first whose payload isn't among those bits.
+  claim if succeeds and find_burst(samples, settings, pattern) returns burst {
+    copies = burst.receive(settings).copies
+    result.copies.size <= copies.size
+      and (result.copies.size == copies.size
+        or copies[result.copies.size].payload_bit >= result.bit_count)
+      and every at, listed in result.copies { identical(listed, copy_of(copies[at], settings)) }
+  }
+
+  // Bits that a copy shows to be shifted or turned are zero, back to the copy before it.
+  claim if succeeds and find_burst(samples, settings, pattern) returns burst {
+    copies = burst.receive(settings).copies
+    every at in 1..copies.size {
+      every bit in copies[at - 1].payload_bit..min(copies[at].payload_bit, result.bit_count) {
+        not copies[at].found_astray or soft[bit] == 0
+      }
+    }
+  }
+
+  // With a frame length of 0, the bits are just those that follow the opening, and none is listed.
+  claim if succeeds
+      and settings.frame_length == 0
+      and find_burst(samples, settings, pattern) returns burst {
+    plain = payload.receive(burst.receiver, burst.anchor, burst.pattern.size)
+    result.copies.is_empty()
+      and result.bit_count + result.bits_left_out == plain.bit_count
+      and output.is_laid_out(plain.stretches, soft[..result.bit_count])
+  }
+
   burst = find_burst(samples, settings, pattern)
   received = burst.receive(settings)
   bit_count = min(received.bit_count, soft.size)
   output.write(received.stretches, edit soft[..bit_count])
+  fitting = received.copies.find_where(counted => counted.payload_bit >= bit_count)
+    else received.copies.size
 
   Report {
     opening: opening_of(burst.fit, settings),
     bit_count,
     bits_left_out: received.bit_count - bit_count,
     gaps: output.find_gaps(soft[..bit_count]),
-    copies: received.copies
-      .filter(counted => counted.payload_bit < bit_count)
-      .map(counted => copy_of(counted, settings)),
+    copies: received.copies[..fitting].map(counted => copy_of(counted, settings)),
   }
 }
 
@@ -182,12 +229,24 @@ fn copy_of(counted: Counted, settings: Settings) -> PatternCopy {
 }
 
 fn Burst.receive(self, settings: Settings) -> Frames {
-  if settings.frame_length == 0 {
+  proved require @receiver.modulation == settings.modulation
+    and search.is_measured(@receiver.samples, @receiver.filter, @pattern, @fit)
+    and @fit.score >= settings.threshold
+  proved require @pattern.size >= 1
+    and F64(@pattern.size) * @receiver.filter.samples_per_symbol <= scan.longest_pattern
+
+  // Without frames, or with one that's longer than any recording, there's no later copy to use.
+  frame_size = FrameSize.of(settings.frame_length / settings.modulation.bits_per_symbol) else {
     received = payload.receive(@receiver, @anchor, @pattern.size)
-    return Frames { stretches: received.stretches, bit_count: received.bit_count, copies: [] }
+    copies: List<Counted> = if settings.frame_length == 0 {
+      []
+    } else {
+      [Counted { payload_bit: 0, fit: @fit }]
+    }
+
+    return Frames { stretches: received.stretches, bit_count: received.bit_count, copies }
   }
 
-  frame_size = settings.frame_length / settings.modulation.bits_per_symbol
   framing = Framing.new(
     settings.modulation,
     @pattern,
@@ -195,6 +254,7 @@ fn Burst.receive(self, settings: Settings) -> Frames {
     settings.threshold,
     settings.max_frequency(),
   )
+
   frames.receive(@receiver, framing, @fit, @anchor)
 }
 

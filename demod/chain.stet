@@ -193,49 +193,96 @@ pub fn Chain.symbol_at(self, time: F64) -> Place {
   symbol.round().to_int_clamped(0, last_symbol)
 }
 
-// Returns how many of the symbols from `from` up to `to` were followed.
-pub fn Chain.followed_in(self, from: Int, to: Int) -> Int {
-  @links_in(from, to).sum(link => max(min(link.end, to) - max(link.first, from), 0))
+// The link holds some of the symbols from `from` up to `to`.
+pub spec fn Link.meets(self, from: Int, to: Int) -> Bool { max(@first, from) < min(@end, to) }
+
+// Tells whether any of the symbols from `from` up to `to` was followed.
+pub fn Chain.reaches(self, from: Int, to: Int) -> Bool {
+  claim result == any link in @links { link.meets(from, to) }
+
+  (start, end) = @links_in(from, to)
+  @links[start..end].any(link => max(link.first, from) < min(link.end, to))
 }
 
 // Returns the first symbol from `from` on that wasn't followed in one run with it.
 pub fn Chain.break_after(self, from: Int) -> Int {
-  @links_in(from, from + 1).first()?.end else from
+  require from <= 1 << 60
+
+  claim result == from or -last_symbol <= result <= last_symbol
+
+  (start, end) = @links_in(from, from + 1)
+  if start < end { @links[start].end } else { from }
 }
 
-// Returns the links that may hold any of the symbols from `from` up to `to`.
-pub fn Chain.links_in(self, from: Int, to: Int) -> [Link] {
+// Returns a range of the links, outside which none holds a symbol from `from` up to `to`.
+fn Chain.links_in(self, from: Int, to: Int) -> (Size, Size) {
+  claim result.0 <= result.1 <= @links.size
+  claim every at, link in @links {
+    if link.meets(from, to) { result.0 <= at < result.1 }
+  }
+
   start = @links.partition_point(link => link.end <= from)
-  count = @links[start..].partition_point(link => link.first < to)
-  @links[start..start + count]
+  (start, max(@links.partition_point(link => link.first < to), start))
 }
 
-// Returns the bits of a link's symbols from `from` up to `to`, in the phase of a carrier that its
+// The bits of the symbols from `first` up to `end`, which are all in the chain's link `link`.
+pub data Piece { first: Int, end: Int, bits: List<Confidence>, link: ProofOnly<Size> }
+
+// The piece is all that its link has from `from` up to `to`, turned alike, and in its own place.
+pub spec fn Chain.gives(self, piece: Piece, from: Int, to: Int, turns: Turns) -> Bool {
+  if piece.link >= @links.size { return false }
+
+  (link, width) = (@links[piece.link], @modulation.bits_per_symbol)
+  piece.first == max(link.first, from)
+    and piece.end == min(link.end, to)
+    and piece.first < piece.end
+    and is_turned(
+      piece.bits,
+      link.bits[(piece.first - link.first) * width..(piece.end - link.first) * width],
+      @modulation,
+      link.turns + turns,
+    )
+}
+
+// Returns what was followed from the symbol `from` up to `to`, in the phase of a carrier that the
 // chain's is `turns` ambiguities ahead of.
-pub fn Link.cut(
-  self,
-  modulation: Modulation,
-  from: Int,
-  to: Int,
-  turns: Turns,
-) -> List<Confidence> {
-  width = modulation.bits_per_symbol
-  turn_bits(@bits[(from - @first) * width..(to - @first) * width], modulation, @turns + turns)
+pub fn Chain.cut(self, from: Int, to: Int, turns: Turns) -> List<Piece> {
+  claim every piece in result { @gives(piece, from, to, turns) }
+  claim every piece in result {
+    from <= piece.first < piece.end <= to
+      and piece.bits.size == (piece.end - piece.first) * @modulation.bits_per_symbol
+  }
+
+  claim every later in 0..result.size {
+    every earlier in 0..later { result[earlier].end <= result[later].first }
+  }
+
+  (start, stop) = @links_in(from, to)
+  var pieces = List<Piece>()
+  for at in start..stop {
+    link = @links[at]
+    (first, end) = (max(link.first, from), min(link.end, to))
+    if first >= end { continue }
+
+    width = @modulation.bits_per_symbol
+    bits = link.bits[(first - link.first) * width..(end - link.first) * width]
+    turned = turn_bits(bits, @modulation, link.turns + turns)
+    pieces.push(Piece { first, end, bits: turned, link: proof_only(at) })
+  }
+
+  pieces
 }
 
-// Returns 1 or -1 for each bit of the symbols from `from` up to `to`, or 0 if it wasn't followed.
-pub fn Chain.signs(self, from: Int, to: Int) -> List<F32> {
-  claim result.size == (to - from) * @modulation.bits_per_symbol
+// Returns 1 or -1 for each bit of `count` symbols from `from` on, or 0 if it wasn't followed.
+pub fn Chain.signs(self, from: Int, count: Int) -> List<F32> {
+  require -(1 << 60) <= from <= 1 << 60, 0 <= count <= 1 << 55
+
+  claim result.size == count * @modulation.bits_per_symbol
 
   width = @modulation.bits_per_symbol
-  var signs = List.filled((to - from) * width, F32(0.0))
-  for link in @links_in(from, to) {
-    (start, end) = (max(link.first, from), min(link.end, to))
-    if start >= end { continue }
-
-    for at, bit in link.cut(@modulation, start, end, 0) {
-      signs[(start - from) * width + at] = F32(bit.sign())
-    }
+  var signs = List.filled(count * width, F32(0.0))
+  for piece in @cut(from, from + count, 0) {
+    for at, bit in piece.bits { signs[(piece.first - from) * width + at] = F32(bit.sign()) }
   }
 
   signs

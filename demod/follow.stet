@@ -117,10 +117,6 @@ pub fn Receiver.follow(
     lock.move_to(F64(next) + F64(direction.step * (size - 1)) / 2.0)
     if not lock.is_sure(@modulation) { break }
 
-    if @keeps_marks {
-      run.readings.marks.push(Mark { symbol: F64(next), strobes: lock.strobes(F64(next)) })
-    }
-
     detector = run.extend(self, lock, size, edit scratch, edit symbols)
     detector.weigh(symbols, :noise(mean_power(symbols)), edit against_noise)
     detector.weigh(symbols, :spinning, edit against_spin)
@@ -168,7 +164,12 @@ fn Run.extend(
   claim @count == old @count + count and symbols.size == count
   claim @bits[..(old @bits).size] == old @bits
 
-  receiver.read(lock, F64(@symbol(@count)), count, @direction, edit scratch, edit symbols)
+  next = F64(@symbol(@count))
+  if receiver.keeps_marks {
+    @readings.marks.push(Mark { symbol: next, strobes: lock.strobes(next) })
+  }
+
+  receiver.read(lock, next, count, @direction, edit scratch, edit symbols)
   detector = Detector.new(@modulation, lock.level)
   detector.add_bits(symbols, edit @bits)
   @count += count

@@ -4,6 +4,7 @@ import ./anchor { Anchor }
 import ./chain { Chain }
 import ./follow { Receiver }
 import ./ledger { Footing, Frames, Ledger }
+import ./output
 import ./restart
 import ./scan { Scanner }
 import ./search { Fit }
@@ -16,23 +17,46 @@ const least_window = 2048
 // A copy that counts. If the old trail can't carry the bits on from it, there's a fresh one.
 data Next { seen: Sighting, fresh: Trail? = none }
 
+spec fn Next.is_good(self, receiver: Receiver, framing: Framing) -> Bool {
+  framing.accepts(receiver, @seen.fit) and (@fresh is not some(trail) or trail.is_of(receiver))
+}
+
 pub fn receive(receiver: Receiver, framing: Framing, opening: Fit, anchor: Anchor) -> Frames {
+  proved require framing.modulation == receiver.modulation and framing.accepts(receiver, opening)
+  proved require framing.pattern.size >= 1
+    and F64(framing.pattern.size) * receiver.filter.samples_per_symbol <= scan.longest_pattern
+
+  // Every copy that counts clears the threshold, and has a frame of its own. The opening is first.
+  claim every counted in result.copies { framing.accepts(receiver, counted.fit) }
+  claim ledger.are_on_frames(result.copies, framing.frame_size * framing.modulation.bits_per_symbol)
+  claim result.copies.size >= 1 and result.copies[0].payload_bit == 0
+  claim identical(result.copies[0].fit, opening)
+
+  claim output.are_in_order(result.stretches)
+  claim ledger.none_is_astray(result.stretches, result.copies)
+
   var trail = Trail.new(receiver, anchor, framing.pattern.size)
-  var ledger = Ledger.new(receiver.modulation, framing.pattern.size, framing.frame_size, opening)
+  var book = Ledger.new(receiver.modulation, framing.pattern.size, framing.frame_size, opening)
   var scanner = Scanner.new(receiver.filter, framing.pattern, framing.max_frequency)
-  while next_copy(receiver, framing, edit scanner, edit trail, ledger.last) is some(next) {
+  while next_copy(receiver, framing, edit scanner, edit trail, book.last) is some(next) {
+    invariant trail.is_of(receiver)
+    invariant book.modulation == framing.modulation and book.frame_size == framing.frame_size
+    invariant every counted in book.copies { framing.accepts(receiver, counted.fit) }
+    invariant book.copies[0].payload_bit == 0 and identical(book.copies[0].fit, opening)
+    decreases ledger.last_payload - book.last_bit
+
     time = next.seen.fit.time
     footing = match next.seen.carrier {
       :ahead(turns) if next.fresh is none => Footing { time, symbol: next.seen.symbol, turns }
       else => Footing { time }
     }
 
-    ledger.count(trail.trusted, next.seen, footing)
+    if not book.count(trail.trusted, next.seen, footing) { break }
     if take next.fresh is some(fresh) { trail = fresh }
   }
 
   trail.advance(receiver, receiver.end_time())
-  ledger.close(trail.trusted, trail.end_symbol(receiver))
+  book.close(trail.trusted, trail.end_symbol(receiver))
 }
 
 // Returns the first copy after `last` that counts, and advances the trail past it.
@@ -43,9 +67,12 @@ fn next_copy(
   edit trail: Trail,
   last: Footing,
 ) -> Next? {
-  (pattern_size, frame_size) = (framing.pattern.size, framing.frame_size)
-  if frame_size > receiver.most_symbols() { return none }
+  proved require framing.modulation == receiver.modulation and trail.is_of(receiver)
 
+  claim trail.is_of(receiver)
+  claim if result is some(next) { next.is_good(receiver, framing) }
+
+  (pattern_size, frame_size) = (framing.pattern.size, framing.frame_size)
   first = (last.time + F64(pattern_size)).to_int_clamped(0, receiver.most_symbols())
   end = receiver.end_time().to_int_clamped(0, receiver.most_symbols())
   window = max(frame_size, least_window)
@@ -55,6 +82,8 @@ fn next_copy(
   patience = 2 * frame_size
   var place = last.symbol + frame_size
   for from in first..end by window {
+    invariant trail.is_of(receiver)
+
     horizon = F64(from + window + patience)
 
     // It can take as much signal after a fade as the fade was long to cross it, and more if that
@@ -66,6 +95,9 @@ fn next_copy(
     places_end = min(chain.end, chain.symbol_at(horizon))
     var expected: Sighting? = none
     while expected is none and place < places_end {
+      invariant if expected is some(seen) { framing.accepts(receiver, seen.fit) }
+      decreases places_end - place
+
       expected = framing.copy_at(receiver, chain, place)
       place += frame_size
     }
@@ -92,6 +124,10 @@ fn other_copy(
   from: F64,
   until: F64,
 ) -> Next? {
+  proved require framing.modulation == receiver.modulation == chain.modulation
+
+  claim if result is some(next) { next.is_good(receiver, framing) }
+
   if from >= until { return none }
 
   start = max(chain.symbol_at(from), last.symbol + framing.pattern.size)

@@ -25,6 +25,14 @@ pub fn find(
   from: F64,
   until: F64,
 ) -> Restart? {
+  proved require framing.modulation == receiver.modulation
+
+  claim if result is some(found) {
+    framing.accepts(receiver, found.fit)
+      and found.trail.is_of(receiver)
+      and framing.copy_at(receiver, found.trail.trusted, framing.frame_size) is not none
+  }
+
   (pattern, frame_size) = (framing.pattern, framing.frame_size)
 
   // There has to be room for the second copy, even if the clock is 1% fast.
@@ -33,18 +41,22 @@ pub fn find(
   // Each copy is tried in a recording that's cut short, or every one that fails could be followed
   // to the end of the pass.
   cut = (latest + F64(2 * frame_size + pattern.size + spare)) * receiver.filter.samples_per_symbol
-  var time = from, failed: Trail? = none
-  while time < latest {
+  end = latest.ceil().to_int_clamped(0, receiver.most_symbols())
+  var time = from.to_int_clamped(0, end), failed: Trail? = none
+  while time < end and from < latest {
+    invariant if failed is some(trail) { trail.trusted.modulation == framing.modulation }
+    decreases end - time
+
     fit = try search.find_between(
       edit scanner,
       receiver.samples,
       receiver.filter,
       pattern,
       framing.threshold,
-      time,
+      F64(time),
       latest,
     )
-    time = max(fit.time, time) + F64(pattern.size - 1)
+    time = (fit.time + F64(pattern.size - 1)).to_int_clamped(time + 1, end)
     if failed is some(trail) and rules_out(receiver, framing, trail, fit) { continue }
 
     short = Receiver {
@@ -73,6 +85,8 @@ const edge_slack = 32
 // Returns a fresh trail from an expected copy at which the chain ends, unless the signal ends there
 // too. The old trail is then kept, as it has more to cross a fade with.
 pub fn resume(receiver: Receiver, pattern: [Complex], chain: Chain, seen: Sighting) -> Trail? {
+  claim if result is some(trail) { trail.is_of(receiver) }
+
   if chain.end > seen.symbol + pattern.size + edge_slack { return none }
 
   guess = Guess { time: seen.fit.time, frequency: seen.fit.frequency, score: seen.fit.score }
@@ -87,6 +101,8 @@ fn trail_from(receiver: Receiver, pattern: [Complex], fit: Fit) -> Trail {
 
 // Returns the trail from a copy, once it has had every chance to reach the next.
 fn follow_frame(receiver: Receiver, framing: Framing, fit: Fit) -> Trail {
+  claim result.is_of(receiver)
+
   var trail = trail_from(receiver, framing.pattern, fit)
   trail.advance(receiver, fit.time + F64(2 * framing.frame_size + framing.pattern.size))
   trail
@@ -94,6 +110,8 @@ fn follow_frame(receiver: Receiver, framing: Framing, fit: Fit) -> Trail {
 
 // Tells whether an earlier trial already followed the frame after a copy, and met no other there.
 fn rules_out(receiver: Receiver, framing: Framing, trial: Trail, fit: Fit) -> Bool {
+  proved require trial.trusted.modulation == framing.modulation
+
   chain = trial.trusted
   symbol = chain.symbol_at(fit.time)
   next = symbol + framing.frame_size

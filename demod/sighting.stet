@@ -1,7 +1,7 @@
 // Looks for copies of the pattern among the symbols that were followed.
 
 import math
-import ./chain { Chain, Turns }
+import ./chain { Chain, Place, Turns }
 import ./complex { Complex }
 import ./follow { Receiver }
 import ./modulation { Modulation }
@@ -12,12 +12,16 @@ import ./search { Fit }
 pub type Carrier = ahead(Turns) | adrift | unseen
 
 // How the pattern fits the recording at one of a chain's symbols.
-pub data Sighting { symbol: Int, fit: Fit, carrier: Carrier }
+pub data Sighting { symbol: Place, fit: Fit, carrier: Carrier }
+
+// The symbols in a frame. No recording that fits in memory could hold a longer one.
+pub type FrameSize = Int where 1 <= it <= 1 << 49
 
 // What a copy of the pattern is, and how many symbols there are from one to the next.
 pub type Framing {
+  pub readonly modulation: Modulation,
   pub readonly pattern: List<Complex>,
-  pub readonly frame_size: Int,
+  pub readonly frame_size: FrameSize,
   pub readonly threshold: F64,
   pub readonly max_frequency: F64,
 
@@ -27,6 +31,13 @@ pub type Framing {
   // The shifts, in symbols, at which the pattern resembles itself. A good one has none.
   echoes: List<Size>,
 }
+  claim every shape in @shapes { shape.size == @pattern.size * @modulation.bits_per_symbol }
+  claim every shift in @echoes { shift < @pattern.size }
+
+// The fit is what the samples show, and it clears the threshold.
+pub spec fn Framing.accepts(self, receiver: Receiver, fit: Fit) -> Bool {
+  search.is_measured(receiver.samples, receiver.filter, @pattern, fit) and fit.score >= @threshold
+}
 
 // If a copy was rightly followed, its symbols and their signs have this share of its score or more.
 const least_share = 0.7
@@ -34,7 +45,7 @@ const least_share = 0.7
 pub fn Framing.new(
   modulation: Modulation,
   pattern: [Complex],
-  frame_size: Int,
+  frame_size: FrameSize,
   threshold: F64,
   max_frequency: F64,
 ) -> Framing {
@@ -50,11 +61,13 @@ pub fn Framing.new(
     if likeness(shapes, padded[shift * width..]) >= threshold / 2.0 { echoes.push(shift) }
   }
 
-  Framing { pattern, frame_size, threshold, max_frequency, shapes, echoes }
+  Framing { modulation, pattern, frame_size, threshold, max_frequency, shapes, echoes }
 }
 
 // Returns how like the pattern `signs` begin, from 0 to 1, in whichever phase suits them best.
 simd fn likeness(shapes: [List<F32>], signs: [F32]) -> F64 {
+  proved require every shape in shapes { shape.size <= signs.size }
+
   var best = 0.0
   for shape in shapes {
     best = max(best, F64(math.dot(shape, signs[..shape.size]).abs()) / F64(shape.size))
@@ -65,16 +78,23 @@ simd fn likeness(shapes: [List<F32>], signs: [F32]) -> F64 {
 
 // Returns the copy that begins at one of a chain's symbols, if one there clears the threshold.
 pub fn Framing.copy_at(self, receiver: Receiver, chain: Chain, symbol: Int) -> Sighting? {
+  proved require chain.modulation == @modulation
+
+  claim if result is some(seen) { seen.symbol == symbol and @accepts(receiver, seen.fit) }
+  claim if result is some(seen) { seen.carrier is :ahead(_) }
+
   seen = try look_at(receiver, @pattern, chain, symbol)
-  if seen.fit.score >= @threshold and not @is_echo(chain, symbol) { seen } else { none }
+  if seen.fit.score >= @threshold and not @is_echo(chain, seen.symbol) { seen } else { none }
 }
 
 // Tells whether a better copy overlaps the one at `symbol`, which would be only its echo.
-fn Framing.is_echo(self, chain: Chain, symbol: Int) -> Bool {
+fn Framing.is_echo(self, chain: Chain, symbol: Place) -> Bool {
+  proved require chain.modulation == @modulation
+
   if @echoes.is_empty() { return false }
 
   (size, width) = (@pattern.size, chain.modulation.bits_per_symbol)
-  signs = chain.signs(symbol - size, symbol + 2 * size)
+  signs = chain.signs(symbol - size, 3 * size)
   here = likeness(@shapes, signs[size * width..])
   @echoes.any(shift => {
     likeness(@shapes, signs[(size - shift) * width..]) > here
@@ -89,14 +109,22 @@ pub fn Framing.first_of_pair(
   self,
   receiver: Receiver,
   chain: Chain,
-  last: Int,
-  from: Int,
+  last: Place,
+  from: Size,
   to: Int,
 ) -> Sighting? {
+  proved require chain.modulation == @modulation
+
+  claim if result is some(seen) {
+    @accepts(receiver, seen.fit)
+      and seen.carrier is :ahead(_)
+      and @copy_at(receiver, chain, seen.symbol + @frame_size) is not none
+  }
+
   end = min(to, chain.end - @frame_size)
   if from >= end { return none }
 
-  signs = chain.signs(from, end + @pattern.size)
+  signs = chain.signs(from, end - from + @pattern.size)
   for symbol in from..end {
     at = (symbol - from) * chain.modulation.bits_per_symbol
     if likeness(@shapes, signs[at..]) < least_share * @threshold { continue }
@@ -112,8 +140,9 @@ pub fn Framing.first_of_pair(
 // Tells whether copies could be hidden from a chain's bits where it expects one at `symbol`. Lock
 // can hold on a carrier that's one ambiguity out in each symbol, if the largest shift reaches one.
 pub fn Framing.may_be_aliased(self, receiver: Receiver, chain: Chain, symbol: Int) -> Bool {
-  seen = look_at(receiver, @pattern, chain, symbol) else return false
-  seen.fit.frequency.abs() + @max_frequency >= receiver.modulation.ambiguity()
+  mark = chain.mark_near(F64(symbol), mark => mark.symbol) else return false
+  mark.strobes.frequency.abs() + @max_frequency >= @modulation.ambiguity()
+    and look_at(receiver, @pattern, chain, symbol) is some(seen)
     and seen.fit.score < least_share * @threshold
 }
 
@@ -123,10 +152,18 @@ const reach = 128.0
 // Measures the pattern from `symbol` on, with the clock and the carrier that were followed there.
 // Those know far more than one copy could, so there's no need to search around them.
 pub fn look_at(receiver: Receiver, pattern: [Complex], chain: Chain, symbol: Int) -> Sighting? {
+  claim if result is some(seen) {
+    seen.symbol == symbol
+      and seen.carrier is :ahead(_)
+      and search.is_measured(receiver.samples, receiver.filter, pattern, seen.fit)
+  }
+
+  if not 0 <= symbol < chain.end { return none }
+
   half = F64(pattern.size - 1) / 2.0
   middle = F64(symbol) + half
   mark = try chain.mark_near(middle, mark => mark.symbol)
-  if symbol >= chain.end or (middle - mark.symbol).abs() > half + reach { return none }
+  if (middle - mark.symbol).abs() > half + reach { return none }
 
   (strobes, later) = (mark.strobes, (middle - mark.symbol) * mark.strobes.spacing)
   if strobes.first + later + half > receiver.end_time() { return none }
@@ -146,11 +183,11 @@ pub fn look_at(receiver: Receiver, pattern: [Complex], chain: Chain, symbol: Int
 pub fn meet(receiver: Receiver, pattern: [Complex], chain: Chain, fit: Fit) -> Sighting {
   half = pattern.size / 2
   symbol = max(chain.symbol_at(fit.time + F64(half)) - half, 0)
-  followed = chain.followed_in(symbol, symbol + pattern.size)
+  followed = chain.signs(symbol, pattern.size).count(sign => sign != 0.0)
   seen = if followed > 0 { look_at(receiver, pattern, chain, symbol) } else { none }
   carrier: Carrier = match seen {
     some(view) if view.fit.score >= least_share * fit.score => view.carrier
-    else => if followed > half { :adrift } else { :unseen }
+    else => if followed > half * chain.modulation.bits_per_symbol { :adrift } else { :unseen }
   }
 
   Sighting { symbol, fit, carrier }

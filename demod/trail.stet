@@ -2,7 +2,7 @@
 // one counts only if its clock and its carrier can both be tied to the runs before it.
 
 import ./anchor { Anchor }
-import ./chain { Chain, Link }
+import ./chain { Chain, Link, Place }
 import ./follow { Receiver }
 import ./lock { Lock }
 import ./regain { Progress }
@@ -73,7 +73,7 @@ pub fn Trail.advance(edit self, receiver: Receiver, until: F64) {
 
 // Returns the number of the symbol after the recording's last. The clock coasts through whatever
 // wasn't followed.
-pub fn Trail.end_symbol(self, receiver: Receiver) -> Int {
+pub fn Trail.end_symbol(self, receiver: Receiver) -> Place {
   last = @trusted.lock.clock.phase_at(receiver.end_time()).floor()
   max((last + 1.0).to_int_clamped(0, receiver.most_symbols()), @trusted.end)
 }
