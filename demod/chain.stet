@@ -248,6 +248,12 @@ pub spec fn Chain.gives(self, piece: Piece, from: Int, to: Int, turns: Turns) ->
 // chain's is `turns` ambiguities ahead of.
 pub fn Chain.cut(self, from: Int, to: Int, turns: Turns) -> List<Piece> {
   claim every piece in result { @gives(piece, from, to, turns) }
+  claim every at, link in @links {
+    if link.meets(from, to) {
+      any piece in result { piece.link == at }
+    }
+  }
+
   claim every piece in result {
     from <= piece.first < piece.end <= to
       and piece.bits.size == (piece.end - piece.first) * @modulation.bits_per_symbol

@@ -1,7 +1,7 @@
 // The copies of the pattern that count, and the bits between them. Bits are entered only once the
 // next copy has had its say about them.
 
-import ./chain { Chain, Place, Turns }
+import ./chain { Chain, Piece, Place, Turns }
 import ./modulation { Modulation }
 import ./output { Stretch }
 import ./search { Fit }
@@ -38,6 +38,20 @@ pub spec fn none_is_astray(stretches: [Stretch], copies: [Counted]) -> Bool {
         or stretch.end() <= copies[at - 1].payload_bit
         or stretch.first_bit >= copies[at].payload_bit
     }
+  }
+}
+
+// The stretches are the pieces, and the symbol `start` is at `first_bit`.
+pub spec fn are_pieces(
+  stretches: [Stretch],
+  pieces: [Piece],
+  start: Int,
+  first_bit: Int,
+  width: Int,
+) -> Bool {
+  stretches.size == pieces.size and every at, piece in pieces {
+    stretches[at].first_bit == first_bit + (piece.first - start) * width
+      and stretches[at].bits == piece.bits
   }
 }
 
@@ -114,6 +128,16 @@ pub fn Ledger.count(edit self, chain: Chain, next: Sighting, footing: Footing) -
     identical(self, old self)
   }
 
+  // Earlier bits stay, and a copy that's in step keeps all that were followed since the last.
+  spec entered = before.stretches.size
+  spec start = before.last.symbol + before.pattern_size
+
+  claim @stretches.size >= entered and identical(@stretches[..entered], before.stretches)
+  claim if result and next.carrier is :ahead(_) and not before.is_astray(chain, next) {
+    pieces = chain.cut(start, next.symbol + before.pattern_size, before.last.turns)
+    are_pieces(@stretches[entered..], pieces, start, before.last_bit, @modulation.bits_per_symbol)
+  }
+
   elapsed = next.symbol - @last.symbol
   span = frames_in(elapsed, @frame_size) * @frame_size
   payload_bit = @last_bit + span * @modulation.bits_per_symbol
@@ -181,6 +205,7 @@ fn enter(
   spec width = chain.modulation.bits_per_symbol
 
   claim stretches.size >= kept and identical(stretches[..kept], old stretches)
+  claim are_pieces(stretches[kept..], chain.cut(start, end, turns), start, first_bit, width)
   claim output.are_in_order(stretches)
   claim every at in kept..stretches.size {
     first_bit <= stretches[at].first_bit
