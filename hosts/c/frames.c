@@ -186,6 +186,34 @@ static void test_any_mishap(int runs) {
   EXPECT(lost + garbled <= runs / 500);
 }
 
+// Short patterns, thresholds that let noise in and wrecked samples mustn't break the report's rules,
+// or make more bits than the buffer that README.md asks for.
+static void test_odd_input(int runs) {
+  for (int run = 0; run < runs; run++) {
+    int width = 1 + run % 2;
+    Stream stream = new_stream(width, (long)between(1, 12), width * (long)(64 * pow(8, uniform())));
+    stream.pattern_size = width * (long)between(4, 33);
+    stream.pass.snr_db = between(-5, 40);
+    stream.pass.clock_error = 0.02 * pow(between(-1, 1), 5);
+    stream.pass.delay /= 10;
+    transmit(&stream);
+    burst_Sample *data = (burst_Sample *)stream.samples.data;
+    for (int damage = 0; damage < run % 4; damage++) {
+      size_t start = uniform() * stream.samples.size, length = pow(stream.samples.size - start, uniform());
+      float gain = uniform() < 0.3 ? 0 : pow(10, between(-40, 11));
+      if (uniform() < 0.5) drop_samples(&stream, start, length);
+      else for (size_t at = start; at < start + length; at++) data[at].re *= gain, data[at].im *= gain;
+    }
+
+    long frame_length = run % 3 ? stream.frame_length : 2 * stream.pattern_size + width * (long)between(0, 9);
+    long recorded = stream.samples.size / stream.pass.samples_per_symbol * width;
+    Received got = receive_with(&stream, frame_length, pow(uniform(), run % 7 ? 0.3 : 10), 2.1 * recorded + frame_length);
+    EXPECT(!got.is_ok || got.report.bits_left_out == 0);
+    free_received(&got);
+    free_stream(&stream);
+  }
+}
+
 static double time_of(const Stream *stream, long frame_length, double threshold) {
   Received got = receive_with(stream, frame_length, threshold, 0);
 
@@ -245,6 +273,7 @@ int main(int argc, char **argv) {
   random_state = part;
   if (part == 1) test_rising_pass(20 * scale);
   if (part == 1) test_any_mishap(500 * scale);
+  if (part == 3) test_odd_input(1000 * scale);
   for (int width = 1; part == 2 && width <= 2; width++) {
     test_dropped_samples(width, 7, 100 * scale);
     test_dropped_samples(width, 0, 100 * scale);
