@@ -4,6 +4,8 @@
 - **When have the expected copies stopped coming?** The library waits until two in a row are missing.
   So one damaged copy doesn't hand the frames to a pair of copies in the payloads around it, but two
   do.
+- **Is the limit of a quarter more time for every frame length?** It's met unless frames are only
+  about twice the pattern's length and half or more of their copies are missing, which takes 30% more.
 
 ## Rules that must always hold
 1. I get no bits unless the opening pattern clears my detection threshold.
@@ -59,13 +61,13 @@
 - A smaller buffer gets the same first bits as a larger one.
 - One infinite or NaN sample anywhere refuses the whole call.
 - I and Q are taken as given. A recording with an inverted spectrum has to be put right first.
-- A frame length other than 0 has to be whole symbols, and at least twice the pattern's length.
-  `bad_frame_length` comes after the other checks of the settings and pattern, and before `bad_sample`.
-- A later copy counts if it clears the threshold where the bits being followed expect one. Any other
-  counts only if the bits followed from it reach another, exactly one frame later.
-- A copy's payload goes to the multiple of the frame length that's nearest by the time since the last
-  copy that counted. A tie goes to the later, and it's always at least one frame on.
-- If bits run into a copy that counts, and it shows them shifted or turned, all are zero back to the
-  last copy that counted. A weak or damaged copy costs nothing, and no later copy refuses the call.
-- The report lists the copies that count, if their payloads begin among the written bits.
+- `bad_frame_length` comes after the other checks of the settings and pattern, and before `bad_sample`.
+- No later copy refuses the call. Copies that aren't expected are looked for within the largest shift,
+  but an expected one counts wherever the carrier has been followed to.
+- A copy among the followed bits is scored with their clock and carrier, and not at its own best fit,
+  so its score may be a little lower than an opening's would be. All of it has to be in the recording.
+- If a later copy overlaps a better one, it doesn't count.
+- The time between two copies is counted in whole symbols, and a tie between two frames goes to the
+  later. Across a gap that's by the measured symbol rate, if it clearly differs from the caller's.
+- Bits run into a copy if any one of its symbols was followed.
 - A pass that keeps its lock may take a quarter longer with frames than without.

@@ -60,7 +60,8 @@ pub data Report {
 
 // Finds `pattern` in `samples`, and writes a confidence to `soft` for each bit that follows it, up
 // to the end of the recording. The pattern has a byte for each bit. A confidence is positive for a
-// 1, negative for a 0, and zero without lock.
+// 1, negative for a 0, and zero without lock. With a frame length, the pattern's later copies check
+// the bits and take the signal up again, and each frame's payload begins at a multiple of it.
 export fn demodulate(
   samples: [Sample],
   settings: Settings,
