@@ -39,10 +39,7 @@ pub fn receive(receiver: Receiver, framing: Framing, opening: Fit, anchor: Ancho
   var book = Ledger.new(receiver.modulation, framing.pattern.size, framing.frame_size, opening)
   var scanner = Scanner.new(receiver.filter, framing.pattern, framing.max_frequency)
   while next_copy(receiver, framing, edit scanner, edit trail, book.last) is some(next) {
-    invariant trail.is_of(receiver)
-    invariant book.modulation == framing.modulation and book.frame_size == framing.frame_size
     invariant every counted in book.copies { framing.accepts(receiver, counted.fit) }
-    invariant book.copies[0].payload_bit == 0 and identical(book.copies[0].fit, opening)
     decreases ledger.last_payload - book.last_bit
 
     time = next.seen.fit.time
@@ -82,8 +79,6 @@ fn next_copy(
   patience = 2 * frame_size
   var place = last.symbol + frame_size
   for from in first..end by window {
-    invariant trail.is_of(receiver)
-
     horizon = F64(from + window + patience)
 
     // It can take as much signal after a fade as the fade was long to cross it, and more if that

@@ -54,6 +54,8 @@ pub fn next_run(receiver: Receiver, last: SaneLock, edit progress: Progress, unt
 
     if find_lock(receiver, edit fft, last, time) is some(lock) {
       if run_around(receiver, lock, floor) is some(run) {
+        // The run ends past the floor that the search began with, too.
+        prove progress.floor + 0.5 <= floor + 0.5
         progress = Progress { floor: run.end_time(), time: run.end_time() }
         return run
       }

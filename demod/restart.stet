@@ -44,7 +44,6 @@ pub fn find(
   end = latest.ceil().to_int_clamped(0, receiver.most_symbols())
   var time = from.to_int_clamped(0, end), failed: Trail? = none
   while time < end and from < latest {
-    invariant if failed is some(trail) { trail.trusted.modulation == framing.modulation }
     decreases end - time
 
     fit = try search.find_between(

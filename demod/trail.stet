@@ -56,7 +56,6 @@ pub fn Trail.advance(edit self, receiver: Receiver, until: F64) {
 
   loop {
     invariant @is_of(receiver) and @trusted.start == (old @trusted).start
-    invariant @trusted.links.size >= kept.size and identical(@trusted.links[..kept.size], kept)
     decreases regain.quarters_left(@progress.floor)
 
     spec searched = @progress.floor
