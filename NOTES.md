@@ -4,8 +4,8 @@
 - **When have the expected copies stopped coming?** The library waits until two in a row are missing.
   So one damaged copy doesn't hand the frames to a pair of copies in the payloads around it, but two
   do.
-- **Is the limit of a quarter more time for every frame length?** It's met unless frames are only
-  about twice the pattern's length and half or more of their copies are missing, which takes 30% more.
+- **Is the limit of a quarter more time for every frame length?** Frames of only twice the pattern's
+  length are right at it, and take a third more if half or more of their copies are missing.
 
 ## Rules that must always hold
 1. I get no bits unless the opening pattern clears my detection threshold.
