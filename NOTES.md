@@ -1,11 +1,10 @@
 # Notes
 
 ## Open questions
-- **When have the expected copies stopped coming?** The library waits until two in a row are missing.
-  So one damaged copy doesn't hand the frames to a pair of copies in the payloads around it, but two
-  do.
-- **Is the limit of a quarter more time for every frame length?** Frames of only twice the pattern's
-  length are right at it, and take a third more if half or more of their copies are missing.
+- **Should the known pattern be written where there was no lock?** It's meant to go by place alone,
+  but rules 2 and 12 keep bits at zero if they had no lock, or if a copy showed them shifted or turned.
+  Those rules win, so a place that's in a gap stays zero. That includes a copy that counts, if it found
+  the bits astray or the signal was taken up again from it. A decoder won't find the pattern there.
 
 ## Rules that must always hold
 1. I get no bits unless the opening pattern clears my detection threshold.
@@ -27,6 +26,8 @@
     multiple of the frame length that no other has.
 12. Bits that such a copy shows to be shifted or turned never reach me with any confidence.
 13. With a frame length of 0, frames change no answer and cost no time.
+14. The known pattern setting changes no bit outside the pattern's places.
+15. With that setting off, it changes no answer and costs no time.
 
 ## Other rules
 - BPSK and Gray-coded QPSK, with root-raised-cosine pulses, are the only modulations.
@@ -38,7 +39,7 @@
 - These stay as limits in README.md: a leftover tone, data with 2% ones, a huge sample, a jump in
   phase or in the symbol rate, a very short fade and a partly faded pattern.
 - The first place that clears the threshold opens the burst, unless a better one overlaps it. Later
-  copies of the pattern are returned as ordinary bits.
+  copies of the pattern are returned as ordinary bits, unless the known pattern is written over them.
 - If that place fits much better as offset QPSK or at another symbol rate, the call is refused, and
   no later copy of the pattern is tried. Once in a few hundred, so is a pattern that partly faded.
 - If the signal faded during the pattern, lock starts from the best unbroken part of it. Of a long
@@ -70,4 +71,11 @@
 - The time between two copies is counted in whole symbols, and a tie between two frames goes to the
   later. Across a gap that's by the measured symbol rate, if it clearly differs from the caller's.
 - Bits run into a copy if any one of its symbols was followed.
-- A pass that keeps its lock may take a quarter longer with frames than without.
+- The expected copies have stopped coming when two in a row are missing. So one damaged copy doesn't
+  hand the frames to a pair of copies in the payloads around it, but two do.
+- A pass that keeps its lock may take a quarter longer with frames than without, if they're at least
+  eight times the pattern's length. For shorter ones, README.md's figures will do.
+- The pattern's places are the bits just before each multiple of the frame length but 0, as many as the
+  pattern has. With the known pattern on, each that's written and isn't in a gap gets its bit of the
+  pattern, as 127 or -127, whether or not that frame's copy counts.
+- The known pattern changes no report and no refusal. With a frame length of 0, it does nothing.
