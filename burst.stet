@@ -62,6 +62,7 @@ pub data Report {
 // to the end of the recording. The pattern has a byte for each bit. A confidence is positive for a
 // 1, negative for a 0, and zero without lock. With a frame length, the pattern's later copies check
 // the bits and take the signal up again, and each frame's payload begins at a multiple of it.
+// With `known_pattern` too, the pattern's own bits are written in its places, except in a gap.
 export fn demodulate(
   samples: [Sample],
   settings: Settings,
@@ -151,6 +152,10 @@ export fn demodulate(
   received = burst.receive(settings)
   bit_count = min(received.bit_count, soft.size)
   output.write(received.stretches, edit soft[..bit_count])
+  if settings.known_pattern and settings.frame_length != 0 {
+    output.write_pattern(pattern, settings.frame_length, edit soft[..bit_count])
+  }
+
   fitting = received.copies.find_where(counted => counted.payload_bit >= bit_count)
     else received.copies.size
 

@@ -352,7 +352,7 @@ test "a bad frame length is refused, and nothing is written" {
   frame_length = each(16_383, 126, 64, 1, -128, Int.min_value(), Int.max_value())
   var soft = [untouched; 100]
   samples = Pass {}.record(opening + random_bits(100, 1))
-  settings = Settings { ..settings_for(Pass {}), frame_length }
+  settings = Settings { ..settings_for(Pass {}), frame_length, known_pattern: each(false, true) }
   expect demodulate(samples, settings, opening, edit soft) fails :bad_frame_length
   expect soft.all(bit => bit == untouched)
 }

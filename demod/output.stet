@@ -56,6 +56,20 @@ pub fn write(stretches: [Stretch], edit soft: [i8]) {
   }
 }
 
+// Writes the pattern at full confidence just before each multiple of the frame length but 0. A zero
+// is kept, since a bit without lock never has any confidence.
+pub fn write_pattern(pattern: [u8], frame_length: Int, edit soft: [i8]) {
+  require frame_length > pattern.size
+
+  for start in frame_length - pattern.size..soft.size by frame_length {
+    for at in 0..min(pattern.size, soft.size - start) {
+      if soft[start + at] != 0 {
+        soft[start + at] = if pattern[at] == 1 { 127 } else { -127 }
+      }
+    }
+  }
+}
+
 // Returns the runs of zeros in `soft`.
 pub fn find_gaps(soft: [i8]) -> List<Gap> {
   claim every bit in 0..soft.size { (soft[bit] == 0) == is_marked(result, bit) }

@@ -24,6 +24,10 @@ pub data Settings {
   // The bits from the start of one copy of the pattern to the start of the next, or 0 to use only
   // the first copy. It has to be whole symbols, and at least twice the pattern's length.
   frame_length: Int = 0,
+
+  // Whether to write the pattern, as 127 and -127, over the bits just before each multiple of the
+  // frame length but 0. Bits in a gap stay zero. With a frame length of 0, this does nothing.
+  known_pattern: Bool = false,
 }
 
 pub table Problem   | message: Str {
