@@ -7,6 +7,7 @@ typedef struct {
   Pass pass;
   long frames, frame_length, pattern_size;
   uint8_t pattern[64], *bits;
+  bool known_pattern;
   burst_SampleSlice samples;
 } Stream;
 
@@ -70,6 +71,7 @@ static inline Received receive_with(const Stream *stream, long frame_length, dou
   if (!capacity) capacity = 2 * stream->frames * stream->frame_length + 1000;
   burst_Settings settings = settings_for(&stream->pass, threshold);
   settings.frame_length = frame_length;
+  settings.known_pattern = stream->known_pattern;
   Received got = {.soft = allocate(capacity, 1)};
   clock_t start = clock();
   burst_ReportOrProblem result =
