@@ -89,10 +89,21 @@ export fn demodulate(
   claim if succeeds { result.bits_left_out == 0 or result.bit_count == soft.size }
 
   // The buffer holds what was followed in lock from the reported opening on, and is zero elsewhere.
+  // If the pattern is known, its bits stand for those that were followed in its places.
   claim if succeeds and find_burst(samples, settings, pattern) returns burst {
+    stretches = burst.receive(settings).stretches
     identical(result.opening, opening_of(burst.fit, settings))
       and result.bit_count + result.bits_left_out == burst.receive(settings).bit_count
-      and output.is_laid_out(burst.receive(settings).stretches, soft[..result.bit_count])
+      and if settings.known_pattern {
+        output.is_laid_out_known(
+          stretches,
+          pattern,
+          settings.frame_length,
+          soft[..result.bit_count],
+        )
+      } else {
+        output.is_laid_out(stretches, soft[..result.bit_count])
+      }
   }
 
   // A bit is zero exactly when it's in a gap.

@@ -32,6 +32,36 @@ pub spec fn is_laid_out(stretches: [Stretch], soft: [i8]) -> Bool {
     }
 }
 
+// The bit is among the last `pattern_size` before a multiple of the frame length other than 0.
+pub spec fn is_place(bit: Int, pattern_size: Int, frame_length: Int) -> Bool {
+  frame_length > 0 and bit % frame_length >= frame_length - pattern_size
+}
+
+// What a bit that was received as `received` is written as, if the pattern is known.
+pub spec fn with_known(pattern: [u8], frame_length: Int, bit: Int, received: Int) -> Int {
+  if received == 0 or not is_place(bit, pattern.size, frame_length) { return received }
+  if pattern[bit % frame_length - (frame_length - pattern.size)] == 1 { 127 } else { -127 }
+}
+
+// This is `is_laid_out`, but with the pattern's bits for those that were received in its places.
+pub spec fn is_laid_out_known(
+  stretches: [Stretch],
+  pattern: [u8],
+  frame_length: Int,
+  soft: [i8],
+) -> Bool {
+  (every stretch in stretches {
+    every bit in 0..soft.size {
+      if stretch.covers(bit) {
+        soft[bit] == with_known(pattern, frame_length, bit, stretch.bits[bit - stretch.first_bit])
+      }
+    }
+  })
+    and every bit in 0..soft.size {
+      (soft[bit] != 0) == any stretch in stretches { stretch.covers(bit) }
+    }
+}
+
 pub spec fn is_marked(gaps: [Gap], bit: Int) -> Bool {
   any gap in gaps { gap.start <= bit < gap.end }
 }
@@ -61,8 +91,31 @@ pub fn write(stretches: [Stretch], edit soft: [i8]) {
 pub fn write_pattern(pattern: [u8], frame_length: Int, edit soft: [i8]) {
   require frame_length > pattern.size
 
+  claim every bit in 0..soft.size {
+    soft[bit] == with_known(pattern, frame_length, bit, (old soft)[bit])
+  }
+
   for start in frame_length - pattern.size..soft.size by frame_length {
+    invariant start % frame_length == frame_length - pattern.size or pattern.size == 0
+    invariant every bit in 0..soft.size {
+      soft[bit]
+        == if bit < start {
+          with_known(pattern, frame_length, bit, (old soft)[bit])
+        } else {
+          (old soft)[bit]
+        }
+    }
+
     for at in 0..min(pattern.size, soft.size - start) {
+      invariant every bit in 0..soft.size {
+        soft[bit]
+          == if bit < start + at {
+            with_known(pattern, frame_length, bit, (old soft)[bit])
+          } else {
+            (old soft)[bit]
+          }
+      }
+
       if soft[start + at] != 0 {
         soft[start + at] = if pattern[at] == 1 { 127 } else { -127 }
       }
