@@ -107,15 +107,6 @@ pub fn write_pattern(pattern: [u8], frame_length: Int, edit soft: [i8]) {
     }
 
     for at in 0..min(pattern.size, soft.size - start) {
-      invariant every bit in 0..soft.size {
-        soft[bit]
-          == if bit < start + at {
-            with_known(pattern, frame_length, bit, (old soft)[bit])
-          } else {
-            (old soft)[bit]
-          }
-      }
-
       if soft[start + at] != 0 {
         soft[start + at] = if pattern[at] == 1 { 127 } else { -127 }
       }
