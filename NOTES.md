@@ -3,8 +3,8 @@
 ## Open questions
 - **Should the known pattern be written where there was no lock?** It's meant to go by place alone,
   but rules 2 and 12 keep bits at zero if they had no lock, or if a copy showed them shifted or turned.
-  Those rules win, so a place that's in a gap stays zero. That includes a copy that counts, if it found
-  the bits astray or the signal was taken up again from it. A decoder won't find the pattern there.
+  Those rules win, so a place that's in a gap stays zero. That can include a copy that counts, if it
+  found the bits astray or the signal was taken up again from it. A decoder won't find the pattern there.
 
 ## Rules that must always hold
 1. I get no bits unless the opening pattern clears my detection threshold.
