@@ -90,3 +90,76 @@ The first three aren't in README.md's limits.
   | 200 BPSK symbols at 0 dB have a rate that's 1% off, at a threshold of 0.65 | 4 |
 
 - **Data with 2% ones** lost 97% of its bits, as README.md warns.
+
+## 2027-01-09, a second review, of ee48df6
+
+The code is as it was for the review above, and I used the same caller's settings and transmitter. BPSK
+opens with 1ACFFC1D, unless I say otherwise.
+
+I looked where that review didn't. I tried README.md's promised signals at rolloffs from 0.05 to 1,
+patterns of 8 to 4,096 symbols, payloads from one symbol up, and every repeated byte as fill. I tried
+preambles, recordings that start in the middle of a frame, two bursts in one recording, and short frames
+across long gaps. I also tried clipping, I/Q imbalance, neighbouring channels, spikes, swings in strength,
+memory use and eight threads at once.
+
+Nothing crashed or leaked, and the threads agreed. No pattern was missed with a threshold just under its
+own score. In 2,800 hard passes, frames never cost 1,000 bits that were rightly received without them.
+
+### Bugs, worst first
+
+**1. With a rolloff near 1, the weakest promised BPSK signal loses its bits.**
+- Input: 10,000 BPSK symbols at 0 dB after FCA2B63DB00D9794, with a rolloff of 1, an exact clock, no
+  Doppler and a threshold of 0.6.
+- Right answer: nearly all the bits. README.md promises BPSK at 0 dB with a 64-symbol pattern, and rule 10
+  of NOTES.md says that such signals keep their bits. With a rolloff of 0.6, only 0.2% are zero.
+- What it did: 47% of the bits were zero, and 87 of 200 bursts lost more than half. One had a gap from bit
+  383 to the end. With a rolloff of 0.9, 8 of 200 lost more than half. At 2 dB, none did.
+
+**2. A very strong signal loses about half of its bits if its strength swings quickly.**
+- Input: 20,480 BPSK symbols at 30 dB, with `swell_db` of 5 and `swell_period` of 1,000. So Es/N0 moves
+  smoothly between 25 and 35 dB, as it might from a spinning satellite. The phase and clock are steady.
+- Right answer: every bit, since the signal is always 25 dB above the weakest that's promised, and
+  README.md names no such limit. A swing of 3 dB, or a period of 3,000, loses none.
+- What it did: 42% of the bits were zero, over 100 runs, and as many with frames. One run had gaps at
+  bits 243 to 686, 1,259 to 1,688, and so on in every period. With a period of 300, it was 54% in BPSK
+  and 61% in QPSK. 120 s of that QPSK took 12 s, against 0.8 s without the swing.
+
+**3. Rarely, frames are miscounted across a gap although the clock is exact.**
+- Input: frames of 256 bits at 8 dB, with 1.6 samples a symbol, a threshold of 0.8 and no clock error.
+  Send 600 symbols, fade out for 400,000, and send about 2,000 more.
+- Right answer: each frame in its own place. Rule 3 allows a miscount only if the clock drifts by half a
+  frame in the gap, and this one doesn't drift.
+- What it did: in 1 of 100 runs, frame 3,130 was listed as 3,131, and the later ones were out of place
+  too. It's hard to repeat. I saw it once more in about 2,300 runs with other lengths and strengths.
+
+**4. With a wide largest shift, a wrong frame length makes the call 17 to 33 times slower.**
+- Input: 120 s of frames of 16,384 bits, with a frame length of 16,000 and a largest shift of 20,000 Hz.
+  Lock is never lost.
+- Right answer: about a second. NOTES.md allows a pass that keeps its lock a quarter longer with frames,
+  and README.md gives about 15% for a wrong frame length. With a largest shift of 4,000 Hz, it takes 1 s.
+- What it did: it took 16 s for the same bits, so a whole pass would take two minutes. At 9,600 symbols
+  and 48,000 samples a second, with 10,000 Hz, 15 minutes took 28 s against 0.85 s without frames.
+
+**5. BPSK with frames takes more memory than README.md says.**
+- Input: 64.8 million BPSK symbols, which is 15 minutes, in frames of 2,048 bits, at 1.6 samples a symbol.
+- Right answer: up to 4 bytes for each bit, which README.md gives for just those frames.
+- What it did: peak resident memory rose by 4.8 bytes for each bit, or 311 MB. QPSK took 3.4.
+
+### Gaps that could hurt, for the owner to decide
+
+- **A second burst can come back confidently turned, as part of the first.** I sent two bursts of 5,000
+  symbols, 2,000 apart, each with its own phase and timing. At 6 dB, the second had confident bits in 43
+  of 200 runs, and they were wrong in 32. At 10 dB, it was 11 and 8. That may count as the accepted jump
+  in phase. But README.md tells the caller to look for a later burst in the last gap, and it isn't there.
+- **A good BPSK pass can be refused as `wrong_symbol_rate` if the recording starts in the middle of a
+  frame.** With frames of 16,384 bits at 15 dB, 6 of 1,000 were. Another 125 opened on payload bits, and
+  that false frame was rightly zero. README.md advises a higher threshold when data comes first, and
+  NOTES.md says that no later copy is tried. Neither warns that the whole pass can be lost.
+- **Frames are lost if the carrier is off for most of each one.** With frames of 8,192 symbols at 12 dB,
+  and a signal for only the first tenth of each, 19 of 20 frames were zero, though every copy was sent.
+  The rule for pairs allows it. With a frame length of 0, a caller could take each as a burst.
+- **Idle bits that resemble part of the pattern make the search slow.** With AAAAAAAA1ACFFC1D in BPSK at
+  15 dB, 20 s of alternating bits before it took 70 s, against 0.5 s for random bits. The burst opened in
+  the right place. README.md warns only that a pattern like that may open out of place.
+- **The last gap's length can be out by more than NOTES.md's "few symbols".** After 1,000 symbols and
+  then 30 s of noise, the count was out by 15 to 120 symbols, with an exact clock.
