@@ -1,0 +1,99 @@
+// Tests of what else a station's recording may hold, at the station's own sizes.
+#include "stream.h"
+
+// The station's signal, with an exact clock and a shift within 2,900 Hz.
+static Stream usual_stream(int bits_per_symbol, double snr_db, long frames, long frame_length) {
+  Stream stream = new_stream(bits_per_symbol, frames, frame_length);
+  stream.pass.snr_db = snr_db;
+  stream.pass.clock_error = 0;
+  stream.pass.frequency = between(-2900, 2900) / 72000;
+  return stream;
+}
+
+// The pattern, and then `symbols` more.
+static Stream usual_burst(int bits_per_symbol, double snr_db, long symbols) {
+  return usual_stream(bits_per_symbol, snr_db, 1, (32 + symbols) * bits_per_symbol);
+}
+
+static Received receive_burst(const Stream *burst) { return receive_with(burst, 0, 0.75, 0); }
+
+// Counts the bits after the opening.
+static void add_received(Outcome *outcome, const Stream *stream, const Received *got) {
+  EXPECT(got->is_ok);
+  add_bits(outcome, &stream->pass, stream->pattern_size / stream->pass.bits_per_symbol, got->soft,
+           stream->bits + stream->pattern_size, stream->frames * stream->frame_length - stream->pattern_size);
+}
+
+static void append_samples(Stream *stream, burst_SampleSlice more) {
+  burst_Sample *data = realloc((void *)stream->samples.data, (stream->samples.size + more.size) * sizeof *data);
+  EXPECT(data);
+  memcpy(data + stream->samples.size, more.data, more.size * sizeof *data);
+  stream->samples = (burst_SampleSlice){data, stream->samples.size + more.size};
+}
+
+// Tells whether all of the second burst, which begins at the sample `start`, is in the last gap, and a call with
+// the samples from that gap on receives it.
+static bool is_left_for_another_call(Stream both, const Received *got, const Stream *second, double start) {
+  if (!got->report.gaps.size) return false;
+  burst_Gap gap = got->report.gaps.data[got->report.gaps.size - 1];
+  double samples_per_bit = both.pass.samples_per_symbol / both.pass.bits_per_symbol;
+  size_t from = got->report.opening.start + (both.pattern_size + gap.start) * samples_per_bit;
+  if (gap.end != got->report.bit_count || from > start) return false;
+
+  both.samples = (burst_SampleSlice){both.samples.data + from, both.samples.size - from};
+  Received again = receive_burst(&both);
+  bool is_received = fabs(from + again.report.opening.start - start) < 2 && are_whole(second, &again, 0, 0, 0);
+  free_received(&again);
+  return is_received;
+}
+
+static void test_two_bursts(int bits_per_symbol, double snr_db) {
+  Outcome outcome = {0};
+  int parted = 0;
+  for (int run = 0; run < 200; run++) {
+    Stream first = usual_burst(bits_per_symbol, snr_db, 5000), second = usual_burst(bits_per_symbol, snr_db, 5000);
+    second.pass.frequency = first.pass.frequency;
+    first.pass.tail = 1000, second.pass.delay = between(1001, 1002);
+    transmit(&first), transmit(&second);
+    double start = first.samples.size + start_of(&second, 0);
+    append_samples(&first, second.samples);
+
+    Received got = receive_with(&first, 0, 0.75, 3 * first.frame_length);
+    add_received(&outcome, &first, &got);
+    parted += is_left_for_another_call(first, &got, &second, start);
+    free_received(&got);
+    free_stream(&first), free_stream(&second);
+  }
+
+  printf("Two bursts of %d-bit symbols at %.0f dB: %d of 200 parted\n", bits_per_symbol, snr_db, parted);
+  EXPECT(parted >= 199 && outcome.garbled == 0 && outcome.zeros < 0.01 * outcome.bits);
+}
+
+static void test_one_burst_with_a_fade(int bits_per_symbol, double snr_db) {
+  Outcome outcome = {0};
+  for (int run = 0; run < 200; run++) {
+    Stream burst = usual_burst(bits_per_symbol, snr_db, 12000);
+    burst.pass.fade_start = 32 + 5000, burst.pass.fade_end = 32 + 7000;
+    transmit(&burst);
+    Received got = receive_burst(&burst);
+    add_received(&outcome, &burst, &got);
+    free_received(&got);
+    free_stream(&burst);
+  }
+
+  printf("A fade in %d-bit symbols at %.0f dB: %.4f zero\n", bits_per_symbol, snr_db,
+         (double)outcome.zeros / outcome.bits);
+  EXPECT(outcome.garbled == 0 && outcome.zeros < 0.005 * outcome.bits);
+}
+
+// The argument picks a part. The parts can run side by side.
+int main(int argc, char **argv) {
+  EXPECT(argc == 2);
+  int part = random_state = atoi(argv[1]);
+  for (int width = 1; part == 1 && width <= 2; width++) {
+    for (int snr_db = 6; snr_db <= 10; snr_db += 4) {
+      test_one_burst_with_a_fade(width, snr_db);
+      test_two_bursts(width, snr_db);
+    }
+  }
+}
