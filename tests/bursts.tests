@@ -1,0 +1,111 @@
+// Recordings with more than one burst. hosts/c/troubles.c has them at full size.
+
+import ../burst { Report, demodulate }
+import ../demod/output { Gap }
+import ../demod/satellite { Pass, random_bits }
+import ../demod/settings { Settings }
+
+// The clock and the carrier run on through each fade, so only a copy can tell two bursts from one.
+fn pass_of(bits_per_symbol: Int, fades: List<(Int, Int)>) -> Pass {
+  Pass { bits_per_symbol, samples_per_symbol: 2.0, snr_db: 20.0, fades }
+}
+
+fn settings_for(pass: Pass) -> Settings {
+  Settings {
+    sample_rate: 144_000.0,
+    symbol_rate: 72_000.0,
+    modulation: if pass.bits_per_symbol == 1 { :bpsk } else { :qpsk },
+    rolloff: pass.rolloff,
+    max_shift: 2_000.0,
+    threshold: 0.85,
+  }
+}
+
+// Returns the bits of `symbols` symbols, with the pattern at the first and at each of `copies`.
+fn sent(pass: Pass, pattern: [u8], symbols: Size, copies: [Int]) -> List<u8> {
+  var bits = pattern + random_bits(symbols * pass.bits_per_symbol - pattern.size, 1)
+  for symbol in copies {
+    for at, bit in pattern { bits[symbol * pass.bits_per_symbol + at] = bit }
+  }
+
+  bits
+}
+
+// Returns the symbols that are in gaps, counted from the opening's first. The last may be endless.
+fn gaps_of(pass: Pass, settings: Settings, pattern: [u8], bits: [u8]) -> List<(Int, Int?)> {
+  var soft = List.filled(2 * bits.size, i8(0))
+  report = demodulate(pass.record(bits), settings, pattern, edit soft)
+  report.gaps.map(gap => {
+    end = (gap.end + pattern.size) / pass.bits_per_symbol
+    (
+      (gap.start + pattern.size) / pass.bits_per_symbol,
+      if gap.end == report.bit_count { none } else { end },
+    )
+  })
+}
+
+type PatternSize = Int where 32 <= it <= 100
+type FadeLength = Int where 10 <= it <= 300
+type Delay = Int where -4 <= it <= 70
+
+test "a fade is crossed unless a copy has a symbol within 32 of its end" (
+  is_qpsk: Bool,
+  pattern_size: PatternSize,
+  fade_length: FadeLength,
+  delay: Delay,
+) {
+  back = 500 + fade_length
+  pass = pass_of(1 + Int(is_qpsk), [(500, back)])
+  pattern = random_bits(pattern_size * pass.bits_per_symbol, 7)
+  bits = sent(pass, pattern, back + 500, [back + delay])
+  end: Int? = if delay <= 32 { none } else { back }
+  expect gaps_of(pass, settings_for(pass), pattern, bits) == [(500, end)]
+}
+
+test "a copy before a short fade counts if its last symbol is within 32 of the fade's end" {
+  last = each(487, 488)
+  end: Int? = if last == 488 { none } else { 520 }
+  pass = pass_of(each(1, 2), [(500, 520)])
+  pattern = random_bits(32 * pass.bits_per_symbol, 7)
+  bits = sent(pass, pattern, 1000, [last - 31])
+  expect gaps_of(pass, settings_for(pass), pattern, bits) == [(500, end)]
+}
+
+test "the opening isn't another burst, however soon the signal comes back" {
+  pass = pass_of(each(1, 2), [(32, 52)])
+  pattern = random_bits(32 * pass.bits_per_symbol, 7)
+  expect gaps_of(pass, settings_for(pass), pattern, sent(pass, pattern, 1000, [])) == [(32, 52)]
+}
+
+test "fades before another burst are crossed, and its own aren't" {
+  pass = pass_of(each(1, 2), [(500, 600), (1500, 1700), (each(1760, 2200), 2400)])
+  pattern = random_bits(32 * pass.bits_per_symbol, 7)
+  bits = sent(pass, pattern, 4000, [1700])
+  expect gaps_of(pass, settings_for(pass), pattern, bits) == [(500, 600), (1500, none)]
+}
+
+test "a copy is another burst even if the carrier has drifted past the largest shift" {
+  pass = Pass { ..pass_of(each(1, 2), [(20_000, 20_100)]), frequency: 0.0, drift: 2e-6 }
+  pattern = random_bits(64 * pass.bits_per_symbol, 7)
+  settings = Settings { ..settings_for(pass), max_shift: 100.0 }
+  expect gaps_of(pass, settings, pattern, sent(pass, pattern, 21_000, [20_100])) == [(20_000, none)]
+}
+
+test "a copy is another burst even if lock is regained a quarter turn out in each symbol" {
+  pass = pass_of(2, [(500, 600)])
+  pattern = random_bits(64, 7)
+  var bits = sent(pass, pattern, 1500, [600])
+  first = Pass { ..pass, rolloff: 1.0, samples_per_symbol: 4.0 }
+  (before, after) = (first.record(bits), Pass { ..first, frequency: 0.263 }.record(bits))
+  settings = Settings { ..settings_for(first), sample_rate: 288_000.0, max_shift: 20_000.0 }
+  var soft = List.filled(3000, i8(0))
+  report = demodulate(before[..2400] + after[2400..], settings, pattern, edit soft)
+  expect report.gaps == [Gap { start: 936, end: report.bit_count }]
+}
+
+test "with frames, a fade is crossed whatever comes back" {
+  pass = pass_of(2, [(500, 600)])
+  pattern = random_bits(64, 7)
+  settings = Settings { ..settings_for(pass), frame_length: each(4096, 1 << 60) }
+  expect gaps_of(pass, settings, pattern, sent(pass, pattern, 1200, [600])) == [(500, 600)]
+}
