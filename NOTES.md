@@ -1,10 +1,7 @@
 # Notes
 
 ## Open questions
-- **Should the known pattern be written where there was no lock?** It's meant to go by place alone,
-  but rules 2 and 12 keep bits at zero if they had no lock, or if a copy showed them shifted or turned.
-  Those rules win, so a place that's in a gap stays zero. That can include a copy that counts, if it
-  found the bits astray or the signal was taken up again from it. A decoder won't find the pattern there.
+None.
 
 ## Rules that must always hold
 1. I get no bits unless the opening pattern clears my detection threshold.
@@ -12,7 +9,9 @@
 3. Bits keep their places in a recording with no samples missing: losing lock never shifts the bits
    that come after it. With frames, whole ones may be miscounted if the clock drifts by half a frame
    in a gap.
-4. Bits never come back confidently inverted or swapped after lock was lost.
+4. Bits never come back confidently inverted or swapped after lock was lost, unless the phase jumped.
+   A fade can cause such a jump, as when an echo nearly cancels the signal, and only a later copy that
+   counts checks for it. A burst with a preamble before its pattern may still be joined to the last.
 5. The bit count never exceeds my buffer's capacity, and nothing past that count is written.
 6. My samples are never changed.
 7. A call ends, and nothing in a recording can crash my process.
@@ -28,6 +27,9 @@
 13. With a frame length of 0, frames change no answer and cost no time.
 14. The known pattern setting changes no bit outside the pattern's places.
 15. With that setting off, it changes no answer and costs no time.
+16. With a frame length of 0, a signal that comes back from a gap with a copy of the pattern never
+    reaches me as part of the burst before. That's a copy that clears my threshold, and has a symbol
+    within 32 of where the bits would resume. The gap then runs to the end.
 
 ## Other rules
 - BPSK and Gray-coded QPSK, with root-raised-cosine pulses, are the only modulations.
@@ -47,6 +49,9 @@
   opening that are reported are still those of the whole pattern.
 - The whole pattern has to be in the recording, give or take about a symbol at each end.
 - A symbol is in the recording if its centre is no more than half a sample past the last one.
+- A copy that makes another burst is looked for at the carrier of the signal that came back, even past
+  the largest shift. It may lie before a short gap, but the opening itself is never one. It ends the
+  burst even if the signal that came with it couldn't have been placed.
 - If the recording ends without lock, the last gap's length comes from the last known symbol rate,
   so it may be off by a few symbols.
 - At a gap's edges, doubtful symbols are given up. Beside interference that's much stronger than the
@@ -77,5 +82,5 @@
   eight times the pattern's length. For shorter ones, README.md's figures will do.
 - The pattern's places are the bits just before each multiple of the frame length but 0, as many as the
   pattern has. With the known pattern on, each that's written and isn't in a gap gets its bit of the
-  pattern, as 127 or -127, whether or not that frame's copy counts.
+  pattern, as 127 or -127, whether or not that frame's copy counts. Those in a gap stay zero.
 - The known pattern changes no report and no refusal. With a frame length of 0, it does nothing.

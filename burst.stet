@@ -10,6 +10,7 @@ import ./demod/filter { Filter, Sample }
 import ./demod/follow { Receiver }
 import ./demod/frames
 import ./demod/ledger { Counted, Frames }
+import ./demod/lookout { Lookout }
 import ./demod/mismatch
 import ./demod/output { Gap }
 import ./demod/payload
@@ -62,6 +63,7 @@ pub data Report {
 // to the end of the recording. The pattern has a byte for each bit. A confidence is positive for a
 // 1, negative for a 0, and zero without lock. With a frame length, the pattern's later copies check
 // the bits and take the signal up again, and each frame's payload begins at a multiple of it.
+// Without one, a signal that comes back with a copy is another burst, and is left in the last gap.
 // With `known_pattern` too, the pattern's own bits are written in its places, except in a gap.
 export fn demodulate(
   samples: [Sample],
@@ -149,11 +151,19 @@ export fn demodulate(
     }
   }
 
-  // With a frame length of 0, the bits are just those that follow the opening, and none is listed.
+  // With a frame length of 0, the bits are just those that follow the opening, up to any signal
+  // that comes back with a copy of the caller's pattern. No copy is listed.
   claim if succeeds
       and settings.frame_length == 0
       and find_burst(samples, settings, pattern) returns burst {
-    plain = payload.receive(burst.receiver, burst.anchor, burst.pattern.size)
+    lookout = Lookout {
+      pattern: burst.pattern,
+      threshold: settings.threshold,
+      max_frequency: settings.max_frequency(),
+      opened: burst.fit.time,
+    }
+
+    plain = payload.receive(burst.receiver, burst.anchor, burst.pattern.size, lookout)
     result.copies.is_empty()
       and result.bit_count + result.bits_left_out == plain.bit_count
       and output.is_laid_out(plain.stretches, soft[..result.bit_count])
@@ -249,18 +259,24 @@ fn Burst.receive(self, settings: Settings) -> Frames {
   proved require @receiver.modulation == settings.modulation
     and search.is_measured(@receiver.samples, @receiver.filter, @pattern, @fit)
     and @fit.score >= settings.threshold
-  proved require @pattern.size >= 1
-    and F64(@pattern.size) * @receiver.filter.samples_per_symbol <= scan.longest_pattern
+  proved require scan.can_scan(@receiver.filter, @pattern)
 
-  // Without frames, or with one that's longer than any recording, there's no later copy to use.
-  frame_size = FrameSize.of(settings.frame_length / settings.modulation.bits_per_symbol) else {
-    received = payload.receive(@receiver, @anchor, @pattern.size)
-    copies: List<Counted> = if settings.frame_length == 0 {
-      []
-    } else {
-      [Counted { payload_bit: 0, fit: @fit }]
+  if settings.frame_length == 0 {
+    lookout = Lookout {
+      pattern: @pattern,
+      threshold: settings.threshold,
+      max_frequency: settings.max_frequency(),
+      opened: @fit.time,
     }
 
+    received = payload.receive(@receiver, @anchor, @pattern.size, lookout)
+    return Frames { stretches: received.stretches, bit_count: received.bit_count, copies: [] }
+  }
+
+  // With a frame that's longer than any recording, there's no later copy to use.
+  frame_size = FrameSize.of(settings.frame_length / settings.modulation.bits_per_symbol) else {
+    received = payload.receive(@receiver, @anchor, @pattern.size, none)
+    copies: List<Counted> = [Counted { payload_bit: 0, fit: @fit }]
     return Frames { stretches: received.stretches, bit_count: received.bit_count, copies }
   }
 

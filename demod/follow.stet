@@ -38,7 +38,7 @@ pub type Symbol = Int where -(1 << 53) <= it <= 1 << 53
 pub type Run {
   pub readonly modulation: Modulation,
   pub readonly first: Symbol,
-  pub readonly start: ProofOnly<SaneLock>,  // The lock that it was followed from.
+  pub readonly start: SaneLock,  // The lock that it was followed from.
   pub readonly direction: Direction,
   pub readonly count: Size = 0,
   pub readonly bits: List<Confidence> = [],
@@ -95,7 +95,7 @@ pub fn Receiver.follow(
   claim Run.finish called
   claim before Run.extend(_, _, _, _, _, _) { Run.finish never called }
 
-  var run = Run { modulation: @modulation, first, start: proof_only(start), direction, lock: start }
+  var run = Run { modulation: @modulation, first, start, direction, lock: start }
   var lock: Lock = copy start, scratch = Scratch {}
   var symbols = List<Complex>(), against_noise = List<F64>(), against_spin = List<F64>()
   var presence = Tally.new(@modulation.toll, start)

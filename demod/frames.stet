@@ -23,8 +23,7 @@ spec fn Next.is_good(self, receiver: Receiver, framing: Framing) -> Bool {
 
 pub fn receive(receiver: Receiver, framing: Framing, opening: Fit, anchor: Anchor) -> Frames {
   proved require framing.modulation == receiver.modulation and framing.accepts(receiver, opening)
-  proved require framing.pattern.size >= 1
-    and F64(framing.pattern.size) * receiver.filter.samples_per_symbol <= scan.longest_pattern
+  proved require scan.can_scan(receiver.filter, framing.pattern)
 
   // Every copy that counts clears the threshold, and has a frame of its own. The opening is first.
   claim every counted in result.copies { framing.accepts(receiver, counted.fit) }

@@ -4,8 +4,10 @@ import ./anchor { Anchor }
 import ./chain { Link }
 import ./follow { Receiver }
 import ./lock { Lock }
+import ./lookout { Lookout }
 import ./output { Stretch }
-import ./trail { Trail, all_came_from }
+import ./scan
+import ./trail { Trail, all_came_from, none_is_new }
 
 pub data Payload {
   stretches: List<Stretch>,
@@ -17,8 +19,15 @@ pub data Payload {
   links: ProofOnly<List<Link>>,
 }
 
-pub fn receive(receiver: Receiver, anchor: Anchor, pattern_size: Size) -> Payload {
+// With a lookout, the bits end where another burst begins.
+pub fn receive(
+  receiver: Receiver,
+  anchor: Anchor,
+  pattern_size: Size,
+  lookout: Lookout?,
+) -> Payload {
   require pattern_size <= 1 << 48
+  proved require if lookout is some(watch) { scan.can_scan(receiver.filter, watch.pattern) }
 
   // Stretches are in order and don't overlap. They hold whole symbols, and lie within the count.
   claim output.are_in_order(result.stretches)
@@ -43,9 +52,12 @@ pub fn receive(receiver: Receiver, anchor: Anchor, pattern_size: Size) -> Payloa
       and chain.is_turned(result.stretches[at].bits, link.run.bits, receiver.modulation, link.turns)
   }
 
+  // No stretch after a gap begins with a copy of the pattern.
+  claim if lookout is some(watch) { none_is_new(receiver, watch, result.links[1..]) }
+
   modulation = receiver.modulation
   var trail = Trail.new(receiver, anchor, pattern_size)
-  trail.advance(receiver, receiver.end_time())
+  trail.advance(receiver, receiver.end_time(), lookout)
 
   width = modulation.bits_per_symbol
   Payload {

@@ -17,10 +17,14 @@ const band_width = 0.125
 // The `count` points of a block's grid that give guesses, and how many points the pattern covers.
 data Points { first: Size, count: Size, window: Size }
 
-type Shift = Int where -(1 << 48) <= it <= 1 << 48
+type Shift = Int where -(1 << 49) <= it <= 1 << 49
 
 // No recording that fits in memory could hold a pattern of more samples than this.
-pub const longest_pattern = 6e14
+const longest_pattern = 6e14
+
+pub spec fn can_scan(filter: Filter, pattern: [Complex]) -> Bool {
+  pattern.size >= 1 and F64(pattern.size) * filter.samples_per_symbol <= longest_pattern
+}
 
 pub type Scanner {
   samples_per_symbol: F64,
@@ -53,8 +57,14 @@ pub type Scanner {
   claim @points.first + @points.count + @points.window <= @grid.size
   claim every band in @bands { band.size > 0 }
 
-pub fn Scanner.new(filter: Filter, pattern: [Complex], max_frequency: F64) -> Scanner {
-  require pattern.size >= 1, F64(pattern.size) * filter.samples_per_symbol <= longest_pattern
+// It tries the frequencies up to `max_frequency` to each side of `centre`.
+pub fn Scanner.new(
+  filter: Filter,
+  pattern: [Complex],
+  max_frequency: F64,
+  centre: F64 = 0.0,
+) -> Scanner {
+  proved require can_scan(filter, pattern)
 
   samples_per_symbol = filter.samples_per_symbol
   margin = round_up(filter.reach * samples_per_symbol)
@@ -76,7 +86,7 @@ pub fn Scanner.new(filter: Filter, pattern: [Complex], max_frequency: F64) -> Sc
     margin,
     hop,
     points: points_of(block_size, grid_fft.size, margin, hop, pattern.size, samples_per_symbol),
-    bands: bands_of(max_frequency, block_size, block_symbols, pattern.size),
+    bands: bands_of(centre, max_frequency, block_size, block_symbols, pattern.size),
     pulse_response: List.filled_by(2 * edge + 1, index => {
       Complex { re: pulse_gain(F64(index - edge) / block_symbols, filter.rolloff), im: 0.0 }
     }),
@@ -163,6 +173,7 @@ fn pulse_gain(frequency: F64, rolloff: F64) -> F64 {
 
 // Shifts are so close that any carrier is within a quarter of a turn of one, over the pattern.
 fn bands_of(
+  centre: F64,
   max_frequency: F64,
   block_size: Size,
   block_symbols: F64,
@@ -177,7 +188,8 @@ fn bands_of(
 
   // Shifts wrap around the spectrum, so there's nothing new past its size.
   steps = (max_frequency * block_symbols / F64(step)).round().to_int_clamped(0, block_size / step)
-  shifts: List<Shift> = List.filled_by(2 * steps + 1, index => (index - steps) * step)
+  middle = (centre * block_symbols).round().to_int_clamped(-block_size, block_size)
+  shifts: List<Shift> = List.filled_by(2 * steps + 1, index => middle + (index - steps) * step)
   shifts.chunks(whole((band_width * block_symbols / F64(step)).ceil())).map(band => copy band)
 }
 

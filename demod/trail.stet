@@ -5,7 +5,9 @@ import ./anchor { Anchor }
 import ./chain { Chain, Link, Place }
 import ./follow { Receiver }
 import ./lock { Lock }
+import ./lookout { Lookout }
 import ./regain { Progress }
+import ./scan
 
 // Its symbols are numbered from the copy's first.
 pub type Trail {
@@ -28,6 +30,18 @@ pub spec fn Trail.is_of(self, receiver: Receiver) -> Bool {
     and (@waiting is not some(later) or all_came_from(receiver, later.links))
 }
 
+// None of the runs begins with a copy of the pattern.
+pub spec fn none_is_new(receiver: Receiver, lookout: Lookout, links: [Link]) -> Bool {
+  every link in links { not lookout.sees_copy(receiver, link.run) }
+}
+
+// None of its runs after the first is another burst.
+pub spec fn Trail.is_one_burst(self, receiver: Receiver, lookout: Lookout) -> Bool {
+  @trusted.links.size >= 1
+    and none_is_new(receiver, lookout, @trusted.links[1..])
+    and (@waiting is not some(later) or none_is_new(receiver, lookout, later.links))
+}
+
 // Follows the first run, from the pattern's end.
 pub fn Trail.new(receiver: Receiver, anchor: Anchor, pattern_size: Size) -> Trail {
   require pattern_size <= 1 << 48
@@ -39,12 +53,18 @@ pub fn Trail.new(receiver: Receiver, anchor: Anchor, pattern_size: Size) -> Trai
 }
 
 // Follows each run that's found before the time `until`, all the way to its end. Doing that in
-// several steps gives the same runs as doing it in one.
-pub fn Trail.advance(edit self, receiver: Receiver, until: F64) {
+// several steps gives the same runs as doing it in one. With a lookout, it stops at a run that's
+// another burst, and the trail then mustn't be advanced again.
+pub fn Trail.advance(edit self, receiver: Receiver, until: F64, lookout: Lookout? = none) {
   proved require @is_of(receiver)
+  proved require if lookout is some(watch) {
+    scan.can_scan(receiver.filter, watch.pattern) and @is_one_burst(receiver, watch)
+  }
 
   claim terminates
   claim @is_of(receiver) and @trusted.start == (old @trusted).start
+
+  claim if lookout is some(watch) { @is_one_burst(receiver, watch) }
 
   // The runs that were trusted stay as they were.
   spec kept = (old @trusted).links
@@ -56,11 +76,16 @@ pub fn Trail.advance(edit self, receiver: Receiver, until: F64) {
 
   loop {
     invariant @is_of(receiver) and @trusted.start == (old @trusted).start
+    invariant if lookout is some(watch) { @is_one_burst(receiver, watch) }
     decreases regain.quarters_left(@progress.floor)
 
     spec searched = @progress.floor
     run = regain.next_run(receiver, @trusted.lock, edit @progress, until) else return
     proof regain.half_a_symbol_counts(searched, @progress.floor)
+
+    // This comes before any tie is tried, since a later run of that burst might be tied without it.
+    if lookout is some(watch) and watch.sees_copy(receiver, run) { return }
+
     latest = join(@waiting.take(), Chain.of_run(run))
     if @trusted.lead_of(latest) is some(lead) {
       @trusted.append(latest, lead)

@@ -339,12 +339,14 @@ test "a carrier that jumps by a quarter of the symbol rate is taken up, though l
   expect got.payloads(sent) == "w0wwww" and got.counted() == [0, 1, 2, 3, 4, 5]
 }
 
-test "snatches of signal after a fade are placed together, as they are without frames" {
+test "snatches of signal after a fade are placed together, as they are with no later copy" {
   fades = List.filled_by(9, index => (1600 + 400 * index, 1830 + 400 * index))
   pass = Pass { samples_per_symbol: 2.0, fades: [(72, 1430)] + fades }
   sent = List.filled_by(80, frame => opening + random_bits(64, frame + 100)).join([])
   samples = pass.record(sent)
-  plain = receive(samples, Settings { ..settings_for(pass), frame_length: 0 })
+
+  // With a frame length of 0, each snatch would be another burst.
+  plain = receive(samples, Settings { ..settings_for(pass), frame_length: 1 << 60 })
   expect plain.report.gaps.size == 10
   expect receive(samples, Settings { ..settings_for(pass), frame_length: 128 }).soft == plain.soft
 }

@@ -32,8 +32,9 @@ static void append_samples(Stream *stream, burst_SampleSlice more) {
 }
 
 // Tells whether all of the second burst, which begins at the sample `start`, is in the last gap, and a call with
-// the samples from that gap on receives it.
-static bool is_left_for_another_call(Stream both, const Received *got, const Stream *second, double start) {
+// the samples from that gap on opens it. Counts the bits of that call.
+static bool is_left_for_another_call(Stream both, const Received *got, const Stream *second, double start,
+                                     Outcome *outcome) {
   if (!got->report.gaps.size) return false;
   burst_Gap gap = got->report.gaps.data[got->report.gaps.size - 1];
   double samples_per_bit = both.pass.samples_per_symbol / both.pass.bits_per_symbol;
@@ -42,13 +43,14 @@ static bool is_left_for_another_call(Stream both, const Received *got, const Str
 
   both.samples = (burst_SampleSlice){both.samples.data + from, both.samples.size - from};
   Received again = receive_burst(&both);
-  bool is_received = fabs(from + again.report.opening.start - start) < 2 && are_whole(second, &again, 0, 0, 0);
+  bool is_opened = again.is_ok && fabs(from + again.report.opening.start - start) < 2;
+  if (is_opened) add_received(outcome, second, &again);
   free_received(&again);
-  return is_received;
+  return is_opened;
 }
 
 static void test_two_bursts(int bits_per_symbol, double snr_db) {
-  Outcome outcome = {0};
+  Outcome outcome = {0}, later = {0};
   int parted = 0;
   for (int run = 0; run < 200; run++) {
     Stream first = usual_burst(bits_per_symbol, snr_db, 5000), second = usual_burst(bits_per_symbol, snr_db, 5000);
@@ -60,13 +62,14 @@ static void test_two_bursts(int bits_per_symbol, double snr_db) {
 
     Received got = receive_with(&first, 0, 0.75, 3 * first.frame_length);
     add_received(&outcome, &first, &got);
-    parted += is_left_for_another_call(first, &got, &second, start);
+    parted += is_left_for_another_call(first, &got, &second, start, &later);
     free_received(&got);
     free_stream(&first), free_stream(&second);
   }
 
   printf("Two bursts of %d-bit symbols at %.0f dB: %d of 200 parted\n", bits_per_symbol, snr_db, parted);
   EXPECT(parted >= 199 && outcome.garbled == 0 && outcome.zeros < 0.01 * outcome.bits);
+  EXPECT(later.garbled == 0 && later.zeros < 0.01 * later.bits && later.errors < 0.025 * later.bits);
 }
 
 static void test_one_burst_with_a_fade(int bits_per_symbol, double snr_db) {

@@ -1,0 +1,53 @@
+// Tells a signal that has come back after a fade from one that's another burst. A new burst's clock
+// and phase may happen to fit the old ones, so only its copy of the pattern can show that.
+
+import ./complex { Complex }
+import ./follow { Receiver, Run }
+import ./scan { Scanner }
+import ./search
+
+// What a copy of the pattern is, and when the opening began, which isn't one.
+pub data Lookout { pattern: List<Complex>, threshold: F64, max_frequency: F64, opened: F64 }
+
+// A copy has to have a symbol within this many of a run's first.
+const reach = 32.0
+
+// Tells whether a run that was regained begins with a copy of the pattern.
+pub fn Lookout.sees_copy(self, receiver: Receiver, run: Run) -> Bool {
+  proved require scan.can_scan(receiver.filter, @pattern)
+
+  // The copy is at the run's own carrier, wherever that has drifted to. But lock can also hold on
+  // one that's an ambiguity out in each symbol.
+  start = run.start.strobes(F64(run.first))
+  step = receiver.modulation.ambiguity()
+  @is_copy_near(receiver, start.first, start.frequency)
+    or [start.frequency - step, start.frequency + step].any(alias => {
+      alias.abs() <= @max_frequency + @slack() and @is_copy_near(receiver, start.first, alias)
+    })
+}
+
+// How far a copy's frequency may be from a run's, which is one turn over the pattern.
+fn Lookout.slack(self) -> F64 { 1.0 / F64(@pattern.size) }
+
+fn Lookout.is_copy_near(self, receiver: Receiver, time: F64, frequency: F64) -> Bool {
+  proved require scan.can_scan(receiver.filter, @pattern)
+
+  // These are the times at which it may begin, with half a symbol for rounding.
+  length = F64(@pattern.size - 1)
+  from = max(time - reach - length, @opened + length + 1.0) - 0.5
+  until = time + reach + 0.5
+
+  // The search begins a symbol early, and may end with a better copy that's too late.
+  var scanner = Scanner.new(receiver.filter, @pattern, @slack(), frequency)
+  found = search.find_between(
+    edit scanner,
+    receiver.samples,
+    receiver.filter,
+    @pattern,
+    @threshold,
+    from + 1.0,
+    until + 0.5,
+  )
+
+  found is some(fit) and from <= fit.time <= until
+}
