@@ -151,6 +151,35 @@ static void test_no_noise(double max_shift) {
   EXPECT(outcome.bits == 100 * 2000 && outcome.zeros + outcome.errors == 0);
 }
 
+// Whatever else is in the recording, a burst that opens when the search only just reaches its carrier opens in
+// any wider one. A tone may be anywhere, even at the edge of the signal's band.
+static void test_any_wider_search(int runs) {
+  Outcome outcome = {0};
+  int narrow = 0, wide = 0;
+  for (int run = 0; run < runs; run++) {
+    Stream burst = usual_burst(1 + run % 2, run % 3 ? between(6, 70) : INFINITY, 50);
+    Pass *pass = &burst.pass;
+    pass->rolloff = (1 + run * 5 / runs) / 5.0;
+    pass->samples_per_symbol = (1.1 + pass->rolloff) * pow(8, uniform());
+    pass->frequency = between(-0.05, 0.05);
+    pass->delay /= 3;
+    transmit(&burst);
+    for (int tone = 0; tone < run / 2 % 3; tone++) {
+      double past_band = (1 + pass->rolloff) / 2 - 0.02 + 2 * pow(uniform(), 3);
+      add_tone(&burst, pass->frequency + (uniform() < 0.5 ? past_band : -past_band), between(0, 40));
+    }
+
+    if (opens_within(&burst, fabs(pass->frequency) + 0.01, &outcome)) {
+      narrow++;
+      wide += opens_within(&burst, 0.06 * pow(10 * pass->samples_per_symbol, uniform()), &outcome);
+    }
+    free_stream(&burst);
+  }
+
+  printf("Any wider search: %d of the %d that a narrow one opened\n", wide, narrow);
+  EXPECT(wide == narrow && narrow > 0.8 * runs);
+}
+
 // The argument picks a part. The parts can run side by side.
 int main(int argc, char **argv) {
   EXPECT(argc == 2);
@@ -167,5 +196,6 @@ int main(int argc, char **argv) {
     test_tone(10000, 0, 20);
     test_no_noise(500);
     test_no_noise(4000);
+    test_any_wider_search(3000);
   }
 }
