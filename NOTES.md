@@ -30,6 +30,8 @@ None.
 16. With a frame length of 0, a signal that comes back from a gap with a copy of the pattern never
     reaches me as part of the burst before. That's a copy that clears my threshold, and has a symbol
     within 32 of where the bits would resume. The gap then runs to the end.
+17. A pattern that clears my threshold within the largest shift opens the burst, however wide that
+    is. README.md gives the limits: a huge sample, and a very strong tone at the band's edge.
 
 ## Other rules
 - BPSK and Gray-coded QPSK, with root-raised-cosine pulses, are the only modulations.
@@ -40,8 +42,10 @@ None.
   jumps, and README.md keeps its warning.
 - These stay as limits in README.md: a leftover tone, data with 2% ones, a huge sample, a jump in
   phase or in the symbol rate, a very short fade and a partly faded pattern.
-- The first place that clears the threshold opens the burst, unless a better one overlaps it. Later
-  copies of the pattern are returned as ordinary bits, unless the known pattern is written over them.
+- The first place that clears the threshold opens the burst, unless a better one overlaps it. Better
+  means a higher score, or a stronger signal if their shifts are over half the symbol rate apart.
+- Later copies of the pattern are returned as ordinary bits, unless they begin another burst or the
+  known pattern is written over them.
 - If that place fits much better as offset QPSK or at another symbol rate, the call is refused, and
   no later copy of the pattern is tried. Once in a few hundred, so is a pattern that partly faded.
 - If the signal faded during the pattern, lock starts from the best unbroken part of it. Of a long

@@ -11,7 +11,7 @@ import ./filter { Filter, Sample, SamplesPerSymbol, whole }
 // as there's nothing there but the filters' ringing, so a guess is never trusted by itself.
 pub data Guess { time: F64, frequency: F64, score: F64 }
 
-// The matched filter's power hardly changes over this much frequency, so it's worked out just once.
+// Shifts are tried in bands this wide, whose matched filters mostly pass the same frequencies.
 const band_width = 0.125
 
 // The `count` points of a block's grid that give guesses, and how many points the pattern covers.
@@ -47,6 +47,9 @@ pub type Scanner {
   // The bins around 0 of the matched filter, and of the filter that's matched to the whole pattern.
   pulse_response: List<Complex>,
   pattern_response: List<Complex>,
+
+  // Those that the matched filter passes at every shift of a band, around the band's middle.
+  shared_response: List<Complex>,
 
   block_fft: Fft,
   spectrum: List<Complex>,
@@ -87,12 +90,11 @@ pub fn Scanner.new(
     hop,
     points: points_of(block_size, grid_fft.size, margin, hop, pattern.size, samples_per_symbol),
     bands: bands_of(centre, max_frequency, block_size, block_symbols, pattern.size),
-    pulse_response: List.filled_by(2 * edge + 1, index => {
-      Complex { re: pulse_gain(F64(index - edge) / block_symbols, filter.rolloff), im: 0.0 }
-    }),
+    pulse_response: response_of(filter.rolloff, edge, block_symbols, 0.0),
     pattern_response: List.filled_by(2 * edge + 1, index => {
       spectrum[(index - edge).floor_mod(block_size)].conj() / samples_per_symbol
     }),
+    shared_response: response_of(filter.rolloff, edge, block_symbols, band_width / 2.0),
     block_fft,
     spectrum,
     grid: List.filled(grid_fft.size, complex.zero),
@@ -165,10 +167,15 @@ fn waveform(shape: Filter, pattern: [Complex], size: Size) -> List<Complex> {
   wave
 }
 
-// Returns the matched filter's gain at a frequency in its passband.
-fn pulse_gain(frequency: F64, rolloff: F64) -> F64 {
-  past_flat = frequency.abs() - (1.0 - rolloff) / 2.0
-  if past_flat <= 0.0 { 1.0 } else { (pi / 2.0 * past_flat / rolloff).cos() }
+// Returns the least gain that the matched filter has in each bin up to `edge` to each side, if it's
+// shifted by any frequency up to `spread`.
+fn response_of(rolloff: F64, edge: Size, block_symbols: F64, spread: F64) -> List<Complex> {
+  require edge <= 1 << 52
+
+  List.filled_by(2 * edge + 1, index => {
+    past_flat = F64(index - edge).abs() / block_symbols + spread - (1.0 - rolloff) / 2.0
+    Complex { re: (pi / 2.0 * (past_flat / rolloff).clamp(0.0, 1.0)).cos(), im: 0.0 }
+  })
 }
 
 // Shifts are so close that any carrier is within a quarter of a turn of one, over the pattern.
@@ -190,11 +197,13 @@ fn bands_of(
   steps = (max_frequency * block_symbols / F64(step)).round().to_int_clamped(0, block_size / step)
   middle = (centre * block_symbols).round().to_int_clamped(-block_size, block_size)
   shifts: List<Shift> = List.filled_by(2 * steps + 1, index => middle + (index - steps) * step)
-  shifts.chunks(whole((band_width * block_symbols / F64(step)).ceil())).map(band => copy band)
+  to_each_side = whole((band_width / 2.0 * block_symbols / F64(step)).floor())
+  shifts.chunks(2 * to_each_side + 1).map(band => copy band)
 }
 
-// Returns the best guess for each time on the grid, in the `hop` samples from `start` on.
-pub fn Scanner.scan(edit self, samples: [Sample], start: Int) -> List<Guess> {
+// Returns the guesses that score `least` or more in the `hop` samples from `start` on, in order of
+// time. Each is a peak in its own band, so that nothing at a far frequency can hide it.
+pub fn Scanner.scan(edit self, samples: [Sample], start: Int, least: F64) -> List<Guess> {
   require -(1 << 55) <= start <= 1 << 55
 
   origin = start - @margin
@@ -203,27 +212,55 @@ pub fn Scanner.scan(edit self, samples: [Sample], start: Int) -> List<Guess> {
 
   samples_per_point = F64(@spectrum.size) / F64(@grid.size)
   (first, count, window) = (@points.first, @points.count, @points.window)
-  var guesses = List.filled_by(count, index => {
-    time = (F64(origin) + F64(first + index) * samples_per_point) / @samples_per_symbol
-    Guess { time, frequency: 0.0, score: 0.0 }
-  })
-
-  // Scores stay squared until the end.
+  var peaks = List<Guess>()
   for band in @bands {
-    apply(@spectrum, band[band.size / 2], @pulse_response, edit @grid_fft, edit @grid)
-    scales = scales_of(@grid[first..first + count + window], window, @pattern_size)
+    var best = List.filled_by(count, index => {
+      time = (F64(origin) + F64(first + index) * samples_per_point) / @samples_per_symbol
+      Guess { time, frequency: 0.0, score: 0.0 }
+    })
+
+    // Beside a tone or silence, the power that the matched filter passes can differ hugely from one
+    // shift to the next. So the power that a band shares is only used to rule shifts out.
+    apply(@spectrum, band[band.size / 2], @shared_response, edit @grid_fft, edit @grid)
+    most_scales = scales_of(@grid[first..first + count + window], window, @pattern_size)
     for shift in band {
       apply(@spectrum, shift, @pattern_response, edit @grid_fft, edit @grid)
+      if not may_reach(@grid[first..first + count], most_scales, least) { continue }
+
+      powers = @grid[first..first + count].map(value => value.power())
+      apply(@spectrum, shift, @pulse_response, edit @grid_fft, edit @grid)
+      scales = scales_of(@grid[first..first + count + window], window, @pattern_size)
       frequency = F64(shift) / @block_symbols
-      for index, edit guess in guesses {
-        score = @grid[first + index].power() * scales[index]
+      for index, edit guess in best {
+        score = (powers[index] * scales[index]).sqrt()
         if score > guess.score { (guess.score, guess.frequency) = (score, frequency) }
       }
     }
+
+    for index, guess in best {
+      if guess.score >= least and is_peak(best, index) { peaks.push(guess) }
+    }
   }
 
-  for edit guess in guesses { guess.score = guess.score.sqrt() }
-  guesses
+  peaks.sort_by(guess => guess.time)
+  peaks
+}
+
+fn may_reach(correlations: [Complex], scales: [F64], score: F64) -> Bool {
+  require scales.size == correlations.size
+
+  for index, correlation in correlations {
+    if correlation.power() * scales[index] >= score * score { return true }
+  }
+
+  false
+}
+
+fn is_peak(guesses: [Guess], index: Size) -> Bool {
+  require index < guesses.size
+
+  around = guesses[max(index - 1, 0)..min(index + 2, guesses.size)]
+  around.all(guess => guess.score <= guesses[index].score)
 }
 
 // Shifts a block, filters it, and leaves it in `grid`. It's left conjugated, which saves having an

@@ -12,7 +12,7 @@ test "the best guess inside the recording is near the pattern, and scores about 
   bits = random_bits(160, 2)
   pattern = Modulation.qpsk.symbols(bits[..64])
   var scanner = Scanner.new(Filter.new(pass.samples_per_symbol, pass.rolloff), pattern, 0.3)
-  guesses = scanner.scan(pass.record(bits), 0).filter(guess => guess.time < 100.0)
+  guesses = scanner.scan(pass.record(bits), 0, 0.0).filter(guess => guess.time < 100.0)
   best = guesses.max_by(guess => guess.score) else panic("no guesses")
   expect best.time.is_near(pass.delay, 0.26)
   expect best.frequency.is_near(pass.frequency, 0.008)
@@ -21,7 +21,7 @@ test "the best guess inside the recording is near the pattern, and scores about 
 
 test "one block's guesses go on where the last one's ended" {
   var scanner = Scanner.new(Filter.new(3.37, 0.5), Modulation.bpsk.symbols(random_bits(16, 1)), 0.0)
-  guesses = scanner.scan([], 0) + scanner.scan([], scanner.hop)
+  guesses = scanner.scan([], 0, 0.0) + scanner.scan([], scanner.hop, 0.0)
   for index in 1..guesses.size { expect guesses[index].time - guesses[index - 1].time < 1.0 }
   expect guesses.all(guess => guess.score == 0.0)
 }

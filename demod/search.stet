@@ -54,23 +54,27 @@ pub fn find_between(
 
   // A slightly wrong symbol rate mustn't hide a pattern that ends with the recording.
   latest = F64(samples.size) / filter.samples_per_symbol - F64(pattern.size - 1) + 0.5
-  var found: Fit? = none
+  var found: Fit? = none, settled_by = until
 
   // A peak at the first sample needs a guess before it.
   first = (from * filter.samples_per_symbol).to_int_clamped(0, samples.size)
   var start = first - whole(filter.samples_per_symbol.ceil())
-  while start < samples.size {
-    guesses = scanner.scan(samples, start)
-    for index, guess in guesses {
-      // A pattern that repeats part of itself also fits a little early, so a better fit that
-      // overlaps this one replaces it.
-      settled_by = if found is some(fit) { fit.time + F64(pattern.size - 1) } else { until }
+  while start < samples.size and F64(start) / filter.samples_per_symbol <= settled_by {
+    for guess in scanner.scan(samples, start, grid_loss * threshold) {
       if guess.time > settled_by or guess.time > latest { return found }
-      if guess.score < grid_loss * threshold or not is_peak(guesses, index) { continue }
+
+      // Where there's little noise, most guesses are ringing, which one exact score shows. The bar
+      // is low, since a tone beside the signal makes the score fall steeply around its peak.
+      rough = fit_at(samples, filter, pattern, guess.time, guess.frequency)
+      if rough.score < grid_loss * grid_loss * threshold { continue }
 
       closest = refine(samples, filter, pattern, guess)
-      is_better = found is not some(earlier) or closest.score > earlier.score
-      if closest.score >= threshold and is_better { found = closest }
+      is_better = found is not some(earlier) or closest.beats(earlier)
+      if closest.score >= threshold and is_better {
+        // A pattern that repeats part of itself also fits a little early, so a better fit that
+        // overlaps this one replaces it.
+        (found, settled_by) = (closest, closest.time + F64(pattern.size - 1))
+      }
     }
 
     start += scanner.hop
@@ -79,11 +83,12 @@ pub fn find_between(
   found
 }
 
-fn is_peak(guesses: [Guess], index: Size) -> Bool {
-  require index < guesses.size
-
-  around = guesses[max(index - 1, 0)..min(index + 2, guesses.size)]
-  around.all(guess => guess.score <= guesses[index].score)
+// A signal's edge, seen from a whole symbol rate away, is a faint copy of it. That may score
+// higher, if a tone is beside the other edge. So of two fits that are far apart, the stronger is
+// better.
+fn Fit.beats(self, other: Fit) -> Bool {
+  is_far = (@frequency - other.frequency).abs() > 0.5
+  if is_far { @amplitude > other.amplitude } else { @score > other.score }
 }
 
 // Climbs from a guess to the best fit near it, in ever smaller steps.

@@ -63,3 +63,16 @@ test "a search between two times finds only a copy that begins there" {
   found = find_between(edit scanner, samples, filter, pattern, 0.8, each(44.0, 1072.0), 1073.0)
   expect found is some(fit) and fit.time.is_near(Pass {}.delay + 1032.0, 0.1)
 }
+
+test "a signal isn't found at its image a symbol rate away, though a tone spoils its own score" {
+  pass = Pass { rolloff: 1.0, frequency: 0.0, snr_db: 40.0 }
+  var samples = pass.record(opening + random_bits(40, 1))
+  for index, edit sample in samples {
+    tone = complex.unit(0.98 * F64(index) / 4.0) * 20.0
+    sample = Sample { re: sample.re + F32(tone.re), im: sample.im + F32(tone.im) }
+  }
+
+  fit = find(samples, Filter.new(4.0, 1.0), Modulation.qpsk.symbols(opening), 1.5, 0.75)
+    else panic("not found")
+  expect fit.time.is_near(pass.delay, 0.3) and fit.frequency.is_near(0.0, 0.01)
+}
