@@ -19,6 +19,7 @@ typedef struct {
   long fade_start, fade_end;  // The signal is gone for these symbols.
   bool has_agc;               // If so, the noise rises in a fade to keep the power steady.
   double swell_db, swell_period;  // The signal's strength swings by this much to each side.
+  double swell_phase;             // It's strongest at the first symbol if this is 0.
   double rise_db, rise_time;      // It starts this much weaker, and takes this long to rise.
 } Pass;
 
@@ -91,7 +92,9 @@ static inline burst_SampleSlice record(const Pass *pass, const uint8_t *bits, lo
     if (pass->jitter) walk += pass->jitter / sqrt(pass->samples_per_symbol) * normal();
     double angle = 2 * M_PI * (pass->phase + pass->frequency * time + pass->drift * time * time / 2 + walk);
     double gain = 1 / sqrt(width);
-    if (pass->swell_db) gain *= pow(10, pass->swell_db / 20 * cos(2 * M_PI * time / pass->swell_period));
+    if (pass->swell_db) {
+      gain *= pow(10, pass->swell_db / 20 * cos(2 * M_PI * (time / pass->swell_period + pass->swell_phase)));
+    }
     if (pass->rise_db) gain *= pow(10, pass->rise_db / 20 * fmin(time / pass->rise_time - 1, 0));
     bool is_faded = place >= pass->fade_start - 0.5 && place < pass->fade_end - 0.5;
     double noise = sqrt(pass->samples_per_symbol / 2 * (1 / snr + (is_faded && pass->has_agc)));

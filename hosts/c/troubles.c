@@ -180,6 +180,49 @@ static void test_any_wider_search(int runs) {
   EXPECT(wide == narrow && narrow > 0.8 * runs);
 }
 
+// 20,480 symbols that swing between 10 and 20 dB.
+static Stream swinging_stream(int bits_per_symbol, double period) {
+  Stream stream = usual_stream(bits_per_symbol, 15, 10 * bits_per_symbol, 2048);
+  stream.pass.swell_db = 5, stream.pass.swell_period = period, stream.pass.swell_phase = uniform();
+  return stream;
+}
+
+static void test_swing(int bits_per_symbol, double period) {
+  Outcome outcomes[2] = {0};
+  for (int run = 0; run < 100; run++) {
+    Stream stream = swinging_stream(bits_per_symbol, period);
+    transmit(&stream);
+    for (int has_frames = 0; has_frames < 2; has_frames++) {
+      Received got = receive_with(&stream, has_frames * stream.frame_length, 0.75, 0);
+      add_received(&outcomes[has_frames], &stream, &got);
+      free_received(&got);
+    }
+    free_stream(&stream);
+  }
+
+  printf("%d-bit symbols that swing every %.0f: %.4f zero, and %.4f with frames\n", bits_per_symbol, period,
+         (double)outcomes[0].zeros / outcomes[0].bits, (double)outcomes[1].zeros / outcomes[1].bits);
+  for (int at = 0; at < 2; at++) EXPECT(outcomes[at].garbled == 0 && outcomes[at].zeros < 0.01 * outcomes[at].bits);
+}
+
+static void test_swing_with_a_fade(int bits_per_symbol) {
+  Outcome outcome = {0};
+  for (int run = 0; run < 100; run++) {
+    Stream stream = swinging_stream(bits_per_symbol, 1000);
+    stream.pass.fade_start = 10000, stream.pass.fade_end = 11000;
+    transmit(&stream);
+    Received got = receive_burst(&stream);
+    add_received(&outcome, &stream, &got);
+    free_received(&got);
+    free_stream(&stream);
+  }
+
+  printf("%d-bit symbols that swing and fade: %.4f zero, %ld leaked\n", bits_per_symbol,
+         (double)outcome.zeros / outcome.bits, outcome.leaked);
+  EXPECT(outcome.garbled == 0 && outcome.zeros < 0.01 * outcome.bits);
+  EXPECT(outcome.leaked < 0.01 * 100 * 1000 * bits_per_symbol);
+}
+
 // The argument picks a part. The parts can run side by side.
 int main(int argc, char **argv) {
   EXPECT(argc == 2);
@@ -197,5 +240,11 @@ int main(int argc, char **argv) {
     test_no_noise(500);
     test_no_noise(4000);
     test_any_wider_search(3000);
+  }
+
+  for (int width = 1; part == 3 && width <= 2; width++) {
+    test_swing(width, 300);
+    test_swing(width, 1000);
+    test_swing_with_a_fade(width);
   }
 }
