@@ -223,6 +223,38 @@ static void test_swing_with_a_fade(int bits_per_symbol) {
   EXPECT(outcome.leaked < 0.01 * 100 * 1000 * bits_per_symbol);
 }
 
+// Every swing that README.md promises keeps its bits, however strong the signal is, and with the worst oscillators.
+// A fade in it is still zero, even a short one.
+static void test_any_swing(int runs) {
+  Outcome outcome = {0};
+  int poor = 0;
+  for (int run = 0; run < runs; run++) {
+    Stream burst = usual_burst(1 + run % 2, 0, 4000);
+    Pass *pass = &burst.pass;
+    pass->rolloff = (1 + run * 5 / runs) / 5.0;
+    pass->clock_error = between(-1e-3, 1e-3), pass->drift = between(-1e-6, 1e-6);
+    pass->swell_db = 5 * sqrt(uniform()), pass->swell_phase = uniform();
+    pass->swell_period = 300 * pow(20, pow(uniform(), 2));
+    pass->snr_db = 10 + pass->swell_db + 30 * pow(uniform(), 3);
+    if (run % 3 == 0) {
+      pass->fade_start = (long)between(1500, 2000);
+      pass->fade_end = pass->fade_start + (long)(20 * pow(20, uniform()));
+    }
+
+    transmit(&burst);
+    Received got = receive_burst(&burst);
+    long zeros = outcome.zeros;
+    add_received(&outcome, &burst, &got);
+    poor += outcome.zeros - zeros > 0.01 * burst.frame_length;
+    free_received(&got);
+    free_stream(&burst);
+  }
+
+  printf("Any swing: %d of %d lost over 1%% of their bits, and %ld leaked\n", poor, runs, outcome.leaked);
+  EXPECT(outcome.garbled == 0 && poor <= runs / 200 && outcome.zeros < 0.001 * outcome.bits);
+  EXPECT(outcome.leaked < runs / 30);
+}
+
 // The argument picks a part. The parts can run side by side.
 int main(int argc, char **argv) {
   EXPECT(argc == 2);
@@ -247,4 +279,5 @@ int main(int argc, char **argv) {
     test_swing(width, 1000);
     test_swing_with_a_fade(width);
   }
+  if (part == 3) test_any_swing(1200);
 }
