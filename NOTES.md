@@ -20,7 +20,8 @@ None.
    and a burst that's too short or too weak to show a slip.
 9. A pattern that only repeats a group of 8 bits or fewer gives me no bits, and leaves my buffer as
    it was.
-10. The signals that README.md promises keep their bits. They aren't given up for fear of a slip.
+10. The signals that README.md promises keep their bits. They aren't given up for fear of a slip, or
+    because their strength swings.
 11. Every copy of the pattern that counts has cleared my threshold, and its payload begins at a
     multiple of the frame length that no other has.
 12. Bits that such a copy shows to be shifted or turned never reach me with any confidence.

@@ -25,6 +25,36 @@ pub fn Level.absorb(edit self, latest: Level) {
   @power += (latest.power - @power) * latest.count / @count
 }
 
+// How many nats likelier a block has to be at its own amplitude than at the average. A steady
+// signal doesn't give that, and nor does a plain one with a few symbols faded.
+const swing_evidence = 16.0
+
+// A swing keeps the amplitude within this factor of its average. A larger step loses lock.
+const largest_swing = 4.0
+
+// Returns the level to judge a block at. That's its own, if it's plainly a signal and plainly
+// stronger or weaker than the average, as when a satellite tumbles. A weak signal needs the
+// average.
+pub fn Level.follow_swing(edit self, symbols: [Complex], modulation: Modulation) -> Level {
+  count = F64(symbols.size)
+  amplitude = match modulation {
+    :bpsk => math.sum_of(symbols, symbol => symbol.re.abs()) / count
+    :qpsk => math.sum_of(symbols, symbol => symbol.re.abs() + symbol.im.abs()) / count / 2.0.sqrt()
+  }
+
+  swing = amplitude / @amplitude
+  evidence = count * (swing - 1.0).powi(2) * min(@snr(modulation), strictest_snr)
+  if not (evidence > swing_evidence and 1.0 / largest_swing < swing < largest_swing) { return self }
+
+  // Noise alone, taken for symbols, seems to have an Es/N0 of about 2, or more in a small block.
+  own = Level { amplitude, power: mean_power(symbols), count }
+  if own.snr(modulation) < 4.0 + 32.0 / count { return self }
+
+  // The average goes only halfway, since a fast swing may already be on its way back.
+  (@amplitude, @power) = ((@amplitude + own.amplitude) / 2.0, (@power + own.power) / 2.0)
+  own
+}
+
 // Past this, the receiver's own errors are as large as the noise.
 const most_snr = 100.0
 

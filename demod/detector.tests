@@ -30,6 +30,25 @@ test "a confidence is eight times the log-likelihood ratio, and is never 0 or -1
   expect bits == [16, -8, 1, -1, 127, -127]
 }
 
+test "a block is judged at its own level only if it's plainly a signal that has swung" {
+  modulation = each(Modulation.all)
+  (gain, faded, is_own) = each(
+    (0.6, 0, true),
+    (1.6, 0, true),
+    (1.1, 0, false),
+    (10.0, 0, false),
+    (1.0, 6, false),
+    (5.0, 32, false),
+  )
+
+  width = modulation.bits_per_symbol
+  pass = Pass { bits_per_symbol: width, snr_db: 19.0, gain, fades: [(0, faded)] }
+  var average = Level { amplitude: 1.0, power: 1.01, count: 256.0 }
+  level = average.follow_swing(received(pass, random_bits(32 * width, 1)), modulation)
+  expect if is_own { level.amplitude.is_near(gain, 0.05) } else { level == average }
+  expect (average.amplitude != 1.0) == is_own
+}
+
 test "offsets of the carrier and the clock are measured at their true size" {
   (modulation, snr_db) =
     each((Modulation.bpsk, 3.0), (Modulation.qpsk, 6.0), (Modulation.qpsk, 20.0))

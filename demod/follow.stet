@@ -117,7 +117,7 @@ pub fn Receiver.follow(
     lock.move_to(F64(next) + F64(direction.step * (size - 1)) / 2.0)
     if not lock.is_sure(@modulation) { break }
 
-    detector = run.extend(self, lock, size, edit scratch, edit symbols)
+    detector = run.extend(self, edit lock, size, edit scratch, edit symbols)
     detector.weigh(symbols, :noise(mean_power(symbols)), edit against_noise)
     detector.weigh(symbols, :spinning, edit against_spin)
 
@@ -149,11 +149,11 @@ pub fn Receiver.follow(
 }
 
 // Reads the run's next `count` symbols into `symbols`, and adds their bits. Nothing else adds any.
-// Returns the detector that judged them.
+// Returns the detector that judged them. The lock's level follows any swing that they show.
 fn Run.extend(
   edit self,
   receiver: Receiver,
-  lock: SaneLock,
+  edit lock: Lock,
   count: Size,
   edit scratch: Scratch,
   edit symbols: List<Complex>,
@@ -161,6 +161,7 @@ fn Run.extend(
   // No bit comes from a clock or a carrier that may have slipped.
   proved require lock.is_sure(@modulation)
 
+  claim identical(lock.clock, (old lock).clock) and identical(lock.carrier, (old lock).carrier)
   claim @count == old @count + count and symbols.size == count
   claim @bits[..(old @bits).size] == old @bits
 
@@ -170,7 +171,7 @@ fn Run.extend(
   }
 
   receiver.read(lock, next, count, @direction, edit scratch, edit symbols)
-  detector = Detector.new(@modulation, lock.level)
+  detector = Detector.new(@modulation, lock.level.follow_swing(symbols, @modulation))
   detector.add_bits(symbols, edit @bits)
   @count += count
   detector
