@@ -8,7 +8,7 @@ cc -O2 -Wall -Wextra -Werror -Idist/troubles hosts/c/troubles.c dist/troubles/li
 
 # The parts run side by side, and all of them end before the script does.
 jobs=
-for part in 1 2 3; do
+for part in 1 2 3 4; do
   dist/troubles/tests $part &
   jobs="$jobs $!"
 done

@@ -255,6 +255,48 @@ static void test_any_swing(int runs) {
   EXPECT(outcome.leaked < runs / 30);
 }
 
+// From the sample `from` on, adds noise to the first `length` of every `period` samples. It's ten times the signal's
+// root mean square, on I and on Q.
+static void add_pulses(Stream *stream, size_t from, size_t length, size_t period) {
+  burst_Sample *data = (burst_Sample *)stream->samples.data;
+  for (size_t at = from; at < stream->samples.size; at++) {
+    if ((at - from) % period < length) data[at].re += 10 * normal(), data[at].im += 10 * normal();
+  }
+}
+
+// Returns the least time of three calls, as the machine's speed varies. The caller frees `got`.
+static double time_of(const Stream *stream, long frame_length, Received *got) {
+  double seconds = INFINITY;
+  for (int call = 0; call < 3; call++) {
+    free_received(got);
+    *got = receive_with(stream, frame_length, 0.75, 0);
+    seconds = fmin(seconds, got->seconds);
+  }
+  return seconds;
+}
+
+// 20 s of signal, which is gone from 2 s to 5 s, and has 100 pulses a second from 2 s on.
+static void test_pulses(bool has_frames) {
+  Stream stream = has_frames ? usual_stream(2, 10, 176, 16384) : usual_burst(2, 10, 20 * 72000);
+  stream.pass.fade_start = 2 * 72000, stream.pass.fade_end = 5 * 72000;
+  transmit(&stream);
+  Received got = {0};
+  double calm = time_of(&stream, has_frames * stream.frame_length, &got);
+  add_pulses(&stream, start_of(&stream, 0) + 2 * 250000, 250, 2500);
+  double pulsed = time_of(&stream, has_frames * stream.frame_length, &got);
+
+  Outcome first = {0}, all = {0};
+  add_bits(&first, &stream.pass, 32, got.soft, stream.bits + 64, 2 * 2 * 72000 - 64);
+  add_received(&all, &stream, &got);
+  double kept = (double)(all.bits - all.zeros) / got.report.bit_count;
+  printf("Pulses, %s frames: %.2f s against %.2f s, and %.4f kept\n", has_frames ? "with" : "without", pulsed, calm,
+         kept);
+  EXPECT(pulsed <= 10 * calm && first.zeros < 0.01 * first.bits && all.garbled == 0);
+  if (has_frames) EXPECT(kept >= 0.7);
+  free_received(&got);
+  free_stream(&stream);
+}
+
 // The argument picks a part. The parts can run side by side.
 int main(int argc, char **argv) {
   EXPECT(argc == 2);
@@ -280,4 +322,9 @@ int main(int argc, char **argv) {
     test_swing_with_a_fade(width);
   }
   if (part == 3) test_any_swing(1200);
+
+  if (part == 4) {
+    test_pulses(false);
+    test_pulses(true);
+  }
 }
