@@ -297,6 +297,37 @@ static void test_pulses(bool has_frames) {
   free_stream(&stream);
 }
 
+// Pulses at 50 to 120 a second cost no more than that whatever came before them, and whether or not the runs between
+// them can be tied to each other.
+static void test_any_pulses(int runs) {
+  double worst = 0;
+  for (int run = 0; run < runs; run++) {
+    int width = 1 + run % 2;
+    long frame_length = run / 2 % 2 * 8192 * width;
+    double snr_db = between(6, 20);
+    Stream stream = frame_length ? usual_stream(width, snr_db, 70, frame_length) : usual_burst(width, snr_db, 573440);
+    stream.pass.fade_start = (long)between(1000, 100000);
+    stream.pass.fade_end = stream.pass.fade_start + (long)(run % 3 ? between(50000, 200000) : 0);
+    transmit(&stream);
+    Received got = {0};
+    double calm = time_of(&stream, frame_length, &got);
+
+    size_t from = stream.pass.fade_start * stream.pass.samples_per_symbol, period = between(2083, 5000);
+    for (size_t at = from; run >= runs * 2 / 3 && at < stream.samples.size; at += period) {
+      Stream part = stream;
+      part.samples.size = at + period < stream.samples.size ? at + period : stream.samples.size;
+      turn_samples(&part, at, uniform(), 0);
+    }
+    add_pulses(&stream, from, 10 * pow(50, uniform()), period);
+    worst = fmax(worst, time_of(&stream, frame_length, &got) / calm);
+    free_received(&got);
+    free_stream(&stream);
+  }
+
+  printf("Any pulses: at worst %.1f times as long\n", worst);
+  EXPECT(worst <= 10);
+}
+
 // The argument picks a part. The parts can run side by side.
 int main(int argc, char **argv) {
   EXPECT(argc == 2);
@@ -326,5 +357,6 @@ int main(int argc, char **argv) {
   if (part == 4) {
     test_pulses(false);
     test_pulses(true);
+    test_any_pulses(12);
   }
 }
