@@ -85,6 +85,7 @@ None.
   hand the frames to a pair of copies in the payloads around it, but two do.
 - A pass that keeps its lock may take a quarter longer with frames than without, if they're at least
   eight times the pattern's length. For shorter ones, README.md's figures will do.
+- Pulses from the mains may make a call ten times as long, and no bits are given up to save time.
 - The pattern's places are the bits just before each multiple of the frame length but 0, as many as the
   pattern has. With the known pattern on, each that's written and isn't in a gap gets its bit of the
   pattern, as 127 or -127, whether or not that frame's copy counts. Those in a gap stay zero.

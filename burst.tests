@@ -173,6 +173,17 @@ test "snatches of signal that can't be placed alone are placed together" {
   expect alone.gaps == [Gap { start: 80, end: alone.bit_count }]
 }
 
+test "a run is placed by itself, though a long one before it couldn't be" {
+  pass = Pass { samples_per_symbol: 2.0, fades: [(3000, 3100), (6000, 6100)] }
+  sent = random_bits(2 * 9000, 1)
+  var samples = pass.record(opening + sent), soft = List.filled(sent.size, untouched)
+  turned = Pass { ..pass, phase: pass.phase + 0.125 }.record(opening + sent)
+  for at in 6180..12_180 { samples[at] = turned[at] }
+
+  report = demodulate(samples, settings_for(pass), opening, edit soft)
+  expect report.gaps == [Gap { start: 5936, end: 12_136 }] and errors(soft, sent) == 0
+}
+
 test "a signal that comes back too late to be placed stays at zero" {
   sent = random_bits(2 * 12_300, 1)
   (report, soft) =

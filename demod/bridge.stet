@@ -1,8 +1,9 @@
 // Carries a phase across a gap. On the far side it's only known up to a whole number of cycles, and
 // a wrong number would shift or invert every later bit. So this says so when it can't be sure.
 
+import arrays
 import math { tau }
-import ./track { Reading, Track, Wander }
+import ./track { Reading, Wander, coast }
 
 // What's assumed about a phase before any reading. Spreads are standard deviations.
 pub data Prior {
@@ -34,10 +35,7 @@ const rate_scales = [1e-7, 3e-6, 1e-4, 3e-3, 0.1, 3.0, 100.0]
 pub fn cycles_ahead(before: [Reading], after: [Reading], priors: [Prior]) -> Int? {
   claim if result is some(cycles) { -(1 << 53) <= cycles <= 1 << 53 }
 
-  gap = (try after.first()).time - (try before.last()).time
-
-  // Readings that are far from the gap, for its length, take time and say little.
-  context = (gap / 8.0).to_int_clamped(64, 2048)
+  context = try context_of(before, after)
   var steps = List<Step>()
   for prior in priors {
     steps.append(measure_steps(before.last_items(context), after.first_items(context), prior))
@@ -55,27 +53,16 @@ pub fn cycles_ahead(before: [Reading], after: [Reading], priors: [Prior]) -> Int
   if wrong < most_doubt * right { cycles.to_int(-(1 << 53), 1 << 53) } else { none }
 }
 
-// Measures the step at each multiple of the prior's wander.
-fn measure_steps(before: [Reading], after: [Reading], prior: Prior) -> List<Step> {
-  require not before.is_empty()
+// Tells whether `after` is so long that more readings at its end couldn't change `cycles_ahead`.
+pub fn has_enough(before: [Reading], after: [Reading]) -> Bool {
+  context_of(before, after) is some(context) and after.size >= context
+}
 
-  var steps = List<Step>()
-  for phase in phase_scales {
-    for rate in rate_scales {
-      usual = prior.wander
-      wander = Wander {
-        phase: phase * usual.phase,
-        rate: rate * usual.rate,
-        drift: rate * usual.drift,
-      }
-
-      var step = measure_step(before, after, Prior { ..prior, wander })
-      step.log_likelihood += (prior.weight / (max(phase, 1.0) * max(rate, 1.0))).ln()
-      steps.push(step)
-    }
-  }
-
-  steps
+// Returns how many readings are used on each side of the gap. Those that are far from it, for its
+// length, take time and say little.
+fn context_of(before: [Reading], after: [Reading]) -> Size? {
+  gap = (try after.first()).time - (try before.last()).time
+  (gap / 8.0).to_int_clamped(64, 2048)
 }
 
 // The step at the gap that best explains the readings, and how well it does.
@@ -98,32 +85,97 @@ fn Step.fit_of_others(self, cycles: F64) -> F64 {
   total
 }
 
-// Runs a track through the readings, and a twin through nothing but a step of one cycle. A track is
-// linear, so the readings' step is the multiple of the twin's errors that best matches their own.
-fn measure_step(before: [Reading], after: [Reading], prior: Prior) -> Step {
+// A number for each pair of a phase scale and a rate scale.
+type Row = [F64; 42]
+
+const phase_row: Row = arrays.filled_by(at => phase_scales[at / rate_scales.size])
+const rate_row: Row = arrays.filled_by(at => rate_scales[at % rate_scales.size])
+
+// A Track for each pair of scales. They're laid out in rows to run side by side, since a recording
+// may have a hundred gaps in each second. Each has a twin that's given nothing but a step of one
+// cycle. A track is linear, so the readings' step is the multiple of the twin's errors that best
+// matches their own.
+data Bank {
+  time: F64,
+  states: [Row; 3],
+  twins: [Row; 3] = [[0.0; 42]; 3],
+
+  // A twin has the same covariance as its track. This is its upper half, row by row.
+  covariance: [Row; 6],
+
+  // Sums over the readings' errors and the twins'.
+  misfit: Row = [0.0; 42],
+  overlap: Row = [0.0; 42],
+  information: Row = [0.0; 42],
+
+  // The product of how many times each error's variance was its reading's, since it was last taken
+  // into `misfit`. That saves most of the logarithms.
+  spread: Row = [1.0; 42],
+}
+
+// Measures the step at each multiple of the prior's wander.
+fn measure_steps(before: [Reading], after: [Reading], prior: Prior) -> List<Step> {
   require not before.is_empty()
 
   start = before[0]
-  var track = Track.new(start, prior.rate, prior.rate_spread, prior.drift_spread, prior.wander)
-  var twin = Track.new(
-    Reading { ..start, phase: 0.0 },
-    0.0,
-    prior.rate_spread,
-    prior.drift_spread,
-    prior.wander,
-  )
+  variances = [start.variance, 0.0, 0.0, prior.rate_spread.powi(2), 0.0, prior.drift_spread.powi(2)]
+  var bank = Bank {
+    time: start.time,
+    states: [[start.phase; 42], [prior.rate; 42], [0.0; 42]],
+    covariance: arrays.map(variances, variance => [variance; 42]),
+  }
 
-  var misfit = 0.0, overlap = 0.0, information = 0.0
   for (readings, step) in [(before[1..], 0.0), (after, prior.cycle)] {
-    for reading in readings {
-      surprise = track.observe(reading)
-      echo = twin.observe(Reading { ..reading, phase: step }).error
-      misfit += surprise.error * surprise.error / surprise.variance + surprise.variance.ln()
-      overlap += surprise.error * echo / surprise.variance
-      information += echo * echo / surprise.variance
+    for some_readings in readings.chunks(16) {
+      for reading in some_readings { bank.observe(reading, step, prior.wander) }
+      for at, spread in bank.spread { bank.misfit[at] += spread.ln() }
+      bank.spread = [1.0; 42]
     }
   }
 
-  cycles = overlap / information
-  Step { cycles, variance: 1.0 / information, log_likelihood: (cycles * overlap - misfit) / 2.0 }
+  List.filled_by(42, at => {
+    cycles = bank.overlap[at] / bank.information[at]
+    weight = prior.weight / (max(phase_row[at], 1.0) * max(rate_row[at], 1.0))
+    log_likelihood = (cycles * bank.overlap[at] - bank.misfit[at]) / 2.0 + weight.ln()
+    Step { cycles, variance: 1.0 / bank.information[at], log_likelihood }
+  })
+}
+
+// Does what Track.observe does, with `reading` for the tracks and a phase of `step` for the twins.
+simd fn Bank.observe(edit self, reading: Reading, step: F64, usual: Wander) {
+  elapsed = reading.time - @time
+  @time = reading.time
+  of_phase = Wander { ..usual, rate: 0.0, drift: 0.0 }.over(elapsed)[0][0]
+  of_rate = Wander { ..usual, phase: 0.0 }.over(elapsed)
+  for at in 0..42 {
+    state = coast([@states[0][at], @states[1][at], @states[2][at]], elapsed)
+    twin = coast([@twins[0][at], @twins[1][at], @twins[2][at]], elapsed)
+
+    first = coast([@covariance[0][at], @covariance[1][at], @covariance[2][at]], elapsed)
+    second = coast([@covariance[1][at], @covariance[3][at], @covariance[4][at]], elapsed)
+    third = coast([@covariance[2][at], @covariance[4][at], @covariance[5][at]], elapsed)
+    var with_phase = coast([first[0], second[0], third[0]], elapsed)
+    with_rate = coast([first[1], second[1], third[1]], elapsed)
+    for i in 0..3 { with_phase[i] += rate_row[at] * of_rate[0][i] }
+    with_phase[0] += phase_row[at] * of_phase
+
+    total = with_phase[0] + reading.variance
+    weight = 1.0 / total
+    (error, echo) = (reading.phase - state[0], step - twin[0])
+    gains = [with_phase[0] * weight, with_phase[1] * weight, with_phase[2] * weight]
+    for i in 0..3 {
+      @states[i][at] = state[i] + gains[i] * error
+      @twins[i][at] = twin[i] + gains[i] * echo
+      @covariance[i][at] = gains[i] * reading.variance
+    }
+
+    @covariance[3][at] = with_rate[1] + rate_row[at] * of_rate[1][1] - gains[1] * with_phase[1]
+    @covariance[4][at] = with_rate[2] + rate_row[at] * of_rate[1][2] - gains[1] * with_phase[2]
+    @covariance[5][at] = third[2] + rate_row[at] * of_rate[2][2] - gains[2] * with_phase[2]
+
+    @misfit[at] += error * error * weight
+    @overlap[at] += error * echo * weight
+    @information[at] += echo * echo * weight
+    @spread[at] *= total * (1.0 / reading.variance)
+  }
 }

@@ -117,6 +117,12 @@ pub fn Chain.lead_of(self, later: Chain) -> Lead? {
   Lead { symbols, turns }
 }
 
+// Tells whether a later chain is so long that more runs at its end couldn't show its lead.
+pub fn Chain.has_enough_of(self, later: Chain) -> Bool {
+  bridge.has_enough(@readings.clock, later.readings.clock)
+    and bridge.has_enough(@readings.carrier, later.readings.carrier)
+}
+
 // Takes a later chain's lead away, and adds it to the end of this one.
 pub fn Chain.append(edit self, take later: Chain, lead: Lead) {
   // No run is placed by a guess.

@@ -69,12 +69,13 @@ pub fn Track.move_to(edit self, time: F64) {
   }
 }
 
-fn coast(state: [F64; 3], step: F64) -> [F64; 3] {
+// Returns a phase, its rate and its drift a step later.
+pub inline fn coast(state: [F64; 3], step: F64) -> [F64; 3] {
   [state[0] + step * (state[1] + step * state[2] / 2.0), state[1] + step * state[2], state[2]]
 }
 
 // Returns the covariance that wander adds in a step.
-fn Wander.over(self, step: F64) -> [[F64; 3]; 3] {
+pub fn Wander.over(self, step: F64) -> [[F64; 3]; 3] {
   length = step.abs()
   square = step * step
   of_phase = length * (@phase + square * (@rate / 3.0 + square * @drift / 20.0))

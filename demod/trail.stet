@@ -86,8 +86,12 @@ pub fn Trail.advance(edit self, receiver: Receiver, until: F64, lookout: Lookout
     // This comes before any tie is tried, since a later run of that burst might be tied without it.
     if lookout is some(watch) and watch.sees_copy(receiver, run) { return }
 
+    // Once the waiting runs have been tried with all the readings that count, one more of them
+    // would get the same answer. Trying is slow after a long fade.
+    is_spent = @waiting is some(later) and @trusted.has_enough_of(later)
     latest = join(@waiting.take(), Chain.of_run(run))
-    if @trusted.lead_of(latest) is some(lead) {
+    is_worth_trying = not is_spent or latest.links.size == 1
+    if is_worth_trying and @trusted.lead_of(latest) is some(lead) {
       @trusted.append(latest, lead)
     } else {
       @waiting = latest

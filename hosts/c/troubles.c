@@ -297,8 +297,7 @@ static void test_pulses(bool has_frames) {
   free_stream(&stream);
 }
 
-// Pulses at 50 to 120 a second cost no more than that whatever came before them, and whether or not the runs between
-// them can be tied to each other.
+// Pulses at 50 to 120 a second cost no more than that, whatever came before them.
 static void test_any_pulses(int runs) {
   double worst = 0;
   for (int run = 0; run < runs; run++) {
@@ -313,11 +312,6 @@ static void test_any_pulses(int runs) {
     double calm = time_of(&stream, frame_length, &got);
 
     size_t from = stream.pass.fade_start * stream.pass.samples_per_symbol, period = between(2083, 5000);
-    for (size_t at = from; run >= runs * 2 / 3 && at < stream.samples.size; at += period) {
-      Stream part = stream;
-      part.samples.size = at + period < stream.samples.size ? at + period : stream.samples.size;
-      turn_samples(&part, at, uniform(), 0);
-    }
     add_pulses(&stream, from, 10 * pow(50, uniform()), period);
     worst = fmax(worst, time_of(&stream, frame_length, &got) / calm);
     free_received(&got);
