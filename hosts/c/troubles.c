@@ -322,6 +322,30 @@ static void test_any_pulses(int runs) {
   EXPECT(worst <= 10);
 }
 
+// Sends 10,000 symbols after a pattern of 64.
+static void add_long_burst(Outcome *outcome, const Pass *pass) {
+  uint8_t *bits = random_bits((64 + 10000) * pass->bits_per_symbol);
+  set_bits(bits, 64, 0xFCA2B63DB00D9794);
+  add_sent(outcome, pass, 0.6, bits, 64, 10000);
+  free(bits);
+}
+
+static void test_wide_rolloff(void) {
+  Outcome outcome = {0};
+  for (int run = 0; run < 200; run++) {
+    Stream burst = usual_burst(1, 0, 0);
+    burst.pass.rolloff = 1;
+    add_long_burst(&outcome, &burst.pass);
+    free_stream(&burst);
+  }
+
+  printf("A rolloff of 1 at 0 dB: %.4f zero, %ld missed\n", (double)outcome.zeros / outcome.bits, outcome.missed);
+  EXPECT(outcome.garbled + outcome.strayed + outcome.refused == 0);
+
+  // At 0 dB, a true pattern scores under 0.6 about once in 300.
+  EXPECT(outcome.zeros < 0.01 * outcome.bits && outcome.missed <= 4);
+}
+
 // The argument picks a part. The parts can run side by side.
 int main(int argc, char **argv) {
   EXPECT(argc == 2);
@@ -332,6 +356,8 @@ int main(int argc, char **argv) {
       test_two_bursts(width, snr_db);
     }
   }
+
+  if (part == 1) test_wide_rolloff();
 
   if (part == 2) {
     test_tone(500, -9000, 25);
