@@ -346,6 +346,26 @@ static void test_wide_rolloff(void) {
   EXPECT(outcome.zeros < 0.01 * outcome.bits && outcome.missed <= 4);
 }
 
+// The weakest signals that README.md promises keep their bits at every rolloff, with the worst oscillators.
+static void test_any_rolloff(int bits_per_symbol) {
+  double worst = 0;
+  for (int tenths = 1; tenths <= 10; tenths++) {
+    Outcome outcome = {0};
+    for (int run = 0; run < 100; run++) {
+      Pass pass = random_pass(bits_per_symbol, 4 * (bits_per_symbol - 1));
+      pass.rolloff = tenths / 10.0;
+      pass.clock_error = run % 2 ? 2e-4 : -2e-4;
+      add_long_burst(&outcome, &pass);
+    }
+
+    worst = fmax(worst, (double)outcome.zeros / outcome.bits);
+    EXPECT(outcome.garbled + outcome.strayed + outcome.refused == 0 && outcome.missed <= 3);
+  }
+
+  printf("Any rolloff for %d-bit symbols: at worst %.4f zero\n", bits_per_symbol, worst);
+  EXPECT(worst < 0.01);
+}
+
 // The argument picks a part. The parts can run side by side.
 int main(int argc, char **argv) {
   EXPECT(argc == 2);
@@ -358,6 +378,7 @@ int main(int argc, char **argv) {
   }
 
   if (part == 1) test_wide_rolloff();
+  for (int width = 1; part == 1 && width <= 2; width++) test_any_rolloff(width);
 
   if (part == 2) {
     test_tone(500, -9000, 25);
