@@ -67,6 +67,7 @@ None.
 - Short runs on each side of a gap are tied only if they show that the symbol rate isn't far off.
 - Hundreds of symbols that are nearly all constant or alternating show too little of the clock, and
   lose lock once it could have slipped. That comes later if its rate has been measured for longer.
+  With a rolloff over 0.8, alternating symbols do show it.
 - QPSK symbols that keep stepping round by a quarter turn, as a repeated 0x1E or 0x4B does, show
   nothing of the clock or the carrier, and lose lock sooner.
 - A smaller buffer gets the same first bits as a larger one.

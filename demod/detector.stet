@@ -295,18 +295,28 @@ pub fn Detector.carrier_offset(self, symbols: [Complex], decisions: [Complex]) -
   }
 }
 
-// Measures the clock, in symbols, by Mueller and Müller's method. Returns none if the bits change
-// too little to show it.
+// A pulse with a wider rolloff than this is nearly flat at the next symbol, so it shows little of
+// the clock there.
+const widest_for_symbols = 0.8
+
+// How steeply such a pulse falls halfway to the next symbol, to within 3%.
+const halfway_slope = 1.46
+
+// Measures the clock, in symbols. Returns none if the bits change too little to show it. `halfway`
+// has the filter's output before the first symbol, and after each one.
 pub fn Detector.clock_offset(
   self,
   symbols: [Complex],
+  halfway: [Complex],
   decisions: [Complex],
   rolloff: F64,
 ) -> Offset? {
-  require decisions.size == symbols.size
+  require decisions.size == symbols.size, halfway.size == symbols.size + 1
 
   if symbols.size < 3 { return none }
+  if rolloff > widest_for_symbols { return @offset_by_halfway(halfway, decisions) }
 
+  // This is Mueller and Müller's method.
   var lean = 0.0, change = 0.0
   for index in 1..symbols.size {
     lean += (symbols[index - 1] * decisions[index].conj()).re
@@ -314,13 +324,36 @@ pub fn Detector.clock_offset(
     if index >= 2 { change += (decisions[index] - decisions[index - 2]).power() }
   }
 
-  // This is 1 for random bits and 0 for constant ones, once the noise's part is taken out.
-  certainty = 1.0 - @bit_error
-  activity = (change / F64(2 * (symbols.size - 2)) / certainty - @bit_error) / certainty
-  if activity < 0.3 { return none }
+  activity = try @activity(change, symbols.size - 2)
+  @offset_of(lean, crossing_slope(rolloff), @efficiency() * activity * F64(symbols.size - 1))
+}
 
-  slope = crossing_slope(rolloff)
-  weight = 2.0 * slope * @efficiency() * activity * F64(symbols.size - 1)
+// Between two symbols that differ, a late clock reads the filter's output nearer to the second.
+fn Detector.offset_by_halfway(self, halfway: [Complex], decisions: [Complex]) -> Offset? {
+  require halfway.size == decisions.size + 1
+
+  var lean = 0.0, change = 0.0
+  for index in 1..decisions.size {
+    step = decisions[index] - decisions[index - 1]
+    lean += (halfway[index] * step.conj()).re
+    change += step.power()
+  }
+
+  activity = try @activity(change, decisions.size - 1)
+  @offset_of(lean, halfway_slope, (1.0 - @bit_error) * activity * F64(decisions.size - 1))
+}
+
+// Returns 1 if `count` pairs of decisions differ by as much power as random bits' do, and 0 if they
+// differ only by noise. Returns none if that's too little to show the clock.
+fn Detector.activity(self, change: F64, count: Int) -> F64? {
+  certainty = 1.0 - @bit_error
+  activity = (change / (2.0 * F64(count)) / certainty - @bit_error) / certainty
+  if activity < 0.3 { none } else { activity }
+}
+
+// Turns a lean into an offset, if the symbols are worth `count` sure and random ones.
+fn Detector.offset_of(self, lean: F64, slope: F64, count: F64) -> Offset {
+  weight = 2.0 * slope * count
   Offset { ahead: lean / (@amplitude * weight), variance: 1.0 / (2.0 * @snr * slope * weight) }
 }
 

@@ -52,8 +52,9 @@ test "a block is judged at its own level only if it's plainly a signal that has 
 test "offsets of the carrier and the clock are measured at their true size" {
   (modulation, snr_db) =
     each((Modulation.bpsk, 3.0), (Modulation.qpsk, 6.0), (Modulation.qpsk, 20.0))
-  pass = Pass { bits_per_symbol: modulation.bits_per_symbol, snr_db, samples_per_symbol: 2.0 }
-  bits = random_bits(4000 * modulation.bits_per_symbol, 1)
+  (width, rolloff) = (modulation.bits_per_symbol, each(0.5, 0.85, 1.0))
+  pass = Pass { bits_per_symbol: width, snr_db, samples_per_symbol: 2.0, rolloff }
+  bits = random_bits(4001 * width, 1)
   detector = detector_at(modulation, snr_db)
 
   turned = received(pass, bits, carrier_lag: 0.02)
@@ -61,17 +62,19 @@ test "offsets of the carrier and the clock are measured at their true size" {
   expect carrier.ahead.is_near(0.02, 0.001 + 3.0 * carrier.variance.sqrt())
   expect carrier.variance.sqrt() < 0.002
 
-  late = received(pass, bits, clock_lag: 0.08)
+  (late, halfway) = (received(pass, bits, 0.08)[..4000], received(pass, bits, 0.08 - 0.5))
   decisions = late.map(symbol => detector.decide(symbol))
-  clock = detector.clock_offset(late, decisions, pass.rolloff) else panic("no measurement")
+  clock = detector.clock_offset(late, halfway, decisions, pass.rolloff) else panic("no measurement")
   expect clock.ahead.is_near(0.08, 0.005 + 3.0 * clock.variance.sqrt())
   expect clock.variance.sqrt() < 0.01
 }
 
 test "constant bits say nothing about the clock" {
   detector = detector_at(:qpsk, 5.0)
-  symbols = received(Pass { snr_db: 5.0 }, List.filled(400, u8(1)))
-  expect detector.clock_offset(symbols, symbols.map(symbol => detector.decide(symbol)), 0.5) is none
+  (pass, bits) = (Pass { snr_db: 5.0, rolloff: each(0.5, 1.0) }, List.filled(402, u8(1)))
+  (symbols, halfway) = (received(pass, bits)[..200], received(pass, bits, -0.5))
+  decisions = symbols.map(symbol => detector.decide(symbol))
+  expect detector.clock_offset(symbols, halfway, decisions, pass.rolloff) is none
 }
 
 test "symbols that go round in a circle are told from random ones, even when they're weak" {

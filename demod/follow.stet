@@ -138,8 +138,12 @@ pub fn Receiver.follow(
     may_be_fading = presence.is_doubtful() and timing.safe > 0
     if presence.is_lost or steadiness.is_lost or (timing.is_lost and not may_be_fading) { break }
 
-    if direction is :backward { symbols.reverse() }
-    @learn(edit lock, detector, symbols, edit run.readings)
+    if direction is :backward {
+      symbols.reverse()
+      halfway.reverse()
+    }
+
+    @learn(edit lock, detector, symbols, halfway, edit run.readings)
   }
 
   // Where the signal has simply gone, its timing means nothing.
@@ -238,8 +242,11 @@ fn Receiver.learn(
   edit lock: Lock,
   judge: Detector,
   symbols: [Complex],
+  halfway: [Complex],
   edit readings: Readings,
 ) {
+  require halfway.size == symbols.size + 1
+
   decisions = symbols.map(symbol => judge.decide(symbol))
   lock.level.absorb(level_of(symbols, decisions))
 
@@ -247,7 +254,7 @@ fn Receiver.learn(
   if judge.is_circling(decisions) { return }
 
   correct(edit lock.carrier, judge.carrier_offset(symbols, decisions), edit readings.carrier)
-  if judge.clock_offset(symbols, decisions, @filter.rolloff) is some(offset) {
+  if judge.clock_offset(symbols, halfway, decisions, @filter.rolloff) is some(offset) {
     correct(edit lock.clock, offset, edit readings.clock)
   }
 }
