@@ -19,11 +19,13 @@ pub fn Lookout.sees_copy(self, receiver: Receiver, run: Run) -> Bool {
   // The copy is at the run's own carrier, wherever that has drifted to. But lock can also hold on
   // one that's an ambiguity out in each symbol.
   start = run.start.strobes(F64(run.first))
-  step = receiver.modulation.ambiguity()
-  @is_copy_near(receiver, start.first, start.frequency)
-    or [start.frequency - step, start.frequency + step].any(alias => {
-      alias.abs() <= @max_frequency + @slack() and @is_copy_near(receiver, start.first, alias)
-    })
+  for turns in -1..=1 {
+    frequency = start.frequency + F64(turns) * receiver.modulation.ambiguity()
+    is_possible = turns == 0 or frequency.abs() <= @max_frequency + @slack()
+    if is_possible and @is_copy_near(receiver, start.first, frequency) { return true }
+  }
+
+  false
 }
 
 // How far a copy's frequency may be from a run's, which is one turn over the pattern.

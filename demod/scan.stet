@@ -11,8 +11,9 @@ import ./filter { Filter, Sample, SamplesPerSymbol, whole }
 // as there's nothing there but the filters' ringing, so a guess is never trusted by itself.
 pub data Guess { time: F64, frequency: F64, score: F64 }
 
-// Shifts are tried in bands this wide, whose matched filters mostly pass the same frequencies.
-const band_width = 0.125
+// Shifts are tried in bands, whose matched filters mostly pass the same frequencies. This many of
+// them span the symbol rate.
+const bands_per_turn = 8
 
 // The `count` points of a block's grid that give guesses, and how many points the pattern covers.
 data Points { first: Size, count: Size, window: Size }
@@ -20,7 +21,7 @@ data Points { first: Size, count: Size, window: Size }
 type Shift = Int where -(1 << 49) <= it <= 1 << 49
 
 // No recording that fits in memory could hold a pattern of more samples than this.
-const longest_pattern = 6e14
+pub const longest_pattern = 6e14
 
 pub spec fn can_scan(filter: Filter, pattern: [Complex]) -> Bool {
   pattern.size >= 1 and F64(pattern.size) * filter.samples_per_symbol <= longest_pattern
@@ -94,7 +95,7 @@ pub fn Scanner.new(
     pattern_response: List.filled_by(2 * edge + 1, index => {
       spectrum[(index - edge).floor_mod(block_size)].conj() / samples_per_symbol
     }),
-    shared_response: response_of(filter.rolloff, edge, block_symbols, band_width / 2.0),
+    shared_response: response_of(filter.rolloff, edge, block_symbols, 0.5 / F64(bands_per_turn)),
     block_fft,
     spectrum,
     grid: List.filled(grid_fft.size, complex.zero),
@@ -197,7 +198,8 @@ fn bands_of(
   steps = (max_frequency * block_symbols / F64(step)).round().to_int_clamped(0, block_size / step)
   middle = (centre * block_symbols).round().to_int_clamped(-block_size, block_size)
   shifts: List<Shift> = List.filled_by(2 * steps + 1, index => middle + (index - steps) * step)
-  to_each_side = whole((band_width / 2.0 * block_symbols / F64(step)).floor())
+  prove step >= 1 and whole(block_symbols.floor()) >= 0
+  to_each_side = whole(block_symbols.floor()) / (2 * bands_per_turn) / step
   shifts.chunks(2 * to_each_side + 1).map(band => copy band)
 }
 

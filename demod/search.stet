@@ -28,7 +28,7 @@ pub fn find(
   threshold: F64,
 ) -> Fit? {
   require pattern.size >= 2  // One symbol has no frequency. Settings.check asks for more.
-  proved require scan.can_scan(filter, pattern)
+  require F64(pattern.size) * filter.samples_per_symbol <= scan.longest_pattern
 
   claim if result is some(fit) {
     is_measured(samples, filter, pattern, fit) and fit.score >= threshold

@@ -71,7 +71,7 @@ pub fn Trail.advance(edit self, receiver: Receiver, until: F64, lookout: Lookout
 
   claim @trusted.links.size >= kept.size and identical(@trusted.links[..kept.size], kept)
 
-  // A run that can be placed isn't dropped.
+  // A run whose place has been worked out isn't dropped.
   claim after Chain.lead_of(_, _) returned some(found) { Chain.append(_, _, found) called }
 
   loop {
