@@ -4,7 +4,7 @@
 import ./complex { Complex }
 import ./follow { Receiver, Run }
 import ./scan { Scanner }
-import ./search
+import ./search { Fit }
 
 // What a copy of the pattern is, and when the opening began, which isn't one.
 pub data Lookout { pattern: List<Complex>, threshold: F64, max_frequency: F64, opened: F64 }
@@ -39,17 +39,23 @@ fn Lookout.is_copy_near(self, receiver: Receiver, time: F64, frequency: F64) -> 
   from = max(time - reach - length, @opened + length + 1.0) - 0.5
   until = time + reach + 0.5
 
-  // The search begins a symbol early, and may end with a better copy that's too late.
   var scanner = Scanner.new(receiver.filter, @pattern, @slack(), frequency)
-  found = search.find_between(
-    edit scanner,
-    receiver.samples,
-    receiver.filter,
-    @pattern,
-    @threshold,
-    from + 1.0,
-    until + 0.5,
-  )
+  var found = @first_copy(edit scanner, receiver, from, until)
+  if found is some(early) and early.time < from {
+    found = @first_copy(edit scanner, receiver, early.time + length, until)
+  }
 
   found is some(fit) and from <= fit.time <= until
+}
+
+// This may return a copy that's a symbol or two too early, or a better one that's too late.
+fn Lookout.first_copy(
+  self,
+  edit scanner: Scanner,
+  receiver: Receiver,
+  from: F64,
+  until: F64,
+) -> Fit? {
+  (samples, filter) = (receiver.samples, receiver.filter)
+  search.find_between(edit scanner, samples, filter, @pattern, @threshold, from, until + 0.5)
 }

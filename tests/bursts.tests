@@ -71,6 +71,13 @@ test "a copy before a short fade counts if its last symbol is within 32 of the f
   expect gaps_of(pass, settings_for(pass), pattern, bits) == [(500, end)]
 }
 
+test "a copy that's just too early doesn't hide one that counts" {
+  pass = Pass { ..pass_of(each(1, 2), [(500, 520)]), delay: each(40.0, 40.2, 40.4) }
+  pattern = random_bits(32 * pass.bits_per_symbol, 7)
+  bits = sent(pass, pattern, 1000, [487 - 31, 520])
+  expect gaps_of(pass, settings_for(pass), pattern, bits) == [(500, none)]
+}
+
 test "the opening isn't another burst, however soon the signal comes back" {
   pass = pass_of(each(1, 2), [(32, 52)])
   pattern = random_bits(32 * pass.bits_per_symbol, 7)
