@@ -45,8 +45,6 @@ None.
   phase or in the symbol rate, a very short fade and a partly faded pattern.
 - The first place that clears the threshold opens the burst, unless a better one overlaps it. Better
   means a higher score, or a stronger signal if their shifts are over half the symbol rate apart.
-- Later copies of the pattern are returned as ordinary bits, unless they begin another burst or the
-  known pattern is written over them.
 - If that place fits much better as offset QPSK or at another symbol rate, the call is refused, and
   no later copy of the pattern is tried. Once in a few hundred, so is a pattern that partly faded.
 - If the signal faded during the pattern, lock starts from the best unbroken part of it. Of a long
@@ -54,6 +52,8 @@ None.
   opening that are reported are still those of the whole pattern.
 - The whole pattern has to be in the recording, give or take about a symbol at each end.
 - A symbol is in the recording if its centre is no more than half a sample past the last one.
+- Later copies of the pattern are returned as ordinary bits, unless they begin another burst or the
+  known pattern is written over them.
 - A copy that makes another burst is looked for at the carrier of the signal that came back, even past
   the largest shift. It may lie before a short gap, but the opening itself is never one. It ends the
   burst even if the signal that came with it couldn't have been placed.
