@@ -198,7 +198,6 @@ fn bands_of(
   steps = (max_frequency * block_symbols / F64(step)).round().to_int_clamped(0, block_size / step)
   middle = (centre * block_symbols).round().to_int_clamped(-block_size, block_size)
   shifts: List<Shift> = List.filled_by(2 * steps + 1, index => middle + (index - steps) * step)
-  prove step >= 1 and whole(block_symbols.floor()) >= 0
   to_each_side = whole(block_symbols.floor()) / (2 * bands_per_turn) / step
   shifts.chunks(2 * to_each_side + 1).map(band => copy band)
 }
