@@ -1,7 +1,6 @@
 // Carries a phase across a gap. On the far side it's only known up to a whole number of cycles, and
 // a wrong number would shift or invert every later bit. So this says so when it can't be sure.
 
-import arrays
 import math { tau }
 import ./track { Reading, Wander, coast }
 
@@ -87,9 +86,17 @@ fn Step.fit_of_others(self, cycles: F64) -> F64 {
 
 // A number for each pair of a phase scale and a rate scale.
 type Row = [F64; 42]
+type Lane = Int where 0 <= it < 42
 
-const phase_row: Row = arrays.filled_by(at => phase_scales[at / rate_scales.size])
-const rate_row: Row = arrays.filled_by(at => rate_scales[at % rate_scales.size])
+const zeros: Row = [0.0; 42]
+const phase_row = row_of(at => phase_scales[at / rate_scales.size])
+const rate_row = row_of(at => rate_scales[at % rate_scales.size])
+
+fn row_of(value_at: fn(Lane) -> F64) -> Row {
+  var row = copy zeros
+  for at in 0..42 { row[at] = value_at(at) }
+  row
+}
 
 // A Track for each pair of scales. They're laid out in rows to run side by side, since a recording
 // may have a hundred gaps in each second. Each has a twin that's given nothing but a step of one
@@ -98,15 +105,15 @@ const rate_row: Row = arrays.filled_by(at => rate_scales[at % rate_scales.size])
 data Bank {
   time: F64,
   states: [Row; 3],
-  twins: [Row; 3] = [[0.0; 42]; 3],
+  twins: [Row; 3] = [zeros; 3],
 
   // A twin has the same covariance as its track. This is its upper half, row by row.
   covariance: [Row; 6],
 
   // Sums over the readings' errors and the twins'.
-  misfit: Row = [0.0; 42],
-  overlap: Row = [0.0; 42],
-  information: Row = [0.0; 42],
+  misfit: Row = zeros,
+  overlap: Row = zeros,
+  information: Row = zeros,
 
   // The product of how many times each error's variance was its reading's, since it was last taken
   // into `misfit`. That saves most of the logarithms.
@@ -118,11 +125,11 @@ fn measure_steps(before: [Reading], after: [Reading], prior: Prior) -> List<Step
   require not before.is_empty()
 
   start = before[0]
-  variances = [start.variance, 0.0, 0.0, prior.rate_spread.powi(2), 0.0, prior.drift_spread.powi(2)]
+  (of_rate, of_drift) = ([prior.rate_spread.powi(2); 42], [prior.drift_spread.powi(2); 42])
   var bank = Bank {
     time: start.time,
-    states: [[start.phase; 42], [prior.rate; 42], [0.0; 42]],
-    covariance: arrays.map(variances, variance => [variance; 42]),
+    states: [[start.phase; 42], [prior.rate; 42], zeros],
+    covariance: [[start.variance; 42], zeros, zeros, of_rate, zeros, of_drift],
   }
 
   for (readings, step) in [(before[1..], 0.0), (after, prior.cycle)] {
