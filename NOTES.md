@@ -4,45 +4,34 @@
 None.
 
 ## Rules that must always hold
-1. I get no bits unless the opening pattern clears my detection threshold.
-2. A bit from a stretch without lock has exactly zero confidence, and the stretch is marked.
-3. Bits keep their places in a recording with no samples missing: losing lock never shifts the bits
-   that come after it. With frames, whole ones may be miscounted if the clock drifts by half a frame
-   in a gap.
-4. Bits never come back confidently inverted or swapped after lock was lost, unless the phase jumped.
-   A fade can cause such a jump, as when an echo nearly cancels the signal, and only a later copy that
-   counts checks for it. A burst with a preamble before its pattern may still be joined to the last.
-5. The bit count never exceeds my buffer's capacity, and nothing past that count is written.
-6. My samples are never changed.
-7. A call ends, and nothing in a recording can crash my process.
-8. A clock that slips costs me bits, which are zero and marked. It doesn't hand me confident bits in
-   the wrong places. That's for a symbol rate that doesn't jump. README.md gives the limits: a jump,
-   and a burst that's too short or too weak to show a slip.
-9. A pattern that only repeats a group of 8 bits or fewer gives me no bits, and leaves my buffer as
+1. I get no bits unless the opening pattern clears my detection threshold. Every later copy that
+   counts has cleared it too, and its payload begins at a multiple of the frame length that no other has.
+2. A pattern that clears my threshold within the largest shift opens the burst, however wide that
+   is. README.md gives the limits: a huge sample, and a very strong tone at the band's edge.
+3. A pattern that only repeats a group of 8 bits or fewer gives me no bits, and leaves my buffer as
    it was.
-10. The signals that README.md promises keep their bits. They aren't given up for fear of a slip, or
-    because their strength swings.
-11. Every copy of the pattern that counts has cleared my threshold, and its payload begins at a
-    multiple of the frame length that no other has.
-12. Bits that such a copy shows to be shifted or turned never reach me with any confidence.
-13. With a frame length of 0, frames change no answer and cost no time.
-14. The known pattern setting changes no bit outside the pattern's places.
-15. With that setting off, it changes no answer and costs no time.
-16. With a frame length of 0, a signal that comes back from a gap with a copy of the pattern never
-    reaches me as part of the burst before. That's a copy that clears my threshold, and has a symbol
-    within 32 of where the bits would resume. The gap then runs to the end.
-17. A pattern that clears my threshold within the largest shift opens the burst, however wide that
-    is. README.md gives the limits: a huge sample, and a very strong tone at the band's edge.
+4. A bit from a stretch without lock has exactly zero confidence, and the stretch is marked.
+5. Bits keep their places in a recording with no samples missing. Losing lock, or a clock that slips,
+   costs me bits, and doesn't hand me confident ones in the wrong places. README.md gives the limits:
+   a jump in the symbol rate, a burst that's too short or too weak to show a slip, and whole frames
+   that are miscounted across a gap.
+6. Bits never come back confidently inverted or swapped after lock was lost, unless the phase jumped.
+   A fade can cause such a jump, as when an echo nearly cancels the signal.
+7. Bits that a copy that counts shows to be shifted or turned never reach me with any confidence.
+8. With a frame length of 0, a signal that comes back from a gap with a copy of the pattern never
+   reaches me as part of the burst before. That's a copy that clears my threshold, and has a symbol
+   within 32 of where the bits would resume, so a burst with a preamble may still be joined to the
+   last. The gap then runs to the end.
+9. The signals that README.md promises keep their bits. They aren't given up for fear of a slip, or
+   because their strength swings.
+10. The known pattern setting changes no bit outside the pattern's places.
+11. My samples are never changed. The bit count never exceeds my buffer's capacity, and nothing past
+    that count is written.
+12. A call ends, and nothing in a recording can crash my process.
 
 ## Other rules
-- BPSK and Gray-coded QPSK, with root-raised-cosine pulses, are the only modulations.
-- The caller sets the detection threshold.
-- If the signal comes back, but its phase or its count of symbols is in doubt, its bits stay zero. With
-  frames, that's until a copy counts.
-- A radio can drop samples, but the samples can't always show it. There's to be no stricter test for
-  jumps, and README.md keeps its warning.
-- These stay as limits in README.md: a leftover tone, data with 2% ones, a huge sample, a jump in
-  phase or in the symbol rate, a very short fade and a partly faded pattern.
+
+### The opening
 - The first place that clears the threshold opens the burst, unless a better one overlaps it. Better
   means a higher score, or a stronger signal if their shifts are over half the symbol rate apart.
 - If that place fits much better as offset QPSK or at another symbol rate, the call is refused, and
@@ -51,14 +40,14 @@ None.
   pattern, it starts from the last 256 symbols or fewer that hold a signal. The score and the
   opening that are reported are still those of the whole pattern.
 - The whole pattern has to be in the recording, give or take about a symbol at each end.
+
+### Samples and refusals
+- I and Q are taken as given. A recording with an inverted spectrum has to be put right first.
 - A symbol is in the recording if its centre is no more than half a sample past the last one.
-- Later copies of the pattern are returned as ordinary bits, unless they begin another burst or the
-  known pattern is written over them.
-- A copy that makes another burst is looked for at the carrier of the signal that came back, even past
-  the largest shift. It may lie before a short gap, but the opening itself is never one. It ends the
-  burst even if the signal that came with it couldn't have been placed.
-- If the recording ends without lock, the last gap's length comes from the last known symbol rate,
-  so it may be off by a few symbols.
+- One infinite or NaN sample anywhere refuses the whole call.
+- `bad_frame_length` comes after the other checks of the settings and pattern, and before `bad_sample`.
+
+### Gaps
 - At a gap's edges, doubtful symbols are given up. Beside interference that's much stronger than the
   signal, so are all that the matched filter could have carried it to.
 - When the clock slips, bits are given up back to where it was last sure, which may be the pattern.
@@ -70,10 +59,13 @@ None.
   With a rolloff over 0.8, alternating symbols do show it.
 - QPSK symbols that keep stepping round by a quarter turn, as a repeated 0x1E or 0x4B does, show
   nothing of the clock or the carrier, and lose lock sooner.
-- A smaller buffer gets the same first bits as a larger one.
-- One infinite or NaN sample anywhere refuses the whole call.
-- I and Q are taken as given. A recording with an inverted spectrum has to be put right first.
-- `bad_frame_length` comes after the other checks of the settings and pattern, and before `bad_sample`.
+- If the recording ends without lock, the last gap's length comes from the last known symbol rate,
+  so it's out by about 50 symbols after 30 s of noise.
+- A copy that makes another burst is looked for at the carrier of the signal that came back, even past
+  the largest shift. It may lie before a short gap, but the opening itself is never one. It ends the
+  burst even if the signal that came with it couldn't have been placed.
+
+### Frames
 - No later copy refuses the call. Copies that aren't expected are looked for within the largest shift,
   but an expected one counts wherever the carrier has been followed to.
 - A copy among the followed bits is scored with their clock and carrier, and not at its own best fit,
@@ -84,10 +76,9 @@ None.
 - Bits run into a copy if any one of its symbols was followed.
 - The expected copies have stopped coming when two in a row are missing. So one damaged copy doesn't
   hand the frames to a pair of copies in the payloads around it, but two do.
+
+### Time
 - A pass that keeps its lock may take a quarter longer with frames than without, if they're at least
-  eight times the pattern's length. For shorter ones, README.md's figures will do.
-- Pulses from the mains may make a call ten times as long, and no bits are given up to save time.
-- The pattern's places are the bits just before each multiple of the frame length but 0, as many as the
-  pattern has. With the known pattern on, each that's written and isn't in a gap gets its bit of the
-  pattern, as 127 or -127, whether or not that frame's copy counts. Those in a gap stay zero.
-- The known pattern changes no report and no refusal. With a frame length of 0, it does nothing.
+  eight times the pattern's length. The exception is a wrong frame length in a wide search, which
+  takes about 11 times as long with a largest shift of 20,000 Hz.
+- No bits are given up to save time, even among pulses from the mains.
