@@ -5,7 +5,6 @@ must not panic
 
 import math { tau }
 import ./demod/anchor { Anchor }
-import ./demod/complex { Complex }
 import ./demod/filter { Filter, Sample }
 import ./demod/follow { Receiver }
 import ./demod/frames
@@ -15,7 +14,7 @@ import ./demod/mismatch
 import ./demod/output { Gap }
 import ./demod/payload
 import ./demod/scan
-import ./demod/search { Fit }
+import ./demod/search { Fit, Target }
 import ./demod/settings { Problem, Settings, only_repeats }
 import ./demod/sighting { FrameSize, Framing }
 
@@ -156,14 +155,8 @@ export fn demodulate(
   claim if succeeds
       and settings.frame_length == 0
       and find_burst(samples, settings, pattern) returns burst {
-    lookout = Lookout {
-      pattern: burst.pattern,
-      threshold: settings.threshold,
-      max_frequency: settings.max_frequency(),
-      opened: burst.fit.time,
-    }
-
-    plain = payload.receive(burst.receiver, burst.anchor, burst.pattern.size, lookout)
+    lookout = Lookout { target: burst.target, opened: burst.fit.time }
+    plain = payload.receive(burst.receiver, burst.anchor, burst.target.pattern.size, lookout)
     result.copies.is_empty()
       and result.bit_count + result.bits_left_out == plain.bit_count
       and output.is_laid_out(plain.stretches, soft[..result.bit_count])
@@ -190,7 +183,7 @@ export fn demodulate(
 }
 
 // A recording, and where in it the pattern's symbols are.
-data Burst { receiver: Receiver, pattern: List<Complex>, fit: Fit, anchor: Anchor }
+data Burst { receiver: Receiver, target: Target, fit: Fit, anchor: Anchor }
 
 fn find_burst(samples: [Sample], settings: Settings, pattern: [u8]) -> Burst fails Problem {
   // The burst is of the caller's own samples, settings and pattern.
@@ -201,16 +194,18 @@ fn find_burst(samples: [Sample], settings: Settings, pattern: [u8]) -> Burst fai
         result.receiver.filter,
         Filter.new(settings.samples_per_symbol(), settings.rolloff),
       )
-      and identical(result.pattern, settings.modulation.symbols(pattern))
+      and identical(result.target.pattern, settings.modulation.symbols(pattern))
+      and identical(result.target.threshold, settings.threshold)
+      and identical(result.target.max_frequency, settings.max_frequency())
   }
 
   // The pattern clears the threshold in those samples, and bits are read from a part of that place.
   claim if succeeds {
-    search.is_measured(samples, result.receiver.filter, result.pattern, result.fit)
+    search.is_measured(samples, result.receiver.filter, result.target.pattern, result.fit)
       and result.fit.score >= settings.threshold
       and identical(
         result.anchor,
-        anchor.choose(samples, result.receiver.filter, result.pattern, result.fit),
+        anchor.choose(samples, result.receiver.filter, result.target.pattern, result.fit),
       )
   }
 
@@ -229,15 +224,20 @@ fn find_burst(samples: [Sample], settings: Settings, pattern: [u8]) -> Burst fai
     keeps_marks: settings.frame_length != 0,
   }
 
-  fit = search.find(samples, receiver.filter, symbols, settings.max_frequency(), settings.threshold)
-    else fail :no_pattern
-  mismatch.check(receiver, symbols, fit)
+  target = Target {
+    pattern: symbols,
+    threshold: settings.threshold,
+    max_frequency: settings.max_frequency(),
+  }
+
+  fit = search.find(samples, receiver.filter, target) else fail :no_pattern
+  mismatch.check(receiver, target.pattern, fit)
 
   Burst {
     receiver,
-    pattern: symbols,
+    target,
     fit,
-    anchor: anchor.choose(samples, receiver.filter, symbols, fit),
+    anchor: anchor.choose(samples, receiver.filter, target.pattern, fit),
   }
 }
 
@@ -257,37 +257,23 @@ fn copy_of(counted: Counted, settings: Settings) -> PatternCopy {
 
 fn Burst.receive(self, settings: Settings) -> Frames {
   proved require @receiver.modulation == settings.modulation
-    and search.is_measured(@receiver.samples, @receiver.filter, @pattern, @fit)
-    and @fit.score >= settings.threshold
-  proved require scan.can_scan(@receiver.filter, @pattern)
+    and @target.accepts(@receiver.samples, @receiver.filter, @fit)
+  proved require scan.can_scan(@receiver.filter, @target.pattern)
 
   if settings.frame_length == 0 {
-    lookout = Lookout {
-      pattern: @pattern,
-      threshold: settings.threshold,
-      max_frequency: settings.max_frequency(),
-      opened: @fit.time,
-    }
-
-    received = payload.receive(@receiver, @anchor, @pattern.size, lookout)
+    lookout = Lookout { target: @target, opened: @fit.time }
+    received = payload.receive(@receiver, @anchor, @target.pattern.size, lookout)
     return Frames { stretches: received.stretches, bit_count: received.bit_count, copies: [] }
   }
 
   // With a frame that's longer than any recording, there's no later copy to use.
   frame_size = FrameSize.of(settings.frame_length / settings.modulation.bits_per_symbol) else {
-    received = payload.receive(@receiver, @anchor, @pattern.size, none)
+    received = payload.receive(@receiver, @anchor, @target.pattern.size, none)
     copies: List<Counted> = [Counted { payload_bit: 0, fit: @fit }]
     return Frames { stretches: received.stretches, bit_count: received.bit_count, copies }
   }
 
-  framing = Framing.new(
-    settings.modulation,
-    @pattern,
-    frame_size,
-    settings.threshold,
-    settings.max_frequency(),
-  )
-
+  framing = Framing.new(settings.modulation, @target, frame_size)
   frames.receive(@receiver, framing, @fit, @anchor)
 }
 

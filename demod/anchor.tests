@@ -6,7 +6,8 @@ fn anchored(pass: Pass, size: Size) -> (Fit, Anchor) {
   bits = random_bits(2 * size, 7)
   (samples, pattern) = (pass.record(bits), Modulation.qpsk.symbols(bits))
   filter = Filter.new(pass.samples_per_symbol, pass.rolloff)
-  whole = search.find(samples, filter, pattern, 0.02, 0.55) else panic("not found")
+  target = search.Target { pattern, threshold: 0.55, max_frequency: 0.02 }
+  whole = search.find(samples, filter, target) else panic("not found")
   (whole, choose(samples, filter, pattern, whole))
 }
 

@@ -15,7 +15,8 @@ fn followed(pass: Pass, bits: [u8], most_errors: Int = 0) -> Run {
   }
 
   pattern = modulation.symbols(bits[..pattern_size * pass.bits_per_symbol])
-  fit = search.find(samples, receiver.filter, pattern, 0.02, 0.7) else panic("not found")
+  target = search.Target { pattern, threshold: 0.7, max_frequency: 0.02 }
+  fit = search.find(samples, receiver.filter, target) else panic("not found")
   run = receiver.follow(
     Lock.of_pattern(Anchor { start: 0, end: pattern_size, fit }, modulation),
     pattern_size,

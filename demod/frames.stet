@@ -6,8 +6,8 @@ import ./follow { Receiver }
 import ./ledger { Footing, Frames, Ledger }
 import ./output
 import ./restart
-import ./scan { Scanner }
-import ./search { Fit }
+import ./scan
+import ./search { Finder, Fit }
 import ./sighting { Framing, Sighting }
 import ./trail { Trail }
 
@@ -23,7 +23,7 @@ spec fn Next.is_good(self, receiver: Receiver, framing: Framing) -> Bool {
 
 pub fn receive(receiver: Receiver, framing: Framing, opening: Fit, anchor: Anchor) -> Frames {
   proved require framing.modulation == receiver.modulation and framing.accepts(receiver, opening)
-  proved require scan.can_scan(receiver.filter, framing.pattern)
+  proved require scan.can_scan(receiver.filter, framing.target.pattern)
 
   // Every copy that counts clears the threshold, and has a frame of its own. The opening is first.
   claim every counted in result.copies { framing.accepts(receiver, counted.fit) }
@@ -34,10 +34,11 @@ pub fn receive(receiver: Receiver, framing: Framing, opening: Fit, anchor: Ancho
   claim output.are_in_order(result.stretches)
   claim ledger.none_is_astray(result.stretches, result.copies)
 
-  var trail = Trail.new(receiver, anchor, framing.pattern.size)
-  var book = Ledger.new(receiver.modulation, framing.pattern.size, framing.frame_size, opening)
-  var scanner = Scanner.new(receiver.filter, framing.pattern, framing.max_frequency)
-  while next_copy(receiver, framing, edit scanner, edit trail, book.last) is some(next) {
+  pattern_size = framing.target.pattern.size
+  var trail = Trail.new(receiver, anchor, pattern_size)
+  var book = Ledger.new(receiver.modulation, pattern_size, framing.frame_size, opening)
+  var finder = Finder.new(receiver.samples, receiver.filter, framing.target)
+  while next_copy(receiver, framing, edit finder, edit trail, book.last) is some(next) {
     invariant every counted in book.copies { framing.accepts(receiver, counted.fit) }
     decreases ledger.last_payload - book.last_bit
 
@@ -59,16 +60,17 @@ pub fn receive(receiver: Receiver, framing: Framing, opening: Fit, anchor: Ancho
 fn next_copy(
   receiver: Receiver,
   framing: Framing,
-  edit scanner: Scanner,
+  edit finder: Finder,
   edit trail: Trail,
   last: Footing,
 ) -> Next? {
   proved require framing.modulation == receiver.modulation and trail.is_of(receiver)
+  proved require finder.is_for(receiver.samples, receiver.filter, framing.target)
 
   claim trail.is_of(receiver)
   claim if result is some(next) { next.is_good(receiver, framing) }
 
-  (pattern_size, frame_size) = (framing.pattern.size, framing.frame_size)
+  (pattern_size, frame_size) = (framing.target.pattern.size, framing.frame_size)
   first = (last.time + F64(pattern_size)).to_int_clamped(0, receiver.most_symbols())
   end = receiver.end_time().to_int_clamped(0, receiver.most_symbols())
   window = max(frame_size, least_window)
@@ -97,10 +99,10 @@ fn next_copy(
     }
 
     until = (expected?.fit.time else horizon) - F64(patience)
-    other = other_copy(receiver, framing, edit scanner, chain, last, F64(from), until)
+    other = other_copy(receiver, framing, edit finder, chain, last, F64(from), until)
     if other is not none { return other }
     if expected is some(seen) {
-      return Next { seen, fresh: restart.resume(receiver, framing.pattern, chain, seen) }
+      return Next { seen, fresh: restart.resume(receiver, framing.target.pattern, chain, seen) }
     }
   }
 
@@ -112,19 +114,21 @@ fn next_copy(
 fn other_copy(
   receiver: Receiver,
   framing: Framing,
-  edit scanner: Scanner,
+  edit finder: Finder,
   chain: Chain,
   last: Footing,
   from: F64,
   until: F64,
 ) -> Next? {
   proved require framing.modulation == receiver.modulation == chain.modulation
+  proved require finder.is_for(receiver.samples, receiver.filter, framing.target)
 
   claim if result is some(next) { next.is_good(receiver, framing) }
 
   if from >= until { return none }
 
-  start = max(chain.symbol_at(from), last.symbol + framing.pattern.size)
+  pattern = framing.target.pattern
+  start = max(chain.symbol_at(from), last.symbol + pattern.size)
   followed = framing.first_of_pair(receiver, chain, last.symbol, start, chain.symbol_at(until))
 
   // The samples are scanned only where the bits might not show a pair.
@@ -132,20 +136,12 @@ fn other_copy(
   shown = if framing.may_be_aliased(receiver, chain, place) {
     0
   } else {
-    max(chain.break_after(start) - start - framing.frame_size - framing.pattern.size, 0)
+    max(chain.break_after(start) - start - framing.frame_size - pattern.size, 0)
   }
 
-  scan_until = if followed is some(seen) {
-    seen.fit.time - F64(framing.pattern.size)
-  } else {
-    until
-  }
-
-  if restart.find(receiver, framing, edit scanner, from + F64(shown), scan_until) is some(found) {
-    return Next {
-      seen: sighting.meet(receiver, framing.pattern, chain, found.fit),
-      fresh: found.trail,
-    }
+  scan_until = if followed is some(seen) { seen.fit.time - F64(pattern.size) } else { until }
+  if restart.find(receiver, framing, edit finder, from + F64(shown), scan_until) is some(found) {
+    return Next { seen: sighting.meet(receiver, pattern, chain, found.fit), fresh: found.trail }
   }
 
   Next { seen: try followed }

@@ -27,7 +27,7 @@ pub fn receive(
   lookout: Lookout?,
 ) -> Payload {
   require pattern_size <= 1 << 48
-  proved require if lookout is some(watch) { scan.can_scan(receiver.filter, watch.pattern) }
+  proved require if lookout is some(watch) { scan.can_scan(receiver.filter, watch.target.pattern) }
 
   // Stretches are in order and don't overlap. They hold whole symbols, and lie within the count.
   claim output.are_in_order(result.stretches)

@@ -4,8 +4,8 @@ import ./anchor
 import ./chain { Chain }
 import ./complex { Complex }
 import ./follow { Receiver }
-import ./scan { Guess, Scanner }
-import ./search { Fit }
+import ./scan { Guess }
+import ./search { Finder, Fit }
 import ./sighting { Framing, Sighting }
 import ./trail { Trail }
 
@@ -21,11 +21,12 @@ const spare = 512
 pub fn find(
   receiver: Receiver,
   framing: Framing,
-  edit scanner: Scanner,
+  edit finder: Finder,
   from: F64,
   until: F64,
 ) -> Restart? {
   proved require framing.modulation == receiver.modulation
+  proved require finder.is_for(receiver.samples, receiver.filter, framing.target)
 
   claim if result is some(found) {
     framing.accepts(receiver, found.fit)
@@ -33,7 +34,7 @@ pub fn find(
       and framing.copy_at(receiver, found.trail.trusted, framing.frame_size) is not none
   }
 
-  (pattern, frame_size) = (framing.pattern, framing.frame_size)
+  (pattern, frame_size) = (framing.target.pattern, framing.frame_size)
 
   // There has to be room for the second copy, even if the clock is 1% fast.
   latest = min(until, receiver.end_time() - 0.99 * F64(frame_size + pattern.size - 1))
@@ -46,15 +47,7 @@ pub fn find(
   while time < end and from < latest {
     decreases end - time
 
-    fit = try search.find_between(
-      edit scanner,
-      receiver.samples,
-      receiver.filter,
-      pattern,
-      framing.threshold,
-      F64(time),
-      latest,
-    )
+    fit = try finder.first_between(F64(time), latest)
     time = (fit.time + F64(pattern.size - 1)).to_int_clamped(time + 1, end)
     if failed is some(trail) and rules_out(receiver, framing, trail, fit) { continue }
 
@@ -102,8 +95,8 @@ fn trail_from(receiver: Receiver, pattern: [Complex], fit: Fit) -> Trail {
 fn follow_frame(receiver: Receiver, framing: Framing, fit: Fit) -> Trail {
   claim result.is_of(receiver)
 
-  var trail = trail_from(receiver, framing.pattern, fit)
-  trail.advance(receiver, fit.time + F64(2 * framing.frame_size + framing.pattern.size))
+  var trail = trail_from(receiver, framing.target.pattern, fit)
+  trail.advance(receiver, fit.time + F64(2 * framing.frame_size + framing.target.pattern.size))
   trail
 }
 
@@ -114,7 +107,7 @@ fn rules_out(receiver: Receiver, framing: Framing, trial: Trail, fit: Fit) -> Bo
   chain = trial.trusted
   symbol = chain.symbol_at(fit.time)
   next = symbol + framing.frame_size
-  chain.break_after(symbol) >= next + framing.pattern.size
+  chain.break_after(symbol) >= next + framing.target.pattern.size
     and framing.copy_at(receiver, chain, symbol) is not none
     and framing.copy_at(receiver, chain, next) is none
 }

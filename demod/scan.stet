@@ -21,7 +21,7 @@ data Points { first: Size, count: Size, window: Size }
 type Shift = Int where -(1 << 49) <= it <= 1 << 49
 
 // No recording that fits in memory could hold a pattern of more samples than this.
-pub const longest_pattern = 6e14
+const longest_pattern = 6e14
 
 pub spec fn can_scan(filter: Filter, pattern: [Complex]) -> Bool {
   pattern.size >= 1 and F64(pattern.size) * filter.samples_per_symbol <= longest_pattern

@@ -16,41 +16,74 @@ pub data Fit {
   score: F64,
 }
 
+// What counts as a copy of the pattern. Its score has to reach the threshold, and it's looked for
+// up to `max_frequency` to each side, in turns for each symbol.
+pub data Target { pattern: List<Complex>, threshold: F64, max_frequency: F64 }
+
+// The fit is what the samples show, and it clears the threshold.
+pub spec fn Target.accepts(self, samples: [Sample], filter: Filter, fit: Fit) -> Bool {
+  is_measured(samples, filter, @pattern, fit) and fit.score >= @threshold
+}
+
+// Returns the first copy in the recording.
+pub fn find(samples: [Sample], filter: Filter, target: Target) -> Fit? {
+  require target.pattern.size >= 2  // One symbol has no frequency. Settings.check asks for more.
+  proved require scan.can_scan(filter, target.pattern)
+
+  claim if result is some(fit) { target.accepts(samples, filter, fit) }
+
+  var finder = Finder.new(samples, filter, target)
+  finder.first_between(0.0, F64.infinity())
+}
+
+// Finds a target's copies in one recording. It makes its own scanner, so that always matches.
+pub type Finder {
+  pub readonly samples: [Sample],
+  pub readonly filter: read Filter,
+  pub readonly target: read Target,
+  scanner: Scanner,
+}
+
+pub spec fn Finder.is_for(self, samples: [Sample], filter: Filter, target: Target) -> Bool {
+  identical(@samples, samples) and identical(@filter, filter) and identical(@target, target)
+}
+
+// It tries all of the target's frequencies.
+pub fn Finder.new(samples: [Sample], filter: Filter, target: Target) -> Finder {
+  proved require scan.can_scan(filter, target.pattern)
+
+  claim result.is_for(samples, filter, target)
+
+  Finder.near(samples, filter, target, 0.0, target.max_frequency)
+}
+
+// It tries only those within `slack` of `frequency`, which may be past the target's largest.
+pub fn Finder.near(
+  samples: [Sample],
+  filter: Filter,
+  target: Target,
+  frequency: F64,
+  slack: F64,
+) -> Finder {
+  proved require scan.can_scan(filter, target.pattern)
+
+  claim result.is_for(samples, filter, target)
+
+  Finder { samples, filter, target, scanner: Scanner.new(filter, target.pattern, slack, frequency) }
+}
+
 // A point between those of the scan's grid scores no less than this share of its exact score.
 const grid_loss = 0.7
 
-// Returns the first place at which the pattern's score reaches `threshold`.
-pub fn find(
-  samples: [Sample],
-  filter: Filter,
-  pattern: [Complex],
-  max_frequency: F64,
-  threshold: F64,
-) -> Fit? {
-  require pattern.size >= 2  // One symbol has no frequency. Settings.check asks for more.
-  require F64(pattern.size) * filter.samples_per_symbol <= scan.longest_pattern
+// Returns the first copy from the time `from` up to `until`. The ends aren't exact: it may return
+// one that's a symbol or two too early, or a better one that overlaps the first and is too late.
+pub fn Finder.first_between(edit self, from: F64, until: F64) -> Fit? {
+  claim if result is some(fit) { @target.accepts(@samples, @filter, fit) }
 
-  claim if result is some(fit) {
-    is_measured(samples, filter, pattern, fit) and fit.score >= threshold
-  }
-
-  var scanner = Scanner.new(filter, pattern, max_frequency)
-  find_between(edit scanner, samples, filter, pattern, threshold, 0.0, F64.infinity())
-}
-
-// The same from the time `from` up to `until`, with a scanner that was made for that pattern.
-pub fn find_between(
-  edit scanner: Scanner,
-  samples: [Sample],
-  filter: Filter,
-  pattern: [Complex],
-  threshold: F64,
-  from: F64,
-  until: F64,
-) -> Fit? {
-  claim if result is some(fit) {
-    is_measured(samples, filter, pattern, fit) and fit.score >= threshold
-  }
+  samples = @samples
+  filter = @filter
+  pattern = @target.pattern
+  threshold = @target.threshold
 
   // A slightly wrong symbol rate mustn't hide a pattern that ends with the recording.
   latest = F64(samples.size) / filter.samples_per_symbol - F64(pattern.size - 1) + 0.5
@@ -60,7 +93,7 @@ pub fn find_between(
   first = (from * filter.samples_per_symbol).to_int_clamped(0, samples.size)
   var start = first - whole(filter.samples_per_symbol.ceil())
   while start < samples.size and F64(start) / filter.samples_per_symbol <= settled_by {
-    for guess in scanner.scan(samples, start, grid_loss * threshold) {
+    for guess in @scanner.scan(samples, start, grid_loss * threshold) {
       if guess.time > settled_by or guess.time > latest { return found }
 
       // Where there's little noise, most guesses are ringing, which one exact score shows. The bar
@@ -77,7 +110,7 @@ pub fn find_between(
       }
     }
 
-    start += scanner.hop
+    start += @scanner.hop
   }
 
   found

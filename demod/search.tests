@@ -3,9 +3,13 @@ import ./satellite { Pass, random_bits }
 
 const opening = random_bits(64, 7)
 
+fn target_of(bits: [u8], threshold: F64, max_frequency: F64) -> Target {
+  Target { pattern: Modulation.qpsk.symbols(bits), threshold, max_frequency }
+}
+
 fn search(pass: Pass, bits: [u8], pattern: [u8], threshold: F64 = 0.8) -> Fit? {
   filter = Filter.new(pass.samples_per_symbol, pass.rolloff)
-  find(pass.record(bits), filter, Modulation.qpsk.symbols(pattern), 0.2, threshold)
+  find(pass.record(bits), filter, target_of(pattern, threshold, 0.2))
 }
 
 test "the pattern's time, frequency and phase are found" {
@@ -56,11 +60,11 @@ test "a pattern that begins with a long run of 1100 isn't found early" {
 
 test "a search between two times finds only a copy that begins there" {
   samples = Pass {}.record(opening + random_bits(2000, 1) + opening + random_bits(40, 2))
-  (filter, pattern) = (Filter.new(4.0, 0.5), Modulation.qpsk.symbols(opening))
-  var scanner = Scanner.new(filter, pattern, 0.02)
-  expect find_between(edit scanner, samples, filter, pattern, 0.8, 44.0, 1070.0) is none
+  (filter, target) = (Filter.new(4.0, 0.5), target_of(opening, 0.8, 0.02))
+  var finder = Finder.new(samples, filter, target)
+  expect finder.first_between(44.0, 1070.0) is none
 
-  found = find_between(edit scanner, samples, filter, pattern, 0.8, each(44.0, 1072.0), 1073.0)
+  found = finder.first_between(each(44.0, 1072.0), 1073.0)
   expect found is some(fit) and fit.time.is_near(Pass {}.delay + 1032.0, 0.1)
 }
 
@@ -72,7 +76,6 @@ test "a signal isn't found at its image a symbol rate away, though a tone spoils
     sample = Sample { re: sample.re + F32(tone.re), im: sample.im + F32(tone.im) }
   }
 
-  fit = find(samples, Filter.new(4.0, 1.0), Modulation.qpsk.symbols(opening), 1.5, 0.75)
-    else panic("not found")
+  fit = find(samples, Filter.new(4.0, 1.0), target_of(opening, 0.75, 1.5)) else panic("not found")
   expect fit.time.is_near(pass.delay, 0.3) and fit.frequency.is_near(0.0, 0.01)
 }

@@ -5,7 +5,7 @@ import ./chain { Chain, Place, Turns }
 import ./complex { Complex }
 import ./follow { Receiver }
 import ./modulation { Modulation }
-import ./search { Fit }
+import ./search { Fit, Target }
 
 // What a copy shows of a chain's carrier. It's some ambiguities ahead of the copy's, or it doesn't
 // fit the copy in any phase, or too little of the copy was followed to tell.
@@ -20,10 +20,8 @@ pub type FrameSize = Int where 1 <= it <= 1 << 49
 // What a copy of the pattern is, and how many symbols there are from one to the next.
 pub type Framing {
   pub readonly modulation: Modulation,
-  pub readonly pattern: List<Complex>,
+  pub readonly target: Target,
   pub readonly frame_size: FrameSize,
-  pub readonly threshold: F64,
-  pub readonly max_frequency: F64,
 
   // The signs of the pattern's bits, and for QPSK those that a quarter turn gives too.
   shapes: List<List<F32>>,
@@ -31,24 +29,20 @@ pub type Framing {
   // The shifts, in symbols, at which the pattern resembles itself. A good one has none.
   echoes: List<Size>,
 }
-  claim every shape in @shapes { shape.size == @pattern.size * @modulation.bits_per_symbol }
-  claim every shift in @echoes { shift < @pattern.size }
+  claim every shape in @shapes {
+    shape.size == @target.pattern.size * @modulation.bits_per_symbol
+  }
+  claim every shift in @echoes { shift < @target.pattern.size }
 
-// The fit is what the samples show, and it clears the threshold.
 pub spec fn Framing.accepts(self, receiver: Receiver, fit: Fit) -> Bool {
-  search.is_measured(receiver.samples, receiver.filter, @pattern, fit) and fit.score >= @threshold
+  @target.accepts(receiver.samples, receiver.filter, fit)
 }
 
 // If a copy was rightly followed, its symbols and their signs have this share of its score or more.
 const least_share = 0.7
 
-pub fn Framing.new(
-  modulation: Modulation,
-  pattern: [Complex],
-  frame_size: FrameSize,
-  threshold: F64,
-  max_frequency: F64,
-) -> Framing {
+pub fn Framing.new(modulation: Modulation, target: Target, frame_size: FrameSize) -> Framing {
+  pattern = target.pattern
   width = modulation.bits_per_symbol
   shapes = List.filled_by(width, quarters => List.filled_by(pattern.size * width, at => {
     symbol = pattern[at / width] * complex.unit(F64(quarters) / 4.0)
@@ -58,10 +52,10 @@ pub fn Framing.new(
   var echoes = List<Size>()
   padded = shapes[0] + List.filled(pattern.size * width, F32(0.0))
   for shift in 1..pattern.size {
-    if likeness(shapes, padded[shift * width..]) >= threshold / 2.0 { echoes.push(shift) }
+    if likeness(shapes, padded[shift * width..]) >= target.threshold / 2.0 { echoes.push(shift) }
   }
 
-  Framing { modulation, pattern, frame_size, threshold, max_frequency, shapes, echoes }
+  Framing { modulation, target, frame_size, shapes, echoes }
 }
 
 // Returns how like the pattern `signs` begin, from 0 to 1, in whichever phase suits them best.
@@ -83,8 +77,8 @@ pub fn Framing.copy_at(self, receiver: Receiver, chain: Chain, symbol: Int) -> S
   claim if result is some(seen) { seen.symbol == symbol and @accepts(receiver, seen.fit) }
   claim if result is some(seen) { seen.carrier is :ahead(_) }
 
-  seen = try look_at(receiver, @pattern, chain, symbol)
-  if seen.fit.score >= @threshold and not @is_echo(chain, seen.symbol) { seen } else { none }
+  seen = try look_at(receiver, @target.pattern, chain, symbol)
+  if seen.fit.score >= @target.threshold and not @is_echo(chain, seen.symbol) { seen } else { none }
 }
 
 // Tells whether a better copy overlaps the one at `symbol`, which would be only its echo.
@@ -93,7 +87,7 @@ fn Framing.is_echo(self, chain: Chain, symbol: Place) -> Bool {
 
   if @echoes.is_empty() { return false }
 
-  (size, width) = (@pattern.size, chain.modulation.bits_per_symbol)
+  (size, width) = (@target.pattern.size, chain.modulation.bits_per_symbol)
   signs = chain.signs(symbol - size, 3 * size)
   here = likeness(@shapes, signs[size * width..])
   @echoes.any(shift => {
@@ -124,10 +118,10 @@ pub fn Framing.first_of_pair(
   end = min(to, chain.end - @frame_size)
   if from >= end { return none }
 
-  signs = chain.signs(from, end - from + @pattern.size)
+  signs = chain.signs(from, end - from + @target.pattern.size)
   for symbol in from..end {
     at = (symbol - from) * chain.modulation.bits_per_symbol
-    if likeness(@shapes, signs[at..]) < least_share * @threshold { continue }
+    if likeness(@shapes, signs[at..]) < least_share * @target.threshold { continue }
     if (symbol - last) % @frame_size == 0 { continue }
 
     first = @copy_at(receiver, chain, symbol) else continue
@@ -141,9 +135,9 @@ pub fn Framing.first_of_pair(
 // can hold on a carrier that's one ambiguity out in each symbol, if the largest shift reaches one.
 pub fn Framing.may_be_aliased(self, receiver: Receiver, chain: Chain, symbol: Int) -> Bool {
   mark = chain.mark_near(F64(symbol), mark => mark.symbol) else return false
-  mark.strobes.frequency.abs() + @max_frequency >= @modulation.ambiguity()
-    and look_at(receiver, @pattern, chain, symbol) is some(seen)
-    and seen.fit.score < least_share * @threshold
+  mark.strobes.frequency.abs() + @target.max_frequency >= @modulation.ambiguity()
+    and look_at(receiver, @target.pattern, chain, symbol) is some(seen)
+    and seen.fit.score < least_share * @target.threshold
 }
 
 // A clock and a carrier are carried no further than this many symbols into a gap.

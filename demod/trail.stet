@@ -58,7 +58,7 @@ pub fn Trail.new(receiver: Receiver, anchor: Anchor, pattern_size: Size) -> Trai
 pub fn Trail.advance(edit self, receiver: Receiver, until: F64, lookout: Lookout? = none) {
   proved require @is_of(receiver)
   proved require if lookout is some(watch) {
-    scan.can_scan(receiver.filter, watch.pattern) and @is_one_burst(receiver, watch)
+    scan.can_scan(receiver.filter, watch.target.pattern) and @is_one_burst(receiver, watch)
   }
 
   claim terminates

@@ -9,7 +9,8 @@ test "a trail that's advanced in steps has the same runs as one that's advanced 
   samples = pass.record(bits)
   receiver = Receiver { samples, filter: Filter.new(2.0, pass.rolloff), modulation: :qpsk }
   pattern = Modulation.qpsk.symbols(bits[..64])
-  fit = search.find(samples, receiver.filter, pattern, 0.02, 0.7) else panic("not found")
+  target = search.Target { pattern, threshold: 0.7, max_frequency: 0.02 }
+  fit = search.find(samples, receiver.filter, target) else panic("not found")
 
   var at_once = Trail.new(receiver, Anchor { start: 0, end: 32, fit }, 32), in_steps = copy at_once
   at_once.advance(receiver, receiver.end_time())
