@@ -260,21 +260,19 @@ fn Burst.receive(self, settings: Settings) -> Frames {
     and @target.accepts(@receiver.samples, @receiver.filter, @fit)
   proved require scan.can_scan(@receiver.filter, @target.pattern)
 
-  if settings.frame_length == 0 {
-    lookout = Lookout { target: @target, opened: @fit.time }
-    received = payload.receive(@receiver, @anchor, @target.pattern.size, lookout)
-    return Frames { stretches: received.stretches, bit_count: received.bit_count, copies: [] }
+  if FrameSize.of(settings.frame_length / settings.modulation.bits_per_symbol) is some(frame_size) {
+    framing = Framing.new(settings.modulation, @target, frame_size)
+    return frames.receive(@receiver, framing, @fit, @anchor)
   }
 
-  // With a frame that's longer than any recording, there's no later copy to use.
-  frame_size = FrameSize.of(settings.frame_length / settings.modulation.bits_per_symbol) else {
-    received = payload.receive(@receiver, @anchor, @target.pattern.size, none)
-    copies: List<Counted> = [Counted { payload_bit: 0, fit: @fit }]
-    return Frames { stretches: received.stretches, bit_count: received.bit_count, copies }
-  }
-
-  framing = Framing.new(settings.modulation, @target, frame_size)
-  frames.receive(@receiver, framing, @fit, @anchor)
+  // No later copy can count, as the frame length is 0 or is longer than any recording. Only a
+  // caller with frames has the opening listed, and only one without has the bits end at another
+  // burst.
+  has_frames = settings.frame_length != 0
+  copies: List<Counted> = if has_frames { [Counted { payload_bit: 0, fit: @fit }] } else { [] }
+  lookout = if has_frames { none } else { Lookout { target: @target, opened: @fit.time } }
+  plain = payload.receive(@receiver, @anchor, @target.pattern.size, lookout)
+  Frames { stretches: plain.stretches, bit_count: plain.bit_count, copies }
 }
 
 // Says what went wrong, in a sentence for a log. The text is static, and has no zero byte after it.

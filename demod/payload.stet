@@ -6,8 +6,9 @@ import ./follow { Receiver }
 import ./lock { Lock }
 import ./lookout { Lookout }
 import ./output { Stretch }
+import ./regain
 import ./scan
-import ./trail { Trail, all_came_from, none_is_new }
+import ./trail { Trail, all_came_from }
 
 pub data Payload {
   stretches: List<Stretch>,
@@ -17,6 +18,10 @@ pub data Payload {
 
   // Where each stretch came from.
   links: ProofOnly<List<Link>>,
+}
+
+spec fn none_begins_with_copy(receiver: Receiver, lookout: Lookout, links: [Link]) -> Bool {
+  every link in links { not lookout.sees_copy(receiver, link.run) }
 }
 
 // With a lookout, the bits end where another burst begins.
@@ -53,11 +58,24 @@ pub fn receive(
   }
 
   // No stretch after a gap begins with a copy of the pattern.
-  claim if lookout is some(watch) { none_is_new(receiver, watch, result.links[1..]) }
+  claim if lookout is some(watch) { none_begins_with_copy(receiver, watch, result.links[1..]) }
 
   modulation = receiver.modulation
   var trail = Trail.new(receiver, anchor, pattern_size)
-  trail.advance(receiver, receiver.end_time(), lookout)
+  while trail.next_run(receiver, receiver.end_time()) is some(run) {
+    invariant trail.is_of(receiver) and trail.trusted.links.size >= 1
+    invariant if lookout is some(watch) {
+      none_begins_with_copy(receiver, watch, trail.trusted.links[1..])
+        and (trail.waiting is not some(later)
+          or none_begins_with_copy(receiver, watch, later.links))
+    }
+
+    decreases regain.quarters_left(trail.progress.floor)
+
+    // Nothing after another burst is looked at, since a later run of it might be tied without it.
+    if lookout is some(watch) and watch.sees_copy(receiver, run) { break }
+    trail.add(run)
+  }
 
   width = modulation.bits_per_symbol
   Payload {
