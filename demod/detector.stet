@@ -3,64 +3,9 @@
 
 import math { pi, tau }
 import ./complex { Complex, correlate }
+import ./level { Level, strictest_snr }
 import ./modulation { Modulation }
 import ./output { Confidence }
-
-// Averages over the latest `count` symbols. The power is that of signal and noise together.
-pub data Level { amplitude: F64, power: F64, count: F64 }
-
-// How many symbols a level is averaged over.
-const level_memory = 256.0
-
-// Returns Es/N0, as a ratio.
-pub fn Level.snr(self, modulation: Modulation) -> F64 {
-  signal = @amplitude * @amplitude
-  noise = @power - signal
-  if signal >= most_snr * noise { most_snr } else { max(signal / noise, modulation.least_snr) }
-}
-
-pub fn Level.absorb(edit self, latest: Level) {
-  @count = min(@count + latest.count, level_memory)
-  @amplitude += (latest.amplitude - @amplitude) * latest.count / @count
-  @power += (latest.power - @power) * latest.count / @count
-}
-
-// How many nats likelier a block has to be at its own amplitude than at the average. A steady
-// signal doesn't give that, and nor does a plain one with a few symbols faded.
-const swing_evidence = 16.0
-
-// A swing keeps the amplitude within this factor of its average. A larger step loses lock.
-const largest_swing = 4.0
-
-// Returns the level to judge a block at. That's its own, if it's plainly a signal and plainly
-// stronger or weaker than the average, as when a satellite tumbles. A weak signal needs the
-// average.
-pub fn Level.follow_swing(edit self, symbols: [Complex], modulation: Modulation) -> Level {
-  count = F64(symbols.size)
-  amplitude = match modulation {
-    :bpsk => math.sum_of(symbols, symbol => symbol.re.abs()) / count
-    :qpsk => math.sum_of(symbols, symbol => symbol.re.abs() + symbol.im.abs()) / count / 2.0.sqrt()
-  }
-
-  swing = amplitude / @amplitude
-  evidence = count * (swing - 1.0).powi(2) * min(@snr(modulation), strictest_snr)
-  if not (evidence > swing_evidence and 1.0 / largest_swing < swing < largest_swing) { return self }
-
-  // Noise alone, taken for symbols, seems to have an Es/N0 of about 2, or more in a small block.
-  own = Level { amplitude, power: mean_power(symbols), count }
-  if own.snr(modulation) < 4.0 + 32.0 / count { return self }
-
-  // The average goes only halfway, since a fast swing may already be on its way back.
-  (@amplitude, @power) = ((@amplitude + own.amplitude) / 2.0, (@power + own.power) / 2.0)
-  own
-}
-
-// Past this, the receiver's own errors are as large as the noise.
-const most_snr = 100.0
-
-// Symbols are weighed as if Es/N0 were no more than this, so that a strong signal doesn't lose lock
-// over a small change in its strength.
-const strictest_snr = 10.0
 
 // A confidence is a bit's log-likelihood ratio, in this many steps for each nat.
 const steps_per_nat = 8.0
@@ -253,17 +198,6 @@ const bessel_table: List<F64> = List.filled_by(1024, index => {
 fn log_bessel(x: F64) -> F64 { x + bessel_table[(x * bessel_steps).to_int_clamped(0, 1023)] }
 
 fn log_cosh_half(ratio: F64) -> F64 { ratio.abs() / 2.0 + softness(ratio).excess }
-
-pub fn mean_power(symbols: [Complex]) -> F64 {
-  math.sum_of(symbols, symbol => symbol.power()) / F64(symbols.size)
-}
-
-pub fn level_of(symbols: [Complex], decisions: [Complex]) -> Level {
-  require decisions.size == symbols.size
-
-  count = F64(symbols.size)
-  Level { amplitude: correlate(symbols, decisions).re / count, power: mean_power(symbols), count }
-}
 
 // The share of its information that a measurement keeps when doubtful bits leak into each other.
 fn Detector.efficiency(self) -> F64 { 1.0 - (1.0 + @bit_snr) * @bit_error }

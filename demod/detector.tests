@@ -1,52 +1,12 @@
-import ./filter { Filter, Strobes }
+import ./bench { detector_at, received }
+import ./level { mean_power }
 import ./satellite { Pass, random_bits }
-
-// Reads symbols with the clock and the carrier behind the true ones by the amounts given.
-fn received(pass: Pass, bits: [u8], clock_lag: F64 = 0.0, carrier_lag: F64 = 0.0) -> List<Complex> {
-  filter = Filter.new(pass.samples_per_symbol, pass.rolloff)
-  phase = pass.phase + pass.frequency * clock_lag - carrier_lag
-  strobes = Strobes {
-    first: pass.delay + clock_lag,
-    spacing: 1.0,
-    phase,
-    frequency: pass.frequency,
-  }
-
-  filter.read(pass.record(bits), strobes, bits.size / pass.bits_per_symbol)
-}
-
-fn detector_at(modulation: Modulation, snr_db: F64) -> Detector {
-  Detector.new(modulation, Level {
-    amplitude: 1.0,
-    power: 1.0 + 10.0.pow(-snr_db / 10.0),
-    count: 1.0,
-  })
-}
 
 test "a confidence is eight times the log-likelihood ratio, and is never 0 or -128" {
   var bits = List<Confidence>()
   symbols = [0.5, -0.25, 0.0, -1e-9, 1e30, -1e30].map(re => Complex { re, im: 9.0 })
   detector_at(:bpsk, 0.0).add_bits(symbols, edit bits)
   expect bits == [16, -8, 1, -1, 127, -127]
-}
-
-test "a block is judged at its own level only if it's plainly a signal that has swung" {
-  modulation = each(Modulation.all)
-  (gain, faded, is_own) = each(
-    (0.6, 0, true),
-    (1.6, 0, true),
-    (1.1, 0, false),
-    (10.0, 0, false),
-    (1.0, 6, false),
-    (5.0, 32, false),
-  )
-
-  width = modulation.bits_per_symbol
-  pass = Pass { bits_per_symbol: width, snr_db: 19.0, gain, fades: [(0, faded)] }
-  var average = Level { amplitude: 1.0, power: 1.01, count: 256.0 }
-  level = average.follow_swing(received(pass, random_bits(32 * width, 1)), modulation)
-  expect if is_own { level.amplitude.is_near(gain, 0.05) } else { level == average }
-  expect (average.amplitude != 1.0) == is_own
 }
 
 test "offsets of the carrier and the clock are measured at their true size" {

@@ -1,8 +1,9 @@
 // Follows the signal a block of symbols at a time, until lock is lost.
 
 import ./complex { Complex }
-import ./detector { Detector, level_of, mean_power }
+import ./detector { Detector }
 import ./filter { Filter, Sample, Scratch, Strobes }
+import ./level { level_of, mean_power }
 import ./lock { Lock, SaneLock }
 import ./modulation { Modulation }
 import ./output { Confidence }
@@ -175,7 +176,10 @@ fn Run.extend(
   }
 
   receiver.read(lock, next, count, @direction, edit scratch, edit symbols)
-  detector = Detector.new(@modulation, lock.level.follow_swing(symbols, @modulation))
+  swing = lock.level.swing_in(symbols, @modulation)
+  detector = Detector.new(@modulation, swing else lock.level)
+  if swing is some(own) { lock.level.move_toward(own) }
+
   detector.add_bits(symbols, edit @bits)
   @count += count
   detector

@@ -77,7 +77,7 @@ test "a run can be followed backward, to the very symbol where the signal starts
   start = Lock {
     clock: lock.new_clock(Reading { ..carrier, phase: 900.0 }, 1.0),
     carrier: lock.new_carrier(carrier, pass.frequency, 1e-4),
-    level: detector.Level { amplitude: 1.0, power: 1.03, count: 64.0 },
+    level: level.Level { amplitude: 1.0, power: 1.03, count: 64.0 },
   }
 
   run = receiver.follow(start, 900, 0.0, :backward)
@@ -92,7 +92,7 @@ test "a lock whose clock is wild, or isn't a number, gives no bits" {
   start = Lock {
     clock: lock.new_clock(reading, 1.0),
     carrier: lock.new_carrier(reading, 0.0, 1e-4),
-    level: detector.Level { amplitude: 1.0, power: 1.03, count: 64.0 },
+    level: level.Level { amplitude: 1.0, power: 1.03, count: 64.0 },
   }
 
   expect receiver.follow(start, 0, receiver.end_time()).bits.is_empty()

@@ -2,8 +2,8 @@
 
 import math { tau }
 import ./anchor { Anchor }
-import ./detector { Level }
 import ./filter { Strobes }
+import ./level { Level }
 import ./modulation { Modulation }
 import ./track { Reading, Track, Wander }
 

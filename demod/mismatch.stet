@@ -2,9 +2,9 @@
 // the threshold and to keep lock, and its bits would then be confident but in the wrong places.
 
 import ./complex { Complex }
-import ./detector { mean_power }
 import ./filter { Strobes }
 import ./follow { Receiver }
+import ./level { mean_power }
 import ./search { Fit }
 import ./settings { Problem }
 

@@ -2,9 +2,10 @@
 // power takes their bits away and leaves a tone, whose frequency and phase are the carrier's.
 
 import ./complex { Complex }
-import ./detector { Detector, Level, level_of, mean_power }
+import ./detector { Detector }
 import ./fft { Fft }
 import ./follow { Receiver, Run }
+import ./level { Level, level_of, mean_power }
 import ./lock { SaneLock }
 import ./modulation { Modulation }
 import ./track { Reading }
