@@ -2,10 +2,12 @@
 
 import ./complex { Complex }
 import ./detector { Detector }
+import ./evidence
 import ./filter { Filter, Sample, Scratch, Strobes }
 import ./level { level_of, mean_power }
 import ./lock { Lock, SaneLock }
 import ./modulation { Modulation }
+import ./offset { Offset }
 import ./output { Confidence }
 import ./tally { Tally }
 import ./track { Reading, Track }
@@ -119,13 +121,13 @@ pub fn Receiver.follow(
     if not lock.is_sure(@modulation) { break }
 
     detector = run.extend(self, edit lock, size, edit scratch, edit symbols)
-    detector.weigh(symbols, :noise(mean_power(symbols)), edit against_noise)
-    detector.weigh(symbols, :spinning, edit against_spin)
+    evidence.weigh_presence(detector, symbols, mean_power(symbols), edit against_noise)
+    evidence.weigh_steadiness(detector, symbols, edit against_spin)
 
     // A clock that slips has to pass through half a symbol out, so the filter is read there too.
     before_next = F64(next) - F64(direction.step) / 2.0
     @read(lock, before_next, size + 1, direction, edit scratch, edit halfway)
-    detector.weigh_timing(symbols, halfway, edit against_slip)
+    evidence.weigh_timing(detector, symbols, halfway, edit against_slip)
 
     presence.add(against_noise, presence_limit, lock)
     counted = against_spin[..presence.count - steadiness.count]
@@ -255,19 +257,19 @@ fn Receiver.learn(
   lock.level.absorb(level_of(symbols, decisions))
 
   // The two tracks could slip together here, with no sign in either's readings.
-  if judge.is_circling(decisions) { return }
+  if offset.is_circling(judge, decisions) { return }
 
-  correct(edit lock.carrier, judge.carrier_offset(symbols, decisions), edit readings.carrier)
-  if judge.clock_offset(symbols, halfway, decisions, @filter.rolloff) is some(offset) {
-    correct(edit lock.clock, offset, edit readings.clock)
+  correct(edit lock.carrier, offset.of_carrier(judge, symbols, decisions), edit readings.carrier)
+  if offset.of_clock(judge, symbols, halfway, decisions, @filter.rolloff) is some(measured) {
+    correct(edit lock.clock, measured, edit readings.clock)
   }
 }
 
-fn correct(edit track: Track, offset: detector.Offset, edit readings: List<Reading>) {
+fn correct(edit track: Track, measured: Offset, edit readings: List<Reading>) {
   reading = Reading {
     time: track.time,
-    phase: track.phase + offset.ahead,
-    variance: offset.variance,
+    phase: track.phase + measured.ahead,
+    variance: measured.variance,
   }
 
   _ = track.observe(reading)
@@ -291,7 +293,8 @@ fn Receiver.find_edge(self, run: Run, presence: Tally) -> Size {
 
   rival_power = mean_power(symbols[presence.peak - from..])
   var weights = List<F64>()
-  Detector.new(@modulation, run.lock.level).weigh(symbols, :noise(rival_power), edit weights)
+  detector = Detector.new(@modulation, run.lock.level)
+  evidence.weigh_presence(detector, symbols, rival_power, edit weights)
   kept = tally.count_to_best(weights, presence.toll)
 
   // Strong interference leaks through the filter's tails, and can turn one symbol into another.
