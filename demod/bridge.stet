@@ -84,63 +84,103 @@ fn Step.fit_of_others(self, cycles: F64) -> F64 {
   total
 }
 
-// A number for each pair of a phase scale and a rate scale.
-type Row = [F64; 42]
-type Lane = Int where 0 <= it < 42
+// There's a lane for each pair of a phase scale and a rate scale, and a row has a number for each.
+const lanes = phase_scales.size * rate_scales.size
 
-const zeros: Row = [0.0; 42]
+type Lane = Int where 0 <= it < lanes
+type Row = [F64; lanes]
+
+const zeros: Row = [0.0; lanes]
+const ones: Row = [1.0; lanes]
 const phase_row = row_of(at => phase_scales[at / rate_scales.size])
 const rate_row = row_of(at => rate_scales[at % rate_scales.size])
 
 fn row_of(value_at: fn(Lane) -> F64) -> Row {
   var row = copy zeros
-  for at in 0..42 { row[at] = value_at(at) }
+  for at in 0..lanes { row[at] = value_at(at) }
   row
 }
 
-// A Track for each pair of scales. They're laid out in rows to run side by side, since a recording
-// may have a hundred gaps in each second. Each has a twin that's given nothing but a step of one
-// cycle. A track is linear, so the readings' step is the multiple of the twin's errors that best
-// matches their own.
+// What a track believes, in each lane.
+data States { phase: Row = zeros, rate: Row = zeros, drift: Row = zeros }
+
+inline fn States.in_lane(self, at: Lane) -> [F64; 3] { [@phase[at], @rate[at], @drift[at]] }
+
+// Sets a lane to a prediction, corrected by its error.
+inline fn States.correct(edit self, at: Lane, predicted: [F64; 3], gains: [F64; 3], error: F64) {
+  @phase[at] = predicted[0] + gains[0] * error
+  @rate[at] = predicted[1] + gains[1] * error
+  @drift[at] = predicted[2] + gains[2] * error
+}
+
+// The variances of those three, and the covariance of each pair of them.
+data Covariance {
+  phase: Row,
+  rate: Row,
+  drift: Row,
+  phase_rate: Row = zeros,
+  phase_drift: Row = zeros,
+  rate_drift: Row = zeros,
+}
+
+// Returns the covariances of a lane's phase, of its rate and of its drift with all three, after a
+// coast that adds no wander.
+inline fn Covariance.coasted(self, at: Lane, elapsed: F64) -> ([F64; 3], [F64; 3], [F64; 3]) {
+  phase = coast([@phase[at], @phase_rate[at], @phase_drift[at]], elapsed)
+  rate = coast([@phase_rate[at], @rate[at], @rate_drift[at]], elapsed)
+  drift = coast([@phase_drift[at], @rate_drift[at], @drift[at]], elapsed)
+  (
+    coast([phase[0], rate[0], drift[0]], elapsed),
+    coast([phase[1], rate[1], drift[1]], elapsed),
+    coast([phase[2], rate[2], drift[2]], elapsed),
+  )
+}
+
+// A Track in each lane. They're laid out in rows to run side by side, since a recording may have a
+// hundred gaps in each second. Each has a twin that's given nothing but a step of one cycle. A
+// track is linear, so the readings' step is the multiple of the twin's errors that best matches
+// their own.
 data Bank {
   time: F64,
-  states: [Row; 3],
-  twins: [Row; 3] = [zeros; 3],
+  tracks: States,
+  twins: States = States {},
+  covariance: Covariance,  // A twin has the same as its track.
 
-  // A twin has the same covariance as its track. This is its upper half, row by row.
-  covariance: [Row; 6],
-
-  // Sums over the readings' errors and the twins'.
+  // Sums over the tracks' errors and the twins'.
   misfit: Row = zeros,
   overlap: Row = zeros,
   information: Row = zeros,
 
-  // The product of how many times each error's variance was its reading's, since it was last taken
-  // into `misfit`. That saves most of the logarithms.
-  spread: Row = [1.0; 42],
+  // The misfit also has the logarithm of how many times each error's variance was its reading's.
+  // This is the product of the ratios that aren't in it yet.
+  ratio_product: Row = ones,
+}
+
+// Logarithms are slow, so one is taken of the product of this many ratios. The product of them all
+// could overflow, but this many can each be 10^19.
+const ratios_per_logarithm = 16
+
+fn Bank.new(start: Reading, prior: Prior) -> Bank {
+  Bank {
+    time: start.time,
+    tracks: States { phase: [start.phase; lanes], rate: [prior.rate; lanes] },
+    covariance: Covariance {
+      phase: [start.variance; lanes],
+      rate: [prior.rate_spread.powi(2); lanes],
+      drift: [prior.drift_spread.powi(2); lanes],
+    },
+  }
 }
 
 // Measures the step at each multiple of the prior's wander.
 fn measure_steps(before: [Reading], after: [Reading], prior: Prior) -> List<Step> {
   require not before.is_empty()
 
-  start = before[0]
-  (of_rate, of_drift) = ([prior.rate_spread.powi(2); 42], [prior.drift_spread.powi(2); 42])
-  var bank = Bank {
-    time: start.time,
-    states: [[start.phase; 42], [prior.rate; 42], zeros],
-    covariance: [[start.variance; 42], zeros, zeros, of_rate, zeros, of_drift],
-  }
+  var bank = Bank.new(before[0], prior)
+  bank.observe_all(before[1..], 0.0, prior.wander)
+  bank.observe_all(after, prior.cycle, prior.wander)
 
-  for (readings, step) in [(before[1..], 0.0), (after, prior.cycle)] {
-    for some_readings in readings.chunks(16) {
-      for reading in some_readings { bank.observe(reading, step, prior.wander) }
-      for at, spread in bank.spread { bank.misfit[at] += spread.ln() }
-      bank.spread = [1.0; 42]
-    }
-  }
-
-  List.filled_by(42, at => {
+  List.filled_by(lanes, at => {
     cycles = bank.overlap[at] / bank.information[at]
     weight = prior.weight / (max(phase_row[at], 1.0) * max(rate_row[at], 1.0))
     log_likelihood = (cycles * bank.overlap[at] - bank.misfit[at]) / 2.0 + weight.ln()
@@ -148,41 +188,52 @@ fn measure_steps(before: [Reading], after: [Reading], prior: Prior) -> List<Step
   })
 }
 
+fn Bank.observe_all(edit self, readings: [Reading], step: F64, usual: Wander) {
+  for batch in readings.chunks(ratios_per_logarithm) {
+    for reading in batch { @observe(reading, step, usual) }
+    for at, product in @ratio_product { @misfit[at] += product.ln() }
+    @ratio_product = ones
+  }
+}
+
 // Does what Track.observe does, with `reading` for the tracks and a phase of `step` for the twins.
 simd fn Bank.observe(edit self, reading: Reading, step: F64, usual: Wander) {
   elapsed = reading.time - @time
   @time = reading.time
+
+  // What the usual wander adds. A lane's phase scale multiplies the first, and its rate scale the
+  // second.
   of_phase = Wander { ..usual, rate: 0.0, drift: 0.0 }.over(elapsed)[0][0]
   of_rate = Wander { ..usual, phase: 0.0 }.over(elapsed)
-  for at in 0..42 {
-    state = coast([@states[0][at], @states[1][at], @states[2][at]], elapsed)
-    twin = coast([@twins[0][at], @twins[1][at], @twins[2][at]], elapsed)
-
-    first = coast([@covariance[0][at], @covariance[1][at], @covariance[2][at]], elapsed)
-    second = coast([@covariance[1][at], @covariance[3][at], @covariance[4][at]], elapsed)
-    third = coast([@covariance[2][at], @covariance[4][at], @covariance[5][at]], elapsed)
-    var with_phase = coast([first[0], second[0], third[0]], elapsed)
-    with_rate = coast([first[1], second[1], third[1]], elapsed)
-    for i in 0..3 { with_phase[i] += rate_row[at] * of_rate[0][i] }
-    with_phase[0] += phase_row[at] * of_phase
+  for at in 0..lanes {
+    track = coast(@tracks.in_lane(at), elapsed)
+    twin = coast(@twins.in_lane(at), elapsed)
+    (coasted, with_rate, with_drift) = @covariance.coasted(at, elapsed)
+    with_phase = [
+      coasted[0] + rate_row[at] * of_rate[0][0] + phase_row[at] * of_phase,
+      coasted[1] + rate_row[at] * of_rate[0][1],
+      coasted[2] + rate_row[at] * of_rate[0][2],
+    ]
 
     total = with_phase[0] + reading.variance
     weight = 1.0 / total
-    (error, echo) = (reading.phase - state[0], step - twin[0])
     gains = [with_phase[0] * weight, with_phase[1] * weight, with_phase[2] * weight]
-    for i in 0..3 {
-      @states[i][at] = state[i] + gains[i] * error
-      @twins[i][at] = twin[i] + gains[i] * echo
-      @covariance[i][at] = gains[i] * reading.variance
-    }
+    (error, twin_error) = (reading.phase - track[0], step - twin[0])
+    @tracks.correct(at, track, gains, error)
+    @twins.correct(at, twin, gains, twin_error)
 
-    @covariance[3][at] = with_rate[1] + rate_row[at] * of_rate[1][1] - gains[1] * with_phase[1]
-    @covariance[4][at] = with_rate[2] + rate_row[at] * of_rate[1][2] - gains[1] * with_phase[2]
-    @covariance[5][at] = third[2] + rate_row[at] * of_rate[2][2] - gains[2] * with_phase[2]
+    edit covariance = @covariance
+    covariance.phase[at] = gains[0] * reading.variance
+    covariance.phase_rate[at] = gains[1] * reading.variance
+    covariance.phase_drift[at] = gains[2] * reading.variance
+    covariance.rate[at] = with_rate[1] + rate_row[at] * of_rate[1][1] - gains[1] * with_phase[1]
+    covariance.rate_drift[at] =
+      with_rate[2] + rate_row[at] * of_rate[1][2] - gains[1] * with_phase[2]
+    covariance.drift[at] = with_drift[2] + rate_row[at] * of_rate[2][2] - gains[2] * with_phase[2]
 
     @misfit[at] += error * error * weight
-    @overlap[at] += error * echo * weight
-    @information[at] += echo * echo * weight
-    @spread[at] *= total * (1.0 / reading.variance)
+    @overlap[at] += error * twin_error * weight
+    @information[at] += twin_error * twin_error * weight
+    @ratio_product[at] *= total * (1.0 / reading.variance)
   }
 }

@@ -69,11 +69,11 @@ fn plain_step(before: [Reading], after: [Reading], prior: Prior, wander: Wander)
   for (readings, step) in [(before[1..], 0.0), (after, prior.cycle)] {
     for reading in readings {
       surprise = track.observe(reading)
-      echo = twin.observe(Reading { ..reading, phase: step }).error
+      twin_error = twin.observe(Reading { ..reading, phase: step }).error
       misfit += surprise.error.powi(2) / surprise.variance
         + (surprise.variance / reading.variance).ln()
-      overlap += surprise.error * echo / surprise.variance
-      information += echo * echo / surprise.variance
+      overlap += surprise.error * twin_error / surprise.variance
+      information += twin_error * twin_error / surprise.variance
     }
   }
 

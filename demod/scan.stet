@@ -169,12 +169,12 @@ fn waveform(shape: Filter, pattern: [Complex], size: Size) -> List<Complex> {
 }
 
 // Returns the least gain that the matched filter has in each bin up to `edge` to each side, if it's
-// shifted by any frequency up to `spread`.
-fn response_of(rolloff: F64, edge: Size, block_symbols: F64, spread: F64) -> List<Complex> {
+// shifted by any frequency up to `leeway`.
+fn response_of(rolloff: F64, edge: Size, block_symbols: F64, leeway: F64) -> List<Complex> {
   require edge <= 1 << 52
 
   List.filled_by(2 * edge + 1, index => {
-    past_flat = F64(index - edge).abs() / block_symbols + spread - (1.0 - rolloff) / 2.0
+    past_flat = F64(index - edge).abs() / block_symbols + leeway - (1.0 - rolloff) / 2.0
     Complex { re: (pi / 2.0 * (past_flat / rolloff).clamp(0.0, 1.0)).cos(), im: 0.0 }
   })
 }

@@ -27,12 +27,12 @@ pub type Framing {
   shapes: List<List<F32>>,
 
   // The shifts, in symbols, at which the pattern resembles itself. A good one has none.
-  echoes: List<Size>,
+  sidelobes: List<Size>,
 }
   claim every shape in @shapes {
     shape.size == @target.pattern.size * @modulation.bits_per_symbol
   }
-  claim every shift in @echoes { shift < @target.pattern.size }
+  claim every shift in @sidelobes { shift < @target.pattern.size }
 
 pub spec fn Framing.accepts(self, receiver: Receiver, fit: Fit) -> Bool {
   @target.accepts(receiver.samples, receiver.filter, fit)
@@ -49,13 +49,13 @@ pub fn Framing.new(modulation: Modulation, target: Target, frame_size: FrameSize
     F32(1.0.copysign(if at % width == 0 { symbol.re } else { symbol.im }))
   }))
 
-  var echoes = List<Size>()
+  var sidelobes = List<Size>()
   padded = shapes[0] + List.filled(pattern.size * width, F32(0.0))
   for shift in 1..pattern.size {
-    if likeness(shapes, padded[shift * width..]) >= target.threshold / 2.0 { echoes.push(shift) }
+    if likeness(shapes, padded[shift * width..]) >= target.threshold / 2.0 { sidelobes.push(shift) }
   }
 
-  Framing { modulation, target, frame_size, shapes, echoes }
+  Framing { modulation, target, frame_size, shapes, sidelobes }
 }
 
 // Returns how like the pattern `signs` begin, from 0 to 1, in whichever phase suits them best.
@@ -78,19 +78,23 @@ pub fn Framing.copy_at(self, receiver: Receiver, chain: Chain, symbol: Int) -> S
   claim if result is some(seen) { seen.carrier is :ahead(_) }
 
   seen = try look_at(receiver, @target.pattern, chain, symbol)
-  if seen.fit.score >= @target.threshold and not @is_echo(chain, seen.symbol) { seen } else { none }
+  if seen.fit.score >= @target.threshold and not @is_sidelobe(chain, seen.symbol) {
+    seen
+  } else {
+    none
+  }
 }
 
-// Tells whether a better copy overlaps the one at `symbol`, which would be only its echo.
-fn Framing.is_echo(self, chain: Chain, symbol: Place) -> Bool {
+// Tells whether a better copy overlaps the one at `symbol`, which would be only its sidelobe.
+fn Framing.is_sidelobe(self, chain: Chain, symbol: Place) -> Bool {
   proved require chain.modulation == @modulation
 
-  if @echoes.is_empty() { return false }
+  if @sidelobes.is_empty() { return false }
 
   (size, width) = (@target.pattern.size, chain.modulation.bits_per_symbol)
   signs = chain.signs(symbol - size, 3 * size)
   here = likeness(@shapes, signs[size * width..])
-  @echoes.any(shift => {
+  @sidelobes.any(shift => {
     likeness(@shapes, signs[(size - shift) * width..]) > here
       or likeness(@shapes, signs[(size + shift) * width..]) > here
   })
