@@ -260,14 +260,19 @@ fn Burst.receive(self, settings: Settings) -> Frames {
     and @target.accepts(@receiver.samples, @receiver.filter, @fit)
   proved require scan.can_scan(@receiver.filter, @target.pattern)
 
+  // Without frames, the bits end at another burst.
+  claim if settings.frame_length == 0 {
+    lookout = Lookout { target: @target, opened: @fit.time }
+    plain = payload.receive(@receiver, @anchor, @target.pattern.size, lookout)
+    result.bit_count == plain.bit_count and identical(result.stretches, plain.stretches)
+  }
+
   if FrameSize.of(settings.frame_length / settings.modulation.bits_per_symbol) is some(frame_size) {
     framing = Framing.new(settings.modulation, @target, frame_size)
     return frames.receive(@receiver, framing, @fit, @anchor)
   }
 
-  // No later copy can count, as the frame length is 0 or is longer than any recording. Only a
-  // caller with frames has the opening listed, and only one without has the bits end at another
-  // burst.
+  // No later copy can count, as the frame length is 0 or is longer than any recording.
   has_frames = settings.frame_length != 0
   copies: List<Counted> = if has_frames { [Counted { payload_bit: 0, fit: @fit }] } else { [] }
   lookout = if has_frames { none } else { Lookout { target: @target, opened: @fit.time } }

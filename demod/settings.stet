@@ -70,7 +70,7 @@ pub spec fn Settings.has_good_frames(self, pattern: [u8]) -> Bool {
 
 // Each test is written so that NaN fails it.
 pub fn Settings.check(self, pattern: [u8]) fails Problem {
-  claim if only_repeats(pattern) { fails }
+  claim if only_repeats(pattern) or pattern.size < 4 * @modulation.bits_per_symbol { fails }
 
   // No other pattern of 4 or more whole symbols is called bad.
   claim if fails :bad_pattern {

@@ -76,9 +76,26 @@ pub fn Trail.next_run(edit self, receiver: Receiver, until: F64) -> Run? {
   run
 }
 
+// Each link's run is one of those in `chain`, or is `run`.
+pub spec fn are_among(links: [Link], chain: Chain?, run: Run) -> Bool {
+  every link in links {
+    identical(link.run, run)
+      or (chain is some(earlier) and any other in earlier.links { identical(link.run, other.run) })
+  }
+}
+
 // Adds a run to the waiting ones, and trusts them all if they can now be tied.
 pub fn Trail.add(edit self, take run: Run) {
   proved require run.direction is :forward and run.modulation == @trusted.modulation
+
+  claim @trusted.start == (old @trusted).start and @trusted.modulation == (old @trusted).modulation
+
+  // The runs that were trusted stay as they were, and any others were waiting or are this one.
+  spec kept = (old @trusted).links
+
+  claim @trusted.links.size >= kept.size and identical(@trusted.links[..kept.size], kept)
+  claim are_among(@trusted.links[kept.size..], old @waiting, old run)
+  claim if @waiting is some(later) { are_among(later.links, old @waiting, old run) }
 
   // A run whose place has been worked out isn't dropped.
   claim after Chain.lead_of(_, _) returned some(found) { Chain.append(_, _, found) called }
