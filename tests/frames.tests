@@ -1,70 +1,25 @@
 // Passes whose pattern comes again in every frame. hosts/c/frames.c has them at full size.
 
 import math { tau }
-import ../burst { PatternCopy, Report, demodulate }
+import ../burst { Report }
 import ../demod/filter { Sample }
 import ../demod/output { Gap }
 import ../demod/satellite { Pass, random_bits }
 import ../demod/settings { Settings }
-
-const opening = random_bits(64, 7)
-const frame_length = 1024
-const payload_size = frame_length - opening.size
-
-// Each symbol has two samples, and the first frame starts at sample 81.
-fn pass_of(bits_per_symbol: Int) -> Pass {
-  Pass { bits_per_symbol, samples_per_symbol: 2.0, rolloff: 0.6, snr_db: 18.0, clock_error: 1e-4 }
-}
-
-fn stream(frames: Size) -> List<u8> {
-  List.filled_by(frames, frame => opening + random_bits(payload_size, 100 + frame)).join([])
-}
-
-// Returns the sample at which a bit of the stream is sent.
-fn sample_of(pass: Pass, bit: Int) -> Int { 81 + 2 * bit / pass.bits_per_symbol }
-
-fn settings_for(pass: Pass) -> Settings {
-  Settings {
-    sample_rate: 144_000.0,
-    symbol_rate: 72_000.0,
-    modulation: if pass.bits_per_symbol == 1 { :bpsk } else { :qpsk },
-    rolloff: pass.rolloff,
-    max_shift: 4_000.0,
-    threshold: 0.75,
-    frame_length,
-  }
-}
-
-data Received { report: Report, soft: List<i8> }
-
-fn receive(
-  samples: [Sample],
-  settings: Settings,
-  capacity: Size = 20_000,
-  pattern: [u8] = opening,
-) -> Received {
-  var soft = List.filled(capacity, i8(-128))
-  report = demodulate(samples, settings, pattern, edit soft)
-  expect soft[report.bit_count..].all(bit => bit == -128)
-  soft.truncate(report.bit_count)
-  Received { report, soft }
-}
-
-// Returns the frames whose copies are listed.
-fn Received.counted(self) -> List<Int> {
-  expect @report.copies.all(listed => listed.payload_bit % frame_length == 0)
-  @report.copies.map(listed => listed.payload_bit / frame_length)
+import ./helpers {
+  Received, drop, frame_length, opening, pass_of, payload_size, plant, receive, sample_of,
+  steady_pass, stream, turn, with_frames,
 }
 
 // Returns a letter for each payload: w if it's whole, 0 if it's all zero, p if it's partly zero and
 // otherwise right, and X if it has a wrong bit.
-fn Received.payloads(self, sent: [u8], pattern_size: Size = opening.size) -> Text {
+fn payloads(got: Received, sent: [u8], pattern_size: Size = opening.size) -> Text {
   var letters = ""
-  for start in 0..min(sent.size, @soft.size) by frame_length {
-    bits = List.filled_by(min(frame_length - pattern_size, @soft.size - start), at => start + at)
-    zeros = bits.count(bit => @soft[bit] == 0)
+  for start in 0..min(sent.size, got.soft.size) by frame_length {
+    bits = List.filled_by(min(frame_length - pattern_size, got.soft.size - start), at => start + at)
+    zeros = bits.count(bit => got.soft[bit] == 0)
     is_wrong = bits.any(bit => {
-      @soft[bit] != 0 and (@soft[bit] > 0) != (sent[pattern_size + bit] == 1)
+      got.soft[bit] != 0 and (got.soft[bit] > 0) != (sent[pattern_size + bit] == 1)
     })
 
     letters.push(
@@ -75,21 +30,14 @@ fn Received.payloads(self, sent: [u8], pattern_size: Size = opening.size) -> Tex
   letters
 }
 
-fn turn(edit samples: [Sample], turns: F64) {
-  (cos, sin) = (F32((tau * turns).cos()), F32((tau * turns).sin()))
-  for edit sample in samples {
-    sample = Sample { re: sample.re * cos - sample.im * sin, im: sample.re * sin + sample.im * cos }
-  }
-}
-
 test "a clean stream has the same bits with frames as without, and each copy is listed" {
   pass = pass_of(each(1, 2))
   sent = stream(5)
   samples = pass.record(sent)
-  got = receive(samples, settings_for(pass))
-  expect got.payloads(sent) == "wwwww" and got.counted() == [0, 1, 2, 3, 4]
+  got = receive(samples, with_frames(pass))
+  expect payloads(got, sent) == "wwwww" and got.counted() == [0, 1, 2, 3, 4]
 
-  plain = receive(samples, Settings { ..settings_for(pass), frame_length: 0 })
+  plain = receive(samples, with_frames(pass, 0))
   expect plain.soft == got.soft and plain.report == Report { ..got.report, copies: [] }
 
   (first, found) = (got.report.copies[0], got.report.opening)
@@ -100,7 +48,7 @@ test "a clean stream has the same bits with frames as without, and each copy is 
 test "each copy has its true start, shift, phase and score" {
   pass = Pass { ..pass_of(each(1, 2)), drift: 1e-6, fades: [(100, 200)] }
   samples = pass.record(stream(4))
-  copies = receive(samples, settings_for(pass)).report.copies
+  copies = receive(samples, with_frames(pass)).report.copies
   expect copies.size == 4
   for listed in copies[1..] {
     time = F64(listed.payload_bit / pass.bits_per_symbol) / (1.0 + pass.clock_error)
@@ -124,27 +72,26 @@ test "a copy is listed only if its payload begins among the written bits" {
   (capacity, count) = each((0, 0), (1, 1), (2048, 2), (2049, 3))
   pass = pass_of(2)
   samples = pass.record(stream(4))
-  (all, few) =
-    (receive(samples, settings_for(pass)), receive(samples, settings_for(pass), capacity))
+  (all, few) = (receive(samples, with_frames(pass)), receive(samples, with_frames(pass), capacity))
   expect few.soft == all.soft[..capacity] and few.report.copies == all.report.copies[..count]
 }
 
 test "a recording that ends in a copy, or just after it, has no more bits than without frames" {
   pass = pass_of(2)
   extra = each(0, 50, 62, 64, 66)
-  got = receive(pass.record(stream(3)[..2 * frame_length + extra]), settings_for(pass))
+  got = receive(pass.record(stream(3)[..2 * frame_length + extra]), with_frames(pass))
   expect got.soft.size == frame_length + payload_size + extra and got.report.gaps.is_empty()
   expect got.counted().size == if extra > 64 { 3 } else { 2 }
 }
 
 test "a copy that's damaged or lost in a short fade costs nothing in itself" {
-  pass = Pass { ..pass_of(2), fades: [(1500, 1600)] }
+  pass = pass_of(2, [(1500, 1600)])
   var sent = stream(6)
   for bit in 0..64 by 3 { sent[frame_length + bit] ^= 1 }
   samples = pass.record(sent)
-  got = receive(samples, settings_for(pass))
-  expect got.counted() == [0, 2, 4, 5] and got.payloads(sent) == "wwppww"
-  expect got.soft == receive(samples, Settings { ..settings_for(pass), frame_length: 0 }).soft
+  got = receive(samples, with_frames(pass))
+  expect got.counted() == [0, 2, 4, 5] and payloads(got, sent) == "wwppww"
+  expect got.soft == receive(samples, with_frames(pass, 0)).soft
 }
 
 test "a copy that shows the bits turned takes them back to the last, and sets the phase" {
@@ -153,24 +100,17 @@ test "a copy that shows the bits turned takes them back to the last, and sets th
   var samples = pass.record(sent)
   turn(edit samples[sample_of(pass, 1500)..], turns)
   turn(edit samples[sample_of(pass, 3500)..], turns)
-  got = receive(samples, settings_for(pass))
-  expect got.payloads(sent) == "w0w0w" and got.counted() == [0, 1, 2, 3, 4]
+  got = receive(samples, with_frames(pass))
+  expect payloads(got, sent) == "w0w0w" and got.counted() == [0, 1, 2, 3, 4]
   expect got.report.gaps == [Gap { start: 1024, end: 2048 }, Gap { start: 3072, end: 4096 }]
 }
 
 test "a frame that's longer than the recording leaves only the opening" {
   pass = pass_of(2)
   sent = stream(2)
-  settings = Settings { ..settings_for(pass), frame_length: each(4096, Int.max_value() - 1) }
+  settings = with_frames(pass, each(4096, Int.max_value() - 1))
   got = receive(pass.record(sent), settings)
-  expect got.payloads(sent) == "ww" and got.counted() == [0]
-}
-
-// With no frequency shift, dropping whole symbols doesn't disturb the lock.
-fn steady_pass(bits_per_symbol: Int) -> Pass { Pass { ..pass_of(bits_per_symbol), frequency: 0.0 } }
-
-fn drop(edit samples: List<Sample>, pass: Pass, bit: Int, count: Size) {
-  samples.remove_range(sample_of(pass, bit), sample_of(pass, bit) + count)
+  expect payloads(got, sent) == "ww" and got.counted() == [0]
 }
 
 test "a copy that shows the bits shifted takes them back to the last, and sets their places" {
@@ -179,8 +119,8 @@ test "a copy that shows the bits shifted takes them back to the last, and sets t
   var samples = pass.record(sent)
   drop(edit samples, pass, 4300, each(2, 200))
   drop(edit samples, pass, 1300, each(4, 500))
-  got = receive(samples, settings_for(pass))
-  expect got.payloads(sent) == "w0ww0ww" and got.counted() == [0, 1, 2, 3, 4, 5, 6]
+  got = receive(samples, with_frames(pass))
+  expect payloads(got, sent) == "w0ww0ww" and got.counted() == [0, 1, 2, 3, 4, 5, 6]
   expect got.report.gaps == [Gap { start: 1024, end: 2048 }, Gap { start: 4096, end: 5120 }]
   expect got.soft.size == sent.size - opening.size
 }
@@ -191,20 +131,16 @@ test "a copy that's out of place doesn't count without another one frame later" 
   var samples = pass.record(sent)
   drop(edit samples, pass, 2500, 2)
   drop(edit samples, pass, 1500, 2)
-  got = receive(samples, settings_for(pass))
-  expect got.payloads(sent) == "w00www" and got.counted() == [0, 1, 3, 4, 5]
+  got = receive(samples, with_frames(pass))
+  expect payloads(got, sent) == "w00www" and got.counted() == [0, 1, 3, 4, 5]
 }
 
 test "a late copy goes to the nearest frame, and a tie to the later" {
   pass = steady_pass(2)
   (extra, counted) = each((510, [0, 1, 2, 3]), (512, [0, 1, 3, 4]))
-  got = receive(pass.record(stream(2) + random_bits(extra, 1) + stream(2)), settings_for(pass))
+  got = receive(pass.record(stream(2) + random_bits(extra, 1) + stream(2)), with_frames(pass))
   expect got.counted() == counted
   expect got.report.gaps == [Gap { start: 1024, end: counted[2] * frame_length }]
-}
-
-fn plant(edit sent: [u8], bit: Int) {
-  for at, value in opening { sent[bit + at] = value }
 }
 
 test "copies inside payloads change nothing while the expected ones keep coming" {
@@ -212,30 +148,30 @@ test "copies inside payloads change nothing while the expected ones keep coming"
   var sent = stream(7)
   for frame in 0..7 { plant(edit sent, frame * frame_length + 400) }
   for at, bit in random_bits(64, 1) { sent[3 * frame_length + at] = bit }
-  got = receive(pass.record(sent), settings_for(pass))
-  expect got.payloads(sent) == "wwwwwww" and got.counted() == [0, 1, 2, 4, 5, 6]
+  got = receive(pass.record(sent), with_frames(pass))
+  expect payloads(got, sent) == "wwwwwww" and got.counted() == [0, 1, 2, 4, 5, 6]
 }
 
 test "a false opening is put right by the first true frame" {
   pass = pass_of(each(1, 2))
   var sent = stream(4)
   plant(edit sent, frame_length - each(64, 300, 800))
-  got = receive(pass.record(sent[200..]), settings_for(pass))
-  expect got.payloads(sent) == "0www" and got.counted() == [0, 1, 2, 3]
+  got = receive(pass.record(sent[200..]), with_frames(pass))
+  expect payloads(got, sent) == "0www" and got.counted() == [0, 1, 2, 3]
 }
 
 test "a wrong frame length gives the same bits as none, and lists only the opening" {
   pass = pass_of(2)
   samples = pass.record(stream(6))
-  got = receive(samples, Settings { ..settings_for(pass), frame_length: each(1000, 1022, 1026) })
-  expect got.soft == receive(samples, Settings { ..settings_for(pass), frame_length: 0 }).soft
+  got = receive(samples, with_frames(pass, each(1000, 1022, 1026)))
+  expect got.soft == receive(samples, with_frames(pass, 0)).soft
   expect got.counted() == [0]
 }
 
 test "the shortest frames are followed" {
   pass = pass_of(2)
   sent = List.filled_by(100, frame => opening + random_bits(64, frame + 100)).join([])
-  got = receive(pass.record(sent), Settings { ..settings_for(pass), frame_length: 128 })
+  got = receive(pass.record(sent), with_frames(pass, 128))
   expect got.report.copies.map(listed => listed.payload_bit) == List.filled_by(100, at => 128 * at)
   expect got.soft.map(bit => u8(Int(bit > 0))) == sent[64..] and got.report.gaps.is_empty()
 }
@@ -246,8 +182,8 @@ test "a pattern that begins by repeating itself doesn't hide a shift" {
   sent = List.filled_by(5, frame => pattern + random_bits(frame_length - 192, frame + 100)).join([])
   var samples = pass.record(sent)
   drop(edit samples, pass, 1500, each(2, 4, 8))
-  got = receive(samples, Settings { ..settings_for(pass), threshold: 0.55 }, pattern: pattern)
-  expect got.payloads(sent, pattern.size) == "w0www" and got.counted() == [0, 1, 2, 3, 4]
+  got = receive(samples, Settings { ..with_frames(pass), threshold: 0.55 }, pattern: pattern)
+  expect payloads(got, sent, pattern.size) == "w0www" and got.counted() == [0, 1, 2, 3, 4]
 }
 
 // Returns a recording of `sent` that's `before`'s up to a bit, and `after`'s from there on.
@@ -260,8 +196,8 @@ test "after a long null, the signal is taken up anywhere within the largest shif
   width = each(1, 2)
   pass = Pass { ..pass_of(width), frequency: -0.05, fades: [(1500 / width, 9500 / width)] }
   sent = stream(13)
-  got = receive(splice(pass, Pass { ..pass, frequency: 0.054 }, sent, 5000), settings_for(pass))
-  expect got.payloads(sent) == "wp00000000www" and got.counted() == [0, 1, 10, 11, 12]
+  got = receive(splice(pass, Pass { ..pass, frequency: 0.054 }, sent, 5000), with_frames(pass))
+  expect payloads(got, sent) == "wp00000000www" and got.counted() == [0, 1, 10, 11, 12]
   expect got.report.copies[2].shift.is_near(0.054 * 72_000.0, 100.0)
   expect got.report.gaps.size == 1 and got.soft.size == sent.size - opening.size
 }
@@ -269,28 +205,28 @@ test "after a long null, the signal is taken up anywhere within the largest shif
 test "a lone copy after a loss doesn't count" {
   pass = Pass { ..pass_of(2), frequency: -0.05, fades: [(750, 1400), (1900, 2400)] }
   sent = stream(each(6, 7))
-  got = receive(splice(pass, Pass { ..pass, frequency: 0.05 }, sent, 2000), settings_for(pass))
+  got = receive(splice(pass, Pass { ..pass, frequency: 0.05 }, sent, 2000), with_frames(pass))
   if sent.size == 6 * frame_length {
-    expect got.payloads(sent) == "wp0000" and got.counted() == [0, 1]
+    expect payloads(got, sent) == "wp0000" and got.counted() == [0, 1]
   } else {
-    expect got.payloads(sent) == "wp000ww" and got.counted() == [0, 1, 5, 6]
+    expect payloads(got, sent) == "wp000ww" and got.counted() == [0, 1, 5, 6]
   }
 }
 
 test "the bits from a copy cross a short fade on their way to the next" {
   pass = Pass { ..pass_of(2), frequency: -0.05, fades: [(750, 1400), (1800, 1850)] }
   sent = stream(6)
-  got = receive(splice(pass, Pass { ..pass, frequency: 0.05 }, sent, 2000), settings_for(pass))
-  expect got.payloads(sent) == "wp0pww" and got.counted() == [0, 1, 3, 4, 5]
+  got = receive(splice(pass, Pass { ..pass, frequency: 0.05 }, sent, 2000), with_frames(pass))
+  expect payloads(got, sent) == "wp0pww" and got.counted() == [0, 1, 3, 4, 5]
 }
 
 test "samples that are dropped in a fade cost no bits outside that frame" {
-  pass = Pass { ..pass_of(2), fades: [(700, 900)] }
+  pass = pass_of(2, [(700, 900)])
   sent = stream(5)
   var samples = pass.record(sent)
   drop(edit samples, pass, 1500, each(1, 3, 101))
-  got = receive(samples, settings_for(pass))
-  expect got.payloads(sent) == "wpwww" and got.counted() == [0, 1, 2, 3, 4]
+  got = receive(samples, with_frames(pass))
+  expect payloads(got, sent) == "wpwww" and got.counted() == [0, 1, 2, 3, 4]
 }
 
 test "a carrier that's lost between two frames costs neither" {
@@ -298,19 +234,19 @@ test "a carrier that's lost between two frames costs neither" {
   after = Pass { ..pass, frequency: -0.04, phase: each(0.0, 0.1, 0.2, 0.3) }
   sent = stream(5)
   samples = splice(pass, after, sent, 2 * frame_length)
-  got = receive(samples, settings_for(pass))
-  expect got.payloads(sent)[2..] == "www" and got.counted() == [0, 1, 2, 3, 4]
+  got = receive(samples, with_frames(pass))
+  expect payloads(got, sent)[2..] == "www" and got.counted() == [0, 1, 2, 3, 4]
 
-  plain = receive(samples, Settings { ..settings_for(pass), frame_length: 0 })
+  plain = receive(samples, with_frames(pass, 0))
   expect got.soft[..frame_length + payload_size] == plain.soft[..frame_length + payload_size]
 }
 
 test "a later copy at another symbol rate doesn't refuse the call" {
-  pass = Pass { ..pass_of(2), fades: [(1024, 1200)] }
+  pass = pass_of(2, [(1024, 1200)])
   sent = stream(6)
   samples = splice(pass, Pass { ..pass, clock_error: 0.016 }, sent, 2200)
-  got = receive(samples, settings_for(pass))
-  expect got.payloads(sent) == "ww0000" and got.counted() == [0, 1]
+  got = receive(samples, with_frames(pass))
+  expect payloads(got, sent) == "ww0000" and got.counted() == [0, 1]
 }
 
 test "bits go on from an expected copy, even if lock was lost in it" {
@@ -323,20 +259,20 @@ test "bits go on from an expected copy, even if lock was lost in it" {
   }
 
   turn(edit samples[sample_of(pass, 2 * frame_length + 20)..], each(0.19, 0.2, 0.21))
-  got = receive(samples, settings_for(pass))
-  expect got.payloads(sent) == "www" and got.counted() == [0, 1, 2]
+  got = receive(samples, with_frames(pass))
+  expect payloads(got, sent) == "www" and got.counted() == [0, 1, 2]
 }
 
 test "a carrier that jumps by a quarter of the symbol rate is taken up, though lock held" {
   pass = Pass { ..pass_of(2), frequency: -0.1 }
   sent = stream(6)
-  settings = Settings { ..settings_for(pass), max_shift: 11_000.0 }
+  settings = Settings { ..with_frames(pass), max_shift: 11_000.0 }
   after = Pass { ..pass, frequency: 0.15, phase: pass.phase + each(0.0, 0.25) }
   samples = splice(pass, after, sent, 1500)
-  expect receive(samples, Settings { ..settings, frame_length: 0 }).payloads(sent) == "wXXXXX"
+  expect payloads(receive(samples, Settings { ..settings, frame_length: 0 }), sent) == "wXXXXX"
 
   got = receive(samples, settings)
-  expect got.payloads(sent) == "w0wwww" and got.counted() == [0, 1, 2, 3, 4, 5]
+  expect payloads(got, sent) == "w0wwww" and got.counted() == [0, 1, 2, 3, 4, 5]
 }
 
 test "snatches of signal after a fade are placed together, as they are with no later copy" {
@@ -346,76 +282,7 @@ test "snatches of signal after a fade are placed together, as they are with no l
   samples = pass.record(sent)
 
   // With a frame length of 0, each snatch would be another burst.
-  plain = receive(samples, Settings { ..settings_for(pass), frame_length: 1 << 60 })
+  plain = receive(samples, with_frames(pass, 1 << 60))
   expect plain.report.gaps.size == 10
-  expect receive(samples, Settings { ..settings_for(pass), frame_length: 128 }).soft == plain.soft
-}
-
-// Receives with the known pattern and without. The reports have to be the same, and so do the bits,
-// but for the pattern's places. Returns a letter for each set of those that's begun: k if it's the
-// pattern at full confidence, 0 if it's all zero, and p if it's partly each.
-fn known_places(samples: [Sample], settings: Settings, capacity: Size = 20_000) -> Text {
-  plain = receive(samples, settings, capacity)
-  known = receive(samples, Settings { ..settings, known_pattern: true }, capacity)
-  expect known.report == plain.report
-
-  var letters = "", next = 0
-  for frame in plain.soft.chunks(settings.frame_length) {
-    got = known.soft[next..][..frame.size]
-    next += frame.size
-    payload_end = min(settings.frame_length - opening.size, frame.size)
-    expect got[..payload_end] == frame[..payload_end]
-
-    places = frame[payload_end..]
-    for at, bit in places {
-      expect got[payload_end + at] == if bit == 0 { 0 } else { 254 * Int(opening[at]) - 127 }
-    }
-
-    zeros = places.count(bit => bit == 0)
-    if places.is_empty() { break }
-    letters.push(if zeros == 0 { 'k' } else if zeros == places.size { '0' } else { 'p' })
-  }
-
-  letters
-}
-
-test "the known pattern is written by place, whatever was sent there or elsewhere" {
-  pass = Pass { ..pass_of(each(1, 2)), snr_db: 8.0 }
-  var sent = stream(5)
-  plant(edit sent, frame_length + 400)
-  for at, bit in random_bits(64, 1) { sent[3 * frame_length + at] = bit }
-  samples = pass.record(sent)
-  expect receive(samples, settings_for(pass)).counted() == [0, 1, 2, 4]
-  expect known_places(samples, settings_for(pass)) == "kkkk"
-  expect known_places(samples, Settings { ..settings_for(pass), frame_length: 1000 }) == "kkkkk"
-}
-
-test "a buffer or a recording that ends in the pattern's places gets its first bits" {
-  pass = Pass { ..pass_of(2), snr_db: 10.0 }
-  (size, letters) = each((960, ""), (962, "k"), (1022, "k"), (1024, "k"), (1986, "kk"))
-  sent = stream(3)
-  expect known_places(pass.record(sent), settings_for(pass), size) == letters
-  expect known_places(pass.record(sent[..opening.size + size]), settings_for(pass)) == letters
-}
-
-test "the known pattern isn't written in a fade, or in the noise after a pass" {
-  pass = Pass { ..pass_of(2), tail: 600.5, fades: [(1000, 1080), (1552, 1620)] }
-  expect known_places(pass.record(stream(5)), settings_for(pass)) == "k0pk00"
-}
-
-test "the known pattern isn't written over bits that a copy shows to be shifted or turned" {
-  pass = steady_pass(each(1, 2))
-  var samples = pass.record(stream(7))
-  turn(edit samples[sample_of(pass, 4500)..], 0.5)
-  drop(edit samples, pass, 1300, 4)
-  expect receive(samples, settings_for(pass)).counted() == [0, 1, 2, 3, 4, 5, 6]
-  expect known_places(samples, settings_for(pass)) == "k0kk0k"
-}
-
-test "the known pattern does nothing without frames, or with one that's longer than the recording" {
-  pass = Pass { ..pass_of(2), snr_db: 8.0 }
-  samples = pass.record(stream(3))
-  settings = Settings { ..settings_for(pass), frame_length: each(0, 4096, Int.max_value() - 1) }
-  expect receive(samples, Settings { ..settings, known_pattern: true })
-    == receive(samples, settings)
+  expect receive(samples, with_frames(pass, 128)).soft == plain.soft
 }
