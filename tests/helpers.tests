@@ -40,7 +40,7 @@ pub fn settings_for(pass: Pass) -> Settings {
 }
 
 // The library never writes this.
-const untouched: i8 = -128
+pub const untouched: i8 = -128
 
 // A report, and the bits that were written.
 pub data Received { report: Report, soft: List<i8> }
@@ -57,6 +57,14 @@ pub fn receive(
   expect soft[report.bit_count..].all(bit => bit == untouched)
   soft.truncate(report.bit_count)
   Received { report, soft }
+}
+
+// Returns the bits of `digits`, which are in binary unless `width` says that they're in hex.
+pub fn bits_of(digits: Str, width: Int = 1) -> List<u8> {
+  List.filled_by(digits.size * width, at => {
+    digit = digits[at / width].to_digit(16) else panic("not a digit")
+    u8(digit >> (width - 1 - at % width) & 1)
+  })
 }
 
 // Puts a copy of the pattern at `bit`.

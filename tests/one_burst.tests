@@ -1,24 +1,17 @@
+// One burst without frames: its bits, its report and its gaps. hosts/c/ has thousands more.
+
+import math { tau }
 import random
-import ./demod/satellite { Pass, random_bits }
+import ../burst { Report }
+import ../demod/filter { Sample }
+import ../demod/output { Gap }
+import ../demod/satellite { Pass, random_bits }
+import ../demod/settings { Settings }
+import ./helpers { Received, bits_of, opening, receive, settings_for }
 
-const opening = random_bits(64, 7)
-const untouched: i8 = -128
-
-fn settings_for(pass: Pass) -> Settings {
-  Settings {
-    sample_rate: 72_000.0 * pass.samples_per_symbol,
-    symbol_rate: 72_000.0,
-    modulation: if pass.bits_per_symbol == 1 { :bpsk } else { :qpsk },
-    rolloff: pass.rolloff,
-    max_shift: 2_000.0,
-    threshold: 0.75,
-  }
-}
-
-fn receive(pass: Pass, sent: [u8], capacity: Size) -> (Report, List<i8>) {
-  var soft = List.filled(capacity, untouched)
-  report = demodulate(pass.record(opening + sent), settings_for(pass), opening, edit soft)
-  (report, soft)
+// Sends the opening and then `sent`, and receives them with the usual settings.
+fn send(pass: Pass, sent: [u8], capacity: Size) -> Received {
+  receive(pass.record(opening + sent), settings_for(pass), capacity)
 }
 
 // Counts the bits that have a confidence, but the wrong sign.
@@ -39,10 +32,9 @@ test "a burst comes back bit for bit, whatever its phase and strength" {
   }
 
   sent = random_bits(300, 1)
-  (report, soft) = receive(pass, sent, 400)
+  Received { report, soft } = send(pass, sent, 400)
   expect report.bit_count == 300 and report.bits_left_out == 0 and report.gaps.is_empty()
   expect errors(soft, sent) == 0
-  expect soft[300..].all(bit => bit == untouched)
 
   expect report.opening.start.is_near(4.0 * pass.delay, 0.25)
   expect report.opening.shift.is_near(72_000.0 * pass.frequency, 100.0)
@@ -58,9 +50,8 @@ test "the score is the pattern's true correlation, at the start and shift that a
   }
 
   samples = pass.record(opening + random_bits(40, 1))
-  var soft = [untouched; 40]
   settings = Settings { ..settings_for(pass), threshold: 0.6 }
-  found = demodulate(samples, settings, opening, edit soft).opening
+  found = receive(samples, settings, 40).report.opening
   reported = Pass {
     ..pass,
     delay: found.start / pass.samples_per_symbol,
@@ -73,9 +64,9 @@ test "the score is the pattern's true correlation, at the start and shift that a
 test "a small buffer gets the first bits, and is told how many it missed" {
   capacity = each(0, 1, 199, 200)
   sent = random_bits(200, 1)
-  (report, soft) = receive(Pass { snr_db: 8.0 }, sent, capacity)
+  Received { report, soft } = send(Pass { snr_db: 8.0 }, sent, capacity)
   expect report.bit_count == capacity and report.bits_left_out == 200 - capacity
-  expect soft == receive(Pass { snr_db: 8.0 }, sent, 200).1[..capacity]
+  expect soft == send(Pass { snr_db: 8.0 }, sent, 200).soft[..capacity]
 }
 
 test "a buffer that ends in a gap, or at its edge, gets the same first bits and gaps" {
@@ -83,8 +74,7 @@ test "a buffer that ends in a gap, or at its edge, gets the same first bits and 
   pass = Pass { bits_per_symbol: width, samples_per_symbol: 2.0, tail: 60.5, fades: [(300, 340)] }
   sent = random_bits(600 * width, 1)
   samples = pass.record(opening + sent)
-  var all = List.filled(1400, untouched)
-  full = demodulate(samples, settings_for(pass), opening, edit all)
+  Received { report: full, soft: all } = receive(samples, settings_for(pass), 1400)
   expect full.gaps == [
     Gap { start: 300 * width - opening.size, end: 340 * width - opening.size },
     Gap { start: sent.size, end: full.bit_count },
@@ -93,9 +83,8 @@ test "a buffer that ends in a gap, or at its edge, gets the same first bits and 
   for gap in full.gaps {
     (start, end) = (gap.start, gap.end)
     for capacity in [start - 1, start, start + 1, (start + end) / 2, end - 1, end, end + 1] {
-      var soft = List.filled(capacity, untouched)
-      report = demodulate(samples, settings_for(pass), opening, edit soft)
-      expect soft == all[..capacity]
+      Received { report, soft } = receive(samples, settings_for(pass), capacity)
+      expect soft == all.first_items(capacity)
       expect report.bit_count == min(capacity, full.bit_count)
       expect report.bit_count + report.bits_left_out == full.bit_count
       expect report.gaps == full.gaps
@@ -107,7 +96,7 @@ test "a buffer that ends in a gap, or at its edge, gets the same first bits and 
 
 test "the noise after a burst is one gap" {
   sent = random_bits(200, 1)
-  (report, soft) = receive(Pass { tail: 900.5 }, sent, 3000)
+  Received { report, soft } = send(Pass { tail: 900.5 }, sent, 3000)
   expect report.gaps == [Gap { start: 200, end: 2000 }] and report.bit_count == 2000
   expect errors(soft, sent) == 0
 }
@@ -122,7 +111,7 @@ test "fades are zero, and the bits after them keep their places and signs" {
   }
 
   sent = random_bits(4000 * pass.bits_per_symbol, 1)
-  (report, soft) = receive(pass, sent, sent.size + 100)
+  Received { report, soft } = send(pass, sent, sent.size + 100)
   expect report.bit_count == sent.size and errors(soft, sent) == 0
   expect report.gaps == pass.fades.map(((from, to)) => {
     Gap {
@@ -134,7 +123,7 @@ test "fades are zero, and the bits after them keep their places and signs" {
 
 test "a fade may begin right after the pattern" {
   sent = random_bits(3000, 1)
-  (report, soft) = receive(Pass { fades: [(32, 232)] }, sent, 3000)
+  Received { report, soft } = send(Pass { fades: [(32, 232)] }, sent, 3000)
   expect report.gaps == [Gap { start: 0, end: 400 }] and errors(soft, sent) == 0
 }
 
@@ -142,9 +131,8 @@ test "a fade may begin inside the pattern" {
   pattern = random_bits(128, 7)
   pass = Pass { samples_per_symbol: 2.0, snr_db: 12.0, fades: [(30, 70)], seed: each(1..20) }
   sent = random_bits(1000, 1)
-  var soft = [untouched; 1000]
   settings = Settings { ..settings_for(pass), threshold: 0.55 }
-  report = demodulate(pass.record(pattern + sent), settings, pattern, edit soft)
+  Received { report, soft } = receive(pass.record(pattern + sent), settings, sent.size, pattern)
   expect errors(soft[12..], sent[12..]) <= 1
 
   // A doubtful symbol at the fade's edge may be given up.
@@ -155,9 +143,8 @@ test "a long pattern opens a short burst" {
   pattern = random_bits(2048, 7)
   pass = Pass { samples_per_symbol: 2.0, frequency: 0.001 }
   sent = random_bits(200, 1)
-  var soft = [untouched; 200]
   settings = Settings { ..settings_for(pass), max_shift: 100.0 }
-  report = demodulate(pass.record(pattern + sent), settings, pattern, edit soft)
+  Received { report, soft } = receive(pass.record(pattern + sent), settings, sent.size, pattern)
   expect report.bit_count == 200 and report.gaps.is_empty() and errors(soft, sent) == 0
 }
 
@@ -165,29 +152,29 @@ test "snatches of signal that can't be placed alone are placed together" {
   fades = List.filled_by(9, index => (1600 + 400 * index, 1830 + 400 * index))
   pass = Pass { samples_per_symbol: 2.0, fades: [(72, 1430)] + fades }
   sent = random_bits(2 * 5100, 1)
-  (report, soft) = receive(pass, sent, sent.size)
+  Received { report, soft } = send(pass, sent, sent.size)
   expect report.gaps.size == 10 and report.gaps[0] == Gap { start: 80, end: 2796 }
   expect errors(soft, sent) == 0
 
-  (alone, _) = receive(pass, sent[..2 * 1600], sent.size)
+  alone = send(pass, sent[..2 * 1600], sent.size).report
   expect alone.gaps == [Gap { start: 80, end: alone.bit_count }]
 }
 
 test "a run is placed by itself, though a long one before it couldn't be" {
   pass = Pass { samples_per_symbol: 2.0, fades: [(3000, 3100), (6000, 6100)] }
   sent = random_bits(2 * 9000, 1)
-  var samples = pass.record(opening + sent), soft = List.filled(sent.size, untouched)
+  var samples = pass.record(opening + sent)
   turned = Pass { ..pass, phase: pass.phase + 0.125 }.record(opening + sent)
   for at in 6180..12_180 { samples[at] = turned[at] }
 
-  report = demodulate(samples, settings_for(pass), opening, edit soft)
+  Received { report, soft } = receive(samples, settings_for(pass), sent.size)
   expect report.gaps == [Gap { start: 5936, end: 12_136 }] and errors(soft, sent) == 0
 }
 
 test "a signal that comes back too late to be placed stays at zero" {
   sent = random_bits(2 * 12_300, 1)
-  (report, soft) =
-    receive(Pass { samples_per_symbol: 2.0, fades: [(132, 12_232)] }, sent, sent.size)
+  Received { report, soft } =
+    send(Pass { samples_per_symbol: 2.0, fades: [(132, 12_232)] }, sent, sent.size)
   expect report.gaps == [Gap { start: 200, end: report.bit_count }]
   expect errors(soft, sent[..200]) == 0
 }
@@ -195,10 +182,10 @@ test "a signal that comes back too late to be placed stays at zero" {
 // Receives 2,000 symbols whose samples were damaged, at 4 samples for each.
 fn receive_damaged(damage: fn(edit List<Sample>)) -> (Report, Int) {
   sent = random_bits(4000, 1)
-  var samples = Pass {}.record(opening + sent), soft = List.filled(4000, i8(0))
+  var samples = Pass {}.record(opening + sent)
   damage(edit samples)
-  report = demodulate(samples, settings_for(Pass {}), opening, edit soft)
-  (report, errors(soft, sent))
+  Received { report, soft } = receive(samples, settings_for(Pass {}), sent.size)
+  (report, errors(soft, sent[..soft.size]))
 }
 
 test "interference costs only the bits around it" {
@@ -232,14 +219,14 @@ test "a step in the radio's gain is followed" {
 test "a weak carrier that jumps in frequency doesn't give turned bits" {
   pass = Pass { snr_db: 5.5, samples_per_symbol: 2.0, seed: each(1..5) }
   sent = random_bits(6000, 1)
-  var samples = pass.record(opening + sent), soft = List.filled(6000, i8(0))
+  var samples = pass.record(opening + sent)
   for index, edit sample in samples[3000..] {
     (cos, sin) = (F32((tau * 0.0015 * F64(index)).cos()), F32((tau * 0.0015 * F64(index)).sin()))
     sample = Sample { re: sample.re * cos - sample.im * sin, im: sample.re * sin + sample.im * cos }
   }
 
   // Noise alone gets 3% of bits wrong, and a turned phase half of them or more.
-  _ = demodulate(samples, settings_for(pass), opening, edit soft)
+  soft = receive(samples, settings_for(pass), sent.size).soft
   expect soft[..2500].count(bit => bit != 0) > 2000
   for start in 0..6000 by 200 { expect errors(soft[start..], sent[start..start + 200]) < 25 }
 }
@@ -248,7 +235,7 @@ test "a fill whose symbols go round in a circle doesn't give shifted bits" {
   circling = List.filled_by(8000, at => u8(0x1E >> (7 - at % 8) & 1))
   sent = circling + random_bits(2000, 1)
   pass = Pass { samples_per_symbol: 2.0, clock_error: each(-3e-4, -2e-4, 2e-4, 3e-4) }
-  (report, soft) = receive(pass, sent, sent.size)
+  Received { report, soft } = send(pass, sent, sent.size)
   expect errors(soft, sent[..report.bit_count]) == 0
 }
 
@@ -263,7 +250,7 @@ test "a symbol rate that's a little off doesn't give shifted bits" {
 
   // Noise alone gets 2% of QPSK's bits wrong, and a shift half of them.
   sent = random_bits(2000, 1)
-  (_, soft) = receive(pass, sent, sent.size + 100)
+  soft = send(pass, sent, sent.size + 100).soft
   for start in 0..1900 by 100 { expect errors(soft[start..], sent[start..start + 100]) < 10 }
 }
 
@@ -274,154 +261,21 @@ test "dropped samples don't give shifted bits" {
 }
 
 test "a recording of whole symbols gives exactly their bits" {
-  (report, _) = receive(Pass { delay: 0.0, tail: 0.8, seed: each(1..9) }, random_bits(100, 1), 200)
+  report = send(Pass { delay: 0.0, tail: 0.8, seed: each(1..9) }, random_bits(100, 1), 200).report
   expect report.bit_count == 100
 }
 
 test "a recording that's only the pattern has no bits" {
-  (report, _) = receive(Pass { delay: 0.0, tail: 0.0 }, [], 10)
+  report = send(Pass { delay: 0.0, tail: 0.0 }, [], 10).report
   expect report.bit_count == 0 and report.gaps.is_empty()
-}
-
-test "nothing is written without the pattern" {
-  samples = each(
-    List<Sample>(),
-    Pass {}.record(opening[..40]),
-    Pass {}.record(random_bits(600, 1)),
-    Pass { snr_db: -6.0 }.record(opening + random_bits(600, 1)),
-  )
-
-  var soft = [untouched; 100]
-  expect demodulate(samples, settings_for(Pass {}), opening, edit soft) fails :no_pattern
-  expect soft.all(bit => bit == untouched)
-}
-
-test "a burst at another symbol rate is refused, and nothing is written" {
-  pass = Pass { bits_per_symbol: each(1, 2), clock_error: each(-0.016, 0.016) }
-  var soft = [untouched; 100]
-  samples = pass.record(opening + random_bits(100, 1))
-  expect demodulate(samples, settings_for(pass), opening, edit soft) fails :wrong_symbol_rate
-  expect soft.all(bit => bit == untouched)
-}
-
-test "offset QPSK is refused, and nothing is written" {
-  // Q comes from a recording that's half a symbol later or earlier.
-  pass = Pass { phase: 0.0, frequency: 0.0, tail: 2.0 }
-  bits = opening + random_bits(100, 1)
-  on_i = pass.record(bits)
-  on_q = Pass { ..pass, delay: pass.delay + each(-0.5, 0.5), tail: 3.0 }.record(bits)
-  samples = List.filled_by(on_i.size, at => Sample { re: on_i[at].re, im: on_q[at].im })
-
-  var soft = [untouched; 100]
-  expect demodulate(samples, settings_for(pass), opening, edit soft) fails :offset_qpsk
-  expect soft.all(bit => bit == untouched)
-}
-
-test "a burst with an inverted spectrum isn't found" {
-  samples = Pass {}.record(opening + random_bits(100, 1))
-  inverted = samples.map(sample => Sample { ..sample, im: -sample.im })
-  expect refusal(settings_for(Pass {}), opening, inverted) == :no_pattern
-}
-
-fn refusal(settings: Settings, pattern: [u8] = opening, samples: [Sample] = []) -> Problem? {
-  var soft = [untouched; 4]
-  _ = demodulate(samples, settings, pattern, edit soft) catch problem { return problem }
-  none
-}
-
-test "settings that make no sense are refused" {
-  good = settings_for(Pass {})
-  bad = each(-1.0, F64.nan(), F64.infinity())
-  expect refusal(Settings { ..good, sample_rate: bad }) == :bad_rates
-  expect refusal(Settings { ..good, symbol_rate: bad }) == :bad_rates
-  expect refusal(Settings { ..good, rolloff: bad }) == :bad_rolloff
-  expect refusal(Settings { ..good, max_shift: bad }) == :bad_shift
-  expect refusal(Settings { ..good, threshold: bad }) == :bad_threshold
-}
-
-test "settings are refused just past their limits" {
-  good = settings_for(Pass {})
-  expect refusal(Settings { ..good, sample_rate: 107_999.0 }) == :bad_rates
-  expect refusal(Settings { ..good, rolloff: 0.0 }) == :bad_rolloff
-  expect refusal(Settings { ..good, max_shift: 144_001.0 }) == :bad_shift
-  expect refusal(Settings { ..good, threshold: 0.0 }) == :bad_threshold
-  expect refusal(Settings { ..good, sample_rate: 108_000.0, max_shift: 54_000.0 }) == :no_pattern
-  expect refusal(Settings { ..good, symbol_rate: 1e-300, threshold: 1.0 }) == :no_pattern
-}
-
-test "a bad pattern or sample is refused" {
-  good = settings_for(Pass {})
-  expect refusal(good, opening[..6]) == :bad_pattern
-  expect refusal(good, opening[..63]) == :bad_pattern
-  expect refusal(good, "01010101") == :bad_pattern
-  expect describe(:bad_pattern).contains("repeat a group of 8 bits or fewer")
-  expect refusal(good, opening, [Sample { re: 0.0, im: F32.nan() }]) == :bad_sample
-  expect refusal(good, opening, [Sample { re: F32.infinity(), im: 0.0 }]) == :bad_sample
-}
-
-test "a bad frame length is refused, and nothing is written" {
-  frame_length = each(16_383, 126, 64, 1, -128, Int.min_value(), Int.max_value())
-  var soft = [untouched; 100]
-  samples = Pass {}.record(opening + random_bits(100, 1))
-  settings = Settings { ..settings_for(Pass {}), frame_length, known_pattern: each(false, true) }
-  expect demodulate(samples, settings, opening, edit soft) fails :bad_frame_length
-  expect soft.all(bit => bit == untouched)
-}
-
-test "a frame length of whole symbols, and twice the pattern's or more, is taken" {
-  (bits_per_symbol, frame_length) = each((2, 128), (2, 16_384), (1, 129), (1, Int.max_value()))
-  settings = Settings { ..settings_for(Pass { bits_per_symbol }), frame_length }
-  expect refusal(settings) == :no_pattern
-}
-
-test "the frame length is checked after the other settings and the pattern" {
-  bad = Settings { ..settings_for(Pass {}), frame_length: 1 }
-  expect refusal(Settings { ..bad, threshold: 0.0 }) == :bad_threshold
-  expect refusal(bad, List.filled(64, u8(1))) == :bad_pattern
-  expect refusal(bad, opening, [Sample { re: 0.0, im: F32.nan() }]) == :bad_frame_length
-  expect Int(Problem.wrong_symbol_rate) == 8 and Int(Problem.bad_frame_length) == 9
-}
-
-// Returns the bits of `digits`, which are in binary unless `width` says that they're in hex.
-fn bits_of(digits: Str, width: Int = 1) -> List<u8> {
-  List.filled_by(digits.size * width, at => {
-    digit = digits[at / width].to_digit(16) else panic("not a digit")
-    u8(digit >> (width - 1 - at % width) & 1)
-  })
-}
-
-test "a pattern that only repeats itself is refused, and nothing is written" {
-  (bits_per_symbol, pattern) = each(
-    (1, bits_of("1".repeat(32))),
-    (1, bits_of("1010")),
-    (1, bits_of("10".repeat(16))),
-    (1, bits_of("110".repeat(10) + "11")),
-    (1, bits_of("7E7E", 4)),
-    (2, bits_of("1100".repeat(16))),
-    (2, bits_of("1E".repeat(8), 4)),
-  )
-
-  pass = Pass { bits_per_symbol, snr_db: 10.0 }
-  samples = each(pass.record(pattern + random_bits(100, 1)), List<Sample>(), [
-    Sample { re: F32.nan(), im: 0.0 },
-  ])
-
-  var soft = [untouched; 100]
-  expect demodulate(samples, settings_for(pass), pattern, edit soft) fails :bad_pattern
-  expect soft.all(bit => bit == untouched)
-}
-
-test "a pattern that does more than repeat 8 bits or fewer is taken" {
-  pattern = bits_of(each("1101", "1111100110101", "111010010".repeat(4), "011111110111111"))
-  expect refusal(settings_for(Pass { bits_per_symbol: 1 }), pattern) == :no_pattern
 }
 
 test "a pattern that only begins by repeating itself gives its payload in the right places" {
   pattern = bits_of("1100".repeat(32)) + bits_of("FCA2B63DB00D9794", 4)
   pass = Pass { samples_per_symbol: 2.0, rolloff: 0.6, snr_db: 10.0, seed: each(1..5) }
   sent = random_bits(400, 1)
-  var soft = [untouched; 400]
-  report = demodulate(pass.record(pattern + sent), settings_for(pass), pattern, edit soft)
+  samples = pass.record(pattern + sent)
+  Received { report, soft } = receive(samples, settings_for(pass), sent.size, pattern)
   expect report.bit_count == 400 and report.gaps.is_empty() and errors(soft, sent) <= 2
 }
 
@@ -430,8 +284,7 @@ test "a good burst with a short pattern isn't taken for another symbol rate" {
   seed = each(570, 861, 1054)
   pass = Pass { bits_per_symbol: 1, samples_per_symbol: 2.0, rolloff: 0.6, seed }
   sent = random_bits(300, seed)
-  var soft = [untouched; 300]
   settings = Settings { ..settings_for(pass), threshold: 0.9 }
-  report = demodulate(pass.record(pattern + sent), settings, pattern, edit soft)
+  Received { report, soft } = receive(pass.record(pattern + sent), settings, sent.size, pattern)
   expect report.bit_count == 300 and report.gaps.is_empty() and errors(soft, sent) == 0
 }
