@@ -3,28 +3,26 @@
 
 enum { BURSTS = 200 };
 
-// The station's own signals.
-static Pass station_pass(int bits_per_symbol, double snr_db) {
+// The station's rolloff, at any sample rate.
+static Pass any_rate_pass(int bits_per_symbol, double snr_db) {
   Pass pass = random_pass(bits_per_symbol, snr_db);
   pass.samples_per_symbol = between(2, 4);
-  pass.rolloff = 0.6;
+  pass.rolloff = ROLLOFF;
   return pass;
 }
 
 static double either_sign(double size) { return uniform() < 0.5 ? -size : size; }
 
-// Sends a pattern of 32 symbols, which is the station's, or a random one of 64. A share of `ones`
-// of the bits that follow are ones.
-static void add_burst(Outcome *outcome, const Pass *pass, long pattern_symbols, long symbols, double ones) {
+// Sends the station's pattern or a long random one. A share of `ones` of the bits that follow are ones.
+static void add_biased_burst(Outcome *outcome, const Pass *pass, long pattern_symbols, long symbols, double ones) {
   long pattern_size = pattern_symbols * pass->bits_per_symbol;
   long size = pattern_size + symbols * pass->bits_per_symbol;
   uint8_t *bits = allocate(size, 1);
   for (long bit = 0; bit < size; bit++) bits[bit] = uniform() < (bit < pattern_size ? 0.5 : ones);
-  if (pattern_symbols == 32) {
-    set_bits(bits, pattern_size, pass->bits_per_symbol == 1 ? 0x1ACFFC1D : 0xFCA2B63DB00D9794);
-  }
+  bool is_long = pattern_symbols == LONG_PATTERN_SYMBOLS;
+  if (!is_long) set_pattern(bits, pass->bits_per_symbol);
 
-  add_sent(outcome, pass, pattern_symbols == 32 ? 0.75 : 0.6, bits, pattern_symbols, symbols);
+  add_sent(outcome, pass, is_long ? LONG_THRESHOLD : THRESHOLD, bits, pattern_symbols, symbols);
   free(bits);
 }
 
@@ -36,9 +34,9 @@ static void print(const Outcome *outcome) {
 static void test_wrong_rate(int bits_per_symbol, double snr_db, double error) {
   Outcome outcome = {0};
   for (int burst = 0; burst < BURSTS; burst++) {
-    Pass pass = station_pass(bits_per_symbol, snr_db);
+    Pass pass = any_rate_pass(bits_per_symbol, snr_db);
     pass.clock_error = either_sign(error);
-    add_burst(&outcome, &pass, 32, 10000, 0.5);
+    add_biased_burst(&outcome, &pass, PATTERN_SYMBOLS, 10000, 0.5);
   }
 
   printf("%d-bit symbols at %.0f dB, %.1f%% off", bits_per_symbol, snr_db, 100 * error);
@@ -49,8 +47,8 @@ static void test_wrong_rate(int bits_per_symbol, double snr_db, double error) {
 static void test_few_ones(double snr_db) {
   Outcome outcome = {0};
   for (int burst = 0; burst < BURSTS; burst++) {
-    Pass pass = station_pass(1, snr_db);
-    add_burst(&outcome, &pass, 64, 10000, 0.1);
+    Pass pass = any_rate_pass(1, snr_db);
+    add_biased_burst(&outcome, &pass, LONG_PATTERN_SYMBOLS, 10000, 0.1);
   }
 
   printf("10%% ones at %.0f dB", snr_db);
@@ -66,9 +64,9 @@ static void test_few_ones(double snr_db) {
 static void test_weak_offset_qpsk(void) {
   Outcome outcome = {0};
   for (int burst = 0; burst < 3 * BURSTS; burst++) {
-    Pass pass = station_pass(2, 6);
+    Pass pass = any_rate_pass(2, 6);
     pass.q_delay = either_sign(0.5);
-    add_burst(&outcome, &pass, 32, 4000, 0.5);
+    add_biased_burst(&outcome, &pass, PATTERN_SYMBOLS, 4000, 0.5);
   }
 
   printf("Offset QPSK at 6 dB");
@@ -80,9 +78,9 @@ static void test_weak_offset_qpsk(void) {
 static void test_good_clock(int bits_per_symbol, double snr_db, double error) {
   Outcome outcome = {0};
   for (int burst = 0; burst < BURSTS; burst++) {
-    Pass pass = station_pass(bits_per_symbol, snr_db);
+    Pass pass = any_rate_pass(bits_per_symbol, snr_db);
     pass.clock_error = either_sign(error);
-    add_burst(&outcome, &pass, 64, 10000, 0.5);
+    add_biased_burst(&outcome, &pass, LONG_PATTERN_SYMBOLS, 10000, 0.5);
   }
 
   printf("%d-bit symbols at %.0f dB, %.0f ppm off", bits_per_symbol, snr_db, 1e6 * error);
@@ -98,11 +96,11 @@ static void test_good_clock(int bits_per_symbol, double snr_db, double error) {
 static void test_weak_signal_with_a_fade(void) {
   Outcome outcome = {0};
   for (int burst = 0; burst < 5 * BURSTS; burst++) {
-    Pass pass = station_pass(2, 4);
+    Pass pass = any_rate_pass(2, 4);
     pass.fade_start = (long)between(500, 1000);
     pass.fade_end = pass.fade_start + 300;
     pass.has_agc = true;
-    add_burst(&outcome, &pass, 64, 2000, 0.5);
+    add_biased_burst(&outcome, &pass, LONG_PATTERN_SYMBOLS, 2000, 0.5);
   }
 
   printf("A fade at 4 dB");
@@ -117,7 +115,7 @@ static void test_any_slip(void) {
   Outcome outcome = {0};
   for (int burst = 0; burst < 10 * BURSTS; burst++) {
     int bits_per_symbol = 1 + burst % 2;
-    Pass pass = station_pass(bits_per_symbol, between(-4, 12) + 4 * bits_per_symbol);
+    Pass pass = any_rate_pass(bits_per_symbol, between(-4, 12) + 4 * bits_per_symbol);
     pass.rolloff = (1 + burst / 2 / BURSTS) / 5.0;
     pass.clock_error = either_sign(2e-4 * pow(100, uniform()));
     if (burst % 3 == 0) {
@@ -126,7 +124,8 @@ static void test_any_slip(void) {
       pass.has_agc = uniform() < 0.5;
     }
 
-    add_burst(&outcome, &pass, uniform() < 0.5 ? 32 : 64, 2000, between(0.1, 0.9));
+    double ones = between(0.1, 0.9);
+    add_biased_burst(&outcome, &pass, uniform() < 0.5 ? PATTERN_SYMBOLS : LONG_PATTERN_SYMBOLS, 2000, ones);
   }
 
   printf("Any slip");

@@ -1,36 +1,30 @@
 // Tests of passes whose pattern comes again in every frame, at the station's own sizes.
 #include "stream.h"
 
-enum { FRAME = 16384, BPSK_FRAME = 2048 };
-
-static Stream usual_stream(int bits_per_symbol) {
-  return new_stream(bits_per_symbol, 12, bits_per_symbol == 1 ? BPSK_FRAME : FRAME);
-}
-
 static bool have_same_bits(const Received *one, const Received *other) {
   return one->report.bit_count == other->report.bit_count && !memcmp(one->soft, other->soft, one->report.bit_count);
 }
 
 static void test_clean_stream(void) {
-  Stream stream = usual_stream(2);
+  Stream stream = twelve_frames(2);
   transmit(&stream);
-  Received got = receive(&stream), plain = receive_with(&stream, 0, 0.75, 0);
+  Received got = receive_frames(&stream), plain = receive_plain(&stream);
   EXPECT(are_whole(&stream, &got, 0, 11, 0) && got.report.copies.size == 12);
   for (long frame = 0; frame < 12; frame++) {
     burst_PatternCopy copy = got.report.copies.data[frame];
-    EXPECT(copy.payload_bit == frame * FRAME);
+    EXPECT(copy.payload_bit == frame * QPSK_FRAME);
     EXPECT(fabs(copy.start - start_of(&stream, frame)) < stream.pass.samples_per_symbol / 2);
   }
 
   EXPECT(got.report.copies.data[0].start == got.report.opening.start);
   EXPECT(have_same_bits(&got, &plain) && plain.report.copies.size == 0);
   for (long extra = 0; extra < 2; extra++) {
-    Received few = receive_with(&stream, FRAME, 0.75, 2 * FRAME + extra);
-    EXPECT(!memcmp(few.soft, got.soft, 2 * FRAME + extra) && (long)few.report.copies.size == 2 + extra);
+    Received few = receive_with(&stream, QPSK_FRAME, THRESHOLD, 2 * QPSK_FRAME + extra);
+    EXPECT(!memcmp(few.soft, got.soft, 2 * QPSK_FRAME + extra) && (long)few.report.copies.size == 2 + extra);
     free_received(&few);
   }
 
-  Received wrong = receive_with(&stream, 16000, 0.75, 0), shortest = receive_with(&stream, 128, 0.75, 0);
+  Received wrong = receive_with(&stream, 16000, THRESHOLD, 0), shortest = receive_with(&stream, 128, THRESHOLD, 0);
   EXPECT(have_same_bits(&wrong, &plain) && wrong.report.copies.size == 1 && shortest.is_ok);
   free_received(&wrong), free_received(&shortest), free_received(&plain), free_received(&got);
   free_stream(&stream);
@@ -39,11 +33,11 @@ static void test_clean_stream(void) {
 static void test_rising_pass(int runs) {
   int whole[3] = {0};
   for (int run = 0; run < runs; run++) {
-    Stream stream = new_stream(2, 60, FRAME);
+    Stream stream = new_stream(2, 60, QPSK_FRAME);
     stream.pass.snr_db = 12, stream.pass.rise_db = 15, stream.pass.rise_time = 15 * 30000;
     transmit(&stream);
     for (int at = 0; at < 3; at++) {
-      Received got = receive_with(&stream, FRAME, 0.75 + 0.05 * at, 0);
+      Received got = receive_with(&stream, QPSK_FRAME, THRESHOLD + 0.05 * at, 0);
       double first = start_of(&stream, 0);
       long opened = lround((got.report.opening.start - first) / (start_of(&stream, 1) - first));
       whole[at] += are_whole(&stream, &got, 33, 59, opened);
@@ -58,13 +52,13 @@ static void test_rising_pass(int runs) {
 
 // Every other run has a Doppler shift that moves by 3 kHz in the null.
 static void test_long_null(int run) {
-  Stream stream = new_stream(2, 60, FRAME);
+  Stream stream = new_stream(2, 60, QPSK_FRAME);
   stream.pass.fade_start = 144000, stream.pass.fade_end = 360000;
   if (run % 2) stream.pass.frequency = 0.05, stream.pass.drift = -2e-7;
   transmit(&stream);
-  Received got = receive(&stream);
+  Received got = receive_frames(&stream);
   EXPECT(are_whole(&stream, &got, 0, 16, 0) && are_whole(&stream, &got, 44, 59, 0));
-  EXPECT(is_gap(&got, 18 * FRAME, 43 * FRAME - 64));
+  EXPECT(is_gap(&got, 18 * QPSK_FRAME, 43 * QPSK_FRAME - 64));
   EXPECT(got.report.copies.size == 34 && got.report.copies.data[18].payload_bit == 720896);
   free_received(&got);
   free_stream(&stream);
@@ -86,7 +80,7 @@ static bool has_wrong_stretch(const Stream *stream, const Received *got, long fr
 // Tells whether frame 4 alone paid for what happened in it. If the bits that are followed without
 // frames are wrong up to the next copy, and run into it, that has to be with all its payload.
 static bool only_frame_4_suffers(const Stream *stream, long dropped, int *emptied) {
-  Received got = receive(stream), plain = receive_with(stream, 0, 0.75, 0);
+  Received got = receive_frames(stream), plain = receive_plain(stream);
   long lost = lround(dropped / stream->pass.samples_per_symbol) * stream->pass.bits_per_symbol;
   bool is_empty = is_payload_zero(stream, &got, 4);
   *emptied += is_empty;
@@ -102,7 +96,7 @@ static bool only_frame_4_suffers(const Stream *stream, long dropped, int *emptie
 static void test_dropped_samples(int bits_per_symbol, long count, int runs) {
   int good = 0, emptied = 0;
   for (int run = 0; run < runs; run++) {
-    Stream stream = usual_stream(bits_per_symbol);
+    Stream stream = twelve_frames(bits_per_symbol);
     transmit(&stream);
     long dropped = count ? count : (long)between(1, 1001);
     drop_samples(&stream, between(start_of(&stream, 4.25), start_of(&stream, 4.75) - dropped), dropped);
@@ -116,7 +110,7 @@ static void test_dropped_samples(int bits_per_symbol, long count, int runs) {
 }
 
 static void test_phase_jump(int bits_per_symbol) {
-  Stream stream = usual_stream(bits_per_symbol);
+  Stream stream = twelve_frames(bits_per_symbol);
   transmit(&stream);
   turn_samples(&stream, start_of(&stream, 4.5), 0.5 / bits_per_symbol, 0);
   int emptied = 0;
@@ -125,14 +119,14 @@ static void test_phase_jump(int bits_per_symbol) {
 }
 
 static void test_misleading_copies(void) {
-  Stream stream = usual_stream(2);
+  Stream stream = twelve_frames(2);
   long frames[] = {2, 5, 9};
   for (int at = 0; at < 3; at++) {
-    memcpy(stream.bits + frames[at] * FRAME + 2 * (long)between(32, FRAME / 2 - 32), stream.pattern, 64);
+    memcpy(stream.bits + frames[at] * QPSK_FRAME + 2 * (long)between(32, QPSK_FRAME / 2 - 32), stream.pattern, 64);
   }
-  for (long bit = 0; bit < 64; bit++) stream.bits[7 * FRAME + bit] = uniform() < 0.5;
+  for (long bit = 0; bit < 64; bit++) stream.bits[7 * QPSK_FRAME + bit] = uniform() < 0.5;
   transmit(&stream);
-  Received got = receive(&stream);
+  Received got = receive_frames(&stream);
   EXPECT(are_whole(&stream, &got, 0, 11, 0) && got.report.copies.size == 11);
   for (int at = 0; at < 11; at++) EXPECT(got.report.copies.data[at].payload_bit != 114688);
   free_received(&got);
@@ -140,15 +134,15 @@ static void test_misleading_copies(void) {
 }
 
 static void test_false_opening(void) {
-  Stream stream = usual_stream(2);
-  memcpy(stream.bits + FRAME - 3000, stream.pattern, 64);
+  Stream stream = twelve_frames(2);
+  memcpy(stream.bits + QPSK_FRAME - 3000, stream.pattern, 64);
   transmit(&stream);
   size_t missed = start_of(&stream, between(0.01, 0.8));
   drop_samples(&stream, 0, missed);
-  Received got = receive(&stream);
-  EXPECT(fabs(got.report.opening.start + missed - start_of(&stream, 1 - 3000.0 / FRAME)) < 2);
+  Received got = receive_frames(&stream);
+  EXPECT(fabs(got.report.opening.start + missed - start_of(&stream, 1 - 3000.0 / QPSK_FRAME)) < 2);
   EXPECT(are_whole(&stream, &got, 1, 11, 0) && is_gap(&got, 0, 16320));
-  EXPECT(got.report.copies.data[1].payload_bit == FRAME);
+  EXPECT(got.report.copies.data[1].payload_bit == QPSK_FRAME);
   free_received(&got);
   free_stream(&stream);
 }
@@ -173,7 +167,7 @@ static void test_any_mishap(int runs) {
     if (uniform() < 0.3) turn_samples(&stream, at, 0, between(-0.05, 0.05) - stream.pass.frequency);
     if (uniform() < 0.5) drop_samples(&stream, at, (size_t)pow(3000, uniform()));
 
-    Received got = receive(&stream);
+    Received got = receive_frames(&stream);
     bool is_lost = !are_whole(&stream, &got, 0, frame > 2.05, 0) || !are_whole(&stream, &got, frame < 2.5 ? 3 : 4, 6, 0);
     bool is_garbled = false;
     for (long each = 0; each < 7; each++) is_garbled |= has_wrong_stretch(&stream, &got, each);
@@ -214,7 +208,7 @@ static void test_odd_input(int runs) {
   }
 }
 
-static double time_of(const Stream *stream, long frame_length, double threshold) {
+static double seconds_in_lock(const Stream *stream, long frame_length, double threshold) {
   Received got = receive_with(stream, frame_length, threshold, 0);
 
   // Lock has to hold, though the recording's very last symbol may be in doubt.
@@ -232,8 +226,8 @@ static void test_speed(int bits_per_symbol, long sent_length, long frame_length,
   // The two take turns, as the machine's speed varies.
   double framed = INFINITY, plain = INFINITY;
   for (int call = 0; call < 9; call++) {
-    framed = fmin(framed, time_of(&stream, frame_length, threshold));
-    plain = fmin(plain, time_of(&stream, 0, threshold));
+    framed = fmin(framed, seconds_in_lock(&stream, frame_length, threshold));
+    plain = fmin(plain, seconds_in_lock(&stream, 0, threshold));
   }
 
   double ratio = framed / plain;
@@ -244,15 +238,15 @@ static void test_speed(int bits_per_symbol, long sent_length, long frame_length,
 
 // A pass of 15 minutes that drops samples in every 100th frame, and is gone for a minute.
 static void test_whole_pass(void) {
-  Stream stream = new_stream(2, 7910, FRAME);
+  Stream stream = new_stream(2, 7910, QPSK_FRAME);
   stream.pass.samples_per_symbol = 2;
-  stream.pass.frequency = 3500.0 / 72000;
-  stream.pass.drift = -2 * stream.pass.frequency / (7910 * FRAME / 2);
-  stream.pass.fade_start = 4000 * FRAME / 2, stream.pass.fade_end = 4527 * FRAME / 2;
+  stream.pass.frequency = 3500.0 / SYMBOL_RATE;
+  stream.pass.drift = -2 * stream.pass.frequency / (7910 * QPSK_FRAME / 2);
+  stream.pass.fade_start = 4000 * QPSK_FRAME / 2, stream.pass.fade_end = 4527 * QPSK_FRAME / 2;
   transmit(&stream);
   for (long frame = 7850; frame > 0; frame -= 100) drop_samples(&stream, start_of(&stream, frame + 0.5), between(1, 200));
 
-  Received got = receive(&stream);
+  Received got = receive_frames(&stream);
   long whole = 0;
   for (long frame = 0; frame < 7910; frame++) {
     bool is_whole = are_whole(&stream, &got, frame, frame, 0);
@@ -289,11 +283,11 @@ int main(int argc, char **argv) {
   }
 
   if (part == 4) {
-    test_speed(2, FRAME, FRAME, 10, 0.75);
-    test_speed(1, BPSK_FRAME, BPSK_FRAME, 10, 0.75);
-    test_speed(2, 256, 256, 10, 0.75);
-    test_speed(2, FRAME, FRAME, 6, 0.92);
-    test_speed(2, FRAME, 16000, 10, 0.75);
+    test_speed(2, QPSK_FRAME, QPSK_FRAME, 10, THRESHOLD);
+    test_speed(1, BPSK_FRAME, BPSK_FRAME, 10, THRESHOLD);
+    test_speed(2, 256, 256, 10, THRESHOLD);
+    test_speed(2, QPSK_FRAME, QPSK_FRAME, 6, 0.92);
+    test_speed(2, QPSK_FRAME, 16000, 10, THRESHOLD);
     test_whole_pass();
   }
 }

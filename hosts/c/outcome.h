@@ -1,51 +1,6 @@
 // Sends simulated bursts through the library, and counts what became of them.
 #pragma once
-#include <stdio.h>
-#include <time.h>
-#include "burst.h"
-#include "satellite.h"
-
-#define EXPECT(condition) \
-  do { \
-    if (!(condition)) { \
-      printf("FAILED at line %d: %s\n", __LINE__, #condition); \
-      exit(1); \
-    } \
-  } while (0)
-
-static inline uint8_t *random_bits(long count) {
-  uint8_t *bits = allocate(count, 1);
-  for (long index = 0; index < count; index++) bits[index] = uniform() < 0.5;
-  return bits;
-}
-
-// Spells out the last `count` bits of `word`, highest first.
-static inline void set_bits(uint8_t *bits, long count, uint64_t word) {
-  for (long bit = 0; bit < count; bit++) bits[bit] = word >> (count - 1 - bit) & 1;
-}
-
-static inline Pass random_pass(int bits_per_symbol, double snr_db) {
-  Pass pass = {.bits_per_symbol = bits_per_symbol, .snr_db = snr_db, .tail = 0.55};
-  pass.samples_per_symbol = between(2, 3);
-  pass.rolloff = 0.35;
-  pass.delay = between(0, 300);
-  pass.phase = uniform();
-  pass.frequency = between(-0.05, 0.05);
-  pass.drift = between(-1e-7, 1e-7);
-  pass.clock_error = between(-2e-4, 2e-4);
-  return pass;
-}
-
-static inline burst_Settings settings_for(const Pass *pass, double threshold) {
-  return (burst_Settings){
-    .sample_rate = 72000 * pass->samples_per_symbol,
-    .symbol_rate = 72000,
-    .modulation = pass->bits_per_symbol == 1 ? burst_Modulation_bpsk : burst_Modulation_qpsk,
-    .rolloff = pass->rolloff,
-    .max_shift = 4000,
-    .threshold = threshold,
-  };
-}
+#include "station.h"
 
 // What became of some bursts. The first three count bits that were sent outside any fade.
 typedef struct {
@@ -96,25 +51,16 @@ static inline void add_bits(Outcome *outcome, const Pass *pass, long pattern_sym
 static inline void add_sent(Outcome *outcome, const Pass *pass, double threshold, const uint8_t *bits,
                             long pattern_symbols, long symbols) {
   size_t pattern_size = pattern_symbols * pass->bits_per_symbol, count = symbols * pass->bits_per_symbol;
-  int8_t *soft = allocate(count, 1);
   burst_SampleSlice samples = record(pass, bits, pattern_size + count);
   burst_Settings settings = settings_for(pass, threshold);
+  Received got = call_library(samples, &settings, bits, pattern_size, count);
+  outcome->seconds += got.seconds;
 
-  clock_t start = clock();
-  burst_ReportOrProblem result = burst_demodulate(
-      samples, &settings, (burst_Bytes){bits, pattern_size}, (burst_MutableI8Slice){soft, count});
-  outcome->seconds += (double)(clock() - start) / CLOCKS_PER_SEC;
+  if (is_refused(&got, burst_Problem_no_pattern)) outcome->missed++;
+  else if (!got.is_ok) outcome->refused++;
+  else if (fabs(got.report.opening.start / pass->samples_per_symbol - pass->delay) > 2) outcome->strayed++;
+  else add_bits(outcome, pass, pattern_symbols, got.soft, bits + pattern_size, count);
 
-  if (result.kind == burst_ReportOrProblem_ok) {
-    if (fabs(result.ok.opening.start / pass->samples_per_symbol - pass->delay) > 2) outcome->strayed++;
-    else add_bits(outcome, pass, pattern_symbols, soft, bits + pattern_size, count);
-    burst_drop_Report(&result.ok);
-  } else if (result.failed == burst_Problem_no_pattern) {
-    outcome->missed++;
-  } else {
-    outcome->refused++;
-  }
-
+  free_received(&got);
   free((void *)samples.data);
-  free(soft);
 }

@@ -1,6 +1,5 @@
 // Sends a stream of frames through the library, and says what became of each frame.
 #pragma once
-#include <string.h>
 #include "outcome.h"
 
 typedef struct {
@@ -13,18 +12,32 @@ typedef struct {
 
 // The station's frames, at 10 dB. A test may change the pass or the bits, and then calls `transmit`.
 static inline Stream new_stream(int bits_per_symbol, long frames, long frame_length) {
-  Stream stream = {.pass = random_pass(bits_per_symbol, 10), .frames = frames, .frame_length = frame_length};
-  stream.pass.samples_per_symbol = 250000.0 / 72000;
-  stream.pass.rolloff = 0.6;
-  stream.pass.clock_error = between(-5e-5, 5e-5);
-  stream.pass.drift = 0;
-  stream.pattern_size = 32 * bits_per_symbol;
-  set_bits(stream.pattern, stream.pattern_size, bits_per_symbol == 1 ? 0x1ACFFC1D : 0xFCA2B63DB00D9794);
+  Stream stream = {.pass = station_pass(bits_per_symbol, 10), .frames = frames, .frame_length = frame_length};
+  stream.pattern_size = PATTERN_SYMBOLS * bits_per_symbol;
+  set_pattern(stream.pattern, bits_per_symbol);
   stream.bits = random_bits(frames * frame_length);
   for (long frame = 0; frame < frames; frame++) {
     memcpy(stream.bits + frame * frame_length, stream.pattern, stream.pattern_size);
   }
   return stream;
+}
+
+// Twelve frames of the station's own length.
+static inline Stream twelve_frames(int bits_per_symbol) {
+  return new_stream(bits_per_symbol, 12, bits_per_symbol == 1 ? BPSK_FRAME : QPSK_FRAME);
+}
+
+// Frames with an exact clock, and a shift within 2,900 Hz.
+static inline Stream exact_stream(int bits_per_symbol, double snr_db, long frames, long frame_length) {
+  Stream stream = new_stream(bits_per_symbol, frames, frame_length);
+  stream.pass.snr_db = snr_db;
+  make_exact(&stream.pass);
+  return stream;
+}
+
+// The same for one copy of the pattern, and then `symbols` more.
+static inline Stream exact_burst(int bits_per_symbol, double snr_db, long symbols) {
+  return exact_stream(bits_per_symbol, snr_db, 1, (PATTERN_SYMBOLS + symbols) * bits_per_symbol);
 }
 
 static inline void transmit(Stream *stream) {
@@ -59,43 +72,26 @@ static inline void turn_samples(Stream *stream, size_t from, double turns, doubl
   }
 }
 
-typedef struct {
-  bool is_ok;
-  burst_Report report;
-  int8_t *soft;
-  double seconds;
-} Received;
-
-// Also checks the rules that every report has to keep. A capacity of 0 is enough for all the bits.
+// A capacity of 0 is enough for all the bits.
 static inline Received receive_with(const Stream *stream, long frame_length, double threshold, long capacity) {
   if (!capacity) capacity = 2 * stream->frames * stream->frame_length + 1000;
   burst_Settings settings = settings_for(&stream->pass, threshold);
   settings.frame_length = frame_length;
   settings.known_pattern = stream->known_pattern;
-  Received got = {.soft = allocate(capacity, 1)};
-  clock_t start = clock();
-  burst_ReportOrProblem result =
-      burst_demodulate(stream->samples, &settings, (burst_Bytes){stream->pattern, stream->pattern_size},
-                       (burst_MutableI8Slice){got.soft, capacity});
-  got.seconds = (double)(clock() - start) / CLOCKS_PER_SEC;
-  got.is_ok = result.kind == burst_ReportOrProblem_ok;
-  if (!got.is_ok) return got;
-
-  got.report = result.ok;
-  const burst_PatternCopy *copies = got.report.copies.data;
-  for (size_t at = 0; at < got.report.copies.size; at++) {
-    EXPECT(copies[at].score >= threshold && copies[at].payload_bit % frame_length == 0);
-    EXPECT(copies[at].payload_bit < got.report.bit_count);
-    if (at) EXPECT(copies[at].payload_bit > copies[at - 1].payload_bit && copies[at].start > copies[at - 1].start);
-  }
-  return got;
+  return call_library(stream->samples, &settings, stream->pattern, stream->pattern_size, capacity);
 }
 
-static inline Received receive(const Stream *stream) { return receive_with(stream, stream->frame_length, 0.75, 0); }
+static inline Received receive_frames(const Stream *stream) {
+  return receive_with(stream, stream->frame_length, THRESHOLD, 0);
+}
 
-static inline void free_received(Received *got) {
-  if (got->is_ok) burst_drop_Report(&got->report);
-  free(got->soft);
+static inline Received receive_plain(const Stream *stream) { return receive_with(stream, 0, THRESHOLD, 0); }
+
+// Counts all the bits after the opening.
+static inline void add_received(Outcome *outcome, const Stream *stream, const Received *got) {
+  EXPECT(got->is_ok);
+  add_bits(outcome, &stream->pass, stream->pattern_size / stream->pass.bits_per_symbol, got->soft,
+           stream->bits + stream->pattern_size, stream->frames * stream->frame_length - stream->pattern_size);
 }
 
 // Counts the bits of a frame's payload, if it was the frame `opened` that opened the burst.

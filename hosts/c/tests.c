@@ -1,20 +1,15 @@
 // Tests of the built library that need C's view of memory, or more bursts than the others can run.
-#include <stdio.h>
-#include <string.h>
 #include <sys/mman.h>
 #include <unistd.h>
-#include "burst.h"
 #include "outcome.h"
 
-enum { PATTERN_SYMBOLS = 64 };
-
 // This is low enough to find even the weakest bursts.
-#define THRESHOLD 0.55
+#define LOWEST_THRESHOLD 0.55
 
-// Sends random bits after a pattern of the usual length, which may be missed but not mistaken.
-static void add_burst(Outcome *outcome, const Pass *pass, long symbols) {
-  uint8_t *bits = random_bits((PATTERN_SYMBOLS + symbols) * pass->bits_per_symbol);
-  add_sent(outcome, pass, THRESHOLD, bits, PATTERN_SYMBOLS, symbols);
+// Sends random bits after a long random pattern, which may be missed but not mistaken.
+static void add_random_burst(Outcome *outcome, const Pass *pass, long symbols) {
+  uint8_t *bits = random_bits((LONG_PATTERN_SYMBOLS + symbols) * pass->bits_per_symbol);
+  add_sent(outcome, pass, LOWEST_THRESHOLD, bits, LONG_PATTERN_SYMBOLS, symbols);
   EXPECT(outcome->refused == 0 && outcome->strayed == 0);
   free(bits);
 }
@@ -35,7 +30,7 @@ static void test_bursts_with_fades(int bits_per_symbol, double snr_db) {
     // A shorter fade holds too little evidence to be told from a weak signal, above all when the
     // power doesn't drop. test_hard_channels has those.
     pass.fade_end = pass.fade_start + (long)between(pass.has_agc ? 300 : 100, 1500);
-    add_burst(&outcome, &pass, 10000);
+    add_random_burst(&outcome, &pass, 10000);
   }
 
   double error_rate = (double)outcome.errors / (outcome.bits - outcome.zeros);
@@ -53,13 +48,13 @@ static void test_hard_channels(void) {
   for (int burst = 0; burst < 400; burst++) {
     int bits_per_symbol = 1 + burst % 2;
     Pass pass = random_pass(bits_per_symbol, between(-6, 3) + 4 * bits_per_symbol);
-    pass.fade_start = (long)between(PATTERN_SYMBOLS, 3000);
+    pass.fade_start = (long)between(LONG_PATTERN_SYMBOLS, 3000);
     pass.fade_end = pass.fade_start + (long)pow(5000, uniform());
     pass.has_agc = uniform() < 0.5;
     pass.jitter = between(0, 1e-3);
     pass.swell_db = between(0, 10);
     pass.swell_period = between(1000, 10000);
-    add_burst(&outcome, &pass, 10000);
+    add_random_burst(&outcome, &pass, 10000);
   }
 
   printf("Hard channels: %.2f zero, %ld missed\n", (double)outcome.zeros / outcome.bits, outcome.missed);
@@ -74,11 +69,11 @@ static void test_fades_in_the_pattern(void) {
   for (int burst = 0; burst < BURSTS; burst++) {
     int bits_per_symbol = 1 + burst % 2;
     Pass pass = random_pass(bits_per_symbol, between(-4, 16) + 4 * bits_per_symbol);
-    pass.fade_start = (long)between(-10, PATTERN_SYMBOLS);
+    pass.fade_start = (long)between(-10, LONG_PATTERN_SYMBOLS);
     pass.fade_end = pass.fade_start + (long)between(1, 50);
     pass.has_agc = uniform() < 0.5;
-    uint8_t *bits = random_bits((PATTERN_SYMBOLS + SYMBOLS) * bits_per_symbol);
-    add_sent(&outcome, &pass, THRESHOLD, bits, PATTERN_SYMBOLS, SYMBOLS);
+    uint8_t *bits = random_bits((LONG_PATTERN_SYMBOLS + SYMBOLS) * bits_per_symbol);
+    add_sent(&outcome, &pass, LOWEST_THRESHOLD, bits, LONG_PATTERN_SYMBOLS, SYMBOLS);
     free(bits);
   }
 
@@ -100,9 +95,9 @@ static void test_pattern_lengths(void) {
     bool is_strong = burst / 2 % 2;
     Pass pass = random_pass(bits_per_symbol, is_strong ? 20 : 4 * (bits_per_symbol - 1));
     if (is_strong) pass.clock_error *= 5, pass.drift *= 10;
-    long pattern_symbols = (long)(PATTERN_SYMBOLS * pow(18, uniform())), symbols = (long)between(100, 1000);
+    long pattern_symbols = (long)(LONG_PATTERN_SYMBOLS * pow(18, uniform())), symbols = (long)between(100, 1000);
     uint8_t *bits = random_bits((pattern_symbols + symbols) * bits_per_symbol);
-    add_sent(&outcome, &pass, THRESHOLD, bits, pattern_symbols, symbols);
+    add_sent(&outcome, &pass, LOWEST_THRESHOLD, bits, pattern_symbols, symbols);
     free(bits);
   }
 
@@ -120,8 +115,8 @@ static void test_repeated_fills(void) {
   for (int burst = 0; burst < 2048; burst++) {
     int bits_per_symbol = 1 + burst % 2;
     Pass pass = random_pass(bits_per_symbol, between(-4, 16) + 4 * bits_per_symbol);
-    uint8_t *bits = random_bits((PATTERN_SYMBOLS + SYMBOLS) * bits_per_symbol);
-    uint8_t *fill = bits + (PATTERN_SYMBOLS + (long)(pow(500, uniform()) - 1)) * bits_per_symbol;
+    uint8_t *bits = random_bits((LONG_PATTERN_SYMBOLS + SYMBOLS) * bits_per_symbol);
+    uint8_t *fill = bits + (LONG_PATTERN_SYMBOLS + (long)(pow(500, uniform()) - 1)) * bits_per_symbol;
 
     // Each byte has its turns, and then random words of other lengths.
     int period = burst < 1536 ? 8 : (int)between(1, 25);
@@ -129,7 +124,7 @@ static void test_repeated_fills(void) {
     long length = (long)between(1000, 5000) * bits_per_symbol;
     for (long bit = period; bit < length; bit++) fill[bit] = fill[bit - period];
 
-    add_sent(&outcome, &pass, THRESHOLD, bits, PATTERN_SYMBOLS, SYMBOLS);
+    add_sent(&outcome, &pass, LOWEST_THRESHOLD, bits, LONG_PATTERN_SYMBOLS, SYMBOLS);
     free(bits);
   }
 
@@ -139,27 +134,25 @@ static void test_repeated_fills(void) {
   EXPECT(outcome.missed + outcome.refused + outcome.strayed == 0);
 }
 
-// Sends a weather satellite's pattern at 10 dB, and returns how many bursts in 200 fail with `problem`
+// Sends the station's QPSK pattern at 10 dB, and returns how many bursts in 200 fail with `problem`
 // when they're given as QPSK at the nominal rate.
 static int count_refusals(int bits_per_symbol, double q_delay, double clock_error, burst_Problem problem) {
   int refusals = 0;
   for (int burst = 0; burst < 200; burst++) {
     Pass pass = random_pass(bits_per_symbol, 10);
     pass.samples_per_symbol = 2;
-    pass.rolloff = 0.6;
+    pass.rolloff = ROLLOFF;
     pass.q_delay = q_delay;
     pass.clock_error += clock_error;
     uint8_t *bits = random_bits(264);
-    set_bits(bits, 64, 0xFCA2B63DB00D9794);
+    set_pattern(bits, 2);
     burst_SampleSlice samples = record(&pass, bits, 264);
 
-    burst_Settings settings = settings_for(&pass, 0.75);
+    burst_Settings settings = settings_for(&pass, THRESHOLD);
     settings.modulation = burst_Modulation_qpsk;
-    int8_t soft[200];
-    burst_ReportOrProblem result =
-        burst_demodulate(samples, &settings, (burst_Bytes){bits, 64}, (burst_MutableI8Slice){soft, sizeof soft});
-    if (result.kind == burst_ReportOrProblem_ok) burst_drop_Report(&result.ok);
-    else refusals += result.failed == problem;
+    Received got = call_library(samples, &settings, bits, 64, 200);
+    refusals += is_refused(&got, problem);
+    free_received(&got);
     free((void *)samples.data);
     free(bits);
   }
@@ -191,7 +184,7 @@ static void test_barker_13(double snr_db) {
   for (int burst = 0; burst < 3000; burst++) {
     Pass pass = random_pass(1, snr_db);
     pass.samples_per_symbol = between(2, 4);
-    pass.rolloff = 0.6;
+    pass.rolloff = ROLLOFF;
     pass.delay /= 10;
     pass.clock_error = between(-5e-5, 5e-5);
     uint8_t *bits = random_bits(13 + 300);
@@ -244,7 +237,7 @@ static void test_memory_is_respected(void) {
   burst_SampleSlice made = record(&pass, bits, 1128);
   burst_SampleSlice samples = {fenced(made.size * sizeof *made.data, made.data, PROT_READ), made.size};
   burst_Bytes pattern = {fenced(128, bits, PROT_READ), 128};
-  burst_Settings settings = settings_for(&pass, THRESHOLD);
+  burst_Settings settings = settings_for(&pass, LOWEST_THRESHOLD);
 
   for (int64_t capacity = 0; capacity < 1100; capacity += 37) {
     burst_MutableI8Slice soft = {fenced(capacity, NULL, PROT_READ | PROT_WRITE), capacity};
@@ -290,14 +283,15 @@ static void test_odd_input(int rounds) {
     if (round % 9 == 0) settings.rolloff = pass.rolloff * pow(uniform(), 30);
     if (round % 11 == 0) settings.max_shift = round % 22 ? 0 : settings.sample_rate / 2;
     size_t pattern_size = 2 * (long)(4 * pow(fmin(count / 8, 20), uniform()));
-    int8_t soft[4000];
-    burst_ReportOrProblem result = burst_demodulate(
-        samples, &settings, (burst_Bytes){bits, pattern_size}, (burst_MutableI8Slice){soft, sizeof soft});
-    if (only_repeats(bits, pattern_size))
-      EXPECT(result.kind == burst_ReportOrProblem_failed && result.failed == burst_Problem_bad_pattern);
-    else if (result.kind == burst_ReportOrProblem_ok) burst_drop_Report(&result.ok);
-    else EXPECT(result.failed == burst_Problem_no_pattern || result.failed == burst_Problem_wrong_symbol_rate ||
-                (result.failed == burst_Problem_offset_qpsk && pass.bits_per_symbol == 2));
+    Received got = call_library(samples, &settings, bits, pattern_size, 4000);
+    if (only_repeats(bits, pattern_size)) {
+      EXPECT(is_refused(&got, burst_Problem_bad_pattern));
+    } else if (!got.is_ok) {
+      EXPECT(got.problem == burst_Problem_no_pattern || got.problem == burst_Problem_wrong_symbol_rate ||
+             (got.problem == burst_Problem_offset_qpsk && pass.bits_per_symbol == 2));
+    }
+
+    free_received(&got);
     free(data);
     free(bits);
   }
@@ -305,15 +299,15 @@ static void test_odd_input(int rounds) {
 
 // The carrier sweeps through 7 kHz, as it does in a pass at 137 MHz. The signal is gone for a while.
 static void test_long_recording(long seconds) {
-  long symbols = 72000 * seconds;
+  long symbols = SYMBOL_RATE * seconds;
   Pass pass = random_pass(2, 8);
   pass.samples_per_symbol = 2;
-  pass.frequency = 3500.0 / 72000;
+  pass.frequency = 3500.0 / SYMBOL_RATE;
   pass.drift = -2 * pass.frequency / symbols;
   pass.fade_start = symbols / 2;
   pass.fade_end = pass.fade_start + 20000;
   Outcome outcome = {0};
-  add_burst(&outcome, &pass, symbols);
+  add_random_burst(&outcome, &pass, symbols);
 
   printf("%ld s of signal took %.2f s, with %ld good bits zero\n", seconds, outcome.seconds, outcome.zeros);
   EXPECT(outcome.missed == 0 && outcome.garbled == 0 && outcome.zeros < 1e-4 * outcome.bits);
@@ -322,7 +316,7 @@ static void test_long_recording(long seconds) {
 static void test_noise_gives_no_bits(long seconds) {
   Pass pass = random_pass(2, -100);
   Outcome outcome = {0};
-  add_burst(&outcome, &pass, 72000 * seconds);
+  add_random_burst(&outcome, &pass, SYMBOL_RATE * seconds);
   printf("%ld s of noise took %.2f s\n", seconds, outcome.seconds);
   EXPECT(outcome.missed == 1);
 }

@@ -1,29 +1,6 @@
 // Tests of what else a station's recording may hold, at the station's own sizes.
 #include "stream.h"
 
-// The station's signal, with an exact clock and a shift within 2,900 Hz.
-static Stream usual_stream(int bits_per_symbol, double snr_db, long frames, long frame_length) {
-  Stream stream = new_stream(bits_per_symbol, frames, frame_length);
-  stream.pass.snr_db = snr_db;
-  stream.pass.clock_error = 0;
-  stream.pass.frequency = between(-2900, 2900) / 72000;
-  return stream;
-}
-
-// The pattern, and then `symbols` more.
-static Stream usual_burst(int bits_per_symbol, double snr_db, long symbols) {
-  return usual_stream(bits_per_symbol, snr_db, 1, (32 + symbols) * bits_per_symbol);
-}
-
-static Received receive_burst(const Stream *burst) { return receive_with(burst, 0, 0.75, 0); }
-
-// Counts the bits after the opening.
-static void add_received(Outcome *outcome, const Stream *stream, const Received *got) {
-  EXPECT(got->is_ok);
-  add_bits(outcome, &stream->pass, stream->pattern_size / stream->pass.bits_per_symbol, got->soft,
-           stream->bits + stream->pattern_size, stream->frames * stream->frame_length - stream->pattern_size);
-}
-
 static void append_samples(Stream *stream, burst_SampleSlice more) {
   burst_Sample *data = realloc((void *)stream->samples.data, (stream->samples.size + more.size) * sizeof *data);
   EXPECT(data);
@@ -42,7 +19,7 @@ static bool is_left_for_another_call(Stream both, const Received *got, const Str
   if (gap.end != got->report.bit_count || from > start) return false;
 
   both.samples = (burst_SampleSlice){both.samples.data + from, both.samples.size - from};
-  Received again = receive_burst(&both);
+  Received again = receive_plain(&both);
   bool is_opened = again.is_ok && fabs(from + again.report.opening.start - start) < 2;
   if (is_opened) add_received(outcome, second, &again);
   free_received(&again);
@@ -53,14 +30,14 @@ static void test_two_bursts(int bits_per_symbol, double snr_db) {
   Outcome outcome = {0}, later = {0};
   int parted = 0;
   for (int run = 0; run < 200; run++) {
-    Stream first = usual_burst(bits_per_symbol, snr_db, 5000), second = usual_burst(bits_per_symbol, snr_db, 5000);
+    Stream first = exact_burst(bits_per_symbol, snr_db, 5000), second = exact_burst(bits_per_symbol, snr_db, 5000);
     second.pass.frequency = first.pass.frequency;
     first.pass.tail = 1000, second.pass.delay = between(1001, 1002);
     transmit(&first), transmit(&second);
     double start = first.samples.size + start_of(&second, 0);
     append_samples(&first, second.samples);
 
-    Received got = receive_with(&first, 0, 0.75, 3 * first.frame_length);
+    Received got = receive_with(&first, 0, THRESHOLD, 3 * first.frame_length);
     add_received(&outcome, &first, &got);
     parted += is_left_for_another_call(first, &got, &second, start, &later);
     free_received(&got);
@@ -75,10 +52,10 @@ static void test_two_bursts(int bits_per_symbol, double snr_db) {
 static void test_one_burst_with_a_fade(int bits_per_symbol, double snr_db) {
   Outcome outcome = {0};
   for (int run = 0; run < 200; run++) {
-    Stream burst = usual_burst(bits_per_symbol, snr_db, 12000);
-    burst.pass.fade_start = 32 + 5000, burst.pass.fade_end = 32 + 7000;
+    Stream burst = exact_burst(bits_per_symbol, snr_db, 12000);
+    burst.pass.fade_start = PATTERN_SYMBOLS + 5000, burst.pass.fade_end = PATTERN_SYMBOLS + 7000;
     transmit(&burst);
-    Received got = receive_burst(&burst);
+    Received got = receive_plain(&burst);
     add_received(&outcome, &burst, &got);
     free_received(&got);
     free_stream(&burst);
@@ -102,14 +79,9 @@ static void add_tone(Stream *stream, double frequency, double level_db) {
 // Tells whether a burst opens at the right place and shift, if the search goes to `max_frequency` turns in each
 // symbol. If so, counts its bits.
 static bool opens_within(const Stream *burst, double max_frequency, Outcome *outcome) {
-  burst_Settings settings = settings_for(&burst->pass, 0.75);
+  burst_Settings settings = settings_for(&burst->pass, THRESHOLD);
   settings.max_shift = fmin(max_frequency * settings.symbol_rate, settings.sample_rate / 2);
-  Received got = {.soft = allocate(burst->frame_length, 1)};
-  burst_ReportOrProblem result =
-      burst_demodulate(burst->samples, &settings, (burst_Bytes){burst->pattern, burst->pattern_size},
-                       (burst_MutableI8Slice){got.soft, burst->frame_length});
-  got.is_ok = result.kind == burst_ReportOrProblem_ok;
-  if (got.is_ok) got.report = result.ok;
+  Received got = call_library(burst->samples, &settings, burst->pattern, burst->pattern_size, burst->frame_length);
 
   burst_Opening opening = got.report.opening;
   bool is_right = got.is_ok && fabs(opening.start - start_of(burst, 0)) < burst->pass.samples_per_symbol / 2 &&
@@ -124,7 +96,7 @@ static void test_tone(double shift, double tone, double level_db) {
   Outcome outcome = {0};
   int opened = 0;
   for (int run = 0; run < 100; run++) {
-    Stream burst = usual_burst(2, 10, 1000);
+    Stream burst = exact_burst(2, 10, 1000);
     burst.pass.samples_per_symbol = 10, burst.pass.rolloff = 0.35, burst.pass.frequency = shift / 9600;
     transmit(&burst);
     add_tone(&burst, tone / 9600, level_db);
@@ -140,7 +112,7 @@ static void test_tone(double shift, double tone, double level_db) {
 static void test_no_noise(double max_shift) {
   Outcome outcome = {0};
   for (int run = 0; run < 100; run++) {
-    Stream burst = usual_burst(2, INFINITY, 1000);
+    Stream burst = exact_burst(2, INFINITY, 1000);
     burst.pass.samples_per_symbol = 40, burst.pass.rolloff = 0.5, burst.pass.frequency = 300.0 / 1200;
     transmit(&burst);
     opens_within(&burst, max_shift / 1200, &outcome);
@@ -157,7 +129,7 @@ static void test_any_wider_search(int runs) {
   Outcome outcome = {0};
   int narrow = 0, wide = 0;
   for (int run = 0; run < runs; run++) {
-    Stream burst = usual_burst(1 + run % 2, run % 3 ? between(6, 70) : INFINITY, 50);
+    Stream burst = exact_burst(1 + run % 2, run % 3 ? between(6, 70) : INFINITY, 50);
     Pass *pass = &burst.pass;
     pass->rolloff = (1 + run * 5 / runs) / 5.0;
     pass->samples_per_symbol = (1.1 + pass->rolloff) * pow(8, uniform());
@@ -182,7 +154,7 @@ static void test_any_wider_search(int runs) {
 
 // 20,480 symbols that swing between 10 and 20 dB.
 static Stream swinging_stream(int bits_per_symbol, double period) {
-  Stream stream = usual_stream(bits_per_symbol, 15, 10 * bits_per_symbol, 2048);
+  Stream stream = exact_stream(bits_per_symbol, 15, 10 * bits_per_symbol, 2048);
   stream.pass.swell_db = 5, stream.pass.swell_period = period, stream.pass.swell_phase = uniform();
   return stream;
 }
@@ -193,7 +165,7 @@ static void test_swing(int bits_per_symbol, double period) {
     Stream stream = swinging_stream(bits_per_symbol, period);
     transmit(&stream);
     for (int has_frames = 0; has_frames < 2; has_frames++) {
-      Received got = receive_with(&stream, has_frames * stream.frame_length, 0.75, 0);
+      Received got = receive_with(&stream, has_frames * stream.frame_length, THRESHOLD, 0);
       add_received(&outcomes[has_frames], &stream, &got);
       free_received(&got);
     }
@@ -211,7 +183,7 @@ static void test_swing_with_a_fade(int bits_per_symbol) {
     Stream stream = swinging_stream(bits_per_symbol, 1000);
     stream.pass.fade_start = 10000, stream.pass.fade_end = 11000;
     transmit(&stream);
-    Received got = receive_burst(&stream);
+    Received got = receive_plain(&stream);
     add_received(&outcome, &stream, &got);
     free_received(&got);
     free_stream(&stream);
@@ -229,7 +201,7 @@ static void test_any_swing(int runs) {
   Outcome outcome = {0};
   int poor = 0;
   for (int run = 0; run < runs; run++) {
-    Stream burst = usual_burst(1 + run % 2, 0, 4000);
+    Stream burst = exact_burst(1 + run % 2, 0, 4000);
     Pass *pass = &burst.pass;
     pass->rolloff = (1 + run * 5 / runs) / 5.0;
     pass->clock_error = between(-1e-3, 1e-3), pass->drift = between(-1e-6, 1e-6);
@@ -242,7 +214,7 @@ static void test_any_swing(int runs) {
     }
 
     transmit(&burst);
-    Received got = receive_burst(&burst);
+    Received got = receive_plain(&burst);
     long zeros = outcome.zeros;
     add_received(&outcome, &burst, &got);
     poor += outcome.zeros - zeros > 0.01 * burst.frame_length;
@@ -265,11 +237,11 @@ static void add_pulses(Stream *stream, size_t from, size_t length, size_t period
 }
 
 // Returns the least time of three calls, as the machine's speed varies. The caller frees `got`.
-static double time_of(const Stream *stream, long frame_length, Received *got) {
+static double least_seconds(const Stream *stream, long frame_length, Received *got) {
   double seconds = INFINITY;
   for (int call = 0; call < 3; call++) {
     free_received(got);
-    *got = receive_with(stream, frame_length, 0.75, 0);
+    *got = receive_with(stream, frame_length, THRESHOLD, 0);
     seconds = fmin(seconds, got->seconds);
   }
   return seconds;
@@ -277,16 +249,17 @@ static double time_of(const Stream *stream, long frame_length, Received *got) {
 
 // 20 s of signal, which is gone from 2 s to 5 s, and has 100 pulses a second from 2 s on.
 static void test_pulses(bool has_frames) {
-  Stream stream = has_frames ? usual_stream(2, 10, 176, 16384) : usual_burst(2, 10, 20 * 72000);
-  stream.pass.fade_start = 2 * 72000, stream.pass.fade_end = 5 * 72000;
+  Stream stream = has_frames ? exact_stream(2, 10, 176, QPSK_FRAME) : exact_burst(2, 10, 20 * SYMBOL_RATE);
+  stream.pass.fade_start = 2 * SYMBOL_RATE, stream.pass.fade_end = 5 * SYMBOL_RATE;
   transmit(&stream);
   Received got = {0};
-  double calm = time_of(&stream, has_frames * stream.frame_length, &got);
-  add_pulses(&stream, start_of(&stream, 0) + 2 * 250000, 250, 2500);
-  double pulsed = time_of(&stream, has_frames * stream.frame_length, &got);
+  double calm = least_seconds(&stream, has_frames * stream.frame_length, &got);
+  add_pulses(&stream, start_of(&stream, 0) + 2 * SAMPLE_RATE, 250, 2500);
+  double pulsed = least_seconds(&stream, has_frames * stream.frame_length, &got);
 
   Outcome first = {0}, all = {0};
-  add_bits(&first, &stream.pass, 32, got.soft, stream.bits + 64, 2 * 2 * 72000 - 64);
+  add_bits(&first, &stream.pass, PATTERN_SYMBOLS, got.soft, stream.bits + stream.pattern_size,
+           2 * 2 * SYMBOL_RATE - stream.pattern_size);
   add_received(&all, &stream, &got);
   double kept = (double)(all.bits - all.zeros) / got.report.bit_count;
   printf("Pulses, %s frames: %.2f s against %.2f s, and %.4f kept\n", has_frames ? "with" : "without", pulsed, calm,
@@ -304,16 +277,16 @@ static void test_any_pulses(int runs) {
     int width = 1 + run % 2;
     long frame_length = run / 2 % 2 * 8192 * width;
     double snr_db = between(6, 20);
-    Stream stream = frame_length ? usual_stream(width, snr_db, 70, frame_length) : usual_burst(width, snr_db, 573440);
+    Stream stream = frame_length ? exact_stream(width, snr_db, 70, frame_length) : exact_burst(width, snr_db, 573440);
     stream.pass.fade_start = (long)between(1000, 100000);
     stream.pass.fade_end = stream.pass.fade_start + (long)(run % 3 ? between(50000, 200000) : 0);
     transmit(&stream);
     Received got = {0};
-    double calm = time_of(&stream, frame_length, &got);
+    double calm = least_seconds(&stream, frame_length, &got);
 
     size_t from = stream.pass.fade_start * stream.pass.samples_per_symbol, period = between(2083, 5000);
     add_pulses(&stream, from, 10 * pow(50, uniform()), period);
-    worst = fmax(worst, time_of(&stream, frame_length, &got) / calm);
+    worst = fmax(worst, least_seconds(&stream, frame_length, &got) / calm);
     free_received(&got);
     free_stream(&stream);
   }
@@ -324,19 +297,19 @@ static void test_any_pulses(int runs) {
 
 // Sends 10,000 symbols after a pattern of 64.
 static void add_long_burst(Outcome *outcome, const Pass *pass) {
-  uint8_t *bits = random_bits((64 + 10000) * pass->bits_per_symbol);
-  set_bits(bits, 64, 0xFCA2B63DB00D9794);
-  add_sent(outcome, pass, 0.6, bits, 64, 10000);
+  uint8_t *bits = random_bits((LONG_PATTERN_SYMBOLS + 10000) * pass->bits_per_symbol);
+  set_bits(bits, 64, QPSK_PATTERN);
+  add_sent(outcome, pass, LONG_THRESHOLD, bits, LONG_PATTERN_SYMBOLS, 10000);
   free(bits);
 }
 
 static void test_wide_rolloff(void) {
   Outcome outcome = {0};
   for (int run = 0; run < 200; run++) {
-    Stream burst = usual_burst(1, 0, 0);
-    burst.pass.rolloff = 1;
-    add_long_burst(&outcome, &burst.pass);
-    free_stream(&burst);
+    Pass pass = station_pass(1, 0);
+    make_exact(&pass);
+    pass.rolloff = 1;
+    add_long_burst(&outcome, &pass);
   }
 
   printf("A rolloff of 1 at 0 dB: %.4f zero, %ld missed\n", (double)outcome.zeros / outcome.bits, outcome.missed);
