@@ -3,7 +3,7 @@
 # Run it in the package's folder.
 set -e
 
-sh test/hosts.sh
-dist/tests 30
+sh test/one-burst.sh
+sh hosts/c/tests/run.sh "one_burst 30"
 sh test/frames.sh 3
-dist/frames/tests 4 1
+sh hosts/c/tests/run.sh "frames speed"

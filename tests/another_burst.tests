@@ -1,4 +1,4 @@
-// Telling another burst from a signal that has come back. hosts/c/troubles.c has that at full size.
+// Telling another burst from a signal that has come back. hosts/c/tests/ has that at full size.
 // The clock and the carrier run on through each fade, so only a copy can tell two bursts from one.
 
 import ../demod/output { Gap }

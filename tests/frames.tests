@@ -1,4 +1,4 @@
-// Passes whose pattern comes again in every frame. hosts/c/frames.c has them at full size.
+// Passes whose pattern comes again in every frame. hosts/c/tests/ has them at full size.
 
 import math { tau }
 import ../burst { Report }

@@ -1,4 +1,4 @@
-// Writing the known pattern over its later copies. hosts/c/known.c has that at full size.
+// Writing the known pattern over its later copies. hosts/c/tests/ has that at full size.
 
 import ../demod/filter { Sample }
 import ../demod/satellite { Pass, random_bits }

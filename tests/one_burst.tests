@@ -1,4 +1,4 @@
-// One burst without frames: its bits, its report and its gaps. hosts/c/ has thousands more.
+// One burst without frames: its bits, its report and its gaps. hosts/c/tests/ has thousands more.
 
 import math { tau }
 import random

@@ -133,26 +133,37 @@ static void test_any_slip(void) {
   EXPECT(outcome.garbled <= 10 * BURSTS / 400);
 }
 
-// The argument is how many bits a symbol has, so that the two modulations can run side by side.
-int main(int argc, char **argv) {
-  EXPECT(argc == 2);
-  int bits_per_symbol = atoi(argv[1]);
+static void test_wrong_rates(int bits_per_symbol) {
   double errors[] = {0.003, 0.005, 0.008, 0.012, 0.016};
   for (int at = 0; at < 5; at++) {
     test_wrong_rate(bits_per_symbol, 6, errors[at]);
     test_wrong_rate(bits_per_symbol, 10, errors[at]);
   }
+}
 
-  test_good_clock(bits_per_symbol, bits_per_symbol == 1 ? 0 : 4, 2e-4);
-  test_good_clock(bits_per_symbol, 10, 1e-3);
-  if (bits_per_symbol == 1) {
-    test_few_ones(0);
-    test_few_ones(1);
-    test_few_ones(2);
-    test_few_ones(6);
-  } else {
-    test_weak_offset_qpsk();
-    test_any_slip();
-    test_weak_signal_with_a_fade();
-  }
+static void run_bpsk(void) {
+  test_wrong_rates(1);
+  test_good_clock(1, 0, 2e-4);
+  test_good_clock(1, 10, 1e-3);
+  test_few_ones(0);
+  test_few_ones(1);
+  test_few_ones(2);
+  test_few_ones(6);
+}
+
+static void run_qpsk(void) {
+  test_wrong_rates(2);
+  test_good_clock(2, 4, 2e-4);
+  test_good_clock(2, 10, 1e-3);
+  test_weak_offset_qpsk();
+  test_any_slip();
+  test_weak_signal_with_a_fade();
+}
+
+// The argument names a part, so that they can run side by side.
+int main(int argc, char **argv) {
+  EXPECT(argc == 2);
+  if (!strcmp(argv[1], "bpsk")) run_bpsk();
+  else if (!strcmp(argv[1], "qpsk")) run_qpsk();
+  else EXPECT(!"a part with that name");
 }

@@ -4,7 +4,7 @@
 #include <string.h>
 #include <time.h>
 #include "burst.h"
-#include "satellite.h"
+#include "../satellite.h"
 
 #define EXPECT(condition) \
   do { \

@@ -1,4 +1,4 @@
-// Tests of the built library that need C's view of memory, or more bursts than the others can run.
+// Tests of one burst that need C's view of memory, or more runs than the tests in Stet can make.
 #include <sys/mman.h>
 #include <unistd.h>
 #include "outcome.h"

@@ -259,21 +259,23 @@ static void test_whole_pass(void) {
   free_stream(&stream);
 }
 
-// The first argument picks a part. Parts 1 to 3 can run side by side, and the second argument
-// multiplies their runs. Part 4 is slow, and needs a quiet machine.
-int main(int argc, char **argv) {
-  EXPECT(argc == 3);
-  int part = atoi(argv[1]), scale = atoi(argv[2]);
-  random_state = part;
-  if (part == 1) test_rising_pass(20 * scale);
-  if (part == 1) test_any_mishap(500 * scale);
-  if (part == 3) test_odd_input(1000 * scale);
-  for (int width = 1; part == 2 && width <= 2; width++) {
+static void run_mishaps(int scale) {
+  test_rising_pass(20 * scale);
+  test_any_mishap(500 * scale);
+}
+
+static void run_drops(int scale) {
+  random_state = 2;
+  for (int width = 1; width <= 2; width++) {
     test_dropped_samples(width, 7, 100 * scale);
     test_dropped_samples(width, 0, 100 * scale);
   }
+}
 
-  for (int run = 0; part == 3 && run < 20 * scale; run++) {
+static void run_cases(int scale) {
+  random_state = 3;
+  test_odd_input(1000 * scale);
+  for (int run = 0; run < 20 * scale; run++) {
     test_clean_stream();
     if (run % 5 == 0) test_long_null(run);
     test_phase_jump(1);
@@ -281,13 +283,26 @@ int main(int argc, char **argv) {
     test_misleading_copies();
     test_false_opening();
   }
+}
 
-  if (part == 4) {
-    test_speed(2, QPSK_FRAME, QPSK_FRAME, 10, THRESHOLD);
-    test_speed(1, BPSK_FRAME, BPSK_FRAME, 10, THRESHOLD);
-    test_speed(2, 256, 256, 10, THRESHOLD);
-    test_speed(2, QPSK_FRAME, QPSK_FRAME, 6, 0.92);
-    test_speed(2, QPSK_FRAME, 16000, 10, THRESHOLD);
-    test_whole_pass();
-  }
+// This is slow, and needs a quiet machine.
+static void run_speed(void) {
+  random_state = 4;
+  test_speed(2, QPSK_FRAME, QPSK_FRAME, 10, THRESHOLD);
+  test_speed(1, BPSK_FRAME, BPSK_FRAME, 10, THRESHOLD);
+  test_speed(2, 256, 256, 10, THRESHOLD);
+  test_speed(2, QPSK_FRAME, QPSK_FRAME, 6, 0.92);
+  test_speed(2, QPSK_FRAME, 16000, 10, THRESHOLD);
+  test_whole_pass();
+}
+
+// The first argument names a part, so that they can run side by side. A second multiplies its runs.
+int main(int argc, char **argv) {
+  EXPECT(argc >= 2);
+  int scale = argc > 2 ? atoi(argv[2]) : 1;
+  if (!strcmp(argv[1], "mishaps")) run_mishaps(scale);
+  else if (!strcmp(argv[1], "drops")) run_drops(scale);
+  else if (!strcmp(argv[1], "cases")) run_cases(scale);
+  else if (!strcmp(argv[1], "speed")) run_speed();
+  else EXPECT(!"a part with that name");
 }
