@@ -1,7 +1,10 @@
 # Notes
 
 ## Open questions
-None.
+Does rule 9 ask for every burst, or for 99% of the bits? BPSK at 0 dB, with a rolloff of 0.8 and a clock
+that's 200 ppm off, keeps 99.5% of its bits, but about 1 burst in 250 loses most of its own. None of 600
+did with `widest_for_symbols` in demod/offset.stet at 0.65. That changes answers at rolloffs from
+0.65 to 0.8, so it's left at 0.8.
 
 ## Rules that must always hold
 1. I get no bits unless the opening pattern clears my detection threshold. Every later copy that

@@ -25,17 +25,20 @@ static void test_wide_rolloff(void) {
   EXPECT(outcome.zeros < 0.01 * outcome.bits && outcome.missed <= 4);
 }
 
-// The weakest signals that README.md promises keep their bits at every rolloff, with the worst oscillators.
+// Sends the weakest signal that README.md promises, with the worst oscillators.
+static void add_worst_burst(Outcome *outcome, int bits_per_symbol, double rolloff, int run) {
+  Pass pass = random_pass(bits_per_symbol, 4 * (bits_per_symbol - 1));
+  pass.rolloff = rolloff;
+  pass.clock_error = run % 2 ? 2e-4 : -2e-4;
+  add_long_burst(outcome, &pass);
+}
+
+// Those keep their bits at every rolloff.
 static void test_any_rolloff(int bits_per_symbol) {
   double worst = 0;
   for (int tenths = 1; tenths <= 10; tenths++) {
     Outcome outcome = {0};
-    for (int run = 0; run < 100; run++) {
-      Pass pass = random_pass(bits_per_symbol, 4 * (bits_per_symbol - 1));
-      pass.rolloff = tenths / 10.0;
-      pass.clock_error = run % 2 ? 2e-4 : -2e-4;
-      add_long_burst(&outcome, &pass);
-    }
+    for (int run = 0; run < 100; run++) add_worst_burst(&outcome, bits_per_symbol, tenths / 10.0, run);
 
     worst = fmax(worst, (double)outcome.zeros / outcome.bits);
     EXPECT(outcome.garbled + outcome.strayed + outcome.refused == 0 && outcome.missed <= 3);
@@ -45,6 +48,17 @@ static void test_any_rolloff(int bits_per_symbol) {
   EXPECT(worst < 0.01);
 }
 
+// The symbols alone show least of the clock at this rolloff, and about 1 such burst in 250 loses most of its bits.
+// The first of these does. Its bits have to be zero and not misplaced, and such losses have to stay rare.
+static void test_hardest_rolloff(void) {
+  Outcome outcome = {0};
+  random_state = 0x7e0cad10ad48bd61;
+  for (int run = 0; run < 600; run++) add_worst_burst(&outcome, 1, 0.8, run);
+
+  printf("A rolloff of 0.8 at 0 dB: %.4f zero\n", (double)outcome.zeros / outcome.bits);
+  EXPECT(outcome.garbled + outcome.strayed + outcome.refused == 0 && outcome.zeros < 0.01 * outcome.bits);
+}
+
 int main(void) {
   test_wide_rolloff();
 
@@ -52,4 +66,5 @@ int main(void) {
   random_state = 0x6000af7e640145e9;
   test_any_rolloff(1);
   test_any_rolloff(2);
+  test_hardest_rolloff();
 }
