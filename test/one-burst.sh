@@ -1,3 +1,3 @@
 #!/bin/sh
 # Runs the C tests of one burst.
-exec sh hosts/c/tests/run.sh one_burst "clock bpsk" "clock qpsk" rolloffs
+exec sh hosts/c/tests/run.sh one_burst "clock bpsk" "clock qpsk"

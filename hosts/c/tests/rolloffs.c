@@ -9,23 +9,26 @@ static void add_long_burst(Outcome *outcome, const Pass *pass) {
   free(bits);
 }
 
-static void test_wide_rolloff(void) {
+// Sends the weakest signal that README.md promises, with an exact clock.
+static void test_rolloff(int bits_per_symbol, double rolloff) {
+  double snr_db = 4 * (bits_per_symbol - 1);
   Outcome outcome = {0};
   for (int run = 0; run < 200; run++) {
-    Pass pass = station_pass(1, 0);
+    Pass pass = station_pass(bits_per_symbol, snr_db);
     make_exact(&pass);
-    pass.rolloff = 1;
+    pass.rolloff = rolloff;
     add_long_burst(&outcome, &pass);
   }
 
-  printf("A rolloff of 1 at 0 dB: %.4f zero, %ld missed\n", (double)outcome.zeros / outcome.bits, outcome.missed);
+  printf("A rolloff of %g at %.0f dB: %.4f zero, %ld missed\n", rolloff, snr_db,
+         (double)outcome.zeros / outcome.bits, outcome.missed);
   EXPECT(outcome.garbled + outcome.strayed + outcome.refused == 0);
 
   // At 0 dB, a true pattern scores under 0.6 about once in 300.
   EXPECT(outcome.zeros < 0.01 * outcome.bits && outcome.missed <= 4);
 }
 
-// Sends the weakest signal that README.md promises, with the worst oscillators.
+// Sends that signal with the worst oscillators.
 static void add_worst_burst(Outcome *outcome, int bits_per_symbol, double rolloff, int run) {
   Pass pass = random_pass(bits_per_symbol, 4 * (bits_per_symbol - 1));
   pass.rolloff = rolloff;
@@ -33,7 +36,7 @@ static void add_worst_burst(Outcome *outcome, int bits_per_symbol, double rollof
   add_long_burst(outcome, &pass);
 }
 
-// Those keep their bits at every rolloff.
+// It keeps its bits at every rolloff.
 static void test_any_rolloff(int bits_per_symbol) {
   double worst = 0;
   for (int tenths = 1; tenths <= 10; tenths++) {
@@ -60,7 +63,9 @@ static void test_hardest_rolloff(void) {
 }
 
 int main(void) {
-  test_wide_rolloff();
+  test_rolloff(1, 1);
+  test_rolloff(1, 0.05);
+  test_rolloff(2, 0.05);
 
   // With only 100 runs at each rolloff, one lost burst fails these. Other draws may have one at 0.8.
   random_state = 0x6000af7e640145e9;

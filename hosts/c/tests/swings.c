@@ -76,6 +76,24 @@ static void test_any_swing(int runs) {
   EXPECT(outcome.leaked < runs / 30);
 }
 
+// 20,480 symbols that swing between 10 and 30 dB, which is deeper than README.md promises.
+static void test_deep_swing(int bits_per_symbol, double period, double most_zeros) {
+  Outcome outcome = {0};
+  for (int run = 0; run < 100; run++) {
+    Stream burst = exact_burst(bits_per_symbol, 20, 20480);
+    burst.pass.swell_db = 10, burst.pass.swell_period = period, burst.pass.swell_phase = uniform();
+    transmit(&burst);
+    Received got = receive_plain(&burst);
+    add_received(&outcome, &burst, &got);
+    free_received(&got);
+    free_stream(&burst);
+  }
+
+  printf("%d-bit symbols that swing deeply every %.0f: %.4f zero\n", bits_per_symbol, period,
+         (double)outcome.zeros / outcome.bits);
+  EXPECT(outcome.garbled == 0 && outcome.zeros < most_zeros * outcome.bits);
+}
+
 int main(void) {
   random_state = 3;
   for (int width = 1; width <= 2; width++) {
@@ -85,4 +103,8 @@ int main(void) {
   }
 
   test_any_swing(1200);
+  for (int width = 1; width <= 2; width++) {
+    test_deep_swing(width, 1000, 0.001);
+    test_deep_swing(width, 300, 0.7);
+  }
 }
