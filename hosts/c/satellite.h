@@ -21,6 +21,7 @@ typedef struct {
   double swell_db, swell_period;  // The signal's strength swings by this much to each side.
   double swell_phase;             // It's strongest at the first symbol if this is 0.
   double rise_db, rise_time;      // It starts this much weaker, and takes this long to rise.
+  double echo, echo_period;       // A reflection of this amplitude turns once in this time.
 } Pass;
 
 static uint64_t random_state = 1;
@@ -96,6 +97,11 @@ static inline burst_SampleSlice record(const Pass *pass, const uint8_t *bits, lo
       gain *= pow(10, pass->swell_db / 20 * cos(2 * M_PI * (time / pass->swell_period + pass->swell_phase)));
     }
     if (pass->rise_db) gain *= pow(10, pass->rise_db / 20 * fmin(time / pass->rise_time - 1, 0));
+    if (pass->echo) {
+      double turn = 2 * M_PI * time / pass->echo_period;
+      double re = 1 + pass->echo * cos(turn), im = pass->echo * sin(turn);
+      gain *= hypot(re, im) / (1 + pass->echo), angle += atan2(im, re);
+    }
     bool is_faded = place >= pass->fade_start - 0.5 && place < pass->fade_end - 0.5;
     double noise = sqrt(pass->samples_per_symbol / 2 * (1 / snr + (is_faded && pass->has_agc)));
     samples[index].re = gain * (parts[0] * cos(angle) - parts[1] * sin(angle)) + noise * normal();

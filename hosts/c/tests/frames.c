@@ -1,10 +1,6 @@
 // Tests of passes whose pattern comes again in every frame, at the station's own sizes.
 #include "stream.h"
 
-static bool have_same_bits(const Received *one, const Received *other) {
-  return one->report.bit_count == other->report.bit_count && !memcmp(one->soft, other->soft, one->report.bit_count);
-}
-
 static void test_clean_stream(void) {
   Stream stream = twelve_frames(2);
   transmit(&stream);

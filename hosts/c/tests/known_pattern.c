@@ -7,18 +7,6 @@ typedef struct {
   long known, zeros;
 } Known;
 
-static void expect_same_reports(const burst_Report *one, const burst_Report *other) {
-  EXPECT(!memcmp(&one->opening, &other->opening, sizeof one->opening));
-  EXPECT(one->bit_count == other->bit_count && one->bits_left_out == other->bits_left_out);
-  EXPECT(one->gaps.size == other->gaps.size && one->copies.size == other->copies.size);
-  for (size_t at = 0; at < one->gaps.size; at++) {
-    EXPECT(!memcmp(&one->gaps.data[at], &other->gaps.data[at], sizeof(burst_Gap)));
-  }
-  for (size_t at = 0; at < one->copies.size; at++) {
-    EXPECT(!memcmp(&one->copies.data[at], &other->copies.data[at], sizeof(burst_PatternCopy)));
-  }
-}
-
 // Receives the same samples with the setting off and on. The reports have to be the same, and so do
 // the bits, but for those with lock in the pattern's places.
 static Known receive_known(Stream stream, long frame_length, long capacity) {

@@ -120,6 +120,22 @@ static inline bool is_refused(const Received *got, burst_Problem problem) {
   return !got->is_ok && got->problem == problem;
 }
 
+static inline void expect_same_reports(const burst_Report *one, const burst_Report *other) {
+  EXPECT(!memcmp(&one->opening, &other->opening, sizeof one->opening));
+  EXPECT(one->bit_count == other->bit_count && one->bits_left_out == other->bits_left_out);
+  EXPECT(one->gaps.size == other->gaps.size && one->copies.size == other->copies.size);
+  for (size_t at = 0; at < one->gaps.size; at++) {
+    EXPECT(!memcmp(&one->gaps.data[at], &other->gaps.data[at], sizeof(burst_Gap)));
+  }
+  for (size_t at = 0; at < one->copies.size; at++) {
+    EXPECT(!memcmp(&one->copies.data[at], &other->copies.data[at], sizeof(burst_PatternCopy)));
+  }
+}
+
+static inline bool have_same_bits(const Received *one, const Received *other) {
+  return one->report.bit_count == other->report.bit_count && !memcmp(one->soft, other->soft, one->report.bit_count);
+}
+
 static inline void free_received(Received *got) {
   if (got->is_ok) burst_drop_Report(&got->report);
   free(got->soft);
