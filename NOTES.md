@@ -62,8 +62,6 @@ did with `widest_for_symbols` in demod/offset.stet at 0.65. That changes answers
   With a rolloff over 0.8, alternating symbols do show it.
 - QPSK symbols that keep stepping round by a quarter turn, as a repeated 0x1E or 0x4B does, show
   nothing of the clock or the carrier, and lose lock sooner.
-- If the recording ends without lock, the last gap's length comes from the last known symbol rate,
-  so it's out by about 50 symbols after 30 s of noise.
 - A copy that makes another burst is looked for at the carrier of the signal that came back, even past
   the largest shift. It may lie before a short gap, but the opening itself is never one. It ends the
   burst even if the signal that came with it couldn't have been placed.
